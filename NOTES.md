@@ -1,0 +1,40 @@
+# Notes
+
+## Open questions
+The brief is silent on these. Each says what the app does until the owner decides otherwise.
+
+- **Who "seems to have been skipped"?** Anyone who is still waiting, isn't silent, and filed in a week before the front, which is the latest week that's reached. There's no week of grace.
+- **Which way is "ahead"?** As in a line at a counter. Someone who filed after the front's week is *behind* it, and someone who filed before it is *ahead*.
+- **What can be done about false reports?** Only an applicant can change a case, so a moderator can't remove one. Three accounts that agree on a lie can move the front, and disabling them leaves their cases.
+- **Is a lone early week the front?** Yes. The latest week that's reached is marked even if the weeks before it aren't, as the brief says.
+
+## Rules that always hold
+
+| Who | May see | May do |
+|-|-|-|
+| A visitor | The permits, each week's bar, the front and the typical wait | Join and sign in |
+| An applicant | That, every case's dates without a name, and all of their own cases | Add, confirm, decide, correct and delete their own cases |
+| A moderator | The same, and the list of accounts, but not whose a case is | Also list, edit, close and remove permits, and invite and disable applicants |
+| An admin | The same as a moderator | Also give out roles |
+
+1. Only I can add, change or delete a case of mine. A moderator or an admin can't.
+2. Nobody else is shown that a case is mine, or my note on it.
+3. Only a moderator or an admin changes the list of permits.
+4. A waiting case that hasn't been confirmed for thirty days is silent. It's drawn, but not counted.
+5. A week is reached only when it has at least three counted cases, and over half of them are decided.
+6. The front is the latest week that's reached, and I'm told how many weeks from it I stand.
+7. I have at most one case for a permit in a filing week, so I can't make a week reached by myself.
+8. Nobody files or hears back in the future, or hears back before they filed.
+9. A confirmation has the time at which it was made.
+10. A case stays with its permit, a permit that has cases is never removed, and a closed permit takes no new ones.
+
+## Other rules that a user would notice
+- A week runs from Monday to Sunday.
+- Thirty days is 720 hours. A case is silent from that moment, and counts again once it's confirmed or decided. A decided case never goes silent.
+- Adding a case confirms it, and so does taking back its decision. Other corrections don't.
+- The server doesn't know an applicant's time zone, so it takes a day that has begun anywhere on Earth. The page stops at the device's today.
+- A filing date is at most ten years back when it's entered, which catches a mistyped year.
+- An account has at most 20 cases.
+- The app records that a decision came, and never what it was.
+- An office can't have two permits of the same name, whatever their capitals.
+- The cases of a closed permit can still be updated.
