@@ -10,14 +10,14 @@ pub type UserName = state.UserName
 
 pub fn name_of(db: State, user_id: Str) -> Text { db.names.get(user_id) else "" }
 
-pub data Profile { name: Text, is_staff: Bool, is_admin: Bool }
+pub data Profile { name: Text, is_moderator: Bool, is_admin: Bool }
 
 // Returns none to a visitor.
 export query me(user: User?, db: State) -> Profile? by anyone {
   known = try user
   Profile {
     name: name_of(db, known.id),
-    is_staff: known.role >= Role.staff.rank(),
+    is_moderator: known.role >= Role.moderator.rank(),
     is_admin: known.role >= Role.admin.rank(),
   }
 }

@@ -43,7 +43,7 @@ pub const store_options: saved_state.Options = saved_state.Options {
 pub State is saved_state.Stored {
   keeps_members = true
   keeps_jobs = true
-  staff_role = Role.staff.rank()  // The lowest rank for an export that takes `Staff`.
+  staff_role = Role.moderator.rank()  // The lowest rank for an export that takes `Staff`.
 
   // This runs after every change, whichever mutation, job or sign-up made it. If a rule is broken,
   // nothing is saved.
@@ -53,14 +53,14 @@ pub State is saved_state.Stored {
 
     only_own_name = names.all_changes(before.names, (member_id, _, _) => member_id == tx.user_id)
     tx.guard_rule(
-      "only staff can set someone else's name",
-      only_own_name or tx.role >= Role.staff.rank(),
+      "only a moderator can set someone else's name",
+      only_own_name or tx.role >= Role.moderator.rank(),
     )
 
     permits_are_untouched = permits.all_changes(before.permits, (_, _, _) => false)
     kept_permits = tx.keeps_rule(
       "only a moderator changes the list of permits",
-      permits_are_untouched or tx.role >= Role.staff.rank(),
+      permits_are_untouched or tx.role >= Role.moderator.rank(),
     )
     proved require kept_permits
   }

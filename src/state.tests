@@ -15,15 +15,15 @@ fn is_allowed(user_id: Str, role: Int = 0, make_edit: fn(edit State)) -> Bool {
   tx.broken_rule is none  // It's an Error, whose text() is the rule's message, or else its name.
 }
 
-test "only staff can set someone else's name" {
+test "only a moderator can set someone else's name" {
   expect is_allowed("ann", current => current.names.put("ann", "Ann"))
   expect not is_allowed("bo", current => current.names.put("ann", "Ann"))
-  expect is_allowed("bo", Role.staff.rank(), current => current.names.put("ann", "Ann"))
+  expect is_allowed("bo", Role.moderator.rank(), current => current.names.put("ann", "Ann"))
 }
 
 test "only a moderator changes the list of permits" {
   (id, role) = (each("work", "study"), each(Role.all))
-  is_moderator = role is not :member
+  is_moderator = role is not :applicant
   closed = Permit { ..work_permit(), is_open: false }
   expect is_allowed("bo", role.rank(), db => db.permits.put(id, closed)) == is_moderator
   expect is_allowed("bo", role.rank(), db => db.permits.remove("work")) == is_moderator

@@ -60,7 +60,7 @@ view Navigation(me: Profile) {
     <a href="/" aria-current={if @section == "queues" { "page" }}>
       <Icon name={icons.chart_column_stacked}/>"Queues"
     </a>
-    if me.is_staff {
+    if me.is_moderator {
       <a href="/people" aria-current={if @section == "people" { "page" }}>
         <Icon name={icons.users}/>"People"
       </a>
