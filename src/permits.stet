@@ -1,4 +1,7 @@
-// The kinds of permit that each office handles.
+// The kinds of permit that each office handles, which moderators list.
+import calls { Edit, Seen }
+import fields
+import server/backend { Staff, Tx }
 import ./state { Advice, OfficeName, Permit, PermitName, State }
 
 pub data PermitDetails {
@@ -10,11 +13,62 @@ pub data PermitDetails {
 
 pub data ListedPermit { key id: Text, details: PermitDetails }
 
-pub fn PermitDetails.new(permit: Permit) -> PermitDetails {
+pub data PermitRow { permit: ListedPermit }
+
+pub PermitRow is fields.Fields
+pub ListedPermit is fields.Fields
+pub PermitDetails is fields.Fields
+
+fn ListedPermit.new(id: Str, permit: Permit) -> ListedPermit {
   Permit { office, name, advice, is_open } = permit
-  PermitDetails { office, name, advice, is_open }
+  ListedPermit { id, details: PermitDetails { office, name, advice, is_open } }
 }
 
-export query list(db: State) -> List<ListedPermit> by anyone {
-  db.permits.all().map(row => ListedPermit { id: row.key(), details: PermitDetails(row.value()) })
+pub fn find(db: State, id: Str) -> ListedPermit {
+  permit = db.permits.get(id) else fail calls.not_found("That permit is no longer listed.")
+  ListedPermit(id, permit)
+}
+
+// Returns the permits in order of office, and then of name.
+pub fn all(db: State) -> List<ListedPermit> {
+  db.permits.all_by(it => it.name).map(row => ListedPermit(row.key(), row.value()))
+}
+
+export query list(db: State) -> List<ListedPermit> by anyone { all(db) }
+
+export query manage(_: Staff, db: State) -> List<PermitRow> {
+  all(db).map(permit => PermitRow { permit })
+}
+
+export mutation add(_: Staff, edit db: State, edit tx: Tx, details: PermitDetails) -> Text {
+  id = tx.new_id()
+  save(edit db, id, details)
+  id
+}
+
+export mutation update(
+  _: Staff,
+  edit db: State,
+  id: Text,
+  change: Edit<PermitDetails>,
+) -> PermitDetails {
+  details = change.over(find(db, id).details)
+  save(edit db, id, details)
+  details
+}
+
+export mutation remove(_: Staff, edit db: State, seen: Seen<ListedPermit>) {
+  id = seen.value.id
+  seen.check_unchanged(find(db, id))
+  db.permits.remove(id)
+}
+
+fn save(edit db: State, id: Str, details: PermitDetails) {
+  PermitDetails { office, name, advice, is_open } = details
+  permit = Permit { office, name, advice, is_open }
+  if db.permits.find(it => it.name, permit.name_key()) is some((other_id, _)) and other_id != id {
+    fail calls.invalid("That office already has a permit of this name.")
+  }
+
+  db.permits.put(id, permit)
 }

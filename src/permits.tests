@@ -1,11 +1,85 @@
-import test_tabs { open_tab }
-import server/scenarios
+import test_tabs { BrowserTab, css, open_tab }
+import server/scenarios { anonymous }
+import ./account { joined, signed_in }
 import ./main { play }
+import ./people { invited }
 
 with scenarios
+
+// Has the admin list a permit, and returns its id.
+pub fn listed(name: Str, office: Str = "Town hall") -> Text {
+  details = PermitDetails { office, name, advice: "Write to room 4." }
+  signed_in("admin").send(Server.permits.add(details))
+}
+
+pub fn first_permit() -> ListedPermit {
+  copy signed_in("admin").send(Server.permits.manage())[0].permit
+}
+
+fn list_by_form(tab: BrowserTab, office: Str, name: Str) {
+  tab.click("List a permit")
+  tab.type("Office that handles it", office)
+  tab.type("Kind of permit", name)
+  tab.click("List it")
+}
 
 test "a new server has no permits" with test_tabs {
   play(() => {
     expect open_tab("/").is_visible("No permits are listed yet.")
+  })
+}
+
+test "a moderator lists, closes and removes permits" with test_tabs {
+  play(() => {
+    tab = invited("mo", :moderator).0.open_tab("/")
+    tab.click("Permits")
+    list_by_form(tab, "Town hall", "Work")
+    list_by_form(tab, "Town hall", "Study")
+    expect tab.texts(css("tbody tr > :first-child")) == ["Study", "Work"]
+
+    tab.click("Edit Work")
+    tab.click("Open to new cases")
+    tab.click("Save")
+    expect tab.texts(css("tbody .status")) == ["Open", "Closed"]
+
+    tab.click("Remove Study")
+    tab.click("Remove it")
+    expect tab.texts(css("tbody tr > :first-child")) == ["Work"]
+  })
+}
+
+test "an office can't list a permit twice, but two offices can share a name" with test_tabs {
+  play(() => {
+    _ = (listed("Work"), listed("Work", office: "Harbor office"))
+    tab = signed_in("admin").open_tab("/permits")
+    list_by_form(tab, "town hall ", "WORK")
+    expect tab.is_visible("That office already has a permit of this name.")
+  })
+}
+
+test "a moderator whose screen is out of date can't undo another's edit" {
+  play(() => {
+    (id, admin, seen) = (listed("Work"), signed_in("admin"), first_permit())
+    renamed = PermitDetails { ..seen.details, name: "Skilled work" }
+    closed = PermitDetails { ..seen.details, is_open: false }
+    _ = admin.send(Server.permits.update(id, Edit.of(seen.details, renamed)))
+    expect admin.send(Server.permits.update(id, Edit.of(seen.details, closed))) fails e
+      and e.code == "changed_elsewhere"
+    expect admin.send(Server.permits.remove(Seen.of(seen))) fails e
+      and e.code == "changed_elsewhere"
+    expect first_permit().details == renamed
+  })
+}
+
+test "an applicant or a visitor can't change the list" with test_tabs {
+  play(() => {
+    (id, ann, seen) = (listed("Work"), joined("ann"), first_permit())
+    other = PermitDetails { ..seen.details, name: "Study" }
+    expect not ann.open_tab("/").is_visible("Permits")
+    expect ann.send(Server.permits.add(other)) fails e and e.kind is :forbidden
+    expect ann.send(Server.permits.update(id, Edit.of(seen.details, other))) fails e
+      and e.kind is :forbidden
+    expect ann.send(Server.permits.remove(Seen.of(seen))) fails e and e.kind is :forbidden
+    expect anonymous().send(Server.permits.add(other)) fails e and e.kind is :signed_out
   })
 }

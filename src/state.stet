@@ -1,5 +1,6 @@
 // What the server saves, and the rules that it follows. Rows are held in memory, and each change is
 // synced to a log on disk before the reply is sent.
+import unicode
 import server/members
 import server/saved_state
 import server/store
@@ -20,9 +21,20 @@ pub type Advice = Text where it.char_count() <= 600, "Keep the advice to 600 cha
 // `advice` tells someone who seems to have been skipped what they can do about it.
 pub data Permit { office: OfficeName, name: PermitName, advice: Advice, is_open: Bool }
 
+// Names that differ only in their capitals or spacing have the same key.
+pub fn Permit.name_key(self) -> (Text, Text) {
+  (unicode.name_key(@office), unicode.name_key(@name))
+}
+
+pub data PermitIndexes { name: store.Index<(Text, Text)> }
+
+pub PermitIndexes is store.Indexes<Text, Permit> {
+  fn add_keys(edit self, _id: Text, permit: Permit) { @name.add_unique(permit.name_key()) }
+}
+
 pub type State {
   pub names: store.Table<Text, UserName> = store.Table(),  // by user id
-  pub permits: store.Table<Text, Permit> = store.Table(),  // by id
+  pub permits: store.Table<Text, Permit, store.InMemory, PermitIndexes> = store.Table(),  // by id
 }
 
 pub State is store.Tables

@@ -61,6 +61,9 @@ view Navigation(me: Profile) {
       <Icon name={icons.chart_column_stacked}/>"Queues"
     </a>
     if me.is_moderator {
+      <a href="/permits" aria-current={if @section == "permits" { "page" }}>
+        <Icon name={icons.stamp}/>"Permits"
+      </a>
       <a href="/people" aria-current={if @section == "people" { "page" }}>
         <Icon name={icons.users}/>"People"
       </a>

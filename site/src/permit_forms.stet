@@ -1,0 +1,71 @@
+// The dialogs in which a moderator lists a permit, or edits one.
+import editing { Draft }
+import widgets/dialog
+import ../../src/permits { ListedPermit, PermitDetails }
+import ./layout { Field }
+
+// `offices` are offered as the moderator types, so that an office keeps one spelling.
+pub view NewPermitDialog(offices: [Text], on.close) {
+  var draft = Draft<PermitDetails>.blank()
+
+  <dialog.Dialog aria-label="New permit" on.close={on.close()}>
+    <form
+      edits={edit @draft}
+      key={1}
+      on.submit={
+        _ = await Server.permits.add(form)
+        await on.close()
+      }
+    >
+      <h2>"New permit"</h2>
+      <PermitFields draft={edit @draft}/>
+      <datalist id="offices">
+        for office in Set.of(offices) { <option value={office}/> }
+      </datalist>
+      <footer>
+        <button type="button" on.click={on.close()}>"Cancel"</button>
+        <button class="primary">"List it"</button>
+      </footer>
+    </form>
+  </dialog.Dialog>
+}
+
+pub view PermitEditor(permit: ListedPermit, on.close) {
+  var draft = Draft.of(permit.details)
+
+  <dialog.Dialog aria-label="Edit permit" on.close={on.close()}>
+    <form
+      edits={edit @draft}
+      key={permit.id}
+      on.submit={
+        await Server.permits.update(permit.id, form)
+        await on.close()
+      }
+    >
+      <h2>"Edit permit"</h2>
+      <PermitFields draft={edit @draft}/>
+      <label>
+        <input type="checkbox" role="switch" checked={edit @draft.is_open}/>"Open to new cases"
+      </label>
+      <footer>
+        <button type="button" on.click={on.close()}>"Cancel"</button>
+        <button class="primary">"Save"</button>
+      </footer>
+    </form>
+  </dialog.Dialog>
+}
+
+view PermitFields(edit draft: Draft<PermitDetails>) {
+  <Field
+    label="Office that handles it"
+    value={edit @draft.office}
+    list="offices"
+    required
+    autofocus
+  />
+  <Field label="Kind of permit" value={edit @draft.name} required/>
+  <div>
+    <label>"Advice for anyone who is skipped" <textarea value={edit @draft.advice}/></label>
+    <small class="hint">"Optional. Say whom to write to or call, and what to have ready."</small>
+  </div>
+}
