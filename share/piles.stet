@@ -1,0 +1,81 @@
+// Sorts cases into a pile for each filing week, and finds the one that the office has reached.
+import ./timeline { Status, Timeline }
+import ./weeks { Week }
+
+pub const fewest_counted = 3
+
+pub data Pile { key week: Week, decided: Size = 0, waiting: Size = 0, silent: Size = 0 }
+
+pub fn Pile.counted(self) -> Int { Int(@decided) + @waiting }
+pub fn Pile.total(self) -> Int { @counted() + @silent }
+
+pub fn Pile.is_reached(self) -> Bool {
+  claim result == (@decided + @waiting >= 3 and 2 * @decided > @decided + @waiting)
+
+  // One early decision mustn't tell everyone before it that they've been skipped.
+  claim if result { @decided >= 2 }
+
+  @counted() >= fewest_counted and @decided > @waiting
+}
+
+spec fn count_in(cases: [Timeline], week: Week, status: Status, now: Moment) -> Int {
+  cases.count(it => it.week() == week and it.status(now) == status)
+}
+
+spec fn Pile.is_count_of(self, cases: [Timeline], now: Moment) -> Bool {
+  @decided == count_in(cases, @week, :decided, now)
+    and @waiting == count_in(cases, @week, :waiting, now)
+    and @silent == count_in(cases, @week, :silent, now)
+}
+
+// Returns a pile for each week in which someone filed, oldest first.
+pub fn sort_into_piles(cases: [Timeline], now: Moment) -> List<Pile> {
+  claim every pile in result { pile.is_count_of(cases, now) }
+  claim every case in cases {
+    any pile in result { pile.week == case.week() }
+  }
+
+  claim every i in 1..result.size { result[i - 1].week < result[i].week }
+
+  count_by_week(cases, now).values().sorted_by(pile => pile.week)
+}
+
+fn count_by_week(cases: [Timeline], now: Moment) -> Map<Week, Pile> {
+  claim every week, pile in result { pile.week == week and pile.is_count_of(cases, now) }
+  claim every case in cases { result.has(case.week()) }
+
+  var by_week = Map<Week, Pile>()
+  for done, case in cases {
+    invariant every at: Week {
+      (by_week.get(at) else Pile { week: at }).is_count_of(cases[..done], now)
+    }
+
+    invariant every at, counted in by_week { counted.week == at }
+    invariant every earlier in cases[..done] { by_week.has(earlier.week()) }
+
+    week = case.week()
+    var pile = by_week.get(week) else Pile { week }
+    match case.status(now) {
+      :decided => pile.decided += 1
+      :waiting => pile.waiting += 1
+      :silent => pile.silent += 1
+    }
+
+    by_week[week] = pile
+  }
+
+  by_week
+}
+
+// The front is the latest week that's reached.
+pub fn front_of(piles: [Pile]) -> Week? {
+  claim if result is some(front) {
+    any pile in piles { pile.week == front and pile.is_reached() }
+  }
+
+  claim every pile in piles {
+    if pile.is_reached() { result is some(front) and pile.week <= front }
+  }
+
+  piles.filter(pile => pile.is_reached()).map(pile => pile.week).max()
+}

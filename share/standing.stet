@@ -1,0 +1,28 @@
+// Where a case stands, measured from the front.
+import ./timeline { Timeline }
+import ./weeks { Week }
+
+// As in a line at a counter, those who came later are behind. The numbers are weeks.
+pub type Standing = no_front | ahead(Int) | at_front | behind(Int)
+
+pub fn standing_of(week: Week, front: Week?) -> Standing {
+  claim match result {
+    :no_front => front is none
+    :ahead(weeks) => weeks > 0 and front is some(at) and week + weeks == at
+    :at_front => front == week
+    :behind(weeks) => weeks > 0 and front is some(at) and at + weeks == week
+  }
+
+  reached = front else return :no_front
+  if week < reached { return :ahead(reached - week) }
+  if week > reached { :behind(week - reached) } else { :at_front }
+}
+
+pub fn seems_skipped(case: Timeline, front: Week?, now: Moment) -> Bool {
+  claim result == (case.status(now) is :waiting and front is some(at) and case.week() < at)
+
+  // Nobody is sent to chase a decision that they have, or one that they may have had for a month.
+  claim if result { case.decided is none and now - case.confirmed_at < 720h }
+
+  case.status(now) is :waiting and standing_of(case.week(), front) is :ahead(_)
+}

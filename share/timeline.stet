@@ -1,0 +1,19 @@
+// The dates of one case, which say nothing of whose it is.
+import time { Date }
+import ./weeks { Week, week_of }
+
+pub const silent_after = 24h * 30
+
+pub data Timeline { filed: Date, decided: Date?, confirmed_at: Moment }
+
+pub type Status = decided | waiting | silent
+
+pub fn Timeline.week(self) -> Week { week_of(@filed) }
+
+pub fn Timeline.status(self, now: Moment) -> Status {
+  claim (result is :decided) == (@decided is not none)
+  claim (result is :silent) == (@decided is none and now - @confirmed_at >= 720h)
+
+  if @decided is not none { return :decided }
+  if now - @confirmed_at < silent_after { :waiting } else { :silent }
+}
