@@ -33,7 +33,7 @@ The brief is silent on these. Each says what the app does until the owner decide
 - Thirty days is 720 hours. A case is silent from that moment, and counts again once it's confirmed or decided. A decided case never goes silent.
 - Adding a case confirms it, and so does taking back its decision. Other corrections don't.
 - The server doesn't know an applicant's time zone, so it takes a day that has begun anywhere on Earth. The page stops at the device's today.
-- A filing date is at most ten years back when it's entered, which catches a mistyped year.
+- A filing date is less than ten years back when it's entered, which catches a mistyped year.
 - An account has at most 20 cases.
 - The app records that a decision came, and never what it was.
 - An office can't have two permits of the same name, whatever their capitals.

@@ -1,9 +1,12 @@
+import calls { Edit }
 import server/access_test { Customer }
 import server/scenarios { anonymous }
 import server/two_worlds
 import ./account { joined, signed_in }
+import ./cases { file }
 import ./main { play }
 import ./people { invited }
+import ./permits { PermitDetails, first_permit, listed }
 
 // This fails if a user can see or change what's another's, or use what's only for staff. It finds
 // each export by itself. If the app is meant to share
@@ -14,6 +17,7 @@ test "each route keeps users apart" with scenarios {
     :shared("/_calls/account/join"),
     :shared("/_calls/reset/*"),
     :shared("/_calls/permits/list"),
+    :shared_input("POST /_calls/cases/add", "permit_id"),
   ])
 }
 
@@ -46,9 +50,14 @@ fn set_up_users(name: Str) -> Customer {
   expect signed_out.post("/_calls/sign_out", "").status() == 204
   ((clerk, _), (leaver, leaver_id)) =
     (invited("clerk-{name}", :moderator), invited("left-{name}", :moderator))
+  permit_id = listed("Permit of {name}")
+  permit = first_permit()
+  advised = PermitDetails { ..permit.details, advice: "Ask for {name}." }
+  _ = admin.send(Server.permits.update(permit.id, Edit.of(permit.details, advised)))
+  _ = file(user, permit_id, "2027-01-06")
   Customer {
     people: [user],
-    staff: [copy admin, copy clerk],  // They may see every user's data.
+    staff: [copy admin, copy clerk],
     staff_only: ["/_calls/people/*", "/_calls/permits/* except /_calls/permits/list"],
     refused: [(signed_out, "/_calls/account/my_name"), (clerk, only_for_admins)],
     leavers: [(leaver, admin.new_call(Server.people.set_disabled(leaver_id, true)))],

@@ -13,7 +13,7 @@ pub data PermitDetails {
 
 pub data ListedPermit { key id: Text, details: PermitDetails }
 
-pub data PermitRow { permit: ListedPermit }
+pub data PermitRow { permit: ListedPermit, case_count: Int }
 
 pub PermitRow is fields.Fields
 pub ListedPermit is fields.Fields
@@ -37,7 +37,7 @@ pub fn all(db: State) -> List<ListedPermit> {
 export query list(db: State) -> List<ListedPermit> by anyone { all(db) }
 
 export query manage(_: Staff, db: State) -> List<PermitRow> {
-  all(db).map(permit => PermitRow { permit })
+  all(db).map(permit => PermitRow { permit, case_count: db.case_count(permit.id) })
 }
 
 export mutation add(_: Staff, edit db: State, edit tx: Tx, details: PermitDetails) -> Text {
@@ -60,6 +60,10 @@ export mutation update(
 export mutation remove(_: Staff, edit db: State, seen: Seen<ListedPermit>) {
   id = seen.value.id
   seen.check_unchanged(find(db, id))
+  if db.case_count(id) > 0 {
+    fail calls.invalid("That permit has cases, which belong to their applicants. Close it instead.")
+  }
+
   db.permits.remove(id)
 }
 

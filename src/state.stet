@@ -1,9 +1,16 @@
 // What the server saves, and the rules that it follows. Rows are held in memory, and each change is
 // synced to a log on disk before the reply is sent.
+part access
+
+import calls
+import time { Date }
 import unicode
+import server/backend { User }
 import server/members
 import server/saved_state
 import server/store
+import ../share/timeline { Timeline }
+import ../share/weeks { Week, week_of }
 import ./roles { Role }
 
 // A form shows the message that follows each `where`.
@@ -32,9 +39,47 @@ pub PermitIndexes is store.Indexes<Text, Permit> {
   fn add_keys(edit self, _id: Text, permit: Permit) { @name.add_unique(permit.name_key()) }
 }
 
+pub type Note = Text where it.char_count() <= 200, "Keep the note to 200 characters."
+
+pub const max_cases_each = 20
+
+// `confirmed_at` is when the applicant last said that they were waiting.
+pub data Case {
+  applicant_id: Text,
+  permit_id: Text,
+  filed: Date,
+  decided: Date?,
+  confirmed_at: Moment,
+  note: Note,
+} where (decided else filed) >= filed
+
+pub fn Case.timeline(self) -> Timeline {
+  Timeline { filed: @filed, decided: @decided, confirmed_at: @confirmed_at }
+}
+
+pub data CaseIndexes {
+  applicant: store.Index<Text>,
+  permit: store.Index<Text>,
+  place: store.Index<(Text, Text, Int)>,
+}
+
+pub CaseIndexes is store.Indexes<Text, Case> {
+  fn add_keys(edit self, _id: Text, case: Case) {
+    @applicant.add(case.applicant_id)
+    @permit.add(case.permit_id)
+
+    // An account has one place in a week's pile, so it takes three to make a week reached.
+    @place.add_unique((case.applicant_id, case.permit_id, week_of(case.filed)))
+  }
+}
+
+// The date in the time zone that's furthest ahead, since an applicant may be in any of them.
+pub fn latest_today(now: Moment) -> Date { time.date(now + 14h) }
+
 pub type State {
   pub names: store.Table<Text, UserName> = store.Table(),  // by user id
   pub permits: store.Table<Text, Permit, store.InMemory, PermitIndexes> = store.Table(),  // by id
+  cases: store.Table<Text, Case, store.InMemory, CaseIndexes> = store.Table(),  // by id
 }
 
 pub State is store.Tables
@@ -61,7 +106,7 @@ pub State is saved_state.Stored {
   // nothing is saved.
   fn rules(before: State, after: State, edit tx: saved_state.Tx) {
     // A new table won't compile until it's listed here. Give it a rule, or write `name: _`.
-    State { names, permits } = after
+    State { names, permits, cases } = after
 
     only_own_name = names.all_changes(before.names, (member_id, _, _) => member_id == tx.user_id)
     tx.guard_rule(
@@ -75,5 +120,56 @@ pub State is saved_state.Stored {
       permits_are_untouched or tx.role >= Role.moderator.rank(),
     )
     proved require kept_permits
+
+    only_own_cases = cases.all_old_rows(before.cases, case => case.applicant_id == tx.user_id)
+      and cases.all_new_values(before.cases, case => case.applicant_id, id => id == tx.user_id)
+    kept_own_cases =
+      tx.keeps_rule("only its applicant adds, changes or deletes a case", only_own_cases)
+    proved require kept_own_cases
+
+    today = latest_today(tx.now)
+    has_happened = cases.all_new_values(before.cases, case => case.filed, day => day <= today)
+      and cases.all_new_values(before.cases, case => case.decided, day => (day else today) <= today)
+    kept_dates = tx.keeps_rule("nobody files or hears back in the future", has_happened)
+    proved require kept_dates
+
+    is_confirmed_now =
+      cases.all_new_values(before.cases, case => case.confirmed_at, at => at == tx.now)
+    kept_confirmations =
+      tx.keeps_rule("a confirmation has the time at which it was made", is_confirmed_now)
+    proved require kept_confirmations
+
+    is_in_its_queue = cases.all_changes(
+      before.cases,
+      (_, old_case, new_case) => match (old_case, new_case) {
+        (none, some(added)) => permits.get(added.permit_id)?.is_open == true
+        (some(previous), some(edited)) => edited.permit_id == previous.permit_id
+        (_, none) => true
+      },
+    )
+
+    kept_queues =
+      tx.keeps_rule("a case starts under an open permit, and stays there", is_in_its_queue)
+    proved require kept_queues
+
+    is_within_limit = cases.all_new_values(
+      before.cases,
+      case => case.applicant_id,
+      id => cases.count_by(it => it.applicant, id) <= max_cases_each,
+    )
+    kept_limit = tx.keeps_rule("an account has a limited number of cases", is_within_limit)
+    proved require kept_limit
+  }
+
+  // These also hold of the rows that a release starts with.
+  fn invariants(before: State, after: State, edit checks: saved_state.Checks) {
+    State { permits, cases, .. } = after
+    has_permit = cases.all_new_values(before.cases, case => case.permit_id, id => permits.has(id))
+      and permits.all_changes(
+        before.permits,
+        (id, _, _) => permits.has(id) or cases.count_by(it => it.permit, id) == 0,
+      )
+    kept_has_permit = checks.keeps_rule("every case's permit is listed", has_permit)
+    proved require kept_has_permit
   }
 }

@@ -1,18 +1,39 @@
 // These tests break each rule in `State.rules` on purpose. The mutations never do, so nothing else
 // would notice if a rule were weakened or removed.
+import ../share/weeks { day }
 
 fn work_permit() -> Permit {
   Permit { office: "Town hall", name: "Work", advice: "", is_open: true }
 }
 
-// Returns whether the rules let `user_id` make this edit, starting from a State with one permit.
+fn noon() -> Moment { day("2027-03-01").start_of_day() + 12h }
+
+fn case_of(applicant_id: Str, permit_id: Str = "work") -> Case {
+  Case {
+    applicant_id,
+    permit_id,
+    filed: day("2027-01-06"),
+    decided: none,
+    confirmed_at: noon(),
+    note: "",
+  }
+}
+
+// Ann has the only case, which is for a work permit. The permit "old" is closed.
+fn sample_state() -> State {
+  var sample = State {}
+  sample.permits.insert("work", work_permit())
+  sample.permits.insert("old", Permit { ..work_permit(), name: "Old", is_open: false })
+  sample.cases.insert("1", case_of("ann"))
+  sample
+}
+
 fn is_allowed(user_id: Str, role: Int = 0, make_edit: fn(edit State)) -> Bool {
-  var before = State {}
-  before.permits.insert("work", work_permit())
-  var after = copy before, tx = saved_state.fake_tx(user_id, Moment.epoch(), role)
+  before = sample_state()
+  var after = copy before, tx = saved_state.fake_tx(user_id, noon(), role)
   make_edit(edit after)
   saved_state.run_rules(before, after, edit tx)
-  tx.broken_rule is none  // It's an Error, whose text() is the rule's message, or else its name.
+  tx.broken_rule is none
 }
 
 test "only a moderator can set someone else's name" {
@@ -26,5 +47,44 @@ test "only a moderator changes the list of permits" {
   is_moderator = role is not :applicant
   closed = Permit { ..work_permit(), is_open: false }
   expect is_allowed("bo", role.rank(), db => db.permits.put(id, closed)) == is_moderator
-  expect is_allowed("bo", role.rank(), db => db.permits.remove("work")) == is_moderator
+  expect is_allowed("bo", role.rank(), db => db.permits.remove("old")) == is_moderator
+}
+
+test "only its applicant adds, changes or deletes a case" {
+  (who, rank) = (each("ann", "bo", ""), each(Role.all).rank())
+  noted = Case { ..case_of("ann"), note: "Desk 2" }
+  expect is_allowed(who, rank, db => db.cases.put(each("1", "2"), noted)) == (who == "ann")
+  expect is_allowed(who, rank, db => db.cases.remove("1")) == (who == "ann")
+  expect not is_allowed(who, rank, db => db.cases.put("1", case_of("bo")))
+}
+
+test "nobody files or hears back in the future" {
+  (text, has_begun) = each(("2027-03-02", true), ("2027-03-03", false))
+  case =
+    each(Case { ..case_of("ann"), filed: day(text) }, Case { ..case_of("ann"), decided: day(text) })
+  expect is_allowed("ann", db => db.cases.put("1", case)) == has_begun
+}
+
+test "a confirmation has the time at which it was made" {
+  case = Case { ..case_of("ann"), confirmed_at: each(noon() + 1s, noon() - 1s) }
+  expect not is_allowed("ann", db => db.cases.put("1", case))
+}
+
+test "a case starts under an open permit, and stays there" {
+  expect is_allowed("bo", db => db.cases.put("2", case_of("bo")))
+  expect not is_allowed("bo", db => db.cases.put("2", case_of("bo", each("old", "unknown"))))
+  expect not is_allowed("ann", db => db.cases.put("1", case_of("ann", "old")))
+}
+
+test "an account has a limited number of cases" {
+  count = each(20, 21)
+  expect (count == 20) == is_allowed("ann", db => {
+    for n in 2..=count {
+      db.cases.put("{n}", Case { ..case_of("ann"), filed: Date.from_day_number(7 * n) })
+    }
+  })
+}
+
+test "every case's permit is listed" {
+  expect not is_allowed("bo", Role.admin.rank(), db => db.permits.remove("work"))
 }

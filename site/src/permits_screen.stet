@@ -13,6 +13,7 @@ view PermitsScreen() at "/permits" in Shell {
     data_table.column("permit.details.name", "Permit", cell_class: "wrap"),
     data_table.column("permit.details.office", "Office", cell_class: "wrap"),
     data_table.column("permit.details.is_open", "New cases"),
+    data_table.column("case_count", "Cases"),
     data_table.actions_column("Actions", width: 160),
   ]
   live table = data_table.table(@rows, row => row.permit.id, @columns)
@@ -40,7 +41,11 @@ view PermitsScreen() at "/permits" in Shell {
         } else {
           <span class="status">"Closed"</span>
         }
-        "actions" => <PermitButtons permit={row.permit} on.open={@editing_id = row.permit.id}/>
+        "actions" => <PermitButtons
+          permit={row.permit}
+          may_remove={row.case_count == 0}
+          on.open={@editing_id = row.permit.id}
+        />
         else => "{@table.cell_text(row, field)}"
       }
     }
@@ -58,11 +63,12 @@ view PermitsScreen() at "/permits" in Shell {
   }
 }
 
-view PermitButtons(permit: ListedPermit, on.open) {
+view PermitButtons(permit: ListedPermit, may_remove: Bool, on.open) {
   live name = permit.details.name
   live decision = calls.deciding_on(permit)
 
   <button class="ghost small" aria-label="Edit {@name}" on.click={on.open()}>"Edit"</button>
+  if not may_remove { return }
   <button
     class="ghost small"
     aria-label="Remove {@name}"

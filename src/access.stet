@@ -1,0 +1,44 @@
+// Who may see which cases. Their table is private to this module, so a query can only get the
+// caller's own cases, or timelines that have no name, id or note.
+part of state
+
+// ## What anyone may know
+
+pub fn State.timelines(self, permit_id: Str) -> List<Timeline> {
+  @cases.all_with_key(it => it.permit, permit_id).map(row => row.value().timeline())
+}
+
+pub fn State.case_count(self, permit_id: Str) -> Int { @cases.count_by(it => it.permit, permit_id) }
+
+// ## What only the applicant may know
+
+// The cases are by id, oldest first.
+pub fn State.own_cases(self, user: User) -> Map<Text, Case> {
+  claim every _, case in result { case.applicant_id == user.id }
+
+  @cases.all_with_key(it => it.applicant, user.id).to_map()
+}
+
+pub fn State.own_case_count(self, tx: saved_state.Tx) -> Int {
+  @cases.count_by(it => it.applicant, tx.user_id)
+}
+
+// Someone else's case gets the same refusal as one that doesn't exist.
+pub fn State.own_case(self, tx: saved_state.Tx, id: Str) -> Case {
+  claim succeeds == (@cases.row(id)?.applicant_id == tx.user_id)
+
+  if @cases.get(id) is some(case) and case.applicant_id == tx.user_id { return case }
+  fail calls.not_found("You have no such case. It may have been deleted.")
+}
+
+// Returns the id of the case that the caller filed for this permit in this week.
+pub fn State.own_case_in_week(self, tx: saved_state.Tx, permit_id: Str, week: Week) -> Text? {
+  (id, _) = try @cases.find(it => it.place, (tx.user_id, permit_id, week))
+  id
+}
+
+// ## Changes, which `State.rules` allows only to the applicant
+
+pub fn State.put_case(edit self, id: Str, take case: Case) { @cases.put(id, case) }
+pub fn State.add_case(edit self, id: Str, take case: Case) { @cases.insert(id, case) }
+pub fn State.remove_case(edit self, id: Str) { @cases.remove(id) }

@@ -1,0 +1,124 @@
+// What an applicant does with a case of their own.
+import calls { Edit, Seen }
+import time { Date }
+import server/backend { Tx, User }
+import ../share/weeks { week_of }
+import ./permits
+import ./state { Case, Note, State, latest_today, max_cases_each }
+
+pub data CaseDetails { filed: Date, decided: Date? = none, note: Note = "" }
+
+pub data OwnCase { key id: Text, details: CaseDetails }
+
+// A date that's further back than this is taken for a mistyped year.
+const max_years_back = 10
+
+pub fn OwnCase.new(id: Str, case: Case) -> OwnCase {
+  Case { filed, decided, note, .. } = case
+  OwnCase { id, details: CaseDetails { filed, decided, note } }
+}
+
+export query mine(user: User, db: State) -> List<OwnCase> {
+  db.own_cases(user).map((id, case) => OwnCase(id, case))
+}
+
+export mutation add(edit db: State, edit tx: Tx, permit_id: Text, details: CaseDetails) -> Text {
+  if not permits.find(db, permit_id).details.is_open {
+    fail calls.invalid("That permit has been closed to new cases.")
+  }
+
+  if db.own_case_count(tx) >= max_cases_each {
+    fail calls.invalid("You already have {max_cases_each} cases. Delete an old one to add another.")
+  }
+
+  id = tx.new_id()
+  check_dates(details, tx.now)
+  check_filing(db, tx, id, permit_id, details.filed)
+  CaseDetails { filed, decided, note } = details
+  db.add_case(id, Case {
+    applicant_id: tx.user_id,
+    permit_id,
+    filed,
+    decided,
+    confirmed_at: tx.now,
+    note,
+  })
+
+  id
+}
+
+export mutation confirm(edit db: State, edit tx: Tx, id: Text) {
+  case = undecided_case(db, tx, id)
+  db.put_case(id, Case { ..case, confirmed_at: tx.now })
+}
+
+export mutation record_decision(edit db: State, edit tx: Tx, id: Text, decided: Date) {
+  case = undecided_case(db, tx, id)
+  check_dates(CaseDetails { filed: case.filed, decided }, tx.now)
+  db.put_case(id, Case { ..case, decided })
+}
+
+export mutation correct(
+  edit db: State,
+  edit tx: Tx,
+  id: Text,
+  change: Edit<CaseDetails>,
+) -> CaseDetails {
+  case = db.own_case(tx, id)
+  details = change.over(OwnCase(id, case).details)
+  CaseDetails { filed, decided, note } = details
+  check_dates(details, tx.now)
+  if filed != case.filed { check_filing(db, tx, id, case.permit_id, filed) }
+
+  // To take a decision back is to say that you're still waiting.
+  is_reopened = case.decided is not none and decided is none
+  confirmed_at = if is_reopened { tx.now } else { case.confirmed_at }
+  db.put_case(id, Case { ..case, filed, decided, confirmed_at, note })
+  details
+}
+
+export mutation delete(edit db: State, edit tx: Tx, seen: Seen<OwnCase>) {
+  id = seen.value.id
+  seen.check_unchanged(OwnCase(id, db.own_case(tx, id)))
+  db.remove_case(id)
+}
+
+// The decision may have been recorded on another device since this screen was drawn.
+fn undecided_case(db: State, tx: Tx, id: Str) -> Case {
+  case = db.own_case(tx, id)
+  if case.decided is not none {
+    fail calls.invalid("You've already recorded a decision. Edit the case to change that.")
+  }
+
+  case
+}
+
+fn check_dates(details: CaseDetails, now: Moment) {
+  today = latest_today(now)
+  if details.filed > today {
+    fail calls.invalid("The day you filed can't be in the future.")
+  }
+
+  decided = details.decided else return
+  if decided > today {
+    fail calls.invalid("The day you heard back can't be in the future.")
+  }
+
+  if decided < details.filed {
+    fail calls.invalid("You can't have heard back before you filed.")
+  }
+}
+
+fn check_filing(db: State, tx: Tx, id: Str, permit_id: Str, filed: Date) {
+  if filed.months_until(time.date(tx.now)) >= 12 * max_years_back {
+    fail calls.invalid(
+      "That's {max_years_back} years ago or more. Check the year in which you filed."
+    )
+  }
+
+  if db.own_case_in_week(tx, permit_id, week_of(filed)) is some(other_id) and other_id != id {
+    fail calls.invalid(
+      "You already have a case for this permit in that week. Applications that you filed together count as one."
+    )
+  }
+}

@@ -1,0 +1,131 @@
+// A scene starts on Monday, March 1, 2027, just after 09:00 UTC.
+import server/scenarios { TestClient, anonymous, wait }
+import ../share/weeks { day }
+import ./account { joined, signed_in }
+import ./main { play }
+import ./permits { PermitDetails, first_permit, listed }
+
+with scenarios
+
+pub fn dates(filed: Str, decided: Str? = none) -> CaseDetails {
+  CaseDetails { filed: day(filed), decided: decided.map(text => day(text)) }
+}
+
+// Adds a case, and returns its id.
+pub fn file(applicant: TestClient, permit_id: Str, filed: Str, decided: Str? = none) -> Text {
+  applicant.send(Server.cases.add(permit_id, dates(filed, decided)))
+}
+
+pub fn cases_of(applicant: TestClient) -> List<OwnCase> { applicant.send(Server.cases.mine()) }
+
+test "an applicant adds a case, records its decision, corrects it and deletes it" {
+  play(() => {
+    ann = joined("ann")
+    id = file(ann, listed("Work"), "2027-01-06")
+    ann.send(Server.cases.record_decision(id, day("2027-02-26")))
+    recorded = dates("2027-01-06", "2027-02-26")
+    expect cases_of(ann) == [OwnCase { id, details: recorded }]
+
+    corrected = CaseDetails { ..dates("2027-01-07", "2027-02-25"), note: "Desk 2" }
+    _ = ann.send(Server.cases.correct(id, Edit.of(recorded, corrected)))
+    expect cases_of(ann) == [OwnCase { id, details: corrected }]
+    ann.send(Server.cases.delete(Seen.of(cases_of(ann)[0])))
+    expect cases_of(ann).is_empty()
+  })
+}
+
+test "nobody else can touch a case, not even the admin" {
+  play(() => {
+    ann = joined("ann")
+    id = file(ann, listed("Work"), "2027-01-06")
+    case = copy cases_of(ann)[0]
+    change = Edit.of(case.details, dates("2027-01-07"))
+    for other in [joined("bo"), signed_in("admin")] {
+      expect cases_of(other).is_empty()
+      expect other.send(Server.cases.confirm(id)) fails e and e.kind is :not_found
+      expect other.send(Server.cases.record_decision(id, day("2027-02-01"))) fails e
+        and e.kind is :not_found
+      expect other.send(Server.cases.correct(id, change)) fails e and e.kind is :not_found
+      expect other.send(Server.cases.delete(Seen.of(case))) fails e and e.kind is :not_found
+    }
+
+    expect anonymous().send(Server.cases.confirm(id)) fails e and e.kind is :signed_out
+    expect cases_of(ann) == [case]
+  })
+}
+
+test "dates that can't be right are refused, in a new case and in a correction" {
+  play(() => {
+    (ann, work) = (joined("ann"), listed("Work"))
+    (id, _) = (file(ann, work, "2026-12-01"), file(ann, work, "2026-11-02"))
+    mistakes = [
+      (dates("2027-03-02"), "you filed can't be in the future"),
+      (dates("9999-12-31"), "you filed can't be in the future"),
+      (dates("2027-01-06", "2027-03-02"), "you heard back can't be in the future"),
+      (dates("2027-01-06", "2027-01-05"), "before you filed"),
+      (dates("2017-03-01"), "Check the year"),
+      (dates("0000-01-01"), "Check the year"),
+      (dates("2026-11-08"), "in that week"),
+    ]
+
+    for (details, reason) in mistakes {
+      change = Edit.of(dates("2026-12-01"), details)
+      expect ann.send(Server.cases.add(work, details)) fails e and e.message.contains(reason)
+      expect ann.send(Server.cases.correct(id, change)) fails e and e.message.contains(reason)
+    }
+
+    for wrong in ["2026-11-30", "2027-03-02"] {
+      expect ann.send(Server.cases.record_decision(id, day(wrong))) fails e and e.kind is :invalid
+    }
+  })
+}
+
+test "a day can be entered once it has begun anywhere" {
+  play(() => {
+    (ann, work) = (joined("ann"), listed("Work"))
+    wait(1h)
+    _ = file(ann, work, "2027-03-02", "2027-03-02")
+    expect cases_of(ann).size == 1
+  })
+}
+
+test "a screen that's out of date can't confirm, decide or delete a case that has been decided" {
+  play(() => {
+    ann = joined("ann")
+    id = file(ann, listed("Work"), "2027-01-06")
+    seen = copy cases_of(ann)[0]
+    ann.send(Server.cases.record_decision(id, day("2027-02-26")))
+    expect ann.send(Server.cases.confirm(id)) fails e and e.message.contains("already recorded")
+    expect ann.send(Server.cases.record_decision(id, day("2027-02-27"))) fails e
+      and e.message.contains("already recorded")
+    expect ann.send(Server.cases.delete(Seen.of(seen))) fails e and e.code == "changed_elsewhere"
+    expect cases_of(ann)[0].details.decided == day("2027-02-26")
+  })
+}
+
+test "an account has at most twenty cases" {
+  play(() => {
+    (ann, work) = (joined("ann"), listed("Work"))
+    for month in 1..=10 {
+      for year in [2025, 2026] { _ = file(ann, work, "{year}-{month.zero_pad(2)}-01") }
+    }
+
+    expect file(ann, work, "2027-01-06") fails e and e.message.contains("already have 20 cases")
+    _ = file(joined("bo"), work, "2027-01-06")
+  })
+}
+
+test "a permit that has cases can be closed but not removed, and its cases go on" {
+  play(() => {
+    (ann, admin, work) = (joined("ann"), signed_in("admin"), listed("Work"))
+    (id, permit) = (file(ann, work, "2027-01-06"), first_permit())
+    expect admin.send(Server.permits.remove(Seen.of(permit))) fails e
+      and e.message.contains("Close it")
+
+    closed = PermitDetails { ..permit.details, is_open: false }
+    _ = admin.send(Server.permits.update(work, Edit.of(permit.details, closed)))
+    expect file(ann, work, "2027-02-01") fails e and e.message.contains("closed to new cases")
+    ann.send(Server.cases.confirm(id))
+    ann.send(Server.cases.record_decision(id, day("2027-02-26")))
+  })
+}
