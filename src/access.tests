@@ -2,6 +2,7 @@ import calls { Edit }
 import server/access_test { Customer }
 import server/scenarios { anonymous }
 import server/two_worlds
+import ../share/weeks { day }
 import ./account { joined, signed_in }
 import ./cases { file }
 import ./main { play }
@@ -17,6 +18,7 @@ test "each route keeps users apart" with scenarios {
     :shared("/_calls/account/join"),
     :shared("/_calls/reset/*"),
     :shared("/_calls/permits/list"),
+    :shared("/_calls/queues/*"),
     :shared_input("POST /_calls/cases/add", "permit_id"),
   ])
 }
@@ -55,6 +57,7 @@ fn set_up_users(name: Str) -> Customer {
   advised = PermitDetails { ..permit.details, advice: "Ask for {name}." }
   _ = admin.send(Server.permits.update(permit.id, Edit.of(permit.details, advised)))
   _ = file(user, permit_id, "2027-01-06")
+  user.send(Server.cases.record_decision(file(user, permit_id, "2026-12-01"), day("2027-02-01")))
   Customer {
     people: [user],
     staff: [copy admin, copy clerk],

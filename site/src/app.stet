@@ -7,6 +7,7 @@ import ./account_screen
 import ./home_screen
 import ./people_screen
 import ./permits_screen
+import ./queue_screen
 import ./reset_screens
 import ./sign_in { SignInForm }
 

@@ -8,6 +8,8 @@ view HomeScreen() at "/" in Shell {
   <h1>"Which week has the office reached?"</h1>
   if @listed.is_empty() { <p class="empty">"No permits are listed yet."</p> }
   <ul class="list">
-    for permit in @listed { <li>{permit.details.name}</li> }
+    for permit in @listed {
+      <li><a href="/queues/{permit.id}">{permit.details.name}</a></li>
+    }
   </ul>
 }

@@ -36,6 +36,7 @@ view PermitsScreen() at "/permits" in Shell {
   >
     view cell(row, field) {
       match field {
+        "permit.details.name" => <a href="/queues/{row.permit.id}">{row.permit.details.name}</a>
         "permit.details.is_open" => if row.permit.details.is_open {
           <span class="status success">"Open"</span>
         } else {

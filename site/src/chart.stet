@@ -1,0 +1,79 @@
+// A bar for each filing week, with the front marked. The bars are radio buttons, so the arrow keys
+// move among them.
+import icons { Icon }
+import locale
+import ../../share/piles { Pile, fewest_counted }
+import ../../share/weeks { Week, monday_of }
+import ./bar { Bar }
+import ./chart_columns { lay_out, scale_for, starts_month }
+import ./words { week_name }
+
+pub view Chart(piles: [Pile], front: Week?, chosen: Week, on.choose: Week) {
+  live columns = lay_out(piles)
+  live scale = scale_for(piles)
+
+  <div class="chart" role="radiogroup" aria-label="Filing weeks">
+    for i, column in @columns key i {
+      match column {
+        :gap(weeks) => <p class="gap">"{weeks} empty weeks"</p>
+        :pile(pile) => <label
+          class="week"
+          class.front={pile.week == front}
+          data-tip={describe(pile)}
+        >
+          <input
+            type="radio"
+            name="week"
+            aria-label={describe(pile)}
+            data-never-store=""
+            checked={pile.week == chosen}
+            on.change={on.choose(pile.week)}
+          />
+          if pile.week == front { <span class="flag"><Icon name={icons.flag}/>"Front"</span> }
+          <span class="plot">
+            if pile.total() > 0 { <span class="total">{pile.total()}</span> }
+            <Bar pile={pile} front={front} scale={@scale}/>
+          </span>
+          <AxisLabel week={pile.week} names_month={starts_month(@columns, i)}/>
+        </label>
+      }
+    }
+  </div>
+}
+
+view AxisLabel(week: Week, names_month: Bool) {
+  live monday = monday_of(week)
+
+  <span class="axis">
+    <span class="day">{@monday.day}</span>
+    if names_month {
+      <b>{locale.month_name(@monday.month, short: true)}</b>
+      <span>{@monday.year}</span>
+    }
+  </span>
+}
+
+// Says in words what one bar shows, and why its week is or isn't reached.
+pub view WeekSummary(pile: Pile) {
+  <div class="week-summary" role="status">
+    <p><strong>{describe(pile)}</strong></p>
+    <p class="muted">{verdict(pile)}</p>
+  </div>
+}
+
+fn describe(pile: Pile) -> Text {
+  "{week_name(pile.week)}: {pile.decided} decided, {pile.waiting} waiting, {pile.silent} silent"
+}
+
+fn verdict(pile: Pile) -> Text {
+  if pile.counted() < fewest_counted {
+    return "Too few to tell. A week needs {fewest_counted} counted cases, and this has {pile.counted()}."
+  }
+
+  share = "{pile.decided} of {pile.counted()} counted cases decided"
+  if pile.is_reached() {
+    "Reached, with {share}."
+  } else {
+    "Not reached, with {share}. It takes over half."
+  }
+}

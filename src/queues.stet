@@ -1,0 +1,29 @@
+// What everyone's cases add up to, for each permit.
+import server/backend { Now }
+import ../share/piles { Pile, front_of, sort_into_piles }
+import ../share/standing { seems_skipped }
+import ../share/weeks { Week }
+import ./permits { ListedPermit }
+import ./state { State }
+
+pub data Queue { permit: ListedPermit, piles: List<Pile>, front: Week?, skipped_count: Int }
+
+pub fn queue_for(db: State, permit: ListedPermit, now: Moment) -> Queue {
+  cases = db.timelines(permit.id)
+  by_week = sort_into_piles(cases, now)
+  front = front_of(by_week)
+  Queue {
+    permit,
+    piles: by_week,
+    front,
+    skipped_count: cases.count(case => seems_skipped(case, front, now)),
+  }
+}
+
+export query overview(db: State, now: Now) -> List<Queue> by anyone {
+  permits.all(db).map(permit => queue_for(db, permit, now))
+}
+
+export query one(db: State, now: Now, permit_id: Text) -> Queue by anyone {
+  queue_for(db, permits.find(db, permit_id), now)
+}

@@ -1,0 +1,91 @@
+import test_tabs { css, open_tab }
+import server/scenarios { becomes_true }
+import ./account { joined }
+import ./cases { file }
+import ./main { play }
+import ./permits { listed }
+import ./town { Town }
+
+with scenarios, test_tabs
+
+test "a visitor sees each week's bar, the front and the totals" {
+  play(() => {
+    town = Town()
+    _ = file(town.ann, listed("Study"), "2026-11-23")
+    tab = open_tab(town.queue_page())
+    expect tab.texts(css(".stats dt + dd")) == ["Week of Nov 23, 2026", "6", "2"]
+    expect tab.is_visible("Besides 8 decided and 2 silent")
+    expect tab.texts(css(".chart .day, .chart .gap"))
+      == ["2", "9", "16", "23", "30", "5 empty weeks", "11"]
+    expect tab.texts(css(".axis b")) == ["Nov", "Jan"]
+    expect tab.texts(css(".chart .total")) == ["4", "3", "4", "4", "1"]
+    expect tab.texts(css(".week:has(.flag) .day")) == ["23"]
+  })
+}
+
+test "each part of a bar is as high as its count" {
+  play(() => {
+    tab = open_tab(Town().queue_page())
+    parts = [
+      (1, "decided", 3), (1, "skipped", 1), (2, "decided", 1), (2, "skipped", 1), (2, "silent", 1),
+      (4, "decided", 2), (4, "waiting", 1), (4, "silent", 1), (5, "decided", 2), (5, "waiting", 2),
+      (7, "waiting", 1),
+    ]
+
+    expect tab.count(css(".chart .part")) == parts.size
+    one_case = tab.bounding_box(css(".week:last-child .part")).height
+    for (column, kind, count) in parts {
+      height = tab.bounding_box(css(".week:nth-child({column}) .{kind}")).height
+      expect (height / one_case).round() == F64(count)
+    }
+  })
+}
+
+test "choosing a week says why it is or isn't reached" {
+  play(() => {
+    tab = open_tab(Town().queue_page())
+    expect tab.is_visible("Reached, with 2 of 3 counted cases decided.")
+    weeks = [
+      (
+        "Week of Nov 9, 2026: 1 decided, 1 waiting, 1 silent",
+        "Too few to tell. A week needs 3 counted cases, and this has 2.",
+      ),
+      (
+        "Week of Nov 16, 2026: 0 decided, 0 waiting, 0 silent",
+        "Too few to tell. A week needs 3 counted cases, and this has 0.",
+      ),
+      (
+        "Week of Nov 30, 2026: 2 decided, 2 waiting, 0 silent",
+        "Not reached, with 2 of 4 counted cases decided. It takes over half.",
+      ),
+      (
+        "Week of Nov 2, 2026: 3 decided, 1 waiting, 0 silent",
+        "Reached, with 3 of 4 counted cases decided.",
+      ),
+    ]
+
+    for (label, verdict) in weeks {
+      tab.click(label)
+      expect tab.texts(css(".week-summary p")) == [label, verdict]
+    }
+  })
+}
+
+test "an open page sees the front appear with a week's third case" {
+  play(() => {
+    work = listed("Work")
+    tab = open_tab("/queues/{work}")
+    expect tab.has_text(css("main"), "Nobody has added a case yet.")
+    for name in ["ann", "bo"] { _ = file(joined(name), work, "2027-01-06", "2027-02-20") }
+    expect becomes_true(5s, () => tab.texts(css(".total")) == ["2"])
+    expect tab.is_visible("No week yet") and tab.count(css(".flag")) == 0
+    _ = file(joined("cy"), work, "2027-01-10")
+    expect becomes_true(5s, () => tab.is_visible("Week of Jan 4, 2027"))
+  })
+}
+
+test "a link to a permit that has gone says so" {
+  play(() => {
+    expect open_tab("/queues/gone").is_visible("That permit is no longer listed.")
+  })
+}

@@ -1,0 +1,42 @@
+// A small queue that several files of scenes share. Its answers were worked out by hand.
+//
+//   Week of   Decided  Waiting  Silent
+//   Nov 2        3        1       0     reached, and Di seems skipped
+//   Nov 9        1        1       1     only two are counted, and Bo seems skipped
+//   Nov 23       2        1       1     the front, but only because Di is left out
+//   Nov 30       2        2       0     half isn't over half
+//   Jan 11       0        1       0
+//
+// It's Wednesday, March 31, 2027 by the time that it has been built.
+import server/scenarios { TestClient, wait }
+import ./account { joined, signed_in }
+import ./cases { file }
+import ./permits { listed }
+
+pub data Town { work: Text, ann: TestClient, bo: TestClient, cy: TestClient, di: TestClient }
+
+pub fn Town.new() -> Town {
+  work = listed("Work")
+  _ = file(joined("cy"), work, "2026-11-11")
+  _ = file(joined("di"), work, "2026-11-26")
+  wait(24h * 30)
+
+  (ann, bo, cy, di) = (joined("ann"), joined("bo"), signed_in("cy"), signed_in("di"))
+  _ = file(ann, work, "2027-01-12")
+  _ = file(ann, work, "2026-11-02", "2027-01-11")
+  _ = file(ann, work, "2026-11-09", "2027-02-22")
+  _ = file(ann, work, "2026-11-23", "2027-03-15")
+  _ = file(ann, work, "2026-11-30", "2027-03-29")
+  _ = file(bo, work, "2026-11-04", "2027-02-10")
+  _ = file(bo, work, "2026-11-15")
+  _ = file(bo, work, "2026-11-24", "2027-03-18")
+  _ = file(bo, work, "2026-12-01", "2027-03-30")
+  _ = file(cy, work, "2026-11-08", "2027-02-17")
+  _ = file(cy, work, "2026-11-29")
+  _ = file(cy, work, "2026-12-02")
+  _ = file(di, work, "2026-11-03")
+  _ = file(di, work, "2026-12-06")
+  Town { work, ann, bo, cy, di }
+}
+
+pub fn Town.queue_page(self) -> Text { "/queues/{@work}" }
