@@ -1,13 +1,13 @@
 import calls { Edit }
 import server/access_test { Customer }
-import server/scenarios { anonymous }
+import server/scenarios { TestClient, anonymous }
 import server/two_worlds
 import ../share/weeks { day }
 import ./account { joined, signed_in }
-import ./cases { file }
+import ./cases { CaseDetails, dates, file }
 import ./main { play }
 import ./people { invited }
-import ./permits { PermitDetails, first_permit, listed }
+import ./permits { PermitDetails, listed }
 
 // This fails if a user can see or change what's another's, or use what's only for staff. It finds
 // each export by itself. If the app is meant to share
@@ -17,7 +17,7 @@ test "each route keeps users apart" with scenarios {
   access_test.run(play, set_up_users, [
     :shared("/_calls/account/join"),
     :shared("/_calls/reset/*"),
-    :shared("/_calls/permits/list"),
+    :shared("/_calls/permits/list /_calls/permits/one"),
     :shared("/_calls/queues/*"),
     :shared_input("POST /_calls/cases/add", "permit_id"),
   ])
@@ -52,17 +52,28 @@ fn set_up_users(name: Str) -> Customer {
   expect signed_out.post("/_calls/sign_out", "").status() == 204
   ((clerk, _), (leaver, leaver_id)) =
     (invited("clerk-{name}", :moderator), invited("left-{name}", :moderator))
-  permit_id = listed("Permit of {name}")
-  permit = first_permit()
-  advised = PermitDetails { ..permit.details, advice: "Ask for {name}." }
-  _ = admin.send(Server.permits.update(permit.id, Edit.of(permit.details, advised)))
-  _ = file(user, permit_id, "2027-01-06")
-  user.send(Server.cases.record_decision(file(user, permit_id, "2026-12-01"), day("2027-02-01")))
+  add_cases(name, user, admin)
   Customer {
     people: [user],
     staff: [copy admin, copy clerk],
-    staff_only: ["/_calls/people/*", "/_calls/permits/* except /_calls/permits/list"],
+    staff_only: [
+      "/_calls/people/*",
+      "/_calls/permits/* except /_calls/permits/list /_calls/permits/one",
+    ],
     refused: [(signed_out, "/_calls/account/my_name"), (clerk, only_for_admins)],
     leavers: [(leaver, admin.new_call(Server.people.set_disabled(leaver_id, true)))],
   }
+}
+
+// The test takes any text with a user's name for their secret. So the name goes in their note, and
+// not in the permit, which is public.
+fn add_cases(name: Str, user: TestClient, admin: TestClient) {
+  permit_id = listed("Permit {admin.send(Server.permits.list()).size}")
+  details = admin.send(Server.permits.one(permit_id)).details
+  advised = PermitDetails { ..details, advice: "Call them." }
+  _ = admin.send(Server.permits.update(permit_id, Edit.of(details, advised)))
+
+  noted = CaseDetails { ..dates("2027-01-06"), note: "Receipt of {name}" }
+  _ = user.send(Server.cases.add(permit_id, noted))
+  user.send(Server.cases.record_decision(file(user, permit_id, "2026-12-01"), day("2027-02-01")))
 }

@@ -1,7 +1,7 @@
 // What an applicant does with a case of their own.
 import calls { Edit, Seen }
 import time { Date }
-import server/backend { Tx, User }
+import server/backend { Tx }
 import ../share/weeks { week_of }
 import ./permits
 import ./state { Case, Note, State, latest_today, max_cases_each }
@@ -16,10 +16,6 @@ const max_years_back = 10
 pub fn OwnCase.new(id: Str, case: Case) -> OwnCase {
   Case { filed, decided, note, .. } = case
   OwnCase { id, details: CaseDetails { filed, decided, note } }
-}
-
-export query mine(user: User, db: State) -> List<OwnCase> {
-  db.own_cases(user).map((id, case) => OwnCase(id, case))
 }
 
 export mutation add(edit db: State, edit tx: Tx, permit_id: Text, details: CaseDetails) -> Text {

@@ -3,6 +3,7 @@ import server/scenarios { TestClient, anonymous, wait }
 import ../share/weeks { day }
 import ./account { joined, signed_in }
 import ./main { play }
+import ./my_cases
 import ./permits { PermitDetails, first_permit, listed }
 
 with scenarios
@@ -16,7 +17,9 @@ pub fn file(applicant: TestClient, permit_id: Str, filed: Str, decided: Str? = n
   applicant.send(Server.cases.add(permit_id, dates(filed, decided)))
 }
 
-pub fn cases_of(applicant: TestClient) -> List<OwnCase> { applicant.send(Server.cases.mine()) }
+pub fn cases_of(applicant: TestClient) -> List<OwnCase> {
+  applicant.send(Server.my_cases.list()).map(mine => mine.case)
+}
 
 test "an applicant adds a case, records its decision, corrects it and deletes it" {
   play(() => {

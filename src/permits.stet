@@ -36,6 +36,8 @@ pub fn all(db: State) -> List<ListedPermit> {
 
 export query list(db: State) -> List<ListedPermit> by anyone { all(db) }
 
+export query one(db: State, id: Text) -> ListedPermit { find(db, id) }
+
 export query manage(_: Staff, db: State) -> List<PermitRow> {
   all(db).map(permit => PermitRow { permit, case_count: db.case_count(permit.id) })
 }

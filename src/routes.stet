@@ -4,6 +4,7 @@ import server/http
 import ./account
 import ./account_mail
 import ./cases
+import ./my_cases
 import ./people
 import ./permits
 import ./queues
@@ -21,6 +22,7 @@ pub fn config() -> http.Config {
 pub fn add(edit router: backend.Router) {
   account.add_routes(edit router)
   cases.add_routes(edit router)
+  my_cases.add_routes(edit router)
   people.add_routes(edit router)
   permits.add_routes(edit router)
   queues.add_routes(edit router)

@@ -4,7 +4,9 @@ import calls { CallError }
 import site
 import ./layout { NarrowLayout }
 import ./account_screen
+import ./add_case_screen
 import ./home_screen
+import ./my_cases_screen
 import ./people_screen
 import ./permits_screen
 import ./queue_screen

@@ -1,6 +1,6 @@
 .chart { display: flex; overflow-x: auto; padding: 0 1.25rem .25rem; scrollbar-width: thin; --sheet-gap: 2px }
 
-.week { position: relative; flex: 1 0 1.875rem; display: flex; flex-direction: column; align-items: stretch; gap: 0; padding-top: 4.75rem; border-radius: 6px; font-weight: 400 }
+.week { position: relative; flex: 1 0 2.25rem; min-width: 0; display: flex; flex-direction: column; align-items: stretch; gap: 0; padding-top: 4.75rem; border-radius: 6px; font-weight: 400 }
 .week:hover { background: var(--muted) }
 .week:has(:checked) { background: var(--selected) }
 .week:has(:focus-visible) { outline: 2px solid var(--ring); outline-offset: -2px }
@@ -12,6 +12,8 @@
 .axis b { font-size: .75rem; color: var(--foreground) }
 
 .flag { position: absolute; top: .25rem; left: 50%; z-index: 1; translate: -50%; display: flex; align-items: center; gap: .25rem; padding: .125rem .5rem; border-radius: 1rem; background: var(--foreground); color: var(--background); font-size: .75rem; font-weight: 600; white-space: nowrap; pointer-events: none }
+
+.you { padding: 0 .3125rem; border: 2px solid var(--foreground); border-radius: 1rem; background: var(--card); font-size: .75rem; font-weight: 700; white-space: nowrap }
 
 /* The flag's pole fills whatever room is left above the bar. */
 .front .plot::before { content: ""; flex: 1; margin-top: -3.25rem; border-left: 2px solid var(--foreground) }

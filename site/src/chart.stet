@@ -8,7 +8,7 @@ import ./bar { Bar }
 import ./chart_columns { lay_out, scale_for, starts_month }
 import ./words { week_name }
 
-pub view Chart(piles: [Pile], front: Week?, chosen: Week, on.choose: Week) {
+pub view Chart(piles: [Pile], front: Week?, my_weeks: [Week], chosen: Week, on.choose: Week) {
   live columns = lay_out(piles)
   live scale = scale_for(piles)
 
@@ -31,6 +31,7 @@ pub view Chart(piles: [Pile], front: Week?, chosen: Week, on.choose: Week) {
           />
           if pile.week == front { <span class="flag"><Icon name={icons.flag}/>"Front"</span> }
           <span class="plot">
+            if my_weeks.has(pile.week) { <span class="you">"You"</span> }
             if pile.total() > 0 { <span class="total">{pile.total()}</span> }
             <Bar pile={pile} front={front} scale={@scale}/>
           </span>

@@ -62,6 +62,9 @@ view Navigation(me: Profile) {
     <a href="/" aria-current={if @section == "queues" { "page" }}>
       <Icon name={icons.chart_column_stacked}/>"Queues"
     </a>
+    <a href="/cases" aria-current={if @section == "cases" { "page" }}>
+      <Icon name={icons.file_clock}/>"My cases"
+    </a>
     if me.is_moderator {
       <a href="/permits" aria-current={if @section == "permits" { "page" }}>
         <Icon name={icons.stamp}/>"Permits"

@@ -1,0 +1,16 @@
+.case { display: grid; grid-template-columns: minmax(0, 2fr) minmax(0, 3fr); gap: 1rem 2rem; border-inline-start: 5px solid var(--edge) }
+.case p { margin: 0; overflow-wrap: anywhere }
+.decided { --edge: var(--decided) }
+.waiting { --edge: var(--waiting) }
+.silent { --edge: var(--silent) }
+.skipped { --edge: var(--skipped) }
+
+.about, .standing { display: grid; gap: .25rem; align-content: start }
+.about p, .standing p { color: var(--muted-foreground) }
+.note { display: flex; align-items: center; gap: .375rem }
+.standing strong { font: 700 1.625rem/1.15 var(--font-heading) }
+.advice { grid-column: 1 / -1; padding: .75rem 1rem; border-radius: var(--radius); background: var(--destructive-soft); white-space: pre-line }
+
+@media (width < 44rem) {
+  .case { grid-template-columns: minmax(0, 1fr) }
+}

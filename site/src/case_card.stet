@@ -1,0 +1,63 @@
+// One of the applicant's own cases, and where it stands.
+import icons { Icon }
+import locale
+import time
+import ../../share/standing { Standing }
+import ../../src/my_cases { MyCase }
+import ./clock
+import ./words { days_text, weeks_text }
+
+// `children` is the card's heading.
+pub view CaseCard(mine: MyCase, children: view()) {
+  live details = mine.case.details
+  live waited =
+    days_text(max(0, time.days_between(@details.filed, @details.decided else clock.today)))
+
+  <article class="card case {mine.status.name}" class.skipped={mine.seems_skipped}>
+    <div class="about">
+      children()
+      <p class="dates">
+        "Filed {locale.date(@details.filed)}" if @details.decided is none { " · {@waited} so far" }
+      </p>
+      if not @details.note.is_blank() {
+        <p class="note"><Icon name={icons.lock}/>{@details.note}</p>
+      }
+    </div>
+    <div class="standing">
+      if @details.decided is some(decided) {
+        <strong>"Decided after {@waited}"</strong>
+        <p>"You heard back on {locale.date(decided)}. Your dates help everyone behind you."</p>
+      } else {
+        <strong>{headline(mine.standing)}</strong>
+        <p>{explanation(mine)}</p>
+      }
+    </div>
+    if mine.seems_skipped and not mine.permit.details.advice.is_blank() {
+      <p class="advice"><b>"What you can do: "</b>{mine.permit.details.advice}</p>
+    }
+  </article>
+}
+
+fn headline(standing: Standing) -> Text {
+  match standing {
+    :no_front => "No front yet"
+    :ahead(weeks) => "{weeks_text(weeks)} ahead of the front"
+    :at_front => "At the front"
+    :behind(weeks) => "{weeks_text(weeks)} behind the front"
+  }
+}
+
+fn explanation(mine: MyCase) -> Text {
+  if mine.status is :silent {
+    return "Your case has gone silent, so it isn't counted. Say whether you're still waiting."
+  }
+
+  match mine.standing {
+    :no_front =>
+      "No week is mostly decided yet. The more people add their dates, the sooner one will be."
+    :ahead(_) =>
+      "The office has moved on to people who filed after you, so you seem to have been skipped."
+    :at_front => "The office has reached your week's pile. You could be next."
+    :behind(_) => "The office hasn't reached your week's pile yet."
+  }
+}

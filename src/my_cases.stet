@@ -1,0 +1,48 @@
+// Where each of the caller's own cases stands.
+import server/backend { Now, User }
+import ../share/standing { Standing, seems_skipped, standing_of }
+import ../share/timeline { Status }
+import ./cases { OwnCase }
+import ./permits { ListedPermit }
+import ./queues { Queue, queue_for }
+import ./state { Case, State }
+
+pub data MyCase {
+  case: OwnCase,
+  permit: ListedPermit,
+  confirmed_at: Moment,
+  status: Status,
+  standing: Standing,
+  seems_skipped: Bool,
+}
+
+// Undecided cases come first, and then the earliest filed.
+export query list(user: User, db: State, now: Now) -> List<MyCase> {
+  place_all(db, db.own_cases(user), now)
+}
+
+// A visitor has none.
+export query in_queue(user: User?, db: State, now: Now, permit_id: Text) -> List<MyCase> by anyone {
+  var own = db.own_cases(user else return [])
+  own.retain((_, case) => case.permit_id == permit_id)
+  place_all(db, own, now)
+}
+
+fn place_all(db: State, own: Map<Text, Case>, now: Moment) -> List<MyCase> {
+  placed = own.map(
+    (id, case) => place(id, case, queue_for(db, permits.find(db, case.permit_id), now), now)
+  )
+  placed.sorted_by(it => (it.status is :decided, it.case.details.filed))
+}
+
+fn place(id: Str, case: Case, queue: Queue, now: Moment) -> MyCase {
+  dates = case.timeline()
+  MyCase {
+    case: OwnCase(id, case),
+    permit: queue.permit,
+    confirmed_at: case.confirmed_at,
+    status: dates.status(now),
+    standing: standing_of(dates.week(), queue.front),
+    seems_skipped: seems_skipped(dates, queue.front, now),
+  }
+}

@@ -1,0 +1,69 @@
+import test_tabs { css, open_tab }
+import server/scenarios
+import ./account { join_by_form, joined }
+import ./main { play }
+import ./permits { listed }
+import ./town { Town }
+
+with scenarios, test_tabs
+
+test "a visitor joins on the way to adding a case, and is told where they stand" {
+  play(() => {
+    tab = open_tab(Town().queue_page())
+    tab.click("Add my case")
+    join_by_form(tab, "eve")
+    tab.type("Day you filed", "2026-12-20")
+    tab.type("Private note", "Receipt 17")
+    tab.click("See where I stand")
+    expect tab.texts(css(".case strong")) == ["3 weeks behind the front"]
+    expect tab.texts(css(".about p")) == ["Filed Dec 20, 2026 · 101 days so far", "Receipt 17"]
+    expect tab.texts(css(".week:has(.you) .day")) == ["14"]
+  })
+}
+
+test "each applicant is told how far ahead of the front they are, or behind it" {
+  play(() => {
+    town = Town()
+    cy = town.cy.open_tab("/cases")
+    expect cy.texts(css(".case strong")) == [
+      "2 weeks ahead of the front",
+      "At the front",
+      "1 week behind the front",
+      "Decided after 101 days",
+    ]
+
+    // Cy's early case is silent, so only Di is told to chase theirs.
+    expect cy.count(css(".advice")) == 0 and cy.count(css(".case.silent")) == 1
+    di = town.di.open_tab("/cases")
+    expect di.texts(css(".case.skipped strong")) == ["3 weeks ahead of the front"]
+    expect di.texts(css(".advice")) == ["What you can do: Write to room 4."]
+  })
+}
+
+test "a case is measured against its own permit's front, and shown in that queue alone" {
+  play(() => {
+    (town, _) = (Town(), listed("Study"))
+    tab = town.ann.open_tab("/cases")
+    tab.click("Add a case")
+    tab.click("Study, Town hall")
+    tab.type("Day you filed", "2027-01-13")
+    tab.click("See where I stand")
+    expect tab.texts(css(".case strong")) == ["No front yet"]
+    tab.click("My cases")
+    expect tab.texts(css(".case.waiting strong")) == ["7 weeks behind the front", "No front yet"]
+  })
+}
+
+test "a mistake is explained, and what was typed stays" {
+  play(() => {
+    tab = joined("ann").open_tab("/queues/{listed("Work")}/add")
+    tab.type("Day you filed", "2027-01-06")
+    tab.type("Day you heard back", "2027-01-05")
+    tab.click("See where I stand")
+    expect tab.is_visible("You can't have heard back before you filed.")
+    expect tab.value("Day you filed") == "2027-01-06"
+    tab.click("Cancel")
+    tab.click("My cases")
+    expect tab.has_text(css("main"), "You have no cases yet.")
+  })
+}
