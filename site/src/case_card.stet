@@ -4,6 +4,7 @@ import locale
 import time
 import ../../share/standing { Standing }
 import ../../src/my_cases { MyCase }
+import ./case_actions { CaseActions }
 import ./clock
 import ./words { days_text, weeks_text }
 
@@ -35,6 +36,7 @@ pub view CaseCard(mine: MyCase, children: view()) {
     if mine.seems_skipped and not mine.permit.details.advice.is_blank() {
       <p class="advice"><b>"What you can do: "</b>{mine.permit.details.advice}</p>
     }
+    <div class="row actions"><CaseActions mine={mine}/></div>
   </article>
 }
 

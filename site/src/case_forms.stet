@@ -1,6 +1,7 @@
 // The forms for a case's dates.
 import editing { Draft }
-import ../../src/cases { CaseDetails }
+import widgets/dialog
+import ../../src/cases { CaseDetails, OwnCase }
 import ./clock
 import ./layout { Field }
 
@@ -26,4 +27,52 @@ pub view CaseFields(edit draft: Draft<CaseDetails>) {
     value={edit @draft.note}
     data-never-store=""
   />
+}
+
+pub view CaseEditor(case: OwnCase, on.close) {
+  var draft = Draft.of(case.details)
+
+  <dialog.Dialog aria-label="Edit your case" on.close={on.close()}>
+    <form
+      edits={edit @draft}
+      key={case.id}
+      on.submit={
+        await Server.cases.correct(case.id, form)
+        await on.close()
+      }
+    >
+      <h2>"Edit your case"</h2>
+      <CaseFields draft={edit @draft}/>
+      <footer>
+        <button type="button" on.click={on.close()}>"Cancel"</button>
+        <button class="primary">"Save"</button>
+      </footer>
+    </form>
+  </dialog.Dialog>
+}
+
+pub view DecisionDialog(case: OwnCase, on.close) {
+  <dialog.Dialog aria-label="The wait is over" on.close={on.close()}>
+    <form
+      on.submit={
+        await Server.cases.record_decision(case.id, form)
+        await on.close()
+      }
+    >
+      <h2>"The wait is over"</h2>
+      <Field
+        label="Day you heard back"
+        hint="We only ask when, and not what they said."
+        name="decided"
+        type="date"
+        max={clock.today}
+        value={clock.today}
+        required
+      />
+      <footer>
+        <button type="button" on.click={on.close()}>"Cancel"</button>
+        <button class="primary">"Record it"</button>
+      </footer>
+    </form>
+  </dialog.Dialog>
 }

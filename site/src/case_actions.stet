@@ -1,0 +1,69 @@
+// What an applicant can do with a case, and how long it goes on counting.
+import calls
+import icons { Icon }
+import locale
+import widgets/dialog
+import widgets/menus
+import widgets/toasts
+import ../../share/timeline { silent_after }
+import ../../src/cases { OwnCase }
+import ../../src/my_cases { MyCase }
+import ./case_forms { CaseEditor, DecisionDialog }
+
+pub view CaseActions(mine: MyCase) {
+  var is_deciding = false
+
+  if mine.status is not :decided {
+    <button
+      class.primary={mine.status is :silent}
+      on.click={
+        await Server.cases.confirm(mine.case.id)
+        toasts.show("Thank you. Your case counts for another thirty days.", kind: :success)
+      }
+    >
+      <Icon name={icons.hourglass}/>"I'm still waiting"
+    </button>
+    <button on.click={@is_deciding = true}><Icon name={icons.mail_check}/>"I've heard back"</button>
+    <small class="muted freshness">{freshness(mine)}</small>
+  }
+  <CaseMenu case={mine.case}/>
+  if @is_deciding {
+    <DecisionDialog case={mine.case} on.close={@is_deciding = false}/>
+  }
+}
+
+fn freshness(mine: MyCase) -> Text {
+  confirmed = locale.moment_date(mine.confirmed_at)
+  lapses = locale.moment_date(mine.confirmed_at + silent_after, :month_and_day)
+  if mine.status is :silent {
+    "Confirmed {confirmed}. Silent since {lapses}."
+  } else {
+    "Confirmed {confirmed}. Goes silent on {lapses}."
+  }
+}
+
+view CaseMenu(case: OwnCase) {
+  live decision = calls.deciding_on(case)
+  var is_editing = false
+
+  action delete() {
+    skip if running
+
+    detail = "Its dates will leave the chart for good. Decided cases are what show others how far the office has got."
+    if await dialog.confirm(
+      "Delete this case?",
+      detail,
+      accept: "Delete it",
+      is_destructive: true,
+    ) {
+      await Server.cases.delete(@decision.seen)
+    }
+  }
+
+  <menus.Menu class="ghost icon end" aria-label="More">
+    view label() { <Icon name={icons.ellipsis}/> }
+    <menus.MenuItem on.click={@is_editing = true}>"Edit"</menus.MenuItem>
+    <menus.MenuItem on.click={delete()}>"Delete"</menus.MenuItem>
+  </menus.Menu>
+  if @is_editing { <CaseEditor case={case} on.close={@is_editing = false}/> }
+}
