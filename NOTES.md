@@ -38,3 +38,5 @@ The brief is silent on these. Each says what the app does until the owner decide
 - The app records that a decision came, and never what it was.
 - An office can't have two permits of the same name, whatever their capitals.
 - The cases of a closed permit can still be updated.
+- "Next in line" lists the ten earliest filed of the waiting cases that don't seem skipped. "Latest decisions" lists ten too.
+- More than three empty weeks in a row are folded into one gap in the chart.

@@ -12,6 +12,14 @@ pub fn State.case_count(self, permit_id: Str) -> Int { @cases.count_by(it => it.
 
 // ## What only the applicant may know
 
+// Gives every timeline, and whether it's the user's own.
+pub fn State.timelines_seen_by(self, user: User, permit_id: Str) -> List<(Timeline, Bool)> {
+  @cases
+    .all_with_key(it => it.permit, permit_id)
+    .values()
+    .map(case => (case.timeline(), case.applicant_id == user.id))
+}
+
 // The cases are by id, oldest first.
 pub fn State.own_cases(self, user: User) -> Map<Text, Case> {
   claim every _, case in result { case.applicant_id == user.id }

@@ -51,7 +51,7 @@ view PermitsScreen() at "/permits" in Shell {
       }
     }
   </data_table.Table>
-  if @table.page_count > 1 { <data_table.Footer table={@table}/> }
+  if @rows.size > data_table.Query {}.page_size { <data_table.Footer table={@table}/> }
 
   if @is_adding {
     <NewPermitDialog

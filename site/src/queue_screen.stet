@@ -2,21 +2,24 @@
 import icons { Icon }
 import ../../share/piles { Pile }
 import ../../share/weeks { Week, week_of }
+import ../../src/account
+import ../../src/case_lists { CaseList }
 import ../../src/my_cases
 import ../../src/queues { Queue }
 import ./bar { Legend }
 import ./case_card { CaseCard }
+import ./case_table { CaseTabs }
 import ./chart { Chart, WeekSummary }
 import ./layout { Shell }
+import ./sign_in { SignInButton }
 import ./words { week_name }
 
 view QueueScreen(id: Text) at "/queues/{id}" in Shell {
   live queue = await Server.queues.one(id)
+  live me = await Server.account.me()
   live own = await Server.my_cases.in_queue(id)
   live my_weeks = @own.map(mine => week_of(mine.case.details.filed))
   live permit = @queue.permit.details
-  var picked: Week? = none
-  live chosen = [@picked, @queue.front, @queue.piles.last()?.week].filter_map(week => week).first()
 
   <title>"{@permit.name}, {@permit.office}"</title>
   <header>
@@ -31,23 +34,54 @@ view QueueScreen(id: Text) at "/queues/{id}" in Shell {
     }
   </header>
   for mine in @own key mine.case.id { <CaseCard mine={mine}><h2>"Your case"</h2></CaseCard> }
-  if @chosen is some(week) {
+  if @queue.piles.last() is some(newest) {
     <Figures queue={@queue}/>
-    <div class="card stack">
-      <div class="row spread"><h2>"Cases by filing week"</h2><Legend/></div>
-      <Chart
-        piles={@queue.piles}
-        front={@queue.front}
-        my_weeks={@my_weeks}
-        chosen={week}
-        on.choose={@picked = value}
-      />
-      <WeekSummary pile={@queue.piles.first_where(it => it.week == week) else Pile { week }}/>
-    </div>
+    <Weeks
+      queue={@queue}
+      my_weeks={@my_weeks}
+      usual_week={@queue.front else newest.week}
+      is_signed_in={@me is not none}
+    />
   } else {
     <p class="empty">
       "Nobody has added a case yet. Three people who filed in the same week are enough to begin."
     </p>
+  }
+}
+
+// The chart, and the lists that go with it. It shows `usual_week` until someone picks another.
+view Weeks(queue: Queue, my_weeks: [Week], usual_week: Week, is_signed_in: Bool) {
+  var picked: Week? = none
+  var shown = CaseList.next_in_line
+  live week = @picked else usual_week
+
+  fn show(list: CaseList) {
+    @shown = list
+    if list is :filed_in(chosen) { @picked = chosen }
+  }
+
+  <div class="card stack">
+    <div class="row spread"><h2>"Cases by filing week"</h2><Legend/></div>
+    <Chart
+      piles={queue.piles}
+      front={queue.front}
+      my_weeks={my_weeks}
+      chosen={@week}
+      on.choose={show(:filed_in(value))}
+    />
+    <WeekSummary pile={queue.piles.first_where(it => it.week == @week) else Pile { week: @week }}/>
+  </div>
+  if is_signed_in {
+    <div class="card stack">
+      <CaseTabs permit_id={queue.permit.id} week={@week} shown={@shown} on.select={show(value)}/>
+    </div>
+  } else {
+    <div class="card row spread">
+      <p>
+        "Applicants can see each case's dates: who is next, and who seems to have been skipped."
+      </p>
+      <SignInButton label="Sign in to see them"/>
+    </div>
   }
 }
 

@@ -1,0 +1,67 @@
+import test_tabs { BrowserTab, css, open_tab, role }
+import server/scenarios { anonymous }
+import ./main { play }
+import ./town { Town }
+
+fn rows(tab: BrowserTab) -> List<Text> {
+  cells = tab.texts(css("tbody tr > *"))
+  List.filled_by(cells.size / 4, row => cells[4 * row..4 * row + 4].join(" | "))
+}
+
+test "each list has the right cases, in order, and marks the viewer's own"
+    with scenarios, test_tabs {
+  play(() => {
+    town = Town()
+    tab = town.bo.open_tab(town.queue_page())
+    expect rows(tab) == [
+      "Nov 29, 2026 | Waiting | Confirmed Mar 31, 2027 | 122",
+      "Dec 2, 2026 | Waiting | Confirmed Mar 31, 2027 | 119",
+      "Dec 6, 2026 | Waiting | Confirmed Mar 31, 2027 | 115",
+      "Jan 12, 2027 | Waiting | Confirmed Mar 31, 2027 | 78",
+    ]
+
+    tab.click(role(:tab, "Seem skipped"))
+    expect rows(tab) == [
+      "Nov 3, 2026 | Seems skipped | Confirmed Mar 31, 2027 | 148",
+      "Nov 15, 2026 You | Seems skipped | Confirmed Mar 31, 2027 | 136",
+    ]
+
+    tab.click(role(:tab, "Latest decisions"))
+    expect rows(tab)[0] == "Dec 1, 2026 You | Decided | Heard back Mar 30, 2027 | 119"
+    expect tab.texts(css("tbody tr > :last-child")).join(" ") == "119 119 114 112 105 101 98 70"
+
+    tab.click("Week of Nov 9, 2026: 1 decided, 1 waiting, 1 silent")
+    expect rows(tab) == [
+      "Nov 9, 2026 | Decided | Heard back Feb 22, 2027 | 105",
+      "Nov 11, 2026 | Silent | Confirmed Mar 1, 2027 | 140",
+      "Nov 15, 2026 You | Seems skipped | Confirmed Mar 31, 2027 | 136",
+    ]
+  })
+}
+
+test "a visitor has to sign in to see single cases" with scenarios, test_tabs {
+  play(() => {
+    town = Town()
+    tab = open_tab(town.queue_page())
+    expect tab.is_visible("Sign in to see them") and rows(tab).is_empty()
+    expect anonymous().send(Server.case_lists.list(town.work, :skipped)) fails e
+      and e.kind is :signed_out
+  })
+}
+
+test "the short lists stop at ten, but everyone who seems skipped is listed" {
+  days = List.filled_by(12, n => Date.from_day_number(n))
+  waiting = days.map(day => NamelessCase {
+    filed: day,
+    last_news: day,
+    status: :waiting,
+    seems_skipped: false,
+    is_mine: false,
+  })
+
+  decided = waiting.map(case => NamelessCase { ..case, status: :decided })
+  skipped = waiting.map(case => NamelessCase { ..case, seems_skipped: true })
+  expect pick(:next_in_line, waiting) == waiting[..10]
+  expect pick(:latest_decisions, decided) == decided[2..].reversed()
+  expect pick(:skipped, skipped) == skipped
+}
