@@ -40,3 +40,4 @@ The brief is silent on these. Each says what the app does until the owner decide
 - The cases of a closed permit can still be updated.
 - "Next in line" lists the ten earliest filed of the waiting cases that don't seem skipped. "Latest decisions" lists ten too.
 - More than three empty weeks in a row are folded into one gap in the chart.
+- The typical wait is the median of the last 60 days' decisions, or the shorter of the middle two, and needs three. It gives an applicant a likely day, unless that day or the front has passed them.

@@ -1,4 +1,5 @@
 // Where each of the caller's own cases stands.
+import time { Date }
 import server/backend { Now, User }
 import ../share/standing { Standing, seems_skipped, standing_of }
 import ../share/timeline { Status }
@@ -14,6 +15,7 @@ pub data MyCase {
   status: Status,
   standing: Standing,
   seems_skipped: Bool,
+  likely_day: Date?,  // When the typical wait would end.
 }
 
 // Undecided cases come first, and then the earliest filed.
@@ -44,5 +46,10 @@ fn place(id: Str, case: Case, queue: Queue, now: Moment) -> MyCase {
     status: dates.status(now),
     standing: standing_of(dates.week(), queue.front),
     seems_skipped: seems_skipped(dates, queue.front, now),
+    likely_day: if queue.typical_wait is some(wait) {
+      case.filed.plus_days(wait.days)
+    } else {
+      none
+    },
   }
 }

@@ -1,12 +1,20 @@
 // What everyone's cases add up to, for each permit.
+import time
 import server/backend { Now }
 import ../share/piles { Pile, front_of, sort_into_piles }
 import ../share/standing { seems_skipped }
 import ../share/weeks { Week }
 import ./permits { ListedPermit }
 import ./state { State }
+import ./typical_wait { TypicalWait, typical_wait_of }
 
-pub data Queue { permit: ListedPermit, piles: List<Pile>, front: Week?, skipped_count: Int }
+pub data Queue {
+  permit: ListedPermit,
+  piles: List<Pile>,
+  front: Week?,
+  skipped_count: Int,
+  typical_wait: TypicalWait?,
+}
 
 pub fn queue_for(db: State, permit: ListedPermit, now: Moment) -> Queue {
   cases = db.timelines(permit.id)
@@ -17,6 +25,7 @@ pub fn queue_for(db: State, permit: ListedPermit, now: Moment) -> Queue {
     piles: by_week,
     front,
     skipped_count: cases.count(case => seems_skipped(case, front, now)),
+    typical_wait: typical_wait_of(cases, time.date(now)),
   }
 }
 

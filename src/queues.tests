@@ -13,7 +13,7 @@ test "a visitor sees each week's bar, the front and the totals" {
     town = Town()
     _ = file(town.ann, listed("Study"), "2026-11-23")
     tab = open_tab(town.queue_page())
-    expect tab.texts(css(".stats dt + dd")) == ["Week of Nov 23, 2026", "6", "2"]
+    expect tab.texts(css(".stats dt + dd")) == ["Week of Nov 23, 2026", "112 days", "6", "2"]
     expect tab.is_visible("Besides 8 decided and 2 silent")
     expect tab.texts(css(".chart .day, .chart .gap"))
       == ["2", "9", "16", "23", "30", "5 empty weeks", "11"]

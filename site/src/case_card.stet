@@ -31,6 +31,12 @@ pub view CaseCard(mine: MyCase, children: view()) {
       } else {
         <strong>{headline(mine.standing)}</strong>
         <p>{explanation(mine)}</p>
+        if mine.standing is not :ahead(_) and mine.likely_day is some(day) and day >= clock.today {
+          <p class="estimate">
+            "If yours takes as long as recent ones, you'd hear around "
+            <b>{locale.date(day)}</b> "."
+          </p>
+        }
       }
     </div>
     if mine.seems_skipped and not mine.permit.details.advice.is_blank() {

@@ -12,7 +12,7 @@ import ./case_table { CaseTabs }
 import ./chart { Chart, WeekSummary }
 import ./layout { Shell }
 import ./sign_in { SignInButton }
-import ./words { week_name }
+import ./words { days_text, week_name }
 
 view QueueScreen(id: Text) at "/queues/{id}" in Shell {
   live queue = await Server.queues.one(id)
@@ -95,6 +95,16 @@ view Figures(queue: Queue) {
       } else {
         <dd>"No week yet"</dd>
         <dd>"A week needs three counted cases, over half of them decided"</dd>
+      }
+    </div>
+    <div>
+      <dt>"Typical wait"</dt>
+      if queue.typical_wait is some(wait) {
+        <dd>{days_text(wait.days)}</dd>
+        <dd>"The median of {wait.decision_count} recent decisions"</dd>
+      } else {
+        <dd>"Unknown"</dd>
+        <dd>"Too few recent decisions"</dd>
       }
     </div>
     <div>

@@ -1,0 +1,43 @@
+import test_tabs { css }
+import server/scenarios
+import ./main { play }
+import ./town { Town }
+
+// Each decision is how many days it took, and how many days ago it came.
+fn typical(decisions: [(Int, Int)]) -> Int? {
+  cases = decisions.map(((took, ago)) => Timeline {
+    filed: Date.from_day_number(-ago - took),
+    decided: Date.from_day_number(-ago),
+    confirmed_at: Moment.epoch(),
+  })
+
+  typical_wait_of(cases, Date.from_day_number(0))?.days
+}
+
+test "it takes three decisions in the last sixty days" {
+  expect typical([]) is none
+  expect typical([(900, 0), (10, 5), (20, 60)]) == 20
+  expect typical([(900, 0), (10, 5), (20, 61)]) is none
+}
+
+test "no more than half of the waits are longer, and no more than half are shorter" (
+  waits: List<u8>,
+) {
+  days = typical(waits.map(took => (Int(took), 0)))
+  expect (days is none) == (waits.size < 3)
+  middle = days else return
+  expect 2 * waits.count(took => Int(took) > middle) <= waits.size
+  expect 2 * waits.count(took => Int(took) < middle) <= waits.size
+}
+
+test "an applicant behind the front is given a likely day, unless that has passed"
+    with scenarios, test_tabs {
+  play(() => {
+    town = Town()
+    ann = town.ann.open_tab(town.queue_page())
+    expect ann.is_visible("112 days") and ann.is_visible("The median of 7 recent decisions")
+    expect ann.texts(css(".estimate"))
+      == ["If yours takes as long as recent ones, you'd hear around May 4, 2027."]
+    expect town.cy.open_tab("/cases").count(css(".estimate")) == 0
+  })
+}
