@@ -25,7 +25,8 @@ fn list_by_form(tab: BrowserTab, office: Str, name: Str) {
 
 test "a new server has no permits" with test_tabs {
   play(() => {
-    expect open_tab("/").is_visible("No permits are listed yet.")
+    expect open_tab("/")
+      .is_visible("No permits are listed yet. A moderator adds them under Permits.")
   })
 }
 

@@ -1,5 +1,6 @@
 // What everyone's cases add up to, for each permit.
 import time
+import unicode
 import server/backend { Now }
 import ../share/piles { Pile, front_of, sort_into_piles }
 import ../share/standing { seems_skipped }
@@ -16,6 +17,8 @@ pub data Queue {
   typical_wait: TypicalWait?,
 }
 
+pub data Office { name: Text, queues: List<Queue> = [] }
+
 pub fn queue_for(db: State, permit: ListedPermit, now: Moment) -> Queue {
   cases = db.timelines(permit.id)
   by_week = sort_into_piles(cases, now)
@@ -29,8 +32,15 @@ pub fn queue_for(db: State, permit: ListedPermit, now: Moment) -> Queue {
   }
 }
 
-export query overview(db: State, now: Now) -> List<Queue> by anyone {
-  permits.all(db).map(permit => queue_for(db, permit, now))
+export query overview(db: State, now: Now) -> List<Office> by anyone {
+  var offices = Map<Text, Office>()
+  for permit in permits.all(db) {
+    name = permit.details.office
+    edit office = offices.get_or_insert(unicode.name_key(name), Office { name })
+    office.queues.push(queue_for(db, permit, now))
+  }
+
+  offices.values()
 }
 
 export query one(db: State, now: Now, permit_id: Text) -> Queue by anyone {

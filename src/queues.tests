@@ -89,3 +89,21 @@ test "a link to a permit that has gone says so" {
     expect open_tab("/queues/gone").is_visible("That permit is no longer listed.")
   })
 }
+
+test "the first screen has each office's queues in brief" {
+  play(() => {
+    town = Town()
+    _ = (listed("Mooring", office: "Harbor office"), listed("Zoning", office: "town hall"))
+    _ = file(town.ann, listed("Study"), "2027-03-01")
+    tab = open_tab("/")
+    expect tab.texts(css("h2")) == ["Harbor office", "Town hall", "How it works"]
+    expect tab.texts(css(".queue h3")) == ["Mooring", "Study", "Work", "Zoning"]
+    expect tab.texts(css(".queue strong"))[1..3] == ["No week yet", "Week of Nov 23, 2026"]
+    expect tab.texts(css(".totals"))[..3]
+      == ["No cases yet", "0 decided · 1 waiting", "8 decided · 6 waiting, of whom 2 seem skipped"]
+    expect tab.count(css(".sketch .bar")) == 6
+      and tab.count(css(".sketch > .front:nth-child(3)")) == 1
+    tab.click("Work")
+    expect tab.address() == town.queue_page()
+  })
+}
