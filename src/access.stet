@@ -45,8 +45,31 @@ pub fn State.own_case_in_week(self, tx: saved_state.Tx, permit_id: Str, week: We
   id
 }
 
+// Returns none unless a reminder is due. This says whose a case is, so a claim in main.stet keeps
+// it for the reminder's mail.
+pub fn State.applicant_to_remind(self, case_id: Str, now: Moment) -> Text? {
+  case = try @cases.get(case_id)
+  if (try case.reminder_time()) <= now { case.applicant_id } else { none }
+}
+
 // ## Changes, which `State.rules` allows only to the applicant
 
-pub fn State.put_case(edit self, id: Str, take case: Case) { @cases.put(id, case) }
-pub fn State.add_case(edit self, id: Str, take case: Case) { @cases.insert(id, case) }
-pub fn State.remove_case(edit self, id: Str) { @cases.remove(id) }
+pub fn State.add_case(edit self, id: Str, take case: Case) {
+  @schedule_reminder(id, case)
+  @cases.insert(id, case)
+}
+
+pub fn State.put_case(edit self, id: Str, take case: Case) {
+  // An edit that leaves the time alone mustn't bring back a reminder that has been sent.
+  if @cases.get(id)?.reminder_time() != case.reminder_time() { @schedule_reminder(id, case) }
+  @cases.put(id, case)
+}
+
+pub fn State.remove_case(edit self, id: Str) {
+  @reminders.remove(id)
+  @cases.remove(id)
+}
+
+fn State.schedule_reminder(edit self, id: Str, case: Case) {
+  if case.reminder_time() is some(at) { @reminders.put(id, at) } else { @reminders.remove(id) }
+}

@@ -6,7 +6,12 @@ import ../share/weeks { week_of }
 import ./permits
 import ./state { Case, Note, State, latest_today, max_cases_each }
 
-pub data CaseDetails { filed: Date, decided: Date? = none, note: Note = "" }
+pub data CaseDetails {
+  filed: Date,
+  decided: Date? = none,
+  note: Note = "",
+  wants_reminders: Bool = true,
+}
 
 pub data OwnCase { key id: Text, details: CaseDetails }
 
@@ -14,8 +19,8 @@ pub data OwnCase { key id: Text, details: CaseDetails }
 const max_years_back = 10
 
 pub fn OwnCase.new(id: Str, case: Case) -> OwnCase {
-  Case { filed, decided, note, .. } = case
-  OwnCase { id, details: CaseDetails { filed, decided, note } }
+  Case { filed, decided, note, wants_reminders, .. } = case
+  OwnCase { id, details: CaseDetails { filed, decided, note, wants_reminders } }
 }
 
 export mutation add(edit db: State, edit tx: Tx, permit_id: Text, details: CaseDetails) -> Text {
@@ -30,7 +35,7 @@ export mutation add(edit db: State, edit tx: Tx, permit_id: Text, details: CaseD
   id = tx.new_id()
   check_dates(details, tx.now)
   check_filing(db, tx, id, permit_id, details.filed)
-  CaseDetails { filed, decided, note } = details
+  CaseDetails { filed, decided, note, wants_reminders } = details
   db.add_case(id, Case {
     applicant_id: tx.user_id,
     permit_id,
@@ -38,6 +43,7 @@ export mutation add(edit db: State, edit tx: Tx, permit_id: Text, details: CaseD
     decided,
     confirmed_at: tx.now,
     note,
+    wants_reminders,
   })
 
   id
@@ -62,14 +68,14 @@ export mutation correct(
 ) -> CaseDetails {
   case = db.own_case(tx, id)
   details = change.over(OwnCase(id, case).details)
-  CaseDetails { filed, decided, note } = details
+  CaseDetails { filed, decided, note, wants_reminders } = details
   check_dates(details, tx.now)
   if filed != case.filed { check_filing(db, tx, id, case.permit_id, filed) }
 
   // To take a decision back is to say that you're still waiting.
   is_reopened = case.decided is not none and decided is none
   confirmed_at = if is_reopened { tx.now } else { case.confirmed_at }
-  db.put_case(id, Case { ..case, filed, decided, confirmed_at, note })
+  db.put_case(id, Case { ..case, filed, decided, confirmed_at, note, wants_reminders })
   details
 }
 

@@ -9,6 +9,7 @@ import ./my_cases
 import ./people
 import ./permits
 import ./queues
+import ./reminders
 import ./reset
 import ./state { database }
 
@@ -32,6 +33,7 @@ pub fn add(edit router: backend.Router) {
   backend.add_sign_out(edit router, database)
   router.background(() => account_mail.send_codes(database))
   router.background(() => account_mail.send_links(database))
+  reminders.add_jobs(edit router)
 }
 
 // Says who sent each request.

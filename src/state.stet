@@ -9,7 +9,7 @@ import server/backend { User }
 import server/members
 import server/saved_state
 import server/store
-import ../share/timeline { Timeline }
+import ../share/timeline { Timeline, silent_after }
 import ../share/weeks { Week, week_of }
 import ./roles { Role }
 
@@ -51,10 +51,16 @@ pub data Case {
   decided: Date?,
   confirmed_at: Moment,
   note: Note,
+  wants_reminders: Bool,
 } where (decided else filed) >= filed
 
 pub fn Case.timeline(self) -> Timeline {
   Timeline { filed: @filed, decided: @decided, confirmed_at: @confirmed_at }
+}
+
+// A reminder is due a week before the case would go silent.
+fn Case.reminder_time(self) -> Moment? {
+  if @wants_reminders and @decided is none { @confirmed_at + silent_after - 24h * 7 } else { none }
 }
 
 pub data CaseIndexes {
@@ -73,6 +79,12 @@ pub CaseIndexes is store.Indexes<Text, Case> {
   }
 }
 
+pub data ReminderIndexes { due: store.Due }
+
+pub ReminderIndexes is store.Indexes<Text, Moment> {
+  fn add_keys(edit self, _case_id: Text, at: Moment) { @due.add(at) }
+}
+
 // The date in the time zone that's furthest ahead, since an applicant may be in any of them.
 pub fn latest_today(now: Moment) -> Date { time.date(now + 14h) }
 
@@ -80,6 +92,9 @@ pub type State {
   pub names: store.Table<Text, UserName> = store.Table(),  // by user id
   pub permits: store.Table<Text, Permit, store.InMemory, PermitIndexes> = store.Table(),  // by id
   cases: store.Table<Text, Case, store.InMemory, CaseIndexes> = store.Table(),  // by id
+
+  // When each case's next reminder is due. It's apart, so that sending one doesn't edit the case.
+  pub reminders: store.Table<Text, Moment, store.InMemory, ReminderIndexes> = store.Table(),
 }
 
 pub State is store.Tables
@@ -106,7 +121,7 @@ pub State is saved_state.Stored {
   // nothing is saved.
   fn rules(before: State, after: State, edit tx: saved_state.Tx) {
     // A new table won't compile until it's listed here. Give it a rule, or write `name: _`.
-    State { names, permits, cases } = after
+    State { names, permits, cases, reminders: _ } = after
 
     only_own_name = names.all_changes(before.names, (member_id, _, _) => member_id == tx.user_id)
     tx.guard_rule(

@@ -16,6 +16,7 @@ fn case_of(applicant_id: Str, permit_id: Str = "work") -> Case {
     decided: none,
     confirmed_at: noon(),
     note: "",
+    wants_reminders: true,
   }
 }
 
@@ -87,4 +88,9 @@ test "an account has a limited number of cases" {
 
 test "every case's permit is listed" {
   expect not is_allowed("bo", Role.admin.rank(), db => db.permits.remove("work"))
+}
+
+test "a reminder that was held up is dropped if the case has been confirmed since" {
+  expect sample_state().applicant_to_remind("1", noon() + 24h * 23) == "ann"
+  expect sample_state().applicant_to_remind("1", noon() + 1h) is none
 }

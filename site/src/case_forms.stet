@@ -27,6 +27,10 @@ pub view CaseFields(edit draft: Draft<CaseDetails>) {
     value={edit @draft.note}
     data-never-store=""
   />
+  <label>
+    <input type="checkbox" checked={edit @draft.wants_reminders}/>
+    "Email me a week before my case goes silent"
+  </label>
 }
 
 pub view CaseEditor(case: OwnCase, on.close) {
