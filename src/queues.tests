@@ -107,3 +107,15 @@ test "the first screen has each office's queues in brief" {
     expect tab.address() == town.queue_page()
   })
 }
+
+test "on a phone, a long chart opens at the front, and the page doesn't scroll sideways" {
+  play(() => {
+    town = Town()
+    for month in 4..=10 { _ = file(town.bo, town.work, "2026-{month.zero_pad(2)}-15") }
+    tab = town.ann.open_tab("/")
+    tab.resize(390, 800)
+    tab.visit(town.queue_page())
+    expect 100.0 < tab.bounding_box(css(".flag")).x < 250.0
+    expect not tab.overflows_horizontally(css("html"))
+  })
+}

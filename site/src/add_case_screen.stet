@@ -12,7 +12,7 @@ view AddCaseScreen(id: Text) at "/queues/{id}/add" in Shell {
 
   <title>"Add your case"</title>
   <hgroup><h1>"Add your case"</h1><p>"{@permit.details.name}, {@permit.details.office}"</p></hgroup>
-  <div class="columns">
+  <div class="columns" style.column-gap="3rem">
     <form
       class="card"
       edits={edit @draft}

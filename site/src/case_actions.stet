@@ -13,20 +13,19 @@ import ./case_forms { CaseEditor, DecisionDialog }
 pub view CaseActions(mine: MyCase) {
   var is_deciding = false
 
-  if mine.status is not :decided {
-    <button
-      class.primary={mine.status is :silent}
-      on.click={
-        await Server.cases.confirm(mine.case.id)
-        toasts.show("Thank you. Your case counts for another thirty days.", kind: :success)
-      }
-    >
-      <Icon name={icons.hourglass}/>"I'm still waiting"
-    </button>
-    <button on.click={@is_deciding = true}><Icon name={icons.mail_check}/>"I've heard back"</button>
-    <small class="muted freshness">{freshness(mine)}</small>
-  }
-  <CaseMenu case={mine.case}/>
+  <button
+    class.primary={mine.status is :silent}
+    on.click={
+      await Server.cases.confirm(mine.case.id)
+      toasts.show("Thank you. Your case counts for another thirty days.", kind: :success)
+    }
+  >
+    <Icon name={icons.hourglass}/>"I'm still waiting"
+  </button>
+  <button on.click={@is_deciding = true}><Icon name={icons.mail_check}/>"I've heard back"</button>
+  <small class={if mine.status is :silent { "danger" } else { "muted" }}>
+    {freshness(mine)}
+  </small>
   if @is_deciding {
     <DecisionDialog case={mine.case} on.close={@is_deciding = false}/>
   }
@@ -42,7 +41,7 @@ fn freshness(mine: MyCase) -> Text {
   }
 }
 
-view CaseMenu(case: OwnCase) {
+pub view CaseMenu(case: OwnCase) {
   live decision = calls.deciding_on(case)
   var is_editing = false
 
@@ -60,7 +59,7 @@ view CaseMenu(case: OwnCase) {
     }
   }
 
-  <menus.Menu class="ghost icon end" aria-label="More">
+  <menus.Menu class="ghost icon" aria-label="More">
     view label() { <Icon name={icons.ellipsis}/> }
     <menus.MenuItem on.click={@is_editing = true}>"Edit"</menus.MenuItem>
     <menus.MenuItem on.click={delete()}>"Delete"</menus.MenuItem>

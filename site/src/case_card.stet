@@ -4,7 +4,7 @@ import locale
 import time
 import ../../share/standing { Standing }
 import ../../src/my_cases { MyCase }
-import ./case_actions { CaseActions }
+import ./case_actions { CaseActions, CaseMenu }
 import ./clock
 import ./words { days_text, weeks_text }
 
@@ -17,7 +17,7 @@ pub view CaseCard(mine: MyCase, children: view()) {
   <article class="card case {mine.status.name}" class.skipped={mine.seems_skipped}>
     <div class="about">
       children()
-      <p class="dates">
+      <p>
         "Filed {locale.date(@details.filed)}" if @details.decided is none { " · {@waited} so far" }
       </p>
       if not @details.note.is_blank() {
@@ -42,7 +42,8 @@ pub view CaseCard(mine: MyCase, children: view()) {
     if mine.seems_skipped and not mine.permit.details.advice.is_blank() {
       <p class="advice"><b>"What you can do: "</b>{mine.permit.details.advice}</p>
     }
-    <div class="row actions"><CaseActions mine={mine}/></div>
+    if mine.status is not :decided { <div class="row actions"><CaseActions mine={mine}/></div> }
+    <div class="corner"><CaseMenu case={mine.case}/></div>
   </article>
 }
 

@@ -59,6 +59,7 @@ pub view DecisionDialog(case: OwnCase, on.close) {
   <dialog.Dialog aria-label="The wait is over" on.close={on.close()}>
     <form
       on.submit={
+        // allow(unchecked-edit): It only suggests today, and never replaces a saved decision.
         await Server.cases.record_decision(case.id, form)
         await on.close()
       }

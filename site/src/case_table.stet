@@ -48,7 +48,7 @@ view CaseTable(permit_id: Str, list: CaseList) {
   live cases = Server.case_lists.list(permit_id, list)
   live columns = [
     data_table.column("case.filed", "Filed"),
-    data_table.column("case.status", "Status"),
+    data_table.column("case.status", "Status", cell_class: "card-top"),
     data_table.column("case.last_news", "Latest news"),
     data_table.column("days", "Days waited"),
   ]
@@ -63,6 +63,7 @@ view CaseTable(permit_id: Str, list: CaseList) {
       case = row.case
       match field {
         "case.filed" => {
+          <span class="narrow-only">"Filed "</span>
           <span>{locale.date(case.filed)}</span>
           if case.is_mine { " " <span class="badge primary">"You"</span> }
         }

@@ -1,6 +1,6 @@
 .chart { display: flex; overflow-x: auto; padding: 0 1.25rem .25rem; scrollbar-width: thin; --sheet-gap: 2px }
 
-.week { position: relative; flex: 1 0 2.25rem; min-width: 0; display: flex; flex-direction: column; align-items: stretch; gap: 0; padding-top: 4.75rem; border-radius: 6px; font-weight: 400 }
+.week { position: relative; flex: 1 0 36px; min-width: 0; display: flex; flex-direction: column; align-items: stretch; gap: 0; padding-top: 4.75rem; border-radius: 6px; font-weight: 400 }
 .week:hover { background: var(--muted) }
 .week:has(:checked) { background: var(--selected) }
 .week:has(:focus-visible) { outline: 2px solid var(--ring); outline-offset: -2px }
@@ -18,7 +18,7 @@
 /* The flag's pole fills whatever room is left above the bar. */
 .front .plot::before { content: ""; flex: 1; margin-top: -3.25rem; border-left: 2px solid var(--foreground) }
 
-.gap { flex: none; margin: 4.75rem .375rem 3.5rem; padding: 0 .25rem; border-block: 1px dashed var(--border); writing-mode: vertical-rl; text-align: center; font-size: .75rem; color: var(--muted-foreground) }
+.gap { flex: 0 0 36px; margin: 4.75rem 0 3.5rem; line-height: 36px; border-block: 1px dashed var(--border); writing-mode: vertical-rl; text-align: center; font-size: .75rem; color: var(--muted-foreground) }
 
 .week-summary { padding: .75rem 1rem; border-radius: var(--radius); background: var(--selected) }
 .week-summary p { margin: 0 }

@@ -8,11 +8,23 @@ import ./bar { Bar }
 import ./chart_columns { lay_out, scale_for, starts_month }
 import ./words { week_name }
 
+// These are in pixels. A chart only scrolls once its columns are at their narrowest.
+const narrowest_column = 36
+const widest_page = 1200
+const page_margins = 140
+
 pub view Chart(piles: [Pile], front: Week?, my_weeks: [Week], chosen: Week, on.choose: Week) {
   live columns = lay_out(piles)
   live scale = scale_for(piles)
 
-  <div class="chart" role="radiogroup" aria-label="Filing weeks">
+  // A chart that's too wide for the screen opens with the chosen week near its middle.
+  task center {
+    index = @columns.find_where(it => it is :pile(pile) and pile.week == chosen) else return
+    visible = min(Window.size().0, widest_page) - page_margins
+    Window.scroll("chart", index * narrowest_column - visible / 2, 0)
+  }
+
+  <div id="chart" class="chart" role="radiogroup" aria-label="Filing weeks">
     for i, column in @columns key i {
       match column {
         :gap(weeks) => <p class="gap">"{weeks} empty weeks"</p>

@@ -1,6 +1,6 @@
 .queue { position: relative; display: grid; grid-template: 1fr auto auto auto / minmax(0, 1fr); align-items: start; gap: .75rem }
 .queue:hover { border-color: var(--primary) }
-.queue p { margin: 0 }
+.queue > * { margin: 0 }
 .queue strong { display: block; font: 700 1.5rem/1.2 var(--font-heading) }
 
 /* The title's link covers the whole card. */
@@ -9,4 +9,6 @@ h3 a::after { content: ""; position: absolute; inset: 0; z-index: 1 }
 
 .sketch { display: flex; gap: min(2px, .4%); height: 4rem; overflow: hidden; border-bottom: 1px solid var(--input) }
 .sketch > span { flex: 0 1 1.25rem; display: flex; flex-direction: column; justify-content: flex-end; align-items: center; min-width: 0; padding-top: .625rem }
-.front::before { content: ""; flex: 1; margin-top: -.625rem; border-left: 2px solid var(--foreground) }
+
+/* A small arrow points down at the front. */
+.front::before { content: ""; flex: none; width: .625rem; height: .5rem; margin-bottom: .125rem; background: var(--foreground); clip-path: polygon(0 0, 100% 0, 50% 100%) }

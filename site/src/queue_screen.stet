@@ -91,7 +91,7 @@ view Figures(queue: Queue) {
       <dt>"The office has reached"</dt>
       if queue.front is some(front) {
         <dd>{week_name(front)}</dd>
-        <dd>"That's the front, the latest week that's mostly decided"</dd>
+        <dd>"The front: the latest week that's mostly decided"</dd>
       } else {
         <dd>"No week yet"</dd>
         <dd>"A week needs three counted cases, over half of them decided"</dd>
