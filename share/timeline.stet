@@ -3,6 +3,7 @@ import time { Date }
 import ./weeks { Week, week_of }
 
 pub const silent_after = 24h * 30
+pub const remind_after = silent_after - 24h * 7
 
 pub data Timeline { filed: Date, decided: Date?, confirmed_at: Moment }
 

@@ -99,3 +99,13 @@ test "deleting a case asks first" {
     }
   })
 }
+
+test "the first screen asks for a check-in from a week before a waiting case goes silent" {
+  (days, decided, is_asked): (Int, Str?, Bool) =
+    each((22, none, false), (23, none, true), (40, none, true), (40, some("2027-02-01"), false))
+  play(() => {
+    tab = anns_case_after(days, decided)
+    tab.click("Queues")
+    expect tab.is_visible("Are you still waiting? You have 1 case to confirm.") == is_asked
+  })
+}

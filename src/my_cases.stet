@@ -2,7 +2,7 @@
 import time { Date }
 import server/backend { Now, User }
 import ../share/standing { Standing, seems_skipped, standing_of }
-import ../share/timeline { Status }
+import ../share/timeline { Status, remind_after }
 import ./cases { OwnCase }
 import ./permits { ListedPermit }
 import ./queues { Queue, queue_for }
@@ -28,6 +28,12 @@ export query in_queue(user: User?, db: State, now: Now, permit_id: Text) -> List
   var own = db.own_cases(user else return [])
   own.retain((_, case) => case.permit_id == permit_id)
   place_all(db, own, now)
+}
+
+// Counts the caller's cases that are silent, or will be within a week.
+export query stale_count(user: User?, db: State, now: Now) -> Int by anyone {
+  own = db.own_cases(user else return 0)
+  own.count((_, case) => case.decided is none and now - case.confirmed_at >= remind_after)
 }
 
 fn place_all(db: State, own: Map<Text, Case>, now: Moment) -> List<MyCase> {

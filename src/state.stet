@@ -9,7 +9,7 @@ import server/backend { User }
 import server/members
 import server/saved_state
 import server/store
-import ../share/timeline { Timeline, silent_after }
+import ../share/timeline { Timeline, remind_after }
 import ../share/weeks { Week, week_of }
 import ./roles { Role }
 
@@ -60,7 +60,7 @@ pub fn Case.timeline(self) -> Timeline {
 
 // A reminder is due a week before the case would go silent.
 fn Case.reminder_time(self) -> Moment? {
-  if @wants_reminders and @decided is none { @confirmed_at + silent_after - 24h * 7 } else { none }
+  if @wants_reminders and @decided is none { @confirmed_at + remind_after } else { none }
 }
 
 pub data CaseIndexes {

@@ -1,12 +1,20 @@
 // The first screen, which has every queue at a glance.
 import icons { Icon }
+import ../../src/my_cases
 import ../../src/queues { Office }
 import ./layout { Shell }
 import ./queue_card { QueueCard }
 
 view HomeScreen() at "/" in Shell {
   live offices = await Server.queues.overview()
+  live stale_count = await Server.my_cases.stale_count()
 
+  if @stale_count > 0 {
+    <div class="alert warning row spread">
+      <p>"Are you still waiting? You have {@stale_count.with_noun("case", "cases")} to confirm."</p>
+      <a class="button" href="/cases">"Check in"</a>
+    </div>
+  }
   <hgroup class="hero">
     <h1>"Which week has the office reached?"</h1>
     <p>
