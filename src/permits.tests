@@ -84,3 +84,17 @@ test "an applicant or a visitor can't change the list" with test_tabs {
     expect anonymous().send(Server.permits.add(other)) fails e and e.kind is :signed_out
   })
 }
+
+test "an office that's already listed is suggested, and a blank one is refused" with test_tabs {
+  play(() => {
+    _ = (listed("Work"), listed("Study"), listed("Mooring", office: "Harbor office"))
+    tab = signed_in("admin").open_tab("/permits")
+    list_by_form(tab, " ", "Zoning")
+    expect tab.is_visible("Name the office, in up to 80 characters.")
+    tab.type("Office that handles it", "town")
+    expect tab.texts(css("[role=option]")) == ["Town hall"]
+    tab.click(css("[role=option]"))
+    tab.click("List it")
+    expect tab.texts(css("tbody tr:last-child > *"))[..2] == ["Zoning", "Town hall"]
+  })
+}

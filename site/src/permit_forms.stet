@@ -1,5 +1,7 @@
 // The dialogs in which a moderator lists a permit, or edits one.
 import editing { Draft }
+import text_search
+import widgets/combobox
 import widgets/dialog
 import ../../src/permits { ListedPermit, PermitDetails }
 import ./layout { Field }
@@ -18,10 +20,7 @@ pub view NewPermitDialog(offices: [Text], on.close) {
       }
     >
       <h2>"New permit"</h2>
-      <PermitFields draft={edit @draft}/>
-      <datalist id="offices">
-        for office in Set.of(offices) { <option value={office}/> }
-      </datalist>
+      <PermitFields draft={edit @draft} offices={offices}/>
       <footer>
         <button type="button" on.click={on.close()}>"Cancel"</button>
         <button class="primary">"List it"</button>
@@ -30,7 +29,7 @@ pub view NewPermitDialog(offices: [Text], on.close) {
   </dialog.Dialog>
 }
 
-pub view PermitEditor(permit: ListedPermit, on.close) {
+pub view PermitEditor(permit: ListedPermit, offices: [Text], on.close) {
   var draft = Draft.of(permit.details)
 
   <dialog.Dialog aria-label="Edit permit" on.close={on.close()}>
@@ -43,7 +42,7 @@ pub view PermitEditor(permit: ListedPermit, on.close) {
       }
     >
       <h2>"Edit permit"</h2>
-      <PermitFields draft={edit @draft}/>
+      <PermitFields draft={edit @draft} offices={offices}/>
       <label>
         <input type="checkbox" role="switch" checked={edit @draft.is_open}/>"Open to new cases"
       </label>
@@ -55,14 +54,23 @@ pub view PermitEditor(permit: ListedPermit, on.close) {
   </dialog.Dialog>
 }
 
-view PermitFields(edit draft: Draft<PermitDetails>) {
-  <Field
-    label="Office that handles it"
-    value={edit @draft.office}
-    list="offices"
-    required
-    autofocus
-  />
+view PermitFields(edit draft: Draft<PermitDetails>, offices: [Text]) {
+  <div>
+    <label>
+      "Office that handles it"
+      <combobox.Combobox
+        text={@draft.office.text()}
+        options={offices.filter(office => text_search.contains(office, @draft.office.text()))}
+        form-part={edit @draft.office}
+        on.input={editing.enter(edit @draft.office, value)}
+        on.pick={editing.enter(edit @draft.office, value)}
+        required
+        autofocus
+      >
+        view row(office) { {office} }
+      </combobox.Combobox>
+    </label>
+  </div>
   <Field label="Kind of permit" value={edit @draft.name} required/>
   <div>
     <label>"Advice for anyone who is skipped" <textarea value={edit @draft.advice}/></label>

@@ -17,6 +17,7 @@ view PermitsScreen() at "/permits" in Shell {
     data_table.actions_column("Actions", width: 160),
   ]
   live table = data_table.table(@rows, row => row.permit.id, @columns)
+  live offices = Set.of(@rows.map(row => Text(row.permit.details.office))).into_list()
   var is_adding = false
   var editing_id: Text? = none
 
@@ -54,13 +55,10 @@ view PermitsScreen() at "/permits" in Shell {
   if @rows.size > data_table.Query {}.page_size { <data_table.Footer table={@table}/> }
 
   if @is_adding {
-    <NewPermitDialog
-      offices={@rows.map(row => row.permit.details.office)}
-      on.close={@is_adding = false}
-    />
+    <NewPermitDialog offices={@offices} on.close={@is_adding = false}/>
   }
   if @rows.first_where(it => it.permit.id == @editing_id) is some(row) {
-    <PermitEditor permit={row.permit} on.close={@editing_id = none}/>
+    <PermitEditor permit={row.permit} offices={@offices} on.close={@editing_id = none}/>
   }
 }
 
