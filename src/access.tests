@@ -4,6 +4,7 @@ import server/scenarios { TestClient, anonymous }
 import server/two_worlds
 import ../share/weeks { day }
 import ./account { joined, signed_in }
+import ./case_lists
 import ./cases { CaseDetails, dates, file }
 import ./main { play }
 import ./people { invited }
@@ -24,8 +25,7 @@ test "each route keeps users apart" with scenarios {
 }
 
 // The test above lets a `:shared` route send anything. This one plays a scene twice, changing only
-// a secret, and fails if any route then sends an outsider something different. Copy it for each
-// thing that your app hides, such as a private title or a bid.
+// a secret, and fails if any route then sends an outsider something different.
 test "only a moderator can tell what an applicant's email address is" with scenarios {
   set_time_limit(5m)
   two_worlds.run(play, worlds => {
@@ -36,6 +36,24 @@ test "only a moderator can tell what an applicant's email address is" with scena
       () => admin.post_call(Server.people.invite("Ann", "ann@example.com", :applicant)),
       () => admin.post_call(Server.people.invite("Ann", "amy@example.com", :applicant)),
     )
+  })
+}
+
+test "nobody else can tell whose a case is, or what its note says, not even the admin"
+    with scenarios {
+  set_time_limit(5m)
+  two_worlds.run(play, worlds => {
+    (ann, bo, cy, work) = (joined("ann"), joined("bo"), joined("cy"), listed("Work"))
+    _ = file(cy, work, "2027-01-06")
+    noted = CaseDetails { ..dates("2027-01-06"), note: "Receipt 17", wants_reminders: false }
+    _ = worlds.secretly_either(
+      owner: ann,
+      outsiders: [copy cy, signed_in("admin"), anonymous()],
+      () => ann.post_call(Server.cases.add(work, noted)),
+      () => bo.post_call(Server.cases.add(work, dates("2027-01-06"))),
+    )
+
+    expect cy.send(Server.case_lists.list(work, :next_in_line)).size == 2
   })
 }
 

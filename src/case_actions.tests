@@ -107,5 +107,6 @@ test "the first screen asks for a check-in from a week before a waiting case goe
     tab = anns_case_after(days, decided)
     tab.click("Queues")
     expect tab.is_visible("Are you still waiting? You have 1 case to confirm.") == is_asked
+    expect not joined("bo").open_tab("/").has_text(css("main"), "Are you still waiting?")
   })
 }

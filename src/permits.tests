@@ -1,6 +1,7 @@
 import test_tabs { BrowserTab, css, open_tab }
 import server/scenarios { anonymous }
 import ./account { joined, signed_in }
+import ./cases { file }
 import ./main { play }
 import ./people { invited }
 
@@ -96,5 +97,25 @@ test "an office that's already listed is suggested, and a blank one is refused" 
     tab.click(css("[role=option]"))
     tab.click("List it")
     expect tab.texts(css("tbody tr:last-child > *"))[..2] == ["Zoning", "Town hall"]
+  })
+}
+
+test "a permit that has cases isn't offered for removal, nor a closed one for new cases"
+    with test_tabs {
+  play(() => {
+    (ann, work, _) = (joined("ann"), listed("Work"), listed("Study"))
+    for filed in ["2027-01-06", "2027-01-13"] { _ = file(ann, work, filed) }
+    office = signed_in("admin").open_tab("/permits")
+    expect office.texts(css("tbody tr > :nth-child(4)")) == ["0", "2"]
+    expect office.is_visible("Remove Study") and not office.is_visible("Remove Work")
+    office.click("Edit Work")
+    office.click("Open to new cases")
+    office.click("Save")
+
+    tab = ann.open_tab("/queues/{work}")
+    expect tab.is_visible("Closed to new cases") and not tab.is_visible("Add another case")
+    tab.click("My cases")
+    tab.click("Add a case")
+    expect tab.texts(css("[role=menuitem]")) == ["Study, Town hall"]
   })
 }
