@@ -54,14 +54,13 @@ pub fn State.applicant_to_remind(self, case_id: Str, now: Moment) -> Text? {
 
 // ## Changes, which `State.rules` allows only to the applicant
 
-pub fn State.add_case(edit self, id: Str, take case: Case) {
-  @schedule_reminder(id, case)
+pub fn State.add_case(edit self, id: Str, take case: Case, now: Moment) {
+  @schedule_reminder(id, case, now)
   @cases.insert(id, case)
 }
 
-pub fn State.put_case(edit self, id: Str, take case: Case) {
-  // An edit that leaves the time alone mustn't bring back a reminder that has been sent.
-  if @cases.get(id)?.reminder_time() != case.reminder_time() { @schedule_reminder(id, case) }
+pub fn State.put_case(edit self, id: Str, take case: Case, now: Moment) {
+  if @cases.get(id)?.reminder_time() != case.reminder_time() { @schedule_reminder(id, case, now) }
   @cases.put(id, case)
 }
 
@@ -70,6 +69,10 @@ pub fn State.remove_case(edit self, id: Str) {
   @cases.remove(id)
 }
 
-fn State.schedule_reminder(edit self, id: Str, case: Case) {
-  if case.reminder_time() is some(at) { @reminders.put(id, at) } else { @reminders.remove(id) }
+// A time that has passed isn't scheduled, or turning reminders off and on would send one again.
+fn State.schedule_reminder(edit self, id: Str, case: Case, now: Moment) {
+  match case.reminder_time() {
+    some(at) if at > now => @reminders.put(id, at)
+    else => @reminders.remove(id)
+  }
 }

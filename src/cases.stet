@@ -36,7 +36,7 @@ export mutation add(edit db: State, edit tx: Tx, permit_id: Text, details: CaseD
   check_dates(details, tx.now)
   check_filing(db, tx, id, permit_id, details.filed)
   CaseDetails { filed, decided, note, wants_reminders } = details
-  db.add_case(id, Case {
+  case = Case {
     applicant_id: tx.user_id,
     permit_id,
     filed,
@@ -44,20 +44,21 @@ export mutation add(edit db: State, edit tx: Tx, permit_id: Text, details: CaseD
     confirmed_at: tx.now,
     note,
     wants_reminders,
-  })
+  }
 
+  db.add_case(id, case, tx.now)
   id
 }
 
 export mutation confirm(edit db: State, edit tx: Tx, id: Text) {
   case = undecided_case(db, tx, id)
-  db.put_case(id, Case { ..case, confirmed_at: tx.now })
+  db.put_case(id, Case { ..case, confirmed_at: tx.now }, tx.now)
 }
 
 export mutation record_decision(edit db: State, edit tx: Tx, id: Text, decided: Date) {
   case = undecided_case(db, tx, id)
   check_dates(CaseDetails { filed: case.filed, decided }, tx.now)
-  db.put_case(id, Case { ..case, decided })
+  db.put_case(id, Case { ..case, decided }, tx.now)
 }
 
 export mutation correct(
@@ -75,7 +76,7 @@ export mutation correct(
   // To take a decision back is to say that you're still waiting.
   is_reopened = case.decided is not none and decided is none
   confirmed_at = if is_reopened { tx.now } else { case.confirmed_at }
-  db.put_case(id, Case { ..case, filed, decided, confirmed_at, note, wants_reminders })
+  db.put_case(id, Case { ..case, filed, decided, confirmed_at, note, wants_reminders }, tx.now)
   details
 }
 

@@ -32,6 +32,10 @@ test "one reminder comes 23 days after each confirmation, even over a restart" {
     expect text.contains("https://app.example/cases") and not text.contains("Work")
 
     change(ann, CaseDetails { ..dates("2027-01-06"), note: "Desk 2" })
+    for wants_reminders in [false, true] {
+      change(ann, CaseDetails { ..dates("2027-01-06"), wants_reminders })
+    }
+
     wait(48h)
     ann.send(Server.cases.confirm(id))
     wait(24h * 23 - 1h)
