@@ -1,6 +1,7 @@
 // What the server saves, and the rules that it follows. Rows are held in memory, and each change is
 // synced to a log on disk before the reply is sent.
 part access
+part rules
 
 import calls
 import time { Date }
@@ -58,7 +59,6 @@ pub fn Case.timeline(self) -> Timeline {
   Timeline { filed: @filed, decided: @decided, confirmed_at: @confirmed_at }
 }
 
-// A reminder is due a week before the case would go silent.
 fn Case.reminder_time(self) -> Moment? {
   if @wants_reminders and @decided is none { @confirmed_at + remind_after } else { none }
 }
@@ -106,8 +106,7 @@ pub const store_options: saved_state.Options = saved_state.Options {
   members: members.Options {
     token_transport: :cookie,
     names: :confirmed_emails,
-    // So that an admin who leaves can be removed by another. Any admin can then demote or disable
-    // the rest, so say that in your README.
+    // So that an admin who leaves can be removed by another.
     top_role: Role.admin.rank(),
   },
 }
@@ -121,7 +120,7 @@ pub State is saved_state.Stored {
   // nothing is saved.
   fn rules(before: State, after: State, edit tx: saved_state.Tx) {
     // A new table won't compile until it's listed here. Give it a rule, or write `name: _`.
-    State { names, permits, cases, reminders: _ } = after
+    State { names, permits: _, cases: _, reminders: _ } = after
 
     only_own_name = names.all_changes(before.names, (member_id, _, _) => member_id == tx.user_id)
     tx.guard_rule(
@@ -129,50 +128,40 @@ pub State is saved_state.Stored {
       only_own_name or tx.role >= Role.moderator.rank(),
     )
 
-    permits_are_untouched = permits.all_changes(before.permits, (_, _, _) => false)
     kept_permits = tx.keeps_rule(
       "only a moderator changes the list of permits",
-      permits_are_untouched or tx.role >= Role.moderator.rank(),
+      permits_are_untouched(before, after) or tx.role >= Role.moderator.rank(),
     )
     proved require kept_permits
 
-    only_own_cases = cases.all_old_rows(before.cases, case => case.applicant_id == tx.user_id)
-      and cases.all_new_values(before.cases, case => case.applicant_id, id => id == tx.user_id)
-    kept_own_cases =
-      tx.keeps_rule("only its applicant adds, changes or deletes a case", only_own_cases)
+    kept_own_cases = tx.keeps_rule(
+      "only its applicant adds, changes or deletes a case",
+      changes_only_cases_of(tx.user_id, before, after),
+    )
     proved require kept_own_cases
 
-    today = latest_today(tx.now)
-    has_happened = cases.all_new_values(before.cases, case => case.filed, day => day <= today)
-      and cases.all_new_values(before.cases, case => case.decided, day => (day else today) <= today)
-    kept_dates = tx.keeps_rule("nobody files or hears back in the future", has_happened)
+    kept_dates = tx.keeps_rule(
+      "nobody files or hears back in the future",
+      has_no_dates_after(latest_today(tx.now), before, after),
+    )
     proved require kept_dates
 
-    is_confirmed_now =
-      cases.all_new_values(before.cases, case => case.confirmed_at, at => at == tx.now)
-    kept_confirmations =
-      tx.keeps_rule("a confirmation has the time at which it was made", is_confirmed_now)
+    kept_confirmations = tx.keeps_rule(
+      "a confirmation has the time at which it was made",
+      confirms_only_at(tx.now, before, after),
+    )
     proved require kept_confirmations
 
-    is_in_its_queue = cases.all_changes(
-      before.cases,
-      (_, old_case, new_case) => match (old_case, new_case) {
-        (none, some(added)) => permits.get(added.permit_id)?.is_open == true
-        (some(previous), some(edited)) => edited.permit_id == previous.permit_id
-        (_, none) => true
-      },
+    kept_queues = tx.keeps_rule(
+      "a case starts under an open permit, and stays there",
+      cases_are_in_their_queues(before, after),
     )
-
-    kept_queues =
-      tx.keeps_rule("a case starts under an open permit, and stays there", is_in_its_queue)
     proved require kept_queues
 
-    is_within_limit = cases.all_new_values(
-      before.cases,
-      case => case.applicant_id,
-      id => cases.count_by(it => it.applicant, id) <= max_cases_each,
+    kept_limit = tx.keeps_rule(
+      "an account has a limited number of cases",
+      accounts_are_within_limit(before, after),
     )
-    kept_limit = tx.keeps_rule("an account has a limited number of cases", is_within_limit)
     proved require kept_limit
   }
 

@@ -1,0 +1,36 @@
+// What each of `State.rules` tests, given the State before a change and after it.
+part of state
+
+fn permits_are_untouched(before: State, after: State) -> Bool {
+  after.permits.all_changes(before.permits, (_, _, _) => false)
+}
+
+fn changes_only_cases_of(user_id: Str, before: State, after: State) -> Bool {
+  after.cases.all_old_rows(before.cases, case => case.applicant_id == user_id)
+    and after.cases.all_new_values(before.cases, case => case.applicant_id, id => id == user_id)
+}
+
+fn has_no_dates_after(today: Date, before: State, after: State) -> Bool {
+  after.cases.all_new_values(before.cases, it => it.filed, day => day <= today)
+    and after.cases.all_new_values(before.cases, it => it.decided, day => (day else today) <= today)
+}
+
+fn confirms_only_at(now: Moment, before: State, after: State) -> Bool {
+  after.cases.all_new_values(before.cases, case => case.confirmed_at, at => at == now)
+}
+
+fn cases_are_in_their_queues(before: State, after: State) -> Bool {
+  after.cases.all_changes(before.cases, (_, old_case, new_case) => match (old_case, new_case) {
+    (none, some(added)) => after.permits.get(added.permit_id)?.is_open == true
+    (some(previous), some(edited)) => edited.permit_id == previous.permit_id
+    (_, none) => true
+  })
+}
+
+fn accounts_are_within_limit(before: State, after: State) -> Bool {
+  after.cases.all_new_values(
+    before.cases,
+    case => case.applicant_id,
+    id => after.cases.count_by(it => it.applicant, id) <= max_cases_each,
+  )
+}
