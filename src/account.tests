@@ -85,6 +85,9 @@ test "a visitor joins from the header, and signs out again" with scenarios, test
   play(() => {
     tab = open_tab("/")
     tab.click("Sign in or join")
+    tab.click("Close")
+    expect not tab.is_visible("Create an account")
+    tab.click("Sign in or join")
     join_by_form(tab, "ann")
     tab.click("Your account")
     expect tab.is_visible("Signed in as ann")

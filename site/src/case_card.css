@@ -11,7 +11,7 @@
 .note { display: flex; align-items: center; gap: .375rem }
 .standing strong { font: 700 1.625rem/1.15 var(--font-heading) }
 .advice, .actions { grid-column: 1 / -1 }
-.advice { padding: .75rem 1rem; border-radius: var(--radius); background: var(--destructive-soft); white-space: pre-line }
+.advice { max-width: none; padding: .75rem 1rem; border-radius: var(--radius); background: var(--destructive-soft); white-space: pre-line }
 
 @media (width < 44rem) {
   .case { grid-template-columns: minmax(0, 1fr) }

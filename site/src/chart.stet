@@ -13,6 +13,8 @@ const narrowest_column = 36
 const widest_page = 1200
 const page_margins = 140
 
+const columns_on_a_phone = 8
+
 pub view Chart(piles: [Pile], front: Week?, my_weeks: [Week], chosen: Week, on.choose: Week) {
   live columns = lay_out(piles)
   live scale = scale_for(piles)
@@ -52,6 +54,12 @@ pub view Chart(piles: [Pile], front: Week?, my_weeks: [Week], chosen: Week, on.c
       }
     }
   </div>
+  <small class="muted">
+    "Choose a week to see its pile."
+    if @columns.size > columns_on_a_phone {
+      <span class="narrow-only">" Swipe for more weeks."</span>
+    }
+  </small>
 }
 
 view AxisLabel(week: Week, names_month: Bool) {

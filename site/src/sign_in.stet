@@ -1,19 +1,24 @@
 // Signing in and joining. Either one loads the page afresh, at the same address.
 import calls
+import icons { Icon }
 import widgets/dialog
 import ../../share/joining { anyone_may_join }
 import ../../src/account
 import ./layout { Field }
 
-// Lets a visitor sign in without losing their place.
-pub view SignInButton(label: Str, ...button) {
+// Lets a visitor sign in without losing their place. A click outside doesn't close it, since
+// someone who is joining clicks their way back from their mail.
+pub view SignInButton(label: Str) {
   var is_open = false
 
-  <button on.click={@is_open = true} ...>{label}</button>
+  <button on.click={@is_open = true}>{label}</button>
   if @is_open {
-    <dialog.Dialog aria-label="Welcome" class="sign-in-dialog" on.close={@is_open = false}>
+    <dialog.AlertDialog aria-label="Welcome" class="sign-in-dialog" on.close={@is_open = false}>
       <SignInForm/>
-    </dialog.Dialog>
+      <button class="ghost icon close" aria-label="Close" on.click={@is_open = false}>
+        <Icon name={icons.x}/>
+      </button>
+    </dialog.AlertDialog>
   }
 }
 
