@@ -36,7 +36,7 @@ test "each part of a bar is as high as its count" {
     one_case = tab.bounding_box(css(".week:last-child .part")).height
     for (column, kind, count) in parts {
       height = tab.bounding_box(css(".week:nth-child({column}) .{kind}")).height
-      expect (height / one_case).round() == F64(count)
+      expect (height / one_case - F64(count)).abs() < 0.05
     }
   })
 }
@@ -67,6 +67,7 @@ test "choosing a week says why it is or isn't reached" {
     for (label, verdict) in weeks {
       tab.click(label)
       expect tab.texts(css(".week-summary p")) == [label, verdict]
+      expect tab.texts(css(".week:has(.flag) .day")) == ["23"]
     }
   })
 }

@@ -1,6 +1,9 @@
 import test_tabs { css }
 import server/scenarios
+import ./account { joined }
+import ./cases { file }
 import ./main { play }
+import ./permits { listed }
 import ./town { Town }
 
 // Each decision is how many days it took, and how many days ago it came.
@@ -39,5 +42,21 @@ test "an applicant behind the front is given a likely day, unless that has passe
     expect ann.texts(css(".estimate"))
       == ["If yours takes as long as recent ones, you'd hear around May 4, 2027."]
     expect town.cy.open_tab("/cases").count(css(".estimate")) == 0
+  })
+}
+
+test "someone whom the front has passed isn't told to go on waiting" with scenarios, test_tabs {
+  play(() => {
+    (work, di) = (listed("Work"), joined("di"))
+    for person in ["ann", "bo", "cy"].map(name => joined(name)) {
+      _ = file(person, work, "2026-02-20", "2027-02-20")
+      _ = file(person, work, "2027-02-01", "2027-02-20")
+    }
+
+    _ = file(di, work, "2026-02-20", "2027-02-20")
+    _ = file(di, work, "2027-01-06")
+    tab = di.open_tab("/queues/{work}")
+    expect tab.is_visible("365 days") and tab.is_visible("4 weeks ahead of the front")
+    expect tab.count(css(".estimate")) == 0
   })
 }

@@ -44,3 +44,11 @@ test "three empty weeks are drawn, and four are folded" {
 
   expect shown.join(" ") == "0:1 1:0 2:0 3:0 4:1 (4) 9:1"
 }
+
+// Week 0 begins on December 29, and week 5 on February 2.
+test "each month is named once" {
+  columns = lay_out([0, 3, 6].map(week => Pile { week }))
+  expect [0, 1, 2, 3, 4, 5, 6].filter(at => starts_month(columns, at)) == [0, 1, 5]
+}
+
+expect scale_for([Pile { week: 0, decided: 9, silent: 4 }, Pile { week: 1, waiting: 10 }]) == 13
