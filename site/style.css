@@ -18,6 +18,7 @@ h1, h2, h3, hgroup p { overflow-wrap: anywhere }
 
 .sign-in { width: 100%; max-width: 24rem; margin-inline: auto }
 .sign-in-dialog { width: 24rem; padding: 0; border: 0 }
+.sign-in-dialog .sign-in { margin: 0; border: 0 }
 .sign-in-dialog .close { position: absolute; inset-block-start: .75rem; inset-inline-end: .75rem; margin: 0 }
 .sign-in > button, .sign-in form > button { width: 100% }
 .signed-out { visibility: hidden }

@@ -1,6 +1,9 @@
 .chart { display: flex; overflow-x: auto; padding: 0 1.25rem .25rem; scrollbar-width: thin; --sheet-gap: 2px }
 
-.week { position: relative; flex: 1 0 36px; min-width: 0; display: flex; flex-direction: column; align-items: stretch; gap: 0; padding-top: 4.75rem; border-radius: 6px; font-weight: 400 }
+/* The axis runs on past the last week of a short chart. */
+.chart::after { content: ""; flex: 1 0 0; margin-bottom: 3.5rem; border-bottom: 1px solid var(--input) }
+
+.week { position: relative; flex: 1000 0 36px; min-width: 0; max-width: 4.5rem; display: flex; flex-direction: column; align-items: stretch; gap: 0; padding-top: 4.75rem; border-radius: 6px; font-weight: 400 }
 .week:hover { background: var(--muted) }
 .week:has(:checked) { background: var(--selected) }
 .week:has(:focus-visible) { outline: 2px solid var(--ring); outline-offset: -2px }
