@@ -6,7 +6,7 @@ The brief is silent on these. Each says what the app does until the owner decide
 - **Who "seems to have been skipped"?** Anyone who is still waiting, isn't silent, and filed in a week before the front, which is the latest week that's reached. There's no week of grace.
 - **Which way is "ahead"?** As in a line at a counter. Someone who filed after the front's week is *behind* it, and someone who filed before it is *ahead*.
 - **What can be done about false reports?** Only an applicant can change a case, so a moderator can't remove one. Three accounts that agree on a lie can move the front, and disabling them leaves their cases.
-- **Is a lone early week the front?** Yes. The latest week that's reached is marked even if the weeks before it aren't, as the brief says.
+- **Can a week that was decided out of turn be the front?** Yes. The latest week that's reached is marked even if the weeks before it aren't, as the brief says.
 
 ## Rules that always hold
 

@@ -16,7 +16,7 @@ Open the address that it prints, sign in, and list a permit under Permits. Anyon
 Of every mutation and job (src/state.stet):
 - Only its applicant adds, changes or deletes a case, and only a moderator or an admin changes the permits.
 - No date is saved that hasn't begun anywhere on Earth, and a confirmation has the time at which it was made. Working out that latest date is only tested.
-- A case starts under an open permit and stays there, and that permit isn't removed. No account goes over the limit on cases, though that the limit is 20 is only tested.
+- A case starts under an open permit and stays there, and a permit that has cases isn't removed. No account goes over the limit on cases, though that the limit is 20 is only tested.
 
 Of the functions that do the counting (share/):
 - A case is silent exactly when it's undecided and has gone thirty days unconfirmed.

@@ -9,7 +9,12 @@ pub data Timeline { filed: Date, decided: Date?, confirmed_at: Moment }
 
 pub type Status = decided | waiting | silent
 
-pub fn Timeline.week(self) -> Week { week_of(@filed) }
+pub fn Timeline.week(self) -> Week {
+  // The counting and its claims both call this, so only this claim would notice a mistake in it.
+  claim result == week_of(@filed)
+
+  week_of(@filed)
+}
 
 pub fn Timeline.status(self, now: Moment) -> Status {
   claim (result is :decided) == (@decided is not none)
