@@ -86,9 +86,21 @@ test "dates that can't be right are refused, in a new case and in a correction" 
 test "a day can be entered once it has begun anywhere" {
   play(() => {
     (ann, work) = (joined("ann"), listed("Work"))
-    wait(1h)
+    wait(59m)
+    expect file(ann, work, "2027-03-02") fails e and e.message.contains("in the future")
+    wait(1m)
     _ = file(ann, work, "2027-03-02", "2027-03-02")
     expect cases_of(ann).size == 1
+  })
+}
+
+test "a filing date can be a day short of ten years back, and its case can be edited after that" {
+  play(() => {
+    ann = joined("ann")
+    id = file(ann, listed("Work"), "2017-03-02")
+    wait(48h)
+    decided = dates("2017-03-02", "2027-03-03")
+    expect ann.send(Server.cases.correct(id, Edit.of(dates("2017-03-02"), decided))) == decided
   })
 }
 

@@ -55,6 +55,11 @@ pub data Case {
   wants_reminders: Bool,
 } where (decided else filed) >= filed
 
+// The mutations refuse such dates first, so no other proof would miss the `where` above.
+pub proof fn nobody_hears_back_before_filing(case: Case) {
+  claim if case.decided is some(decided) { case.filed <= decided }
+}
+
 pub fn Case.timeline(self) -> Timeline {
   Timeline { filed: @filed, decided: @decided, confirmed_at: @confirmed_at }
 }
@@ -86,7 +91,12 @@ pub ReminderIndexes is store.Indexes<Text, Moment> {
 }
 
 // The date in the time zone that's furthest ahead, since an applicant may be in any of them.
-pub fn latest_today(now: Moment) -> Date { time.date(now + 14h) }
+pub fn latest_today(now: Moment) -> Date {
+  // A day begins first in Kiribati, 14 hours before it does in UTC. Dates stop at the year 9999.
+  claim if 0 < time.date(now).year < 9999 { 0h <= now - (result.start_of_day() - 14h) < 24h }
+
+  time.date(now + 14h)
+}
 
 pub type State {
   pub names: store.Table<Text, UserName> = store.Table(),  // by user id

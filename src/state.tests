@@ -66,6 +66,24 @@ test "nobody files or hears back in the future" {
   expect is_allowed("ann", db => db.cases.put("1", case)) == has_begun
 }
 
+test "tomorrow begins at 10:00 UTC, which is midnight in Kiribati" {
+  expect latest_today(noon() - 2h - 1ms) == day("2027-03-01")
+  expect latest_today(noon() - 2h) == day("2027-03-02")
+}
+
+// A generated Case can have any dates that its type allows.
+test "nobody hears back before they filed" (case: Case) {
+  expect (case.decided else case.filed) >= case.filed
+}
+
+test "an account has one case for a permit in a filing week" {
+  cases = sample_state().cases
+  (filed, is_same_week) =
+    each(("2027-01-03", false), ("2027-01-04", true), ("2027-01-10", true), ("2027-01-11", false))
+  expect cases.has_conflict("2", Case { ..case_of("ann"), filed: day(filed) }) == is_same_week
+  expect not cases.has_conflict("2", each(case_of("bo"), case_of("ann", "old")))
+}
+
 test "a confirmation has the time at which it was made" {
   case = Case { ..case_of("ann"), confirmed_at: each(noon() + 1s, noon() - 1s) }
   expect not is_allowed("ann", db => db.cases.put("1", case))
