@@ -23,6 +23,14 @@ test "it takes three decisions in the last sixty days" {
   expect typical([(900, 0), (10, 5), (20, 61)]) is none
 }
 
+test "of an even number of waits, it's the shorter of the middle two" {
+  expect typical([(40, 0), (10, 0), (30, 0), (20, 0)]) == 20
+}
+
+test "a decision counts on a day that hasn't yet begun in UTC" {
+  expect typical([(10, -1), (20, 0), (30, 0)]) == 20
+}
+
 test "no more than half of the waits are longer, and no more than half are shorter" (
   waits: List<u8>,
 ) {
