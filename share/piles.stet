@@ -28,20 +28,24 @@ spec fn Pile.is_count_of(self, cases: [Timeline], now: Moment) -> Bool {
     and @silent == count_in(cases, @week, :silent, now)
 }
 
-// Returns a pile for each week in which someone filed, oldest first.
-pub fn sort_into_piles(cases: [Timeline], now: Moment) -> List<Pile> {
-  claim every pile in result { pile.is_count_of(cases, now) }
-  claim every case in cases {
-    any pile in result { pile.week == case.week() }
-  }
+// There's a pile for each week in which someone filed and for no other, oldest first.
+pub spec fn are_piles_of(piles: [Pile], cases: [Timeline], now: Moment) -> Bool {
+  (every pile in piles {
+    pile.is_count_of(cases, now) and pile.decided + pile.waiting + pile.silent > 0
+  })
+    and (every case in cases { piles.any(pile => pile.week == case.week()) })
+    and every i in 1..piles.size { piles[i - 1].week < piles[i].week }
+}
 
-  claim every i in 1..result.size { result[i - 1].week < result[i].week }
+pub fn sort_into_piles(cases: [Timeline], now: Moment) -> List<Pile> {
+  claim are_piles_of(result, cases, now)
 
   count_by_week(cases, now).values().sorted_by(pile => pile.week)
 }
 
 fn count_by_week(cases: [Timeline], now: Moment) -> Map<Week, Pile> {
   claim every week, pile in result { pile.week == week and pile.is_count_of(cases, now) }
+  claim every _, pile in result { pile.decided + pile.waiting + pile.silent > 0 }
   claim every case in cases { result.has(case.week()) }
 
   var by_week = Map<Week, Pile>()
@@ -51,6 +55,7 @@ fn count_by_week(cases: [Timeline], now: Moment) -> Map<Week, Pile> {
     }
 
     invariant every at, counted in by_week { counted.week == at }
+    invariant every _, counted in by_week { counted.decided + counted.waiting + counted.silent > 0 }
     invariant every earlier in cases[..done] { by_week.has(earlier.week()) }
 
     week = case.week()
@@ -78,4 +83,40 @@ pub fn front_of(piles: [Pile]) -> Week? {
   }
 
   piles.filter(pile => pile.is_reached()).map(pile => pile.week).max()
+}
+
+// The brief's rule, stated of the cases themselves.
+spec fn is_reached_by(cases: [Timeline], week: Week, now: Moment) -> Bool {
+  decided = count_in(cases, week, :decided, now)
+  counted = decided + count_in(cases, week, :waiting, now)
+  counted >= 3 and 2 * decided > counted
+}
+
+pub spec fn latest_reached(cases: [Timeline], now: Moment) -> Week? {
+  opaque
+
+  claim if result is some(front) { is_reached_by(cases, front, now) }
+  claim every week: Week {
+    if is_reached_by(cases, week, now) { result is some(front) and week <= front }
+  }
+
+  latest_among(cases, cases, now)
+}
+
+// The latest reached week in which one of `candidates` was filed.
+spec fn latest_among(candidates: [Timeline], cases: [Timeline], now: Moment) -> Week? {
+  claim if result is some(front) { is_reached_by(cases, front, now) }
+  claim every case in candidates {
+    if is_reached_by(cases, case.week(), now) { result is some(front) and case.week() <= front }
+  }
+
+  week = (try candidates.first()).week()
+  other = latest_among(candidates[1..], cases, now)
+  if is_reached_by(cases, week, now) and (other else week) <= week { week } else { other }
+}
+
+pub proof fn front_is_latest_reached(piles: [Pile], cases: [Timeline], now: Moment) {
+  require are_piles_of(piles, cases, now)
+
+  claim front_of(piles) == latest_reached(cases, now)
 }

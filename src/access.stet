@@ -2,10 +2,46 @@
 // caller's own cases, or timelines that have no name, id or note.
 part of state
 
+// A permit's cases and their ids, as a claim finds them: in the whole table, with no index.
+spec fn State.saved_rows(self, permit_id: Str) -> [(Text, Case)] {
+  @cases.entries().filter(((_, case)) => case.permit_id == permit_id)
+}
+
+fn State.rows_for(self, permit_id: Str) -> List<(Text, Case)> {
+  spec saved = @saved_rows(permit_id)
+  claim identical(result, saved)
+
+  rows = @cases.all_with_key(it => it.permit, permit_id).to_list()
+  prove every row in saved {
+    identical(@cases.row(row.0), some(row.1)) and row.1.permit_id == permit_id
+  }
+
+  prove every id: Text {
+    if @cases.row(id)?.permit_id == permit_id { rows.map(it => it.0).has(id) }
+  }
+
+  prove every row in saved {
+    any found in rows { found.0 == row.0 }
+  }
+
+  prove every row in saved {
+    any found in rows { identical(found, row) }
+  }
+
+  proof same_members_sorted(rows, saved, (a, b) => a.0 < b.0)
+  rows
+}
+
 // ## What anyone may know
 
+pub spec fn State.saved_timelines(self, permit_id: Str) -> [Timeline] {
+  @saved_rows(permit_id).map(((_, case)) => case.timeline())
+}
+
 pub fn State.timelines(self, permit_id: Str) -> List<Timeline> {
-  @cases.all_with_key(it => it.permit, permit_id).map(row => row.value().timeline())
+  claim identical(result, @saved_timelines(permit_id))
+
+  @rows_for(permit_id).map(((_, case)) => case.timeline())
 }
 
 pub fn State.case_count(self, permit_id: Str) -> Int { @cases.count_by(it => it.permit, permit_id) }

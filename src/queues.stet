@@ -2,12 +2,13 @@
 import time
 import unicode
 import server/backend { Now }
-import ../share/piles { Pile, front_of, sort_into_piles }
+import ../share/piles { Pile, are_piles_of, front_of, latest_reached, sort_into_piles }
 import ../share/standing { seems_skipped }
+import ../share/timeline { Timeline }
 import ../share/weeks { Week }
 import ./permits { ListedPermit }
 import ./state { State }
-import ./typical_wait { TypicalWait, typical_wait_of }
+import ./typical_wait { TypicalWait, is_typical_wait, typical_wait_of }
 
 pub data Queue {
   permit: ListedPermit,
@@ -19,10 +20,20 @@ pub data Queue {
 
 pub data Office { name: Text, queues: List<Queue> = [] }
 
+pub spec fn Queue.sums_up(self, cases: [Timeline], now: Moment) -> Bool {
+  are_piles_of(@piles, cases, now)
+    and @front == latest_reached(cases, now)
+    and @skipped_count == cases.count(case => seems_skipped(case, @front, now))
+    and is_typical_wait(@typical_wait, cases, time.date(now))
+}
+
 pub fn queue_for(db: State, permit: ListedPermit, now: Moment) -> Queue {
+  claim result.permit == permit and result.sums_up(db.saved_timelines(permit.id), now)
+
   cases = db.timelines(permit.id)
   by_week = sort_into_piles(cases, now)
   front = front_of(by_week)
+  proof piles.front_is_latest_reached(by_week, cases, now)
   Queue {
     permit,
     piles: by_week,
@@ -33,8 +44,16 @@ pub fn queue_for(db: State, permit: ListedPermit, now: Moment) -> Queue {
 }
 
 export query overview(db: State, now: Now) -> List<Office> by anyone {
+  claim succeeds and every office in result {
+    every queue in office.queues { queue.sums_up(db.saved_timelines(queue.permit.id), now) }
+  }
+
   var offices = Map<Text, Office>()
   for permit in permits.all(db) {
+    invariant every _, listed in offices {
+      every queue in listed.queues { queue.sums_up(db.saved_timelines(queue.permit.id), now) }
+    }
+
     name = permit.details.office
     edit office = offices.get_or_insert(unicode.name_key(name), Office { name })
     office.queues.push(queue_for(db, permit, now))
@@ -44,5 +63,10 @@ export query overview(db: State, now: Now) -> List<Office> by anyone {
 }
 
 export query one(db: State, now: Now, permit_id: Text) -> Queue by anyone {
+  claim succeeds == db.permits.has(permit_id)
+  claim if succeeds {
+    result.permit.id == permit_id and result.sums_up(db.saved_timelines(permit_id), now)
+  }
+
   queue_for(db, permits.find(db, permit_id), now)
 }

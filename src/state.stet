@@ -61,6 +61,11 @@ pub proof fn nobody_hears_back_before_filing(case: Case) {
 }
 
 pub fn Case.timeline(self) -> Timeline {
+  // The queries and their claims both call this, so only this claim would notice a mistake in it.
+  claim result.filed == @filed
+    and result.decided == @decided
+    and result.confirmed_at == @confirmed_at
+
   Timeline { filed: @filed, decided: @decided, confirmed_at: @confirmed_at }
 }
 
