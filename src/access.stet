@@ -56,9 +56,15 @@ pub fn State.timelines_seen_by(self, user: User, permit_id: Str) -> List<(Timeli
     .map(case => (case.timeline(), case.applicant_id == user.id))
 }
 
+pub spec fn State.saved_case_of(self, user_id: Str, id: Str) -> Case? {
+  case = try @cases.row(id)
+  if case.applicant_id == user_id { case } else { none }
+}
+
 // The cases are by id, oldest first.
 pub fn State.own_cases(self, user: User) -> Map<Text, Case> {
   claim every _, case in result { case.applicant_id == user.id }
+  claim every id: Text { result.get(id) == @saved_case_of(user.id, id) }
 
   @cases.all_with_key(it => it.applicant, user.id).to_map()
 }

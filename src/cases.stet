@@ -13,6 +13,13 @@ pub data CaseDetails {
   wants_reminders: Bool = true,
 }
 
+pub spec fn CaseDetails.are_those_of(self, case: Case) -> Bool {
+  @filed == case.filed
+    and @decided == case.decided
+    and @note == case.note
+    and @wants_reminders == case.wants_reminders
+}
+
 pub data OwnCase { key id: Text, details: CaseDetails }
 
 // A date that's further back than this is taken for a mistyped year.
