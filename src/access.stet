@@ -48,12 +48,19 @@ pub fn State.case_count(self, permit_id: Str) -> Int { @cases.count_by(it => it.
 
 // ## What only the applicant may know
 
+pub spec fn State.saved_timelines_seen_by(
+  self,
+  user_id: Str,
+  permit_id: Str,
+) -> [(Timeline, Bool)] {
+  @saved_rows(permit_id).map(((_, case)) => (case.timeline(), case.applicant_id == user_id))
+}
+
 // Gives every timeline, and whether it's the user's own.
 pub fn State.timelines_seen_by(self, user: User, permit_id: Str) -> List<(Timeline, Bool)> {
-  @cases
-    .all_with_key(it => it.permit, permit_id)
-    .values()
-    .map(case => (case.timeline(), case.applicant_id == user.id))
+  claim identical(result, @saved_timelines_seen_by(user.id, permit_id))
+
+  @rows_for(permit_id).map(((_, case)) => (case.timeline(), case.applicant_id == user.id))
 }
 
 pub spec fn State.saved_case_of(self, user_id: Str, id: Str) -> Case? {

@@ -2,6 +2,7 @@
 import fields
 import time { Date }
 import server/backend { Now, User }
+import ../share/piles { latest_reached }
 import ../share/standing { seems_skipped }
 import ../share/timeline { Status, Timeline }
 import ../share/weeks { Week, week_of }
@@ -24,6 +25,53 @@ pub type CaseList = next_in_line | skipped | latest_decisions | filed_in(Week)
 
 const short_list_size = 10
 
+spec fn nameless_cases(db: State, user_id: Str, permit_id: Str, now: Moment) -> [NamelessCase] {
+  front = latest_reached(db.saved_timelines(permit_id), now)
+  db.saved_timelines_seen_by(user_id, permit_id).map(((dates, is_mine)) => NamelessCase {
+    filed: dates.filed,
+    last_news: if dates.decided is some(day) { day } else { time.date(dates.confirmed_at) },
+    status: dates.status(now),
+    seems_skipped: seems_skipped(dates, front, now),
+    is_mine,
+  })
+}
+
+spec fn CaseList.is_for(self, case: NamelessCase) -> Bool {
+  match self {
+    :next_in_line => case.status is :waiting and not case.seems_skipped
+    :skipped => case.seems_skipped
+    :latest_decisions => case.status is :decided
+    :filed_in(week) => week_of(case.filed) == week
+  }
+}
+
+// Two cases tie only if they look just alike.
+spec fn NamelessCase.rank(self) -> (Date, Date, Int, Bool, Bool) {
+  (@filed, @last_news, Int(@status), @is_mine, @seems_skipped)
+}
+
+spec fn CaseList.may_put_first(self, upper: NamelessCase, lower: NamelessCase) -> Bool {
+  match self {
+    :latest_decisions => (upper.last_news, upper.rank()) >= (lower.last_news, lower.rank())
+    else => upper.rank() <= lower.rank()
+  }
+}
+
+// A list has each of the cases that it's for, once and in order. A short one has just the first
+// ten.
+spec fn is_list_of(shown: [NamelessCase], which: CaseList, cases: [NamelessCase]) -> Bool {
+  any whole: [NamelessCase] {
+    is_permutation(whole, cases.filter(it => which.is_for(it)))
+      and (every i in 1..whole.size { which.may_put_first(whole[i - 1], whole[i]) })
+      and shown
+        == if which is :next_in_line | :latest_decisions {
+          whole[..min(whole.size, 10)]
+        } else {
+          whole
+        }
+  }
+}
+
 export query list(
   user: User,
   db: State,
@@ -31,12 +79,32 @@ export query list(
   permit_id: Text,
   which: CaseList,
 ) -> List<NamelessCase> {
+  spec saved = nameless_cases(db, user.id, permit_id, now)
+  claim succeeds == db.permits.has(permit_id)
+  claim if succeeds { is_list_of(result, which, saved) }
+
   front = queue_for(db, permits.find(db, permit_id), now).front
   cases = db.timelines_seen_by(user, permit_id)
     .map(((dates, is_mine)) => NamelessCase(dates, is_mine, front, now))
+  prove identical(cases, saved)
 
-  // Ties are broken by what's shown, so the order says nothing of who added their case first.
-  pick(which, cases.sorted_by(it => (it.filed, it.last_news, Int(it.status), it.is_mine)))
+  in_order = cases.sorted_by(it => it.sort_key())
+  shown = pick(which, in_order)
+  proof order_of_cases_is_ignored(shown, which, in_order, saved)
+  shown
+}
+
+pub proof fn order_of_cases_is_ignored(
+  shown: [NamelessCase],
+  which: CaseList,
+  cases: [NamelessCase],
+  reordered: [NamelessCase],
+) {
+  require is_list_of(shown, which, cases), is_permutation(cases, reordered)
+
+  claim is_list_of(shown, which, reordered)
+
+  permutation_filter(cases, reordered, it => which.is_for(it))
 }
 
 fn NamelessCase.new(dates: Timeline, is_mine: Bool, front: Week?, now: Moment) -> NamelessCase {
@@ -49,14 +117,21 @@ fn NamelessCase.new(dates: Timeline, is_mine: Bool, front: Week?, now: Moment) -
   }
 }
 
-// The cases have to be in order of filing.
+// Ties are broken by what's shown, so the order says nothing of who added their case first.
+fn NamelessCase.sort_key(self) -> (Date, Date, Int, Bool, Bool) {
+  (@filed, @last_news, Int(@status), @is_mine, @seems_skipped)
+}
+
 fn pick(which: CaseList, cases: [NamelessCase]) -> List<NamelessCase> {
+  proved require every i in 1..cases.size { cases[i - 1].rank() <= cases[i].rank() }
+  claim is_list_of(result, which, cases)
+
   match which {
     :next_in_line => first_few(cases.filter(it => it.status is :waiting and not it.seems_skipped))
     :skipped => cases.filter(it => it.seems_skipped)
     :latest_decisions => {
       decided = cases.filter(it => it.status is :decided)
-      first_few(decided.sorted_by(it => it.last_news).reversed())
+      first_few(decided.sorted_by(it => (it.last_news, it.sort_key())).reversed())
     }
     :filed_in(week) => cases.filter(it => week_of(it.filed) == week)
   }

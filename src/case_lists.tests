@@ -1,11 +1,21 @@
 import test_tabs { BrowserTab, css, open_tab, role }
 import server/scenarios { anonymous }
+import ../share/weeks { day }
+import ./account { joined, signed_in }
+import ./cases { file }
 import ./main { play }
+import ./permits { listed }
 import ./town { Town }
 
 fn rows(tab: BrowserTab) -> List<Text> {
   cells = tab.texts(css("tbody tr > *"))
   List.filled_by(cells.size / 4, row => cells[4 * row..4 * row + 4].join(" | "))
+}
+
+fn in_brief(viewer: Str, permit_id: Str, which: CaseList) -> List<Text> {
+  signed_in(viewer)
+    .send(Server.case_lists.list(permit_id, which))
+    .map(it => if it.is_mine { "mine" } else { "{it.status.name} {it.last_news}" })
 }
 
 test "each list has the right cases, in order, and marks the viewer's own"
@@ -36,6 +46,23 @@ test "each list has the right cases, in order, and marks the viewer's own"
       "Nov 11, 2026 | Silent | Confirmed Mar 1, 2027 | 140",
       "Nov 15, 2026 You | Seems skipped | Confirmed Mar 31, 2027 | 136",
     ]
+  })
+}
+
+test "cases that were filed on one day are in the same order, whoever added theirs first"
+    with scenarios {
+  reports: List<(Str, Str?)> = [
+    ("ann", none), ("bo", none), ("cy", "2027-03-01"), ("di", "2027-02-01"),
+  ]
+  in_turn = each(reports, reports.reversed())
+  play(() => {
+    work = listed("Work")
+    for (name, decided) in in_turn { _ = file(joined(name), work, "2027-01-06", decided) }
+
+    expect in_brief("ann", work, :filed_in(week_of(day("2027-01-06"))))
+      == ["decided 2027-02-01", "decided 2027-03-01", "waiting 2027-03-01", "mine"]
+    expect in_brief("ann", work, :next_in_line) == ["waiting 2027-03-01", "mine"]
+    expect in_brief("di", work, :latest_decisions) == ["decided 2027-03-01", "mine"]
   })
 }
 
