@@ -1,4 +1,6 @@
 // Sorts cases into a pile for each filing week, and finds the one that the office has reached.
+part proofs/piles
+
 import ./timeline { Status, Timeline }
 import ./weeks { Week }
 

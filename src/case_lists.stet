@@ -1,4 +1,6 @@
 // Other people's cases, as anyone who has signed in sees them.
+part proofs/case_lists
+
 import fields
 import time { Date }
 import server/backend { Now, User }
@@ -25,15 +27,20 @@ pub type CaseList = next_in_line | skipped | latest_decisions | filed_in(Week)
 
 const short_list_size = 10
 
-spec fn nameless_cases(db: State, user_id: Str, permit_id: Str, now: Moment) -> [NamelessCase] {
-  front = latest_reached(db.saved_timelines(permit_id), now)
-  db.saved_timelines_seen_by(user_id, permit_id).map(((dates, is_mine)) => NamelessCase {
+pub spec fn without_name(seen: (Timeline, Bool), front: Week?, now: Moment) -> NamelessCase {
+  (dates, is_mine) = seen
+  NamelessCase {
     filed: dates.filed,
     last_news: if dates.decided is some(day) { day } else { time.date(dates.confirmed_at) },
     status: dates.status(now),
     seems_skipped: seems_skipped(dates, front, now),
     is_mine,
-  })
+  }
+}
+
+pub spec fn nameless_cases(db: State, user_id: Str, permit_id: Str, now: Moment) -> [NamelessCase] {
+  front = latest_reached(db.saved_timelines(permit_id), now)
+  db.saved_timelines_seen_by(user_id, permit_id).map(seen => without_name(seen, front, now))
 }
 
 spec fn CaseList.is_for(self, case: NamelessCase) -> Bool {
@@ -57,12 +64,16 @@ spec fn CaseList.may_put_first(self, upper: NamelessCase, lower: NamelessCase) -
   }
 }
 
+spec fn CaseList.is_in_order(self, cases: [NamelessCase]) -> Bool {
+  every i in 1..cases.size { @may_put_first(cases[i - 1], cases[i]) }
+}
+
 // A list has each of the cases that it's for, once and in order. A short one has just the first
 // ten.
-spec fn is_list_of(shown: [NamelessCase], which: CaseList, cases: [NamelessCase]) -> Bool {
+pub spec fn is_list_of(shown: [NamelessCase], which: CaseList, cases: [NamelessCase]) -> Bool {
   any whole: [NamelessCase] {
     is_permutation(whole, cases.filter(it => which.is_for(it)))
-      and (every i in 1..whole.size { which.may_put_first(whole[i - 1], whole[i]) })
+      and which.is_in_order(whole)
       and shown
         == if which is :next_in_line | :latest_decisions {
           whole[..min(whole.size, 10)]
@@ -92,19 +103,6 @@ export query list(
   shown = pick(which, in_order)
   proof order_of_cases_is_ignored(shown, which, in_order, saved)
   shown
-}
-
-pub proof fn order_of_cases_is_ignored(
-  shown: [NamelessCase],
-  which: CaseList,
-  cases: [NamelessCase],
-  reordered: [NamelessCase],
-) {
-  require is_list_of(shown, which, cases), is_permutation(cases, reordered)
-
-  claim is_list_of(shown, which, reordered)
-
-  permutation_filter(cases, reordered, it => which.is_for(it))
 }
 
 fn NamelessCase.new(dates: Timeline, is_mine: Bool, front: Week?, now: Moment) -> NamelessCase {

@@ -70,3 +70,20 @@ export query one(db: State, now: Now, permit_id: Text) -> Queue by anyone {
 
   queue_for(db, permits.find(db, permit_id), now)
 }
+
+// The order of the cases makes no difference, which privacy.stet relies on.
+pub proof fn only_one_queue(
+  a: Queue,
+  b: Queue,
+  cases: [Timeline],
+  reordered: [Timeline],
+  now: Moment,
+) {
+  require is_permutation(cases, reordered), a.sums_up(cases, now), b.sums_up(reordered, now)
+
+  claim if a.permit == b.permit { identical(a, b) }
+
+  piles.only_one_front(cases, reordered, now)
+  piles.only_one_chart(a.piles, b.piles, cases, reordered, now)
+  typical_wait.only_one_wait(a.typical_wait, b.typical_wait, cases, reordered, time.date(now))
+}

@@ -1,4 +1,6 @@
 // How long decisions have been taking lately. An office's pace changes, so older ones are ignored.
+part proofs/typical_wait
+
 import time { Date }
 import ../share/timeline { Timeline }
 
@@ -43,15 +45,6 @@ pub fn typical_wait_of(cases: [Timeline], today: Date) -> TypicalWait? {
   prove is_median(waits[middle], waits)
   prove is_median(waits[middle], cases.filter_map(case => recent_wait(case, today)))
   TypicalWait { days: waits[middle], decision_count: waits.size }
-}
-
-proof fn counts_around(waits: [Int], at: Int) {
-  require 0 <= at < waits.size, every i in 1..waits.size { waits[i - 1] <= waits[i] }
-
-  claim waits.count(it => it < waits[at]) <= at < waits.count(it => it <= waits[at])
-
-  prove waits[at..].count(it => it < waits[at]) == 0
-  prove waits[..at + 1].count(it => it <= waits[at]) == at + 1
 }
 
 fn recent_wait(case: Timeline, today: Date) -> Int? {

@@ -1,0 +1,52 @@
+// Lemmas which show that the order of the saved cases makes no difference to a list.
+part of case_lists
+
+proof fn order_of_cases_is_ignored(
+  shown: [NamelessCase],
+  which: CaseList,
+  cases: [NamelessCase],
+  reordered: [NamelessCase],
+) {
+  require is_list_of(shown, which, cases), is_permutation(cases, reordered)
+
+  claim is_list_of(shown, which, reordered)
+
+  permutation_filter(cases, reordered, it => which.is_for(it))
+}
+
+pub proof fn only_one_list(
+  a: [NamelessCase],
+  b: [NamelessCase],
+  which: CaseList,
+  cases: [NamelessCase],
+  reordered: [NamelessCase],
+) {
+  require is_permutation(cases, reordered),
+    is_list_of(a, which, cases),
+    is_list_of(b, which, reordered)
+
+  claim a == b
+
+  order_of_cases_is_ignored(a, which, cases, reordered)
+  wanted = reordered.filter(it => which.is_for(it))
+  prove every x: [NamelessCase] {
+    every y: [NamelessCase] {
+      if is_permutation(x, wanted)
+          and is_permutation(y, wanted)
+          and which.is_in_order(x)
+          and which.is_in_order(y) {
+        identical(x, y)
+      }
+    }
+  } by {
+    only_one_order(x, y, which)
+  }
+}
+
+proof fn only_one_order(a: [NamelessCase], b: [NamelessCase], which: CaseList) {
+  require is_permutation(a, b), which.is_in_order(a), which.is_in_order(b)
+
+  claim identical(a, b)
+
+  permutation_sorted(a, b, (x, y) => not which.may_put_first(y, x))
+}

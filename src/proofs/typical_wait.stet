@@ -1,0 +1,40 @@
+// Lemmas about the median.
+part of typical_wait
+
+proof fn counts_around(waits: [Int], at: Int) {
+  require 0 <= at < waits.size, every i in 1..waits.size { waits[i - 1] <= waits[i] }
+
+  claim waits.count(it => it < waits[at]) <= at < waits.count(it => it <= waits[at])
+
+  prove waits[at..].count(it => it < waits[at]) == 0
+  prove waits[..at + 1].count(it => it <= waits[at]) == at + 1
+}
+
+// The order of the cases makes no difference, which privacy.stet relies on.
+pub proof fn only_one_wait(
+  a: TypicalWait?,
+  b: TypicalWait?,
+  cases: [Timeline],
+  reordered: [Timeline],
+  today: Date,
+) {
+  require is_permutation(cases, reordered),
+    is_typical_wait(a, cases, today),
+    is_typical_wait(b, reordered, today)
+
+  claim a == b
+
+  prove is_permutation(recent_waits(cases, today), recent_waits(reordered, today))
+
+  if a is some(x) and b is some(y) {
+    prove is_median(y.days, recent_waits(cases, today))
+    counts_rise(recent_waits(cases, today), x.days, y.days)
+    counts_rise(recent_waits(cases, today), y.days, x.days)
+  }
+}
+
+proof fn counts_rise(waits: [Int], short: Int, long: Int) {
+  claim if short < long {
+    waits.count(it => it <= short) <= waits.count(it => it < long)
+  }
+}
