@@ -9,6 +9,7 @@ import ../share/standing { seems_skipped }
 import ../share/timeline { Status, Timeline }
 import ../share/weeks { Week, week_of }
 import ./permits
+import ./privacy { look_alike_to }
 import ./queues { queue_for }
 import ./state { State }
 
@@ -27,7 +28,7 @@ pub type CaseList = next_in_line | skipped | latest_decisions | filed_in(Week)
 
 const short_list_size = 10
 
-pub spec fn without_name(seen: (Timeline, Bool), front: Week?, now: Moment) -> NamelessCase {
+spec fn without_name(seen: (Timeline, Bool), front: Week?, now: Moment) -> NamelessCase {
   (dates, is_mine) = seen
   NamelessCase {
     filed: dates.filed,

@@ -11,14 +11,21 @@ import server/config
 import server/earlier_pages
 import server/http
 import server/saved_state
+import ./case_lists
 import ./people
 import ./privacy
+import ./queues
 import ./reminders
 import ./routes
 import ./state { database }
 
 // Only the reminder's mail can look up whose a case is.
 claim never uses state.State.applicant_to_remind except [reminders.send]
+
+// Timelines have times of day, and come in the order that they were added. So only code that
+// privacy.stet covers can read them.
+claim never uses state.State.timelines except [queues.queue_for]
+claim never uses state.State.timelines_seen_by except [case_lists.list]
 
 fn main() {
   system.private_file_modes()  // so that this machine's other users can't read what it saves

@@ -1,4 +1,6 @@
 // Where each of the caller's own cases stands.
+part proofs/my_cases
+
 import time { Date }
 import server/backend { Now, User }
 import ../share/piles { latest_reached }
@@ -7,6 +9,7 @@ import ../share/timeline { Status, Timeline, remind_after }
 import ../share/weeks { week_of }
 import ./cases { OwnCase }
 import ./permits { ListedPermit }
+import ./privacy { look_alike_to }
 import ./queues { Queue, queue_for }
 import ./state { Case, State }
 import ./typical_wait { TypicalWait, is_typical_wait }
@@ -37,41 +40,61 @@ spec fn MyCase.tells_of(self, case: Case, queue: [Timeline], now: Moment) -> Boo
     }
 }
 
-spec fn MyCase.is_right_for(self, user_id: Str, db: State, now: Moment) -> Bool {
-  db.saved_case_of(user_id, @case.id) is some(case)
-    and @tells_of(case, db.saved_timelines(case.permit_id), now)
+spec fn MyCase.is_right_for(self, case: Case, db: State, now: Moment) -> Bool {
+  @permit.is_as_saved(db) and @tells_of(case, db.saved_timelines(case.permit_id), now)
+}
+
+// Undecided cases come first, then the earliest filed, and then the first that was added.
+spec fn MyCase.rank(self) -> (Bool, Date, Text) {
+  (@case.details.decided is not none, @case.details.filed, @case.id)
+}
+
+spec fn is_in_order(shown: [MyCase]) -> Bool {
+  every i in 1..shown.size { shown[i - 1].rank() < shown[i].rank() }
+}
+
+// These are all of the user's cases, or all for one permit, and nobody else's.
+pub spec fn are_cases_of(
+  shown: [MyCase],
+  user_id: Str,
+  permit_id: Text?,
+  db: State,
+  now: Moment,
+) -> Bool {
+  is_in_order(shown)
+    and (every mine in shown {
+      wanted_case(db, user_id, permit_id, mine.case.id) is some(case)
+        and mine.is_right_for(case, db, now)
+    })
+    and every id: Text {
+      if wanted_case(db, user_id, permit_id, id) is not none { shown.any(it => it.case.id == id) }
+    }
+}
+
+spec fn wanted_case(db: State, user_id: Str, permit_id: Text?, id: Str) -> Case? {
+  case = try db.saved_case_of(user_id, id)
+  if permit_id is none or permit_id == case.permit_id { case } else { none }
+}
+
+// `State.invariants` keeps this true.
+pub spec fn has_permits_of(db: State, user_id: Str) -> Bool {
+  every id: Text {
+    if db.saved_case_of(user_id, id) is some(case) { db.permits.has(case.permit_id) }
+  }
 }
 
 export query list(user: User, db: State, now: Now) -> List<MyCase> {
-  claim succeeds == every id: Text {
-    if db.saved_case_of(user.id, id) is some(case) { db.permits.has(case.permit_id) }
-  }
-
-  claim if succeeds {
-    every mine in result { mine.is_right_for(user.id, db, now) }
-  }
-
-  claim if succeeds {
-    every id: Text {
-      if db.saved_case_of(user.id, id) is not none { result.any(it => it.case.id == id) }
-    }
-  }
+  claim succeeds == has_permits_of(db, user.id)
+  claim if succeeds { are_cases_of(result, user.id, none, db, now) }
 
   place_all(db, db.own_cases(user), now)
 }
 
 // A visitor has none.
 export query in_queue(user: User?, db: State, now: Now, permit_id: Text) -> List<MyCase> by anyone {
-  claim if succeeds {
-    every mine in result {
-      user is some(me) and mine.is_right_for(me.id, db, now) and mine.permit.id == permit_id
-    }
-  }
-
-  claim if succeeds and user is some(me) {
-    every id: Text {
-      if db.saved_case_of(me.id, id)?.permit_id == permit_id { result.any(it => it.case.id == id) }
-    }
+  claim if user is none { succeeds and result.is_empty() }
+  claim if user is some(me) and has_permits_of(db, me.id) {
+    succeeds and are_cases_of(result, me.id, permit_id, db, now)
   }
 
   var own = db.own_cases(user else return [])
@@ -88,28 +111,20 @@ export query stale_count(user: User?, db: State, now: Now) -> Int by anyone {
 fn place_all(db: State, own: Map<Text, Case>, now: Moment) -> List<MyCase> {
   claim succeeds == every _, case in own { db.permits.has(case.permit_id) }
   claim if succeeds {
-    every mine in result {
-      own.get(mine.case.id) is some(case)
-        and mine.tells_of(case, db.saved_timelines(case.permit_id), now)
-    }
-  }
-
-  claim if succeeds {
-    result.size == own.size and every id, _ in own { result.any(it => it.case.id == id) }
-  }
-
-  // Undecided cases come first, and then the earliest filed.
-  claim if succeeds {
-    every i in 1..result.size {
-      (upper, lower) = (result[i - 1].case.details, result[i].case.details)
-      (upper.decided is not none, upper.filed) <= (lower.decided is not none, lower.filed)
-    }
+    is_in_order(result)
+      and (every mine in result {
+        own.get(mine.case.id) is some(case) and mine.is_right_for(case, db, now)
+      })
+      and every id, _ in own { result.any(it => it.case.id == id) }
   }
 
   var placed = List<MyCase>()
   for id, case in own {
+    invariant placed.all_distinct(mine => mine.case.id)
     invariant every mine in placed {
-      own.get(mine.case.id) is some(it) and mine.tells_of(it, db.saved_timelines(it.permit_id), now)
+      not _rest.has(mine.case.id)
+        and own.get(mine.case.id) is some(it)
+        and mine.is_right_for(it, db, now)
     }
 
     invariant every done, it in own {
@@ -119,11 +134,11 @@ fn place_all(db: State, own: Map<Text, Case>, now: Moment) -> List<MyCase> {
     placed.push(place(id, case, queue_for(db, permits.find(db, case.permit_id), now), now))
   }
 
-  placed.sorted_by(it => (it.status is :decided, it.case.details.filed))
+  placed.sorted_by(it => (it.status is :decided, it.case.details.filed, it.case.id[..]))
 }
 
 fn place(id: Str, case: Case, queue: Queue, now: Moment) -> MyCase {
-  claim result.case.id == id
+  claim result.case.id == id and result.permit == queue.permit
   claim every cases: [Timeline] {
     if queue.permit.id == case.permit_id and queue.sums_up(cases, now) {
       result.tells_of(case, cases, now)

@@ -24,6 +24,11 @@ fn ListedPermit.new(id: Str, permit: Permit) -> ListedPermit {
   ListedPermit { id, details: PermitDetails { office, name, advice, is_open } }
 }
 
+pub spec fn ListedPermit.is_as_saved(self, db: State) -> Bool {
+  PermitDetails { office, name, advice, is_open } = @details
+  db.permits.row(@id) == Permit { office, name, advice, is_open }
+}
+
 pub fn find(db: State, id: Str) -> ListedPermit {
   permit = db.permits.get(id) else fail calls.not_found("That permit is no longer listed.")
   ListedPermit(id, permit)

@@ -1,32 +1,32 @@
-// Proves that no query's reply or refusal tells anyone else whose a case is. Nothing calls this.
+// Proves that the queries don't tell anyone else whose a case is. Nothing calls this code.
 //
-// Each proof asks the same thing of two States that have the same nameless dates, and the same
-// cases of the asker's. Every other case may differ in its applicant, id, note and reminders, and
-// they may have been added in any order. A new query that reads cases needs a proof of its own
-// here.
-import server/backend { Now, Staff, User }
-import ../share/piles { Pile, are_piles_of, latest_reached }
-import ./case_lists { CaseList, NamelessCase, is_list_of, nameless_cases }
+// Each proof asks the same thing of two States that look alike, and compares the replies or the
+// refusals. Other people's cases may differ in their applicants, ids, notes and reminders, and may
+// have been added in any order. A new query that reads cases needs a proof of its own here.
+import server/backend { Now, User }
+import ./case_lists { CaseList }
+import ./my_cases
 import ./permits
-import ./queues { Queue }
+import ./queues
 import ./state { Case, State }
-import ./typical_wait
 
-spec fn look_alike(one: State, other: State) -> Bool {
+// They have the same permits, and the same dates in each queue.
+pub spec fn look_alike(one: State, other: State) -> Bool {
   identical(one.permits, other.permits) and every permit_id: Text {
     is_permutation(one.saved_timelines(permit_id), other.saved_timelines(permit_id))
   }
 }
 
-spec fn look_alike_to(user: User, one: State, other: State) -> Bool {
+// The user also has the same cases in both.
+pub spec fn look_alike_to(user_id: Str, one: State, other: State) -> Bool {
   look_alike(one, other)
     and (every id: Text {
-      one.saved_case_of(user.id, id) == other.saved_case_of(user.id, id)
+      one.saved_case_of(user_id, id) == other.saved_case_of(user_id, id)
     })
     and every permit_id: Text {
       is_permutation(
-        one.saved_timelines_seen_by(user.id, permit_id),
-        other.saved_timelines_seen_by(user.id, permit_id),
+        one.saved_timelines_seen_by(user_id, permit_id),
+        other.saved_timelines_seen_by(user_id, permit_id),
       )
     }
 }
@@ -46,16 +46,28 @@ pub fn a_queue_is_nameless(one: State, other: State, now: Now, permit_id: Text) 
   second = outcome(() => queues.one(other, now, permit_id))
   proof {
     if first is :replied(a) and second is :replied(b) {
-      queues.only_one_queue(
-        a,
-        b,
-        one.saved_timelines(permit_id),
-        other.saved_timelines(permit_id),
-        now,
-      )
+      queues.only_one_queue(a, b, one, other, now)
     }
   }
 
+  proof_only(identical(first, second))
+}
+
+pub fn the_overview_is_nameless(one: State, other: State, now: Now) -> ProofOnly<Bool>
+    fails nothing {
+  proved require look_alike(one, other)
+  claim result
+
+  first = outcome(() => queues.overview(one, now))
+  second = outcome(() => queues.overview(other, now))
+  a = queues.queues_for(one, permits.all(one), now)
+  b = queues.queues_for(other, permits.all(other), now)
+  prove identical(permits.all(one), permits.all(other))
+  prove every i, queue in a { identical(queue, b[i]) } by {
+    queues.only_one_queue(queue, b[i], one, other, now)
+  }
+
+  prove identical(a, b)
   proof_only(identical(first, second))
 }
 
@@ -67,30 +79,86 @@ pub fn a_list_is_nameless(
   permit_id: Text,
   which: CaseList,
 ) -> ProofOnly<Bool> fails nothing {
-  proved require look_alike_to(user, one, other)
+  proved require look_alike_to(user.id, one, other)
   claim result
 
   first = outcome(() => case_lists.list(user, one, now, permit_id, which))
   second = outcome(() => case_lists.list(user, other, now, permit_id, which))
   proof {
-    piles.only_one_front(one.saved_timelines(permit_id), other.saved_timelines(permit_id), now)
-    front = latest_reached(one.saved_timelines(permit_id), now)
-    permutation_map(
-      one.saved_timelines_seen_by(user.id, permit_id),
-      other.saved_timelines_seen_by(user.id, permit_id),
-      seen => case_lists.without_name(seen, front, now),
-    )
     if first is :replied(a) and second is :replied(b) {
-      case_lists.only_one_list(
-        a,
-        b,
-        which,
-        nameless_cases(one, user.id, permit_id, now),
-        nameless_cases(other, user.id, permit_id, now),
-      )
+      case_lists.only_one_list(a, b, which, user.id, permit_id, one, other, now)
     }
   }
 
+  proof_only(identical(first, second))
+}
+
+pub fn my_cases_are_nameless(user: User, one: State, other: State, now: Now) -> ProofOnly<Bool>
+    fails nothing {
+  proved require look_alike_to(user.id, one, other), my_cases.has_permits_of(one, user.id)
+  claim result
+
+  first = outcome(() => my_cases.list(user, one, now))
+  second = outcome(() => my_cases.list(user, other, now))
+  proof {
+    if first is :replied(a) and second is :replied(b) {
+      my_cases.only_one_list(a, b, user.id, none, one, other, now)
+    }
+  }
+
+  proof_only(identical(first, second))
+}
+
+pub fn my_cases_in_a_queue_are_nameless(
+  user: User?,
+  one: State,
+  other: State,
+  now: Now,
+  permit_id: Text,
+) -> ProofOnly<Bool> fails nothing {
+  proved require if user is some(me) {
+    look_alike_to(me.id, one, other) and my_cases.has_permits_of(one, me.id)
+  }
+
+  claim result
+
+  first = outcome(() => my_cases.in_queue(user, one, now, permit_id))
+  second = outcome(() => my_cases.in_queue(user, other, now, permit_id))
+  proof {
+    if user is some(me) and first is :replied(a) and second is :replied(b) {
+      my_cases.only_one_list(a, b, me.id, permit_id, one, other, now)
+    }
+  }
+
+  proof_only(identical(first, second))
+}
+
+pub fn my_stale_count_is_nameless(
+  user: User?,
+  one: State,
+  other: State,
+  now: Now,
+) -> ProofOnly<Bool> fails nothing {
+  proved require if user is some(me) { look_alike_to(me.id, one, other) }
+  claim result
+
+  first = outcome(() => my_cases.stale_count(user, one, now))
+  second = outcome(() => my_cases.stale_count(user, other, now))
+  if user is some(me) {
+    (a, b) = (one.own_cases(me), other.own_cases(me))
+    proof permutation_of_equal_maps(a, b)
+  }
+
+  proof_only(identical(first, second))
+}
+
+pub fn the_permits_are_nameless(one: State, other: State, id: Text) -> ProofOnly<Bool>
+    fails nothing {
+  proved require look_alike(one, other)
+  claim result
+
+  first = (outcome(() => permits.list(one)), outcome(() => permits.one(one, id)))
+  second = (outcome(() => permits.list(other)), outcome(() => permits.one(other, id)))
   proof_only(identical(first, second))
 }
 
@@ -123,5 +191,5 @@ pub fn a_case_looks_alike_in_other_hands(
     state.timelines_come_from_what_is_seen(db, user.id, permit_id)
   }
 
-  proof_only(look_alike_to(user, before, db))
+  proof_only(look_alike_to(user.id, before, db))
 }

@@ -1,4 +1,6 @@
 // What everyone's cases add up to, for each permit.
+part proofs/queues
+
 import time
 import unicode
 import server/backend { Now }
@@ -7,6 +9,7 @@ import ../share/standing { seems_skipped }
 import ../share/timeline { Timeline }
 import ../share/weeks { Week }
 import ./permits { ListedPermit }
+import ./privacy { look_alike }
 import ./state { State }
 import ./typical_wait { TypicalWait, is_typical_wait, typical_wait_of }
 
@@ -48,15 +51,43 @@ export query overview(db: State, now: Now) -> List<Office> by anyone {
     every queue in office.queues { queue.sums_up(db.saved_timelines(queue.permit.id), now) }
   }
 
+  by_office(queues_for(db, permits.all(db), now))
+}
+
+pub fn queues_for(db: State, listed: [ListedPermit], now: Moment) -> List<Queue> {
+  claim are_queues_for(result, listed, db, now)
+
+  var found = List<Queue>()
+  for done, permit in listed {
+    invariant are_queues_for(found, listed[..done], db, now)
+
+    found.push(queue_for(db, permit, now))
+  }
+
+  found
+}
+
+pub spec fn are_queues_for(found: [Queue], listed: [ListedPermit], db: State, now: Moment) -> Bool {
+  found.size == listed.size and every i, queue in found {
+    queue.permit == listed[i] and queue.sums_up(db.saved_timelines(queue.permit.id), now)
+  }
+}
+
+fn by_office(take found: List<Queue>) -> List<Office> {
+  spec given = old found
+  claim every office in result {
+    every queue in office.queues { given.has(queue) }
+  }
+
   var offices = Map<Text, Office>()
-  for permit in permits.all(db) {
+  for queue in take found {
     invariant every _, listed in offices {
-      every queue in listed.queues { queue.sums_up(db.saved_timelines(queue.permit.id), now) }
+      every added in listed.queues { given.has(added) }
     }
 
-    name = permit.details.office
+    name = queue.permit.details.office
     edit office = offices.get_or_insert(unicode.name_key(name), Office { name })
-    office.queues.push(queue_for(db, permit, now))
+    office.queues.push(queue)
   }
 
   offices.values()
@@ -69,21 +100,4 @@ export query one(db: State, now: Now, permit_id: Text) -> Queue by anyone {
   }
 
   queue_for(db, permits.find(db, permit_id), now)
-}
-
-// The order of the cases makes no difference, which privacy.stet relies on.
-pub proof fn only_one_queue(
-  a: Queue,
-  b: Queue,
-  cases: [Timeline],
-  reordered: [Timeline],
-  now: Moment,
-) {
-  require is_permutation(cases, reordered), a.sums_up(cases, now), b.sums_up(reordered, now)
-
-  claim if a.permit == b.permit { identical(a, b) }
-
-  piles.only_one_front(cases, reordered, now)
-  piles.only_one_chart(a.piles, b.piles, cases, reordered, now)
-  typical_wait.only_one_wait(a.typical_wait, b.typical_wait, cases, reordered, time.date(now))
 }

@@ -18,14 +18,27 @@ pub proof fn only_one_list(
   a: [NamelessCase],
   b: [NamelessCase],
   which: CaseList,
-  cases: [NamelessCase],
-  reordered: [NamelessCase],
+  user_id: Str,
+  permit_id: Str,
+  one: State,
+  other: State,
+  now: Moment,
 ) {
-  require is_permutation(cases, reordered),
-    is_list_of(a, which, cases),
-    is_list_of(b, which, reordered)
+  spec cases = nameless_cases(one, user_id, permit_id, now)
+  spec reordered = nameless_cases(other, user_id, permit_id, now)
+
+  require look_alike_to(user_id, one, other)
+  require is_list_of(a, which, cases), is_list_of(b, which, reordered)
 
   claim a == b
+
+  piles.only_one_front(one.saved_timelines(permit_id), other.saved_timelines(permit_id), now)
+  front = latest_reached(one.saved_timelines(permit_id), now)
+  permutation_map(
+    one.saved_timelines_seen_by(user_id, permit_id),
+    other.saved_timelines_seen_by(user_id, permit_id),
+    seen => without_name(seen, front, now),
+  )
 
   order_of_cases_is_ignored(a, which, cases, reordered)
   wanted = reordered.filter(it => which.is_for(it))

@@ -1,0 +1,16 @@
+// A lemma for privacy.stet: only the cases' dates matter to a queue.
+part of queues
+
+pub proof fn only_one_queue(a: Queue, b: Queue, one: State, other: State, now: Moment) {
+  spec cases = one.saved_timelines(a.permit.id)
+  spec reordered = other.saved_timelines(a.permit.id)
+
+  require look_alike(one, other), a.permit == b.permit
+  require a.sums_up(cases, now), b.sums_up(reordered, now)
+
+  claim identical(a, b)
+
+  piles.only_one_front(cases, reordered, now)
+  piles.only_one_chart(a.piles, b.piles, cases, reordered, now)
+  typical_wait.only_one_wait(a.typical_wait, b.typical_wait, cases, reordered, time.date(now))
+}
