@@ -43,7 +43,7 @@ test "nobody else can tell whose a case is, or what its note says, not even the 
     with scenarios {
   set_time_limit(5m)
   two_worlds.run(play, worlds => {
-    (ann, bo, cy, work) = (joined("ann"), joined("bo"), joined("cy"), listed("Work"))
+    (ann, bo, cy, work) = (joined("ann"), invited("bo").0, joined("cy"), listed("Work"))
     _ = file(cy, work, "2027-01-06")
     noted = CaseDetails { ..dates("2027-01-06"), note: "Receipt 17", wants_reminders: false }
     _ = worlds.secretly_either(
