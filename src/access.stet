@@ -76,6 +76,10 @@ pub fn State.own_cases(self, user: User) -> Map<Text, Case> {
   @cases.all_with_key(it => it.applicant, user.id).to_map()
 }
 
+pub spec fn State.saved_count_of(self, user_id: Str) -> Int {
+  @cases.rows_with(it => it.applicant, user_id).size()
+}
+
 pub fn State.own_case_count(self, tx: saved_state.Tx) -> Int {
   @cases.count_by(it => it.applicant, tx.user_id)
 }
@@ -102,6 +106,10 @@ pub fn State.applicant_to_remind(self, case_id: Str, now: Moment) -> Text? {
 }
 
 // ## Changes, which `State.rules` allows only to the applicant
+
+pub spec fn State.changes_only_case(self, before: State, id: Str) -> Bool {
+  @cases.differs_only_at(before.cases, id)
+}
 
 pub fn State.add_case(edit self, id: Str, take case: Case, now: Moment) {
   @schedule_reminder(id, case, now)

@@ -30,7 +30,44 @@ pub fn OwnCase.new(id: Str, case: Case) -> OwnCase {
   OwnCase { id, details: CaseDetails { filed, decided, note, wants_reminders } }
 }
 
+// `State.rules` would also hold if every request were refused, or other dates were saved. The
+// claims below say which requests are accepted, and what they save.
+spec fn are_possible(filed: Date, decided: Date?, now: Moment) -> Bool {
+  filed <= (decided else filed) <= latest_today(now)
+}
+
+// A case that's being `moved` isn't in its own way.
+spec fn can_file(
+  db: State,
+  user_id: Str,
+  permit_id: Str,
+  filed: Date,
+  now: Moment,
+  moved: Text?,
+) -> Bool {
+  filed.months_until(time.date(now)) < 120 and every id: Text {
+    if db.saved_case_of(user_id, id) is some(other)
+        and other.permit_id == permit_id
+        and moved != id {
+      week_of(other.filed) != week_of(filed)
+    }
+  }
+}
+
 export mutation add(edit db: State, edit tx: Tx, permit_id: Text, details: CaseDetails) -> Text {
+  claim succeeds
+    == ((old db).permits.row(permit_id)?.is_open == true
+      and (old db).saved_count_of(tx.user_id) < 20
+      and are_possible(details.filed, details.decided, tx.now)
+      and can_file(old db, tx.user_id, permit_id, details.filed, tx.now, none))
+  claim if succeeds {
+    db.saved_case_of(tx.user_id, result) is some(saved)
+      and details.are_those_of(saved)
+      and saved.permit_id == permit_id
+      and saved.confirmed_at == tx.now
+      and db.changes_only_case(old db, result)
+  }
+
   if not permits.find(db, permit_id).details.is_open {
     fail calls.invalid("That permit has been closed to new cases.")
   }
@@ -58,11 +95,25 @@ export mutation add(edit db: State, edit tx: Tx, permit_id: Text, details: CaseD
 }
 
 export mutation confirm(edit db: State, edit tx: Tx, id: Text) {
+  spec before = (old db).saved_case_of((old tx).user_id, id)
+  claim succeeds == (before is some(was) and was.decided is none)
+  claim if succeeds and before is some(was) {
+    db.saved_case_of(tx.user_id, id) == Case { ..was, confirmed_at: tx.now }
+      and db.changes_only_case(old db, id)
+  }
+
   case = undecided_case(db, tx, id)
   db.put_case(id, Case { ..case, confirmed_at: tx.now }, tx.now)
 }
 
 export mutation record_decision(edit db: State, edit tx: Tx, id: Text, decided: Date) {
+  spec before = (old db).saved_case_of((old tx).user_id, id)
+  claim succeeds
+    == (before is some(was) and was.decided is none and are_possible(was.filed, decided, tx.now))
+  claim if succeeds and before is some(was) {
+    db.saved_case_of(tx.user_id, id) == Case { ..was, decided } and db.changes_only_case(old db, id)
+  }
+
   case = undecided_case(db, tx, id)
   check_dates(CaseDetails { filed: case.filed, decided }, tx.now)
   db.put_case(id, Case { ..case, decided }, tx.now)
@@ -74,6 +125,29 @@ export mutation correct(
   id: Text,
   change: Edit<CaseDetails>,
 ) -> CaseDetails {
+  spec before = (old db).saved_case_of((old tx).user_id, id)
+  claim if before is some(was) and change.over(OwnCase(id, was).details) returns asked {
+    succeeds
+      == (are_possible(asked.filed, asked.decided, tx.now)
+        and (asked.filed == was.filed
+          or can_file(old db, tx.user_id, was.permit_id, asked.filed, tx.now, id)))
+  }
+
+  // A correction confirms a case only if it takes back its decision.
+  claim if succeeds {
+    before is some(was)
+      and db.saved_case_of(tx.user_id, id) is some(saved)
+      and result == change.over(OwnCase(id, was).details)
+      and result.are_those_of(saved)
+      and saved.confirmed_at
+        == (if was.decided is not none and saved.decided is none {
+          tx.now
+        } else {
+          was.confirmed_at
+        })
+      and db.changes_only_case(old db, id)
+  }
+
   case = db.own_case(tx, id)
   details = change.over(OwnCase(id, case).details)
   CaseDetails { filed, decided, note, wants_reminders } = details
@@ -88,6 +162,14 @@ export mutation correct(
 }
 
 export mutation delete(edit db: State, edit tx: Tx, seen: Seen<OwnCase>) {
+  claim succeeds
+    == ((old db).saved_case_of(tx.user_id, seen.value.id) is some(was)
+      and seen.value.details.are_those_of(was))
+  claim if succeeds {
+    db.saved_case_of(tx.user_id, seen.value.id) is none
+      and db.changes_only_case(old db, seen.value.id)
+  }
+
   id = seen.value.id
   seen.check_unchanged(OwnCase(id, db.own_case(tx, id)))
   db.remove_case(id)
