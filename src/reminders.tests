@@ -2,8 +2,9 @@ import calls { Edit, Seen }
 import server/scenarios { Checkpoint, TestClient, checkpoint, kill, last_as_reply, start, wait }
 import ../share/weeks { day }
 import ./account { joined, signed_in }
-import ./cases { CaseDetails, cases_of, dates, file }
+import ./cases { CaseDetails, OwnCase, cases_of, dates, file }
 import ./main { play }
+import ./my_cases
 import ./people { invited }
 import ./permits { listed }
 
@@ -30,6 +31,7 @@ test "one reminder comes 23 days after each confirmation, even over a restart" {
     expect mail_count(since, "ann") == 1
     text = last_as_reply(since.outgoing_calls("MAIL")).body
     expect text.contains("https://app.example/cases") and not text.contains("Work")
+    expect not text.bytes.any(it => it.is_digit())  // so it has no date or id
 
     change(ann, CaseDetails { ..dates("2027-01-06"), note: "Desk 2" })
     for wants_reminders in [false, true] {
@@ -59,4 +61,86 @@ test "nobody is reminded who has heard back, deleted their case, said no or been
     wait(24h * 24)
     expect ["ann", "bo", "cy", "di", "eve"].map(name => mail_count(since, name)) == [0, 0, 0, 0, 1]
   })
+}
+
+type Action = confirm | decide | reopen | turn_off | turn_on | move_filing | restart
+
+// These add up to either side of day 23.
+table Pause | days: Int {
+  brief     | 1
+  long      | 11
+  longest   | 22
+}
+
+type Steps = List<(Action, Pause)> where it.size <= 8
+
+// The rules for reminders in NOTES.md, a day at a time.
+data Model {
+  days_unconfirmed: Int = 0,
+  is_decided: Bool = false,
+  wants_mail: Bool = true,
+  mail_count: Int = 0,
+}
+
+fn Model.step(edit self, action: Action, pause: Pause) {
+  match action {
+    :confirm => @days_unconfirmed = 0
+    :decide => @is_decided = true
+    :reopen => if @is_decided { (@is_decided, @days_unconfirmed) = (false, 0) }
+    :turn_off => @wants_mail = false
+    :turn_on => @wants_mail = true
+    :move_filing | :restart => {}
+  }
+
+  for _ in 0..pause.days {
+    @days_unconfirmed += 1
+    if @days_unconfirmed == 23 and @wants_mail and not @is_decided { @mail_count += 1 }
+  }
+}
+
+fn act(applicant: TestClient, action: Action) {
+  OwnCase { id, details } = copy cases_of(applicant)[0]
+  match action {
+    :confirm => if details.decided is none { applicant.send(Server.cases.confirm(id)) }
+    :decide => change(applicant, CaseDetails { ..details, decided: day("2027-02-26") })
+    :reopen => change(applicant, CaseDetails { ..details, decided: none })
+    :turn_off => change(applicant, CaseDetails { ..details, wants_reminders: false })
+    :turn_on => change(applicant, CaseDetails { ..details, wants_reminders: true })
+    :move_filing => change(applicant, CaseDetails { ..details, filed: day("2027-01-20") })
+    :restart => {
+      kill()
+      start([])
+    }
+  }
+}
+
+fn compare_with_model(steps: [(Action, Pause)]) {
+  play(() => {
+    _ = file(joined("ann"), listed("Work"), "2027-01-06")
+    since = checkpoint()
+    var model = Model {}
+    for (action, pause) in steps {
+      act(signed_in("ann"), action)
+      wait(24h * pause.days + 10m)
+      model.step(action, pause)
+      expect mail_count(since, "ann") == model.mail_count
+      expect signed_in("ann").send(Server.my_cases.stale_count())
+        == Int(model.days_unconfirmed >= 23 and not model.is_decided)
+    }
+  })
+}
+
+test "reminders and check-ins agree with a plain model" (steps: Steps) {
+  set_time_limit(2m)
+  compare_with_model(steps)
+}
+
+test "a reminder is put off by a confirmation, and comes back with a case or its setting" {
+  steps: List<(Action, Pause)> = each(
+    [(:move_filing, :longest), (:confirm, :longest), (:restart, :brief)],
+    [(:decide, :long), (:reopen, :longest), (:move_filing, :brief)],
+    [(:turn_off, :long), (:turn_on, :long), (:reopen, :brief)],
+  )
+
+  compare_with_model(steps)
 }
