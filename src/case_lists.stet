@@ -100,10 +100,7 @@ export query list(
     .map(((dates, is_mine)) => NamelessCase(dates, is_mine, front, now))
   prove identical(cases, saved)
 
-  in_order = cases.sorted_by(it => it.sort_key())
-  shown = pick(which, in_order)
-  proof order_of_cases_is_ignored(shown, which, in_order, saved)
-  shown
+  pick(which, cases.sorted_by(it => it.sort_key()))
 }
 
 fn NamelessCase.new(dates: Timeline, is_mine: Bool, front: Week?, now: Moment) -> NamelessCase {

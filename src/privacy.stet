@@ -62,12 +62,10 @@ pub fn the_overview_is_nameless(one: State, other: State, now: Now) -> ProofOnly
   second = outcome(() => queues.overview(other, now))
   a = queues.queues_for(one, permits.all(one), now)
   b = queues.queues_for(other, permits.all(other), now)
-  prove identical(permits.all(one), permits.all(other))
   prove every i, queue in a { identical(queue, b[i]) } by {
     queues.only_one_queue(queue, b[i], one, other, now)
   }
 
-  prove identical(a, b)
   proof_only(identical(first, second))
 }
 

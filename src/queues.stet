@@ -58,11 +58,7 @@ pub fn queues_for(db: State, listed: [ListedPermit], now: Moment) -> List<Queue>
   claim are_queues_for(result, listed, db, now)
 
   var found = List<Queue>()
-  for done, permit in listed {
-    invariant are_queues_for(found, listed[..done], db, now)
-
-    found.push(queue_for(db, permit, now))
-  }
+  for permit in listed { found.push(queue_for(db, permit, now)) }
 
   found
 }

@@ -10,8 +10,6 @@ proof fn order_of_cases_is_ignored(
   require is_list_of(shown, which, cases), is_permutation(cases, reordered)
 
   claim is_list_of(shown, which, reordered)
-
-  permutation_filter(cases, reordered, it => which.is_for(it))
 }
 
 pub proof fn only_one_list(

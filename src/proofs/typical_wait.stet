@@ -5,9 +5,6 @@ proof fn counts_around(waits: [Int], at: Int) {
   require 0 <= at < waits.size, every i in 1..waits.size { waits[i - 1] <= waits[i] }
 
   claim waits.count(it => it < waits[at]) <= at < waits.count(it => it <= waits[at])
-
-  prove waits[at..].count(it => it < waits[at]) == 0
-  prove waits[..at + 1].count(it => it <= waits[at]) == at + 1
 }
 
 // The order of the cases makes no difference, which privacy.stet relies on.
@@ -27,7 +24,6 @@ pub proof fn only_one_wait(
   prove is_permutation(recent_waits(cases, today), recent_waits(reordered, today))
 
   if a is some(x) and b is some(y) {
-    prove is_median(y.days, recent_waits(cases, today))
     counts_rise(recent_waits(cases, today), x.days, y.days)
     counts_rise(recent_waits(cases, today), y.days, x.days)
   }
