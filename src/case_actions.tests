@@ -88,6 +88,19 @@ test "taking a decision back confirms the case" {
   })
 }
 
+test "an applicant turns a case's reminders off, and on again" {
+  play(() => {
+    tab = anns_case_after(0)
+    for wants_reminders in [false, true] {
+      tab.click("More")
+      tab.click("Edit")
+      tab.click("Email me a week before my case goes silent")
+      tab.click("Save")
+      expect cases_of(signed_in("ann"))[0].details.wants_reminders == wants_reminders
+    }
+  })
+}
+
 test "deleting a case asks first" {
   play(() => {
     tab = anns_case_after(0)

@@ -140,6 +140,7 @@ test "a reminder is put off by a confirmation, and comes back with a case or its
     [(:move_filing, :longest), (:confirm, :longest), (:restart, :brief)],
     [(:decide, :long), (:reopen, :longest), (:move_filing, :brief)],
     [(:turn_off, :long), (:turn_on, :long), (:reopen, :brief)],
+    [(:turn_off, :brief), (:confirm, :brief), (:turn_on, :longest)],
   )
 
   compare_with_model(steps)

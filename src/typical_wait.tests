@@ -53,6 +53,20 @@ test "an applicant behind the front is given a likely day, unless that has passe
   })
 }
 
+test "a likely day is still shown on the day itself" with scenarios, test_tabs {
+  (filed, estimate_count) = each(("2027-02-09", 1), ("2027-02-08", 0))
+  play(() => {
+    (work, ann, bo) = (listed("Work"), joined("ann"), joined("bo"))
+    for (from, to) in [("01-01", "01-21"), ("01-08", "01-28"), ("02-01", "02-21")] {
+      _ = file(ann, work, "2027-{from}", "2027-{to}")
+    }
+
+    _ = file(bo, work, filed)
+    tab = bo.open_tab("/queues/{work}")
+    expect tab.is_visible("20 days") and tab.count(css(".estimate")) == estimate_count
+  })
+}
+
 test "someone whom the front has passed isn't told to go on waiting" with scenarios, test_tabs {
   play(() => {
     (work, di) = (listed("Work"), joined("di"))
