@@ -7,29 +7,18 @@ spec fn State.saved_rows(self, permit_id: Str) -> [(Text, Case)] {
   @cases.entries().filter(((_, case)) => case.permit_id == permit_id)
 }
 
-fn State.rows_for(self, permit_id: Str) -> List<(Text, Case)> {
-  spec saved = @saved_rows(permit_id)
+fn State.ids_for(self, permit_id: Str) -> List<Text> {
+  spec saved = @saved_rows(permit_id).map(it => it.0)
   claim identical(result, saved)
 
-  rows = @cases.all_with_key(it => it.permit, permit_id).to_list()
-  prove every row in saved {
-    identical(@cases.row(row.0), some(row.1)) and row.1.permit_id == permit_id
-  }
-
+  ids = @cases.all_with_key(it => it.permit, permit_id).keys()
+  prove every id in saved { @cases.row(id)?.permit_id == permit_id }
   prove every id: Text {
-    if @cases.row(id)?.permit_id == permit_id { rows.map(it => it.0).has(id) }
+    if @cases.row(id)?.permit_id == permit_id { ids.has(id) }
   }
 
-  prove every row in saved {
-    any found in rows { found.0 == row.0 }
-  }
-
-  prove every row in saved {
-    any found in rows { identical(found, row) }
-  }
-
-  proof same_members_sorted(rows, saved, (a, b) => a.0 < b.0)
-  rows
+  proof same_members_sorted(ids, saved, (a, b) => a < b)
+  ids
 }
 
 // ## What anyone may know
@@ -41,7 +30,7 @@ pub spec fn State.saved_timelines(self, permit_id: Str) -> [Timeline] {
 pub fn State.timelines(self, permit_id: Str) -> List<Timeline> {
   claim identical(result, @saved_timelines(permit_id))
 
-  @rows_for(permit_id).map(((_, case)) => case.timeline())
+  @ids_for(permit_id).map(id => @cases.read(id, case => case.timeline()) else panic("no such row"))
 }
 
 pub fn State.case_count(self, permit_id: Str) -> Int { @cases.count_by(it => it.permit, permit_id) }
@@ -60,7 +49,10 @@ pub spec fn State.saved_timelines_seen_by(
 pub fn State.timelines_seen_by(self, user: User, permit_id: Str) -> List<(Timeline, Bool)> {
   claim identical(result, @saved_timelines_seen_by(user.id, permit_id))
 
-  @rows_for(permit_id).map(((_, case)) => (case.timeline(), case.applicant_id == user.id))
+  @ids_for(permit_id).map(
+    id => @cases.read(id, case => (case.timeline(), case.applicant_id == user.id))
+      else panic("no such row")
+  )
 }
 
 pub spec fn State.saved_case_of(self, user_id: Str, id: Str) -> Case? {
