@@ -40,5 +40,6 @@ The brief is silent on these. Each says what the app does until the owner decide
 - The cases of a closed permit can still be updated.
 - "Next in line" lists the ten earliest filed of the waiting cases that don't seem skipped. "Latest decisions" lists ten too.
 - More than three empty weeks in a row are folded into one gap in the chart.
-- The typical wait is the median of the last 60 days' decisions, or the shorter of the middle two, and needs three. It gives an applicant a likely day, unless that day or the front has passed them.
+- My own cases are listed with the undecided first, and then by filing date.
+- The typical wait is the median of the decisions that are at most 60 days old in UTC, or the shorter of the middle two, and needs three. It gives an applicant a likely day, unless that day or the front has passed them.
 - Unless they've turned it off for that case, a waiting applicant gets one email 23 days after each confirmation. It names no permit or date, and a disabled account gets none.

@@ -13,27 +13,47 @@ Open the address that it prints, sign in, and list a permit under Permits. Anyon
     stet prove --thorough && stet test --thorough --scripts
 
 ## What's proved
+The proofs cover calls that return. They take Stet's word for what the store does, who is calling and what time it is, and they stop at the server's reply.
+
 Of every mutation and job (src/state.stet):
 - Only its applicant adds, changes or deletes a case, and only a moderator or an admin changes the permits.
-- No date is saved that hasn't begun anywhere on Earth, and a confirmation has the time at which it was made. Working out that latest date is only tested.
-- A case starts under an open permit and stays there, and a permit that has cases isn't removed. No account goes over the limit on cases, though that the limit is 20 is only tested.
+- No date is saved that hasn't begun anywhere on Earth, nobody hears back before they filed, and a confirmation has the time at which it was made.
+- A case starts under an open permit and stays there, a permit that has cases isn't removed, and no account goes over the limit on cases.
 
-Of the functions that do the counting (share/):
+Of adding, confirming, deciding, correcting and deleting a case (src/cases.stet):
+- Each is accepted exactly when the rules in NOTES.md allow it, such as the limits of 20 cases and ten years. A correction or a deletion also has to be of the case as it now is, and a case that's decided can't be confirmed or decided again.
+- Each saves what was asked for, and touches no other case. A correction confirms a case only if it takes back its decision.
+
+Of the counting (share/):
 - A case is silent exactly when it's undecided and has gone thirty days unconfirmed.
 - Each case is counted once, in the pile of its Monday-to-Sunday week.
 - A week is reached exactly when it has at least three cases that aren't silent, and over half of those are decided. The front is the latest such week.
 - A standing is the number of weeks between a case's week and the front. A case seems skipped exactly when it's waiting, isn't silent, and was filed in a week before the front.
 
-## What's only tested
-- That the queries give those functions the right cases and time, and that the screens show their answers.
-- That no reply tells anyone else whose a case is, or what its note says. The table of cases is private to its module, whose src/access.stet hands out only nameless dates and the caller's own cases. It isn't made of `Private` rows, since those show their owner, which is the secret here.
-- That an account has one case for a permit in a week, and that nobody hears back before they filed. The store also checks both on every write.
-- The typical wait, the lists of cases, the reminders and the accounts.
+Of what the queries say (src/queues.stet, my_cases.stet and case_lists.stet):
+- A queue's bars, front, count of skipped cases and typical wait come from all of its permit's saved cases, and from no others. The typical wait is the median that NOTES.md describes.
+- An applicant gets each of their own cases once, with its standing and likely day in its own permit's queue.
+- Each nameless list has just the cases that it's for, or the first ten of them. Its order depends only on what it shows.
 
-Nameless isn't anonymous. Whoever runs the server can tell from its files and log whose a case is. Someone who knows your filing date may recognize it, and on a quiet site a moderator could notice a new account and a new case arriving together.
+Of namelessness (src/privacy.stet):
+- The queues, the nameless lists, your own cases, your count of cases to confirm and the public list of permits give you the same reply or refusal, whoever the other cases belong to. They don't depend on those cases' notes, ids or reminders either, or on the order in which they were added.
+
+## What's checked on every write
+- That an account has one case for a permit in a week. Adding and correcting are proved to refuse a second, and the store would refuse it of any other code.
+- That only a moderator or an admin sets someone else's name.
+
+## What's only tested
+- That the screens show what the queries say, and send what was typed. That includes when a likely day is hidden.
+- That the first screen has every permit under its office, and that the counts of cases to confirm and of each permit's cases are right.
+- That the other routes keep cases nameless: the mutations, the accounts, the moderators' screens, and any that's added later. Also that no reply has the time of day of someone else's case. src/privacy.tests and src/access.tests play scenes in two worlds, and compare every route. The table of cases is private to its module, but any code can read when each reminder is due. Cases aren't `Private` rows, since those show their owner, which is the secret here.
+- That a moderator's changes to the permits are accepted, and saved as they were asked for.
+- The accounts, and the reminders, which are compared with a plain model.
+
+Nameless isn't anonymous. Whoever runs the server can tell from its files and log whose a case is. Someone who knows your filing date may recognize it, and on a quiet site a moderator could notice a new account and a new case arriving together. Anyone who keeps watching a queue can see when a case changes or goes silent, and so work out its time of day.
 
 ## Finding your way
 - share/ does the counting. src/ is the server, which starts at state.stet, and site/src/ is the page, which starts at app.stet.
+- Claims stand beside the code that they're about. Their lemmas are in src/proofs/ and share/proofs/, and proofs/found/ has the proofs that took a long search.
 - src/town.tests is a small queue, worked out by hand, that the page tests read back.
 - The page uses Stet's look, data table, dialogs, tabs, menus, combobox, tooltips, toasts and icons. Stet has no chart, so that's our own. It scrolls instead of using extra/zoomable, which would shrink its labels to fit. Confirmations show a date instead of widgets/relative_time, since the deadline is a date too.
 - Run `stet accept` after a saved type changes.
