@@ -1,6 +1,6 @@
 import test_tabs { open_tab }
-import server/scenarios { TestClient, anonymous, checkpoint }
-import ./account { mailed_code, signed_in }
+import server/scenarios { TestClient, anonymous, checkpoint, wait }
+import ./account { joined, mailed_code, signed_in }
 import ./main { play }
 import ./people
 import ./reset
@@ -58,5 +58,17 @@ test "an admin can disable another, even the first, but not themselves" with sce
     ann.send(Server.people.set_disabled(id_of(ann, "admin"), true))
     expect first.send(Server.people.list()) fails e and e.kind is :signed_out
     expect ann.send(Server.people.set_disabled(ann_id, true)) fails e and e.kind is :forbidden
+  })
+}
+
+// An id begins with the microsecond in which it was made, in hex. Six digits give about the hour.
+test "a moderator who comes later isn't sent the time at which an applicant joined" with scenarios {
+  play(() => {
+    wait(72h)
+    _ = joined("ann")
+    hour_joined = (checkpoint().at * 1000).hex(14)[..6]
+    wait(72h)
+    reply = invited("mo", :moderator).0.post_call(Server.people.list())
+    expect reply.contains("ann@example.com") and not reply.contains(hour_joined)
   })
 }
