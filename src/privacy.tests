@@ -130,3 +130,27 @@ test "nobody else is told which case was added first, or at what time of day" {
     ).size == 2
   })
 }
+
+// Each person joins on a day of their own, and adds a case at once. A scene needs someone who can
+// tell the worlds apart, so Di writes down the order.
+fn join_in_turn(permit_id: Str, names: [Str]) -> Reply {
+  for name in names {
+    wait(24h)
+    _ = file(joined(name), permit_id, "2027-01-06")
+  }
+
+  Secret { name: "di", note: names.join(", "), wants_reminders: true }.add(permit_id, "2027-01-06")
+}
+
+test "a case can't be traced to an account by when that joined, not even by the admin" {
+  set_time_limit(5m)
+  two_worlds.run(play, worlds => {
+    (di, _, work) = (joined("di"), joined("cy"), listed("Work"))
+    _ = worlds.secretly_either(
+      owner: di,
+      outsiders: outsiders(),
+      () => join_in_turn(work, ["ann", "bo"]),
+      () => join_in_turn(work, ["bo", "ann"]),
+    )
+  })
+}
