@@ -14,7 +14,7 @@ The brief is silent on these. Each says what the app does until the owner decide
 |-|-|-|
 | A visitor | The permits, each week's bar, the front and the typical wait | Join and sign in |
 | An applicant | That, every case's dates without a name, and all of their own cases | Add, confirm, decide, correct and delete their own cases |
-| A moderator | The same, and the list of accounts, but not whose a case is | Also list, edit, close and remove permits, and invite and disable applicants |
+| A moderator | The same, and the list of accounts, but not when each joined or whose a case is | Also list, edit, close and remove permits, and invite and disable applicants |
 | An admin | The same as a moderator | Also give out roles |
 
 1. Only I can add, change or delete a case of mine. A moderator or an admin can't.

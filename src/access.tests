@@ -29,7 +29,7 @@ test "each route keeps users apart" with scenarios {
 test "only a moderator can tell what an applicant's email address is" with scenarios {
   set_time_limit(5m)
   two_worlds.run(play, worlds => {
-    (admin, (bo, _)) = (signed_in("admin"), invited("bo"))
+    (admin, bo) = (signed_in("admin"), invited("bo"))
     _ = worlds.secretly_either(
       owner: admin,
       outsiders: [bo, anonymous()],
@@ -43,7 +43,7 @@ test "nobody else can tell whose a case is, or what its note says, not even the 
     with scenarios {
   set_time_limit(5m)
   two_worlds.run(play, worlds => {
-    (ann, bo, cy, work) = (joined("ann"), invited("bo").0, joined("cy"), listed("Work"))
+    (ann, bo, cy, work) = (joined("ann"), invited("bo"), joined("cy"), listed("Work"))
     _ = file(cy, work, "2027-01-06")
     noted = CaseDetails { ..dates("2027-01-06"), note: "Receipt 17", wants_reminders: false }
     _ = worlds.secretly_either(
@@ -68,8 +68,7 @@ const only_for_admins = """
 fn set_up_users(name: Str) -> Customer {
   (user, signed_out, admin) = (joined(name), joined("old-{name}"), signed_in("admin"))
   expect signed_out.post("/_calls/sign_out", "").status() == 204
-  ((clerk, _), (leaver, leaver_id)) =
-    (invited("clerk-{name}", :moderator), invited("left-{name}", :moderator))
+  (clerk, leaver) = (invited("clerk-{name}", :moderator), invited("left-{name}", :moderator))
   add_cases(name, user, admin)
   Customer {
     people: [user],
@@ -79,7 +78,9 @@ fn set_up_users(name: Str) -> Customer {
       "/_calls/permits/* except /_calls/permits/list /_calls/permits/one",
     ],
     refused: [(signed_out, "/_calls/account/my_name"), (clerk, only_for_admins)],
-    leavers: [(leaver, admin.new_call(Server.people.set_disabled(leaver_id, true)))],
+    leavers: [
+      (leaver, admin.new_call(Server.people.set_disabled("left-{name}@example.com", true))),
+    ],
   }
 }
 

@@ -4,7 +4,9 @@
 //
 // Nothing here sets a password or an address, since whoever can do that can sign in as anyone, and
 // read what's private to them. People choose their own passwords, by a link that's mailed to them.
+import calls
 import fields
+import unicode
 import server/backend { After, Staff, Tx }
 import server/members
 import server/password_reset
@@ -27,10 +29,11 @@ pub fn add_first_admin() {
   )
 }
 
+// An account's id tells when it was made, which is often the day that a nameless case was last
+// confirmed. So staff know people by their addresses, and get them in that order.
 pub data Person {
-  key id: Text,
+  key email: Text,
   name: Text,
-  email: Text,
   role: Role,
   is_invited: Bool,
   is_disabled: Bool,
@@ -40,10 +43,10 @@ pub data Person {
 pub Person is fields.Fields
 
 export query list(staff: Staff) -> List<Person> {
-  database.members().list().items.map(member => Person {
-    id: member.id,
-    name: account.name_of(database.state(), member.id),
+  everyone = database.members().list().items.sorted_by(member => unicode.lower(member.name))
+  everyone.map(member => Person {
     email: member.name,
+    name: account.name_of(database.state(), member.id),
     role: roles.with_rank(member.role),
     is_invited: member.invited,
     is_disabled: member.disabled,
@@ -72,14 +75,15 @@ Invitation is backend.Change {
 }
 
 // Removes someone who hasn't accepted, which ends their link and frees their address.
-export mutation withdraw(staff: Staff, edit db: State, edit tx: Tx, id: Text) {
+export mutation withdraw(staff: Staff, edit db: State, edit tx: Tx, email: Text) {
+  id = id_of(tx, email)
   members.withdraw_invitation(edit tx, id, members.as_staff(staff), database)
   db.names.remove(id)
 }
 
-export mutation set_role(staff: Staff, edit _db: State, edit tx: Tx, id: Text, role: Role) {
+export mutation set_role(staff: Staff, edit _db: State, edit tx: Tx, email: Text, role: Role) {
   roles.check_at_least(staff.role, :admin)
-  members.set_role(edit tx, id, role.rank(), members.as_staff(staff), database)
+  members.set_role(edit tx, id_of(tx, email), role.rank(), members.as_staff(staff), database)
 }
 
 // For someone who has left. They're signed out and can't sign in, and their rows stay.
@@ -87,12 +91,17 @@ export mutation set_disabled(
   staff: Staff,
   edit _db: State,
   edit tx: Tx,
-  id: Text,
+  email: Text,
   is_disabled: Bool,
 ) {
+  id = id_of(tx, email)
   if is_disabled {
     members.disable(edit tx, id, members.as_staff(staff), database)
   } else {
     members.enable(edit tx, id, members.as_staff(staff), database)
   }
+}
+
+fn id_of(tx: Tx, email: Str) -> Text {
+  tx.members.by_name(email)?.id else fail calls.not_found("Nobody has that address any more.")
 }

@@ -6,17 +6,12 @@ import ./people
 import ./reset
 import ./roles { Role }
 
-// Returns someone whom the admin has invited, and their account's id.
-pub fn invited(name: Str, role: Role = :applicant) -> (TestClient, Text) {
+// Returns someone whom the admin has invited.
+pub fn invited(name: Str, role: Role = :applicant) -> TestClient {
   (admin, since) = (signed_in("admin"), checkpoint())
   admin.send(Server.people.invite(name, "{name}@example.com", role))
   anonymous().send(Server.reset.set_password(mailed_code(name, since), "a-password"))
-  (signed_in(name), id_of(admin, name))
-}
-
-fn id_of(staff: TestClient, name: Str) -> Text {
-  everyone = staff.send(Server.people.list())
-  copy (everyone.first_where(it => it.email == "{name}@example.com") else panic("not listed")).id
+  signed_in(name)
 }
 
 test "an admin invites someone as a moderator, demotes them, and disables them"
@@ -43,21 +38,37 @@ test "an admin invites someone as a moderator, demotes them, and disables them"
 
 test "a moderator can't give a role, or change their equals or an admin" with scenarios {
   play(() => {
-    ((ann, _), _) = (invited("ann", :moderator), invited("bo", :moderator))
+    (ann, _) = (invited("ann", :moderator), invited("bo", :moderator))
     inviting = Server.people.invite("cy", "cy@example.com", :moderator)
     expect ann.send(inviting) fails e and e.kind is :forbidden
     for person in ann.send(Server.people.list()) {
-      expect ann.send(Server.people.set_disabled(person.id, true)) fails e and e.kind is :forbidden
+      expect ann.send(Server.people.set_disabled(person.email, true)) fails e
+        and e.kind is :forbidden
     }
   })
 }
 
 test "an admin can disable another, even the first, but not themselves" with scenarios {
   play(() => {
-    ((ann, ann_id), first) = (invited("ann", :admin), signed_in("admin"))
-    ann.send(Server.people.set_disabled(id_of(ann, "admin"), true))
+    (ann, first) = (invited("ann", :admin), signed_in("admin"))
+    ann.send(Server.people.set_disabled("admin@example.com", true))
     expect first.send(Server.people.list()) fails e and e.kind is :signed_out
-    expect ann.send(Server.people.set_disabled(ann_id, true)) fails e and e.kind is :forbidden
+    expect ann.send(Server.people.set_disabled("ann@example.com", true)) fails e
+      and e.kind is :forbidden
+  })
+}
+
+test "a withdrawn invitation frees its address, and can't then remove whoever joins with it"
+    with scenarios, test_tabs {
+  play(() => {
+    (admin, withdrawing) = (signed_in("admin"), Server.people.withdraw("ann@example.com"))
+    admin.send(Server.people.invite("ann", "Ann@example.com", :applicant))
+    office = admin.open_tab("/people")
+    office.click("Change Ann@example.com")
+    office.click("Withdraw invitation")
+    expect admin.send(withdrawing) fails e and e.kind is :not_found
+    _ = joined("ann")
+    expect admin.send(withdrawing) fails e and e.code == "in_use"
   })
 }
 
@@ -68,7 +79,7 @@ test "a moderator who comes later isn't sent the time at which an applicant join
     _ = joined("ann")
     hour_joined = (checkpoint().at * 1000).hex(14)[..6]
     wait(72h)
-    reply = invited("mo", :moderator).0.post_call(Server.people.list())
+    reply = invited("mo", :moderator).post_call(Server.people.list())
     expect reply.contains("ann@example.com") and not reply.contains(hour_joined)
   })
 }

@@ -33,7 +33,7 @@ test "a new server has no permits" with test_tabs {
 
 test "a moderator lists, closes and removes permits" with test_tabs {
   play(() => {
-    tab = invited("mo", :moderator).0.open_tab("/")
+    tab = invited("mo", :moderator).open_tab("/")
     tab.click("Permits")
     list_by_form(tab, "Town hall", "Work")
     list_by_form(tab, "Town hall", "Study")

@@ -1,10 +1,10 @@
 // Each scene is played in two worlds that differ only in a secret, and fails if an outsider is sent
 // anything different. Unlike the proofs, that covers every route, and the mutations' refusals.
 import calls { Edit, Seen }
-import server/scenarios { Reply, TestClient, anonymous, wait }
+import server/scenarios { Reply, TestClient, anonymous, checkpoint, wait }
 import server/two_worlds
 import ../share/weeks { day, week_of }
-import ./account { joined, signed_in }
+import ./account { joined, mailed_code, post_join, signed_in }
 import ./cases { CaseDetails, OwnCase, dates, file }
 import ./main { play }
 import ./people { invited }
@@ -64,7 +64,7 @@ fn try_to_change(outsider: TestClient, guess: OwnCase) {
 test "a case that's silent, skipped, decided, corrected or a disabled account's is nameless too" {
   set_time_limit(5m)
   two_worlds.run(play, worlds => {
-    ((_, ann_id), bo, _, work) = (invited("ann"), joined("bo"), joined("cy"), listed("Work"))
+    (_, bo, _, work) = (invited("ann"), joined("bo"), joined("cy"), listed("Work"))
     _silent = worlds.secretly_either(
       owner: bo,
       outsiders: outsiders(),
@@ -87,7 +87,7 @@ test "a case that's silent, skipped, decided, corrected or a disabled account's 
     )
 
     for watcher in watchers { read_every_list(watcher, work) }
-    signed_in("admin").send(Server.people.set_disabled(ann_id, true))
+    signed_in("admin").send(Server.people.set_disabled("ann@example.com", true))
 
     guess = OwnCase { id: decided.text_at(""), details: anns.details("2027-01-06", "2027-03-10") }
     for watcher in watchers {
@@ -131,26 +131,37 @@ test "nobody else is told which case was added first, or at what time of day" {
   })
 }
 
-// Each person joins on a day of their own, and adds a case at once. A scene needs someone who can
-// tell the worlds apart, so Di writes down the order.
-fn join_in_turn(permit_id: Str, names: [Str]) -> Reply {
-  for name in names {
-    wait(24h)
-    _ = file(joined(name), permit_id, "2027-01-06")
+fn code_to_join(name: Str) -> Text {
+  since = checkpoint()
+  _ = post_join(name, none)
+  mailed_code(name, since)
+}
+
+// Each person joins with their code, and adds a case at once. A scene needs someone who can tell
+// the worlds apart, so Di writes down who came first.
+fn join_in_turn(permit_id: Str, newcomers: [(Str, Text)]) -> Reply {
+  for (name, code) in newcomers {
+    wait(20m)
+    _ = post_join(name, code)
+    _ = file(signed_in(name), permit_id, "2027-01-06")
   }
 
-  Secret { name: "di", note: names.join(", "), wants_reminders: true }.add(permit_id, "2027-01-06")
+  Secret { name: "di", note: newcomers[0].0, wants_reminders: true }.add(permit_id, "2027-01-06")
 }
 
 test "a case can't be traced to an account by when that joined, not even by the admin" {
   set_time_limit(5m)
-  two_worlds.run(play, worlds => {
+
+  // The outsiders would sign in with Ann's or Bo's password, and then they aren't outsiders.
+  two_worlds.run(play, except: ["POST /_calls/account/sign_in"], worlds => {
     (di, _, work) = (joined("di"), joined("cy"), listed("Work"))
+    wait(14h + 30m)  // so that they join on either side of midnight
+    (anns_code, bos_code) = (code_to_join("ann"), code_to_join("bo"))
     _ = worlds.secretly_either(
       owner: di,
       outsiders: outsiders(),
-      () => join_in_turn(work, ["ann", "bo"]),
-      () => join_in_turn(work, ["bo", "ann"]),
+      () => join_in_turn(work, [("ann", anns_code), ("bo", bos_code)]),
+      () => join_in_turn(work, [("bo", bos_code), ("ann", anns_code)]),
     )
   })
 }

@@ -49,13 +49,13 @@ test "one reminder comes 23 days after each confirmation, even over a restart" {
 
 test "nobody is reminded who has heard back, deleted their case, said no or been disabled" {
   play(() => {
-    (ann, bo, cy, (di, di_id), work) =
+    (ann, bo, cy, di, work) =
       (joined("ann"), joined("bo"), joined("cy"), invited("di"), listed("Work"))
     ids = [copy ann, copy bo, copy cy, di, joined("eve")].map(it => file(it, work, "2027-01-06"))
     ann.send(Server.cases.record_decision(ids[0], day("2027-02-26")))
     bo.send(Server.cases.delete(Seen.of(cases_of(bo)[0])))
     change(cy, CaseDetails { ..dates("2027-01-06"), wants_reminders: false })
-    signed_in("admin").send(Server.people.set_disabled(di_id, true))
+    signed_in("admin").send(Server.people.set_disabled("di@example.com", true))
 
     since = checkpoint()
     wait(24h * 24)

@@ -47,7 +47,7 @@ view PeopleTable(everyone: List<Person>, is_admin: Bool) {
     data_table.column("role", "Role", filter: true),
     data_table.actions_column("Actions"),
   ]
-  live table = data_table.table(everyone, person => person.id, @columns)
+  live table = data_table.table(everyone, person => person.email, @columns)
 
   <DataTable table={@table} label="People">
     view cell(person, field) {
@@ -68,15 +68,17 @@ view PersonMenu(person: Person, is_admin: Bool) {
   <menus.Menu class="ghost icon small" aria-label="Change {person.email}">
     view label() { <Icon name={icons.ellipsis}/> }
     for role in Role.all.filter(it => is_admin and it != person.role) key role {
-      <menus.MenuItem on.click={await Server.people.set_role(person.id, role)}>
+      <menus.MenuItem on.click={await Server.people.set_role(person.email, role)}>
         "Make {role.name}"
       </menus.MenuItem>
     }
-    <menus.MenuItem on.click={await Server.people.set_disabled(person.id, not person.is_disabled)}>
+    <menus.MenuItem
+      on.click={await Server.people.set_disabled(person.email, not person.is_disabled)}
+    >
       if person.is_disabled { "Enable" } else { "Disable" }
     </menus.MenuItem>
     if person.is_invited {
-      <menus.MenuItem on.click={await Server.people.withdraw(person.id)}>
+      <menus.MenuItem on.click={await Server.people.withdraw(person.email)}>
         "Withdraw invitation"
       </menus.MenuItem>
     }
