@@ -119,3 +119,10 @@ test "a permit that has cases isn't offered for removal, nor a closed one for ne
     expect tab.texts(css("[role=menuitem]")) == ["Study, Town hall"]
   })
 }
+
+test "a doubled space doesn't make a second permit of the same name" {
+  play(() => {
+    _ = listed("Work")
+    expect listed("Work", office: "Town  hall") fails e and e.message.contains("already has")
+  })
+}
