@@ -1,9 +1,12 @@
+import random
 import test_tabs { BrowserTab, css, open_tab }
+import unicode
 import server/scenarios { anonymous }
 import ./account { joined, signed_in }
 import ./cases { file }
 import ./main { play }
 import ./people { invited }
+import ./queues
 
 with scenarios
 
@@ -124,5 +127,40 @@ test "a doubled space doesn't make a second permit of the same name" {
   play(() => {
     _ = listed("Work")
     expect listed("Work", office: "Town  hall") fails e and e.message.contains("already has")
+  })
+}
+
+// These come along when a name is pasted from an office's own site or letter.
+const spaces: [Str] = [" ", "  ", "\t", "\n", "\u{a0}", "\u{202f}", " \u{200b} "]
+const invisibles: [Str] = ["", "\u{ad}", "\u{200b}", "\u{200e}", "\u{feff}"]
+
+// Writes the name in another way that reads the same.
+fn respelled(name: Str, edit draws: random.Rng) -> Text {
+  var written = ""
+  for letter in " {name} ".chars {
+    written.add(invisibles[draws.below(invisibles.size)])
+    if letter == ' ' {
+      written.add(spaces[draws.below(spaces.size)])
+    } else {
+      written.add(if draws.below(2) == 0 { unicode.upper("{letter}") } else { "{letter}" })
+    }
+  }
+
+  written
+}
+
+test "names that read alike are one office or one permit, and others aren't" (seed: u8) {
+  var draws = random.new(seed)
+  (office, name) = (respelled("Town hall", edit draws), respelled("Café work", edit draws))
+  play(() => {
+    _ = (listed("Café work"), listed("Caféwork", office: office), listed(name, office: "Townhall"))
+    expect listed(name, office: office) fails e and e.message.contains("already has")
+
+    admin = signed_in("admin")
+    other = admin.send(Server.permits.one(listed("Study")))
+    renaming = Edit.of(other.details, PermitDetails { office, name })
+    expect admin.send(Server.permits.update(other.id, renaming)) fails e
+      and e.message.contains("already has")
+    expect admin.send(Server.queues.overview()).map(it => it.queues.size).sorted() == [1, 3]
   })
 }
