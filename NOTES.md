@@ -36,7 +36,7 @@ The brief is silent on these. Each says what the app does until the owner decide
 - A filing date is less than ten years back when it's entered, which catches a mistyped year.
 - An account has at most 20 cases.
 - The app records that a decision came, and never what it was.
-- An office can't have two permits of the same name, whatever their capitals.
+- An office can't have two permits of the same name, whatever their capitals, extra spaces or invisible characters. Offices whose names differ only in those are one office.
 - The cases of a closed permit can still be updated.
 - "Next in line" lists the ten earliest filed of the waiting cases that don't seem skipped. "Latest decisions" lists ten too.
 - More than three empty weeks in a row are folded into one gap in the chart.

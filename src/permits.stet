@@ -2,6 +2,7 @@
 import calls { Edit, Seen }
 import fields
 import server/backend { Staff, Tx }
+import ./spelling { reading_key }
 import ./state { Advice, OfficeName, Permit, PermitName, State }
 
 pub data PermitDetails {
@@ -77,9 +78,23 @@ export mutation remove(_: Staff, edit db: State, seen: Seen<ListedPermit>) {
 fn save(edit db: State, id: Str, details: PermitDetails) {
   PermitDetails { office, name, advice, is_open } = details
   permit = Permit { office, name, advice, is_open }
-  if db.permits.find(it => it.name, permit.name_key()) is some((other_id, _)) and other_id != id {
+  if takes_anothers_name(db, id, permit) {
     fail calls.invalid("That office already has a permit of this name.")
   }
 
   db.permits.put(id, permit)
+}
+
+// If two saved permits already read alike, either can still be edited, as to close it.
+fn takes_anothers_name(db: State, id: Str, permit: Permit) -> Bool {
+  if db.permits.get(id) is some(saved) and read_alike(saved, permit) {
+    return db.permits.has_conflict(id, permit)
+  }
+
+  db.permits.all().values().any(other => read_alike(other, permit))
+}
+
+fn read_alike(first: Permit, second: Permit) -> Bool {
+  reading_key(first.office) == reading_key(second.office)
+    and reading_key(first.name) == reading_key(second.name)
 }

@@ -7,6 +7,7 @@ import ./cases { file }
 import ./main { play }
 import ./people { invited }
 import ./queues
+import ./state { sample_state }
 
 with scenarios
 
@@ -163,4 +164,19 @@ test "names that read alike are one office or one permit, and others aren't" (se
       and e.message.contains("already has")
     expect admin.send(Server.queues.overview()).map(it => it.queues.size).sorted() == [1, 3]
   })
+}
+
+test "of two saved permits that read alike, one can be closed, but not given the other's spelling" {
+  var db = sample_state()
+  db.permits.insert("twin", Permit {
+    office: "Town  hall",
+    name: "Work",
+    advice: "",
+    is_open: true,
+  })
+
+  save(edit db, "twin", PermitDetails { office: "Town  hall", name: "Work", is_open: false })
+  expect not find(db, "twin").details.is_open
+  expect save(edit db, "twin", find(db, "work").details) fails e
+    and e.message.contains("already has")
 }

@@ -2,7 +2,6 @@
 part proofs/queues
 
 import time
-import unicode
 import server/backend { Now }
 import ../share/piles { Pile, are_piles_of, front_of, latest_reached, sort_into_piles }
 import ../share/standing { seems_skipped }
@@ -10,6 +9,7 @@ import ../share/timeline { Timeline }
 import ../share/weeks { Week }
 import ./permits { ListedPermit }
 import ./privacy { look_alike }
+import ./spelling { reading_key }
 import ./state { State }
 import ./typical_wait { TypicalWait, is_typical_wait, typical_wait_of }
 
@@ -82,7 +82,7 @@ fn by_office(take found: List<Queue>) -> List<Office> {
     }
 
     name = queue.permit.details.office
-    edit office = offices.get_or_insert(unicode.name_key(name), Office { name })
+    edit office = offices.get_or_insert(reading_key(name), Office { name })
     office.queues.push(queue)
   }
 

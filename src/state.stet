@@ -30,7 +30,8 @@ pub type Advice = Text where it.char_count() <= 600, "Keep the advice to 600 cha
 // `advice` tells someone who seems to have been skipped what they can do about it.
 pub data Permit { office: OfficeName, name: PermitName, advice: Advice, is_open: Bool }
 
-// Names that differ only in their capitals or spacing have the same key.
+// This ignores only capitals, and spaces at the ends. `permits.save` refuses other look-alikes,
+// since with a stricter unique key, a server that already had such a pair wouldn't start.
 pub fn Permit.name_key(self) -> (Text, Text) {
   (unicode.name_key(@office), unicode.name_key(@name))
 }

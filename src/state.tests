@@ -21,7 +21,7 @@ fn case_of(applicant_id: Str, permit_id: Str = "work") -> Case {
 }
 
 // Ann has the only case, which is for a work permit. The permit "old" is closed.
-fn sample_state() -> State {
+pub fn sample_state() -> State {
   var sample = State {}
   sample.permits.insert("work", work_permit())
   sample.permits.insert("old", Permit { ..work_permit(), name: "Old", is_open: false })
