@@ -1,5 +1,7 @@
 import calls { Edit, Seen }
-import server/scenarios { Checkpoint, TestClient, checkpoint, kill, last_as_reply, start, wait }
+import server/scenarios {
+  Checkpoint, TestClient, checkpoint, kill, last_as_reply, set_peer, start, wait,
+}
 import ../share/weeks { day }
 import ./account { joined, signed_in }
 import ./cases { CaseDetails, OwnCase, cases_of, dates, file }
@@ -60,6 +62,20 @@ test "nobody is reminded who has heard back, deleted their case, said no or been
     since = checkpoint()
     wait(24h * 24)
     expect ["ann", "bo", "cy", "di", "eve"].map(name => mail_count(since, name)) == [0, 0, 0, 0, 1]
+  })
+}
+
+test "a reminder waits for a mail relay that's down, for as long as it could still be in time" {
+  outage = each(1h, 24h * 4, 24h * 7 - 2h)
+  play(() => {
+    _ = file(joined("ann"), listed("Work"), "2027-01-06")
+    set_peer("smtp", :down)
+    wait(24h * 23)
+    wait(outage)
+    since = checkpoint()
+    set_peer("smtp", :ok)
+    wait(1h)
+    expect mail_count(since, "ann") == 1
   })
 }
 
