@@ -42,4 +42,4 @@ The brief is silent on these. Each says what the app does until the owner decide
 - More than three empty weeks in a row are folded into one gap in the chart.
 - My own cases are listed with the undecided first, and then by filing date.
 - The typical wait is the median of the decisions that are at most 60 days old in UTC, or the shorter of the middle two, and needs three. It gives an applicant a likely day, unless that day or the front has passed them.
-- Unless they've turned it off for that case, a waiting applicant gets one email 23 days after each confirmation. It names no permit or date, and a disabled account gets none.
+- Unless they've turned it off for that case, a waiting applicant gets one email 23 days after each confirmation. It names no permit or date, and a disabled account gets none. If the mail relay is down, it's tried for a week, and if the relay's answer is lost, it may come twice.

@@ -5,6 +5,7 @@ import server/backend
 import server/jobs
 import server/mail
 import server/saved_state { Tx }
+import ../share/timeline { remind_after, silent_after }
 import ./mail_settings
 import ./state { State, database }
 
@@ -15,7 +16,14 @@ Reminders is jobs.Queue { name = "reminders" }
 
 pub fn add_jobs(edit router: backend.Router) {
   router.background(() => jobs.when_due(database, db => db.reminders.times(it => it.due), enqueue))
-  router.background(() => Reminders {}.run_calls(database, :one_peer, job => send(job.value)))
+  router.background(
+    () => Reminders {}.run_calls(database, :one_peer, job => send(job.value), options: retries())
+  )
+}
+
+// While the relay is down, a reminder is worth trying until its case goes silent.
+fn retries() -> jobs.Options {
+  jobs.Options { give_up: :after(silent_after - remind_after) }
 }
 
 fn enqueue(edit db: State, edit tx: Tx, case_id: Str) {
