@@ -180,3 +180,15 @@ test "of two saved permits that read alike, one can be closed, but not given the
   expect save(edit db, "twin", find(db, "work").details) fails e
     and e.message.contains("already has")
 }
+
+test "a stray click doesn't throw away the advice that a moderator is writing" with test_tabs {
+  play(() => {
+    tab = signed_in("admin").open_tab("/permits")
+    tab.click("List a permit")
+    tab.type("Advice for anyone who is skipped", "Write to room 4.")
+    tab.point_at(css("dialog"), -40.0, -40.0)
+    tab.pointer_down()
+    tab.pointer_up()
+    expect tab.value("Advice for anyone who is skipped") == "Write to room 4."
+  })
+}
