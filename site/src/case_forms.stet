@@ -36,7 +36,7 @@ pub view CaseFields(edit draft: Draft<CaseDetails>) {
 pub view CaseEditor(case: OwnCase, on.close) {
   var draft = Draft.of(case.details)
 
-  <dialog.Dialog aria-label="Edit your case" on.close={on.close()}>
+  <dialog.AlertDialog aria-label="Edit your case" on.close={on.close()}>
     <form
       edits={edit @draft}
       key={case.id}
@@ -52,11 +52,11 @@ pub view CaseEditor(case: OwnCase, on.close) {
         <button class="primary">"Save"</button>
       </footer>
     </form>
-  </dialog.Dialog>
+  </dialog.AlertDialog>
 }
 
 pub view DecisionDialog(case: OwnCase, on.close) {
-  <dialog.Dialog aria-label="The wait is over" on.close={on.close()}>
+  <dialog.AlertDialog aria-label="The wait is over" on.close={on.close()}>
     <form
       on.submit={
         // allow(unchecked-edit): It only suggests today, and never replaces a saved decision.
@@ -79,5 +79,5 @@ pub view DecisionDialog(case: OwnCase, on.close) {
         <button class="primary">"Record it"</button>
       </footer>
     </form>
-  </dialog.Dialog>
+  </dialog.AlertDialog>
 }

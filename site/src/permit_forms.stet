@@ -10,7 +10,7 @@ import ./layout { Field }
 pub view NewPermitDialog(offices: [Text], on.close) {
   var draft = Draft<PermitDetails>.blank()
 
-  <dialog.Dialog aria-label="New permit" on.close={on.close()}>
+  <dialog.AlertDialog aria-label="New permit" on.close={on.close()}>
     <form
       edits={edit @draft}
       key={1}
@@ -26,13 +26,13 @@ pub view NewPermitDialog(offices: [Text], on.close) {
         <button class="primary">"List it"</button>
       </footer>
     </form>
-  </dialog.Dialog>
+  </dialog.AlertDialog>
 }
 
 pub view PermitEditor(permit: ListedPermit, offices: [Text], on.close) {
   var draft = Draft.of(permit.details)
 
-  <dialog.Dialog aria-label="Edit permit" on.close={on.close()}>
+  <dialog.AlertDialog aria-label="Edit permit" on.close={on.close()}>
     <form
       edits={edit @draft}
       key={permit.id}
@@ -51,7 +51,7 @@ pub view PermitEditor(permit: ListedPermit, offices: [Text], on.close) {
         <button class="primary">"Save"</button>
       </footer>
     </form>
-  </dialog.Dialog>
+  </dialog.AlertDialog>
 }
 
 view PermitFields(edit draft: Draft<PermitDetails>, offices: [Text]) {
