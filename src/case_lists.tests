@@ -49,6 +49,15 @@ test "each list has the right cases, in order, and marks the viewer's own"
   })
 }
 
+test "a click on the front's bar lists that week's cases" with scenarios, test_tabs {
+  play(() => {
+    town = Town()
+    tab = town.bo.open_tab(town.queue_page())
+    tab.click("Week of Nov 23, 2026: 2 decided, 1 waiting, 1 silent")
+    expect tab.texts(css("tbody .status")) == ["Decided", "Decided", "Silent", "Waiting"]
+  })
+}
+
 test "cases that were filed on one day are in the same order, whoever added theirs first"
     with scenarios {
   reports: List<(Str, Str?)> = [
