@@ -58,6 +58,41 @@ test "a click on the front's bar lists that week's cases" with scenarios, test_t
   })
 }
 
+// What can be chosen on the town's queue, and the days waited in the list that it stands for.
+table Choice  | target: Str    | days: Str {
+  front_bar   | "Week of Nov 23, 2026: 2 decided, 1 waiting, 1 silent" | "112 114 125 122"
+  later_bar   | "Week of Nov 30, 2026: 2 decided, 2 waiting, 0 silent" | "119 119 119 115"
+  next_tab    | "Next in line" | "122 119 115 78"
+  skipped_tab | "Seem skipped" | "148 136"
+}
+
+type Choices = List<Choice> where it.size <= 8
+
+test "the list is of whatever was chosen last, whatever came before" (choices: Choices)
+    with scenarios, test_tabs {
+  play(() => {
+    town = Town()
+    tab = town.bo.open_tab(town.queue_page())
+    for choice in choices {
+      tab.click(choice.target)
+      expect tab.texts(css("tbody tr > :last-child")).join(" ") == choice.days
+    }
+  })
+}
+
+test "the arrow keys move from week to week" with scenarios, test_tabs {
+  play(() => {
+    town = Town()
+    tab = town.bo.open_tab(town.queue_page())
+    tab.focus(Choice.front_bar.target)
+    for (key, choice) in [("right", Choice.later_bar), ("left", Choice.front_bar)] {
+      tab.press(key)
+      expect tab.is_checked(choice.target)
+      expect tab.texts(css("tbody tr > :last-child")).join(" ") == choice.days
+    }
+  })
+}
+
 test "cases that were filed on one day are in the same order, whoever added theirs first"
     with scenarios {
   reports: List<(Str, Str?)> = [
