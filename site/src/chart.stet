@@ -42,6 +42,8 @@ pub view Chart(piles: [Pile], front: Week?, my_weeks: [Week], chosen: Week, on.c
             data-never-store=""
             checked={pile.week == chosen}
             on.change={on.choose(pile.week)}
+            // The checked bar gets no change, though another list may be showing.
+            on.click={if pile.week == chosen { on.choose(pile.week) }}
           />
           if pile.week == front { <span class="flag"><Icon name={icons.flag}/>"Front"</span> }
           <span class="plot">
