@@ -1,0 +1,65 @@
+// Scenes for the tables that leave out their footers while they're short.
+import calls { Seen }
+import test_tabs { BrowserTab, css, role }
+import server/scenarios { wait }
+import ./account { joined, signed_in }
+import ./cases { cases_of, file }
+import ./main { play }
+import ./permits { first_permit, listed }
+
+with scenarios, test_tabs
+
+const first_row_count = 27
+
+fn can_press(tab: BrowserTab, button: Str) -> Bool {
+  tab.is_visible(button) and not tab.is_disabled(button)
+}
+
+fn count_reachable_rows(tab: BrowserTab) -> Int {
+  while can_press(tab, "Previous page") { tab.click("Previous page") }
+
+  var count = tab.count(css("tbody tr"))
+  while can_press(tab, "Next page") {
+    tab.click("Next page")
+    count += tab.count(css("tbody tr"))
+  }
+
+  count
+}
+
+fn check_while_shrinking(tab: BrowserTab, page_size: Str, remove_row: fn()) {
+  tab.type("Rows per page", page_size)
+  for left in reverse 19..first_row_count {
+    remove_row()
+    wait(3s)
+    expect count_reachable_rows(tab) == left
+  }
+}
+
+test "every permit can be paged to, as others are removed" {
+  page_size = each("10", "25", "50")
+  play(() => {
+    for number in 0..first_row_count { _ = listed("Form {number}") }
+    admin = signed_in("admin")
+    check_while_shrinking(admin.open_tab("/permits"), page_size, () => {
+      admin.send(Server.permits.remove(Seen.of(first_permit())))
+    })
+  })
+}
+
+test "everyone who seems skipped can be paged to, as others leave" {
+  page_size = each("10", "25", "50")
+  play(() => {
+    (work, people) = (listed("Work"), ["ann", "bo", "cy"].map(name => joined(name)))
+    for person in people {
+      _ = file(person, work, "2027-01-06", "2027-02-20")
+      for month in 1..=first_row_count / 3 { _ = file(person, work, "2026-{month.zero_pad(2)}-01") }
+    }
+
+    tab = people[1].open_tab("/queues/{work}")
+    tab.click(role(:tab, "Seem skipped"))
+    check_while_shrinking(tab, page_size, () => {
+      people[0].send(Server.cases.delete(Seen.of(cases_of(people[0])[0])))
+    })
+  })
+}
