@@ -7,6 +7,7 @@ import widgets/tabs
 import ../../share/weeks { Week }
 import ../../src/case_lists { CaseList, NamelessCase }
 import ./clock
+import ./pager { Pager }
 import ./words { week_name }
 
 data Row { position: Int, case: NamelessCase, days: Int }
@@ -73,7 +74,7 @@ view CaseTable(permit_id: Str, list: CaseList) {
       }
     }
   </data_table.Table>
-  if (@table.total else 0) > data_table.Query {}.page_size { <data_table.Footer table={@table}/> }
+  <Pager table={@table}/>
 }
 
 fn rows_for(cases: [NamelessCase], today: time.Date) -> List<Row> {

@@ -5,6 +5,7 @@ import extra/data_table
 import widgets/dialog
 import ../../src/permits { ListedPermit }
 import ./layout { Shell }
+import ./pager { Pager }
 import ./permit_forms { NewPermitDialog, PermitEditor }
 
 view PermitsScreen() at "/permits" in Shell {
@@ -52,7 +53,7 @@ view PermitsScreen() at "/permits" in Shell {
       }
     }
   </data_table.Table>
-  if @rows.size > data_table.Query {}.page_size { <data_table.Footer table={@table}/> }
+  <Pager table={@table}/>
 
   if @is_adding {
     <NewPermitDialog offices={@offices} on.close={@is_adding = false}/>
