@@ -1,9 +1,11 @@
-import test_tabs { css, open_tab }
+import test_tabs { BrowserTab, css, open_tab }
 import server/scenarios { becomes_true }
+import ../share/weeks { day, monday_of, week_of }
 import ./account { joined }
 import ./cases { file }
 import ./main { play }
 import ./permits { listed }
+import ./state { max_cases_each }
 import ./town { Town }
 
 with scenarios, test_tabs
@@ -118,5 +120,27 @@ test "on a phone, a long chart opens at the front, and the page doesn't scroll s
     tab.visit(town.queue_page())
     expect 100.0 < tab.bounding_box(css(".flag")).x < 250.0
     expect not tab.overflows_horizontally(css("html"))
+  })
+}
+
+// The first screen, with a case in each of so many weeks. The front is the latest of them.
+fn first_screen_after(week_count: Int) -> BrowserTab {
+  (work, today) = (listed("Work"), day("2027-03-01"))
+  for first in 0..week_count by max_cases_each {
+    applicant = joined("p{first}")
+    for weeks_ago in first..min(first + max_cases_each, week_count) {
+      _ = file(applicant, work, "{monday_of(week_of(today) - weeks_ago)}")
+    }
+  }
+
+  for name in ["ann", "bo"] { _ = file(joined(name), work, "{today}", "{today}") }
+
+  open_tab("/")
+}
+
+test "the first screen still draws a queue that's five years old" {
+  set_time_limit(2m)
+  play(() => {
+    expect first_screen_after(260).bounding_boxes(css(".sketch .bar")).sum(it => it.width) > 0.0
   })
 }
