@@ -144,3 +144,17 @@ test "the first screen still draws a queue that's five years old" {
     expect first_screen_after(260).bounding_boxes(css(".sketch .bar")).sum(it => it.width) > 0.0
   })
 }
+
+test "a small chart is mostly bars, and has its front in view, up to ten years of weeks" {
+  set_time_limit(2m)
+  week_count = each(20, 150, 520)
+  play(() => {
+    tab = first_screen_after(week_count)
+    for width in [1280, 390] {
+      tab.resize(width, 800)
+      (sketch, front) = (tab.bounding_box(css(".sketch")), tab.bounding_box(css(".front")))
+      expect tab.bounding_boxes(css(".sketch .bar")).sum(it => it.width) > sketch.width / 2.0
+      expect sketch.x <= front.x < sketch.x + sketch.width
+    }
+  })
+}
