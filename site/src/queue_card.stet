@@ -16,7 +16,7 @@ pub view QueueCard(queue: Queue) {
       <small class="muted">"The office has reached"</small>
       <strong>{queue.front.map(week => week_name(week)) else "No week yet"}</strong>
     </p>
-    <div class="sketch" aria-hidden="true">
+    <div class="sketch" aria-hidden="true" style.--weeks={queue.piles.size}>
       for pile in queue.piles {
         <span class.front={pile.week == queue.front}>
           <Bar pile={pile} front={queue.front} scale={@scale}/>
