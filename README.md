@@ -45,7 +45,7 @@ Of namelessness (src/privacy.stet):
 ## What's only tested
 - That the screens show what the queries say, and send what was typed. That includes when a likely day is hidden.
 - That the first screen has every permit under its office, and that the counts of cases to confirm and of each permit's cases are right.
-- That the other routes keep cases nameless: the mutations, the accounts, the moderators' screens, and any that's added later. Also that no reply has the time of day of someone else's case. src/privacy.tests and src/access.tests play scenes in two worlds, and compare every route. The table of cases is private to its module, but any code can read when each reminder is due. Cases aren't `Private` rows, since those show their owner, which is the secret here.
+- That the other routes keep cases nameless: the mutations, the accounts, the moderators' screens, and any that's added later. Also that no reply has the time of day of someone else's case. src/privacy.tests and src/access.tests play scenes in two worlds, and compare every route. The tables of cases and reminders are private to their module. Cases aren't `Private` rows, since those show their owner, which is the secret here.
 - That a moderator's changes to the permits are accepted, and saved as they were asked for.
 - The accounts, and the reminders, which are compared with a plain model.
 

@@ -90,12 +90,19 @@ pub fn State.own_case_in_week(self, tx: saved_state.Tx, permit_id: Str, week: We
   id
 }
 
+// ## What only the reminders may use
+
 // Returns none unless a reminder is due. This says whose a case is, so a claim in main.stet keeps
 // it for the reminder's mail.
 pub fn State.applicant_to_remind(self, case_id: Str, now: Moment) -> Text? {
   case = try @cases.get(case_id)
   if (try case.reminder_time()) <= now { case.applicant_id } else { none }
 }
+
+// These have the cases' ids and times of day, so main.stet keeps them for the reminders' job.
+pub fn State.reminder_times(self) -> store.Times<Text> { @reminders.times(it => it.due) }
+
+pub fn State.clear_reminder(edit self, case_id: Str) { @reminders.remove(case_id) }
 
 // ## Changes, which `State.rules` allows only to the applicant
 

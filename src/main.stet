@@ -22,6 +22,10 @@ import ./state { database }
 // Only the reminder's mail can look up whose a case is.
 claim never uses state.State.applicant_to_remind except [reminders.send]
 
+// Only the reminders' job can see when one is due, or drop it while its case stays as it is.
+claim never uses state.State.reminder_times except [reminders.enqueue_when_due]
+claim never uses state.State.clear_reminder except [reminders.enqueue_when_due]
+
 // Timelines have times of day, and come in the order that they were added. So only code that
 // privacy.stet covers can read them.
 claim never uses state.State.timelines except [queues.queue_for]

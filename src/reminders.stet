@@ -15,7 +15,7 @@ data Reminders {}
 Reminders is jobs.Queue { name = "reminders" }
 
 pub fn add_jobs(edit router: backend.Router) {
-  router.background(() => jobs.when_due(database, db => db.reminders.times(it => it.due), enqueue))
+  router.background(() => enqueue_when_due())
   router.background(
     () => Reminders {}.run_calls(database, :one_peer, job => send(job.value), options: retries())
   )
@@ -26,8 +26,10 @@ fn retries() -> jobs.Options {
   jobs.Options { give_up: :after(silent_after - remind_after) }
 }
 
+pub fn enqueue_when_due() { jobs.when_due(database, db => db.reminder_times(), enqueue) }
+
 fn enqueue(edit db: State, edit tx: Tx, case_id: Str) {
-  db.reminders.remove(case_id)
+  db.clear_reminder(case_id)
   Reminders {}.add(edit tx, "applicants", case_id)
 }
 

@@ -111,7 +111,7 @@ pub type State {
   cases: store.Table<Text, Case, store.InMemory, CaseIndexes> = store.Table(),  // by id
 
   // When each case's next reminder is due. It's apart, so that sending one doesn't edit the case.
-  pub reminders: store.Table<Text, Moment, store.InMemory, ReminderIndexes> = store.Table(),
+  reminders: store.Table<Text, Moment, store.InMemory, ReminderIndexes> = store.Table(),
 }
 
 pub State is store.Tables
