@@ -32,6 +32,7 @@ Of the counting (share/):
 
 Of what the queries say (src/queues.stet, my_cases.stet and case_lists.stet):
 - A queue's bars, front, count of skipped cases and typical wait come from all of its permit's saved cases, and from no others. The typical wait is the median that NOTES.md describes.
+- The first screen's reply has a queue for every permit, and each queue has its permit's name, office and advice as they're saved.
 - An applicant gets each of their own cases once, with its standing and likely day in its own permit's queue.
 - Each nameless list has just the cases that it's for, or the first ten of them. Its order depends only on what it shows.
 
@@ -44,7 +45,7 @@ Of namelessness (src/privacy.stet):
 
 ## What's only tested
 - That the screens show what the queries say, and send what was typed. That includes when a likely day is hidden.
-- That the first screen has every permit under its office, and that the counts of cases to confirm and of each permit's cases are right.
+- That the first screen has each permit just once, under its own office, and that the counts of cases to confirm and of each permit's cases are right.
 - That the other routes keep cases nameless: the mutations, the accounts, the moderators' screens, and any that's added later. Also that no reply has the time of day of someone else's case. src/privacy.tests and src/access.tests play scenes in two worlds, and compare every route. The tables of cases and reminders are private to their module. Cases aren't `Private` rows, since those show their owner, which is the secret here.
 - That a moderator's changes to the permits are accepted, and saved as they were asked for.
 - The accounts, and the reminders, which are compared with a plain model.

@@ -68,6 +68,9 @@ export mutation add(edit db: State, edit tx: Tx, permit_id: Text, details: CaseD
       and db.changes_only_case(old db, result)
   }
 
+  // A new case never takes the place of one that the applicant had.
+  claim if succeeds { (old db).saved_case_of(tx.user_id, result) is none }
+
   if not permits.find(db, permit_id).details.is_open {
     fail calls.invalid("That permit has been closed to new cases.")
   }

@@ -37,7 +37,12 @@ pub fn find(db: State, id: Str) -> ListedPermit {
 
 // Returns the permits in order of office, and then of name.
 pub fn all(db: State) -> List<ListedPermit> {
-  db.permits.all_by(it => it.name).map(row => ListedPermit(row.key(), row.value()))
+  claim every listed in result { listed.is_as_saved(db) }
+  claim every id: Text {
+    if db.permits.has(id) { result.any(it => it.id == id) }
+  }
+
+  db.permits.all_by(it => it.name).to_list().map(((id, permit)) => ListedPermit(id, permit))
 }
 
 export query list(db: State) -> List<ListedPermit> by anyone { all(db) }

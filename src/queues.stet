@@ -48,7 +48,15 @@ pub fn queue_for(db: State, permit: ListedPermit, now: Moment) -> Queue {
 
 export query overview(db: State, now: Now) -> List<Office> by anyone {
   claim succeeds and every office in result {
-    every queue in office.queues { queue.sums_up(db.saved_timelines(queue.permit.id), now) }
+    every queue in office.queues {
+      queue.permit.is_as_saved(db) and queue.sums_up(db.saved_timelines(queue.permit.id), now)
+    }
+  }
+
+  claim succeeds and every id: Text {
+    if db.permits.has(id) {
+      result.any(office => office.queues.any(it => it.permit.id == id))
+    }
   }
 
   by_office(queues_for(db, permits.all(db), now))
@@ -75,8 +83,15 @@ fn by_office(take found: List<Queue>) -> List<Office> {
     every queue in office.queues { given.has(queue) }
   }
 
+  claim every queue in given { result.any(office => office.queues.has(queue)) }
+
   var offices = Map<Text, Office>()
-  for queue in take found {
+  for done, queue in take found {
+    invariant every earlier in given[..done] {
+      offices.get(reading_key(earlier.permit.details.office)) is some(its)
+        and its.queues.has(earlier)
+    }
+
     invariant every _, listed in offices {
       every added in listed.queues { given.has(added) }
     }
@@ -92,7 +107,9 @@ fn by_office(take found: List<Queue>) -> List<Office> {
 export query one(db: State, now: Now, permit_id: Text) -> Queue by anyone {
   claim succeeds == db.permits.has(permit_id)
   claim if succeeds {
-    result.permit.id == permit_id and result.sums_up(db.saved_timelines(permit_id), now)
+    result.permit.id == permit_id
+      and result.permit.is_as_saved(db)
+      and result.sums_up(db.saved_timelines(permit_id), now)
   }
 
   queue_for(db, permits.find(db, permit_id), now)
