@@ -154,7 +154,7 @@ test "a case can't be traced to an account by when that joined, not even by the 
 
   // The outsiders would sign in with Ann's or Bo's password, and then they aren't outsiders.
   two_worlds.run(play, except: ["POST /_calls/account/sign_in"], worlds => {
-    (di, _, work) = (joined("di"), joined("cy"), listed("Work"))
+    (di, _, work) = (invited("di"), joined("cy"), listed("Work"))
     wait(14h + 30m)  // so that they join on either side of midnight
     (anns_code, bos_code) = (code_to_join("ann"), code_to_join("bo"))
     _ = worlds.secretly_either(
