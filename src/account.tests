@@ -10,9 +10,13 @@ import ./people { invited }
 // the result, or fails as it would on the page. `post_call` returns the whole reply.
 pub fn joined(name: Str) -> TestClient {
   if not anyone_may_join { return invited(name) }
+  as_user(name).with_login(post_join(name, code_to_join(name)))
+}
+
+pub fn code_to_join(name: Str) -> Text {
   since = checkpoint()
   _ = post_join(name, none)
-  as_user(name).with_login(post_join(name, mailed_code(name, since)))
+  mailed_code(name, since)
 }
 
 pub fn post_join(name: Str, code: Text?) -> Reply {

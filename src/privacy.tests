@@ -1,10 +1,10 @@
 // Each scene is played in two worlds that differ only in a secret, and fails if an outsider is sent
 // anything different. Unlike the proofs, that covers every route, and the mutations' refusals.
 import calls { Edit, Seen }
-import server/scenarios { Reply, TestClient, anonymous, checkpoint, wait }
+import server/scenarios { Reply, TestClient, anonymous, wait }
 import server/two_worlds
 import ../share/weeks { day, week_of }
-import ./account { joined, mailed_code, post_join, signed_in }
+import ./account { code_to_join, joined, post_join, signed_in }
 import ./cases { CaseDetails, OwnCase, dates, file }
 import ./main { play }
 import ./people { invited }
@@ -129,12 +129,6 @@ test "nobody else is told which case was added first, or at what time of day" {
       Server.case_lists.list(work, :filed_in(week_of(day("2027-01-06"))))
     ).size == 2
   })
-}
-
-fn code_to_join(name: Str) -> Text {
-  since = checkpoint()
-  _ = post_join(name, none)
-  mailed_code(name, since)
 }
 
 // Each person joins with their code, and adds a case at once. A scene needs someone who can tell
