@@ -1,7 +1,10 @@
 # Notes
 
 ## Open questions
-There are none.
+Each says what the app does until the owner decides otherwise.
+
+- **Is an older invitation to a shared mailbox still good?** Yes. An invitation counts as an account from when it's first sent, so one that already shares a mailbox can still be accepted, or sent again. An admin can withdraw it.
+- **Are other capitals "another spelling" of an invitation?** No. Inviting Eve@ while eve@ is invited sends that invitation again, and makes no second account.
 
 ## Rules that always hold
 
@@ -23,8 +26,12 @@ There are none.
 9. A confirmation has the time at which it was made.
 10. A case stays with its permit, a permit that has cases is never removed, and a closed permit takes no new ones.
 11. No public figure depends on whose the cases are. So a disabled account's cases still count, and the typical wait needs three decisions, not three people.
+12. No joining or invitation gives a mailbox a second account. Two addresses are one mailbox if they're the same without capitals, and without the part from the first "+" up to the "@". Dots matter.
 
 ## Other rules that a user would notice
+- An address with a "+" may join, and signs in and gets mail as it was typed.
+- Someone who joins from a mailbox that has an account or an invitation is told so only after the right code. A disabled account keeps its mailbox, and so does an expired invitation until it's withdrawn.
+- Accounts that already share a mailbox go on working, and ADMIN_EMAIL may share one.
 - A week runs from Monday to Sunday.
 - Someone who filed before the front's week is *ahead* of it, and someone who filed after it is *behind*.
 - A case seems skipped if it's waiting, isn't silent, and was filed in a week before the front. There's no week of grace.

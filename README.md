@@ -42,13 +42,17 @@ Of namelessness (src/privacy.stet):
 ## What's checked on every write
 - That an account has one case for a permit in a week. Adding and correcting are proved to refuse a second, and the store would refuse it of any other code.
 - That only a moderator or an admin sets someone else's name.
+- That someone who joins or is invited has a mailbox that no other account has. The check finds a new account by the name that's saved with it.
 
 ## What's only tested
 - That the screens show what the queries say, and send what was typed. That includes when a likely day is hidden.
 - That the first screen has each permit just once, under its own office, and that the counts of cases to confirm and of each permit's cases are right.
 - That the other routes keep cases nameless: the mutations, the accounts, the moderators' screens, and any that's added later. Also that no reply has the time of day of someone else's case, or tells when someone else joined. src/privacy.tests and src/access.tests play scenes in two worlds, and compare every route. The tables of cases and reminders are private to their module. Cases aren't `Private` rows, since those show their owner, which is the secret here.
 - That a moderator's changes to the permits are accepted, and saved as they were asked for, and that names which read alike are taken for the same.
-- The accounts, and the reminders, which are compared with a plain model.
+- The accounts. Which addresses are one mailbox, and the reminders, are each compared with a plain model.
+
+## Its limits
+A mailbox gets one account, but three real mailboxes can still lie, and move the front.
 
 Nameless isn't anonymous. Whoever runs the server can tell from its files and log whose a case is. Someone who knows your filing date may recognize it, and a moderator who keeps watching a quiet site can match an account with a case, as NOTES.md explains. Anyone who keeps watching a queue can see when a case changes or goes silent, and so work out its time of day.
 

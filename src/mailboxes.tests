@@ -1,16 +1,103 @@
 // A mailbox gets one account, however its address is spelled.
-import server/scenarios { Reply, anonymous, checkpoint, wait }
-import ./account { code_to_join, joined, code_mailed_to, post_join, signed_in }
+import tasks
+import test_tabs { css, open_tab }
+import server/scenarios { Reply, anonymous, checkpoint, consistently, kill, start, wait }
+import ./account {
+  code_to_join, join_by_form, joined, code_mailed_to, mailed_code, post_join, signed_in,
+}
 import ./main { play }
 import ./people
+import ./reset
 
 with scenarios
+
+const refusal = "That mailbox already has an account or an invitation."
+
+fn addresses() -> List<Text> {
+  signed_in("admin").send(Server.people.list()).map(it => it.email)
+}
 
 test "one person can't join again by changing what follows the plus" {
   play(() => {
     _ = joined("eve+1")
-    expect post_join("eve+2", code_to_join("eve+2")).contains("That mailbox already has an account")
+    expect post_join("eve+2", code_to_join("eve+2")).contains(refusal)
     expect anonymous().send(Server.account.sign_in("eve+2@example.com", "a-password")) fails _
+  })
+}
+
+test "only the right code tells that a mailbox is taken" {
+  other = each("EVE+2", "eve")
+  play(() => {
+    _ = joined("eve+1")
+    since = checkpoint()
+    for code in [none, some(Text("k7qm-2x9d-ht4b"))] {
+      (taken, free) = (post_join(other, code), post_join("fay", code))
+      expect (taken.status(), taken.body) == (free.status(), free.body)
+    }
+
+    expect post_join(other, mailed_code(other, since)).contains(refusal)
+    expect addresses() == ["admin@example.com", "eve+1@example.com"]
+    for free in ["e.ve@example.com", "eve@example.org"] { expect try_to_join(free).status() == 200 }
+  })
+}
+
+test "an address with a plus signs in and gets mail as it was typed" {
+  play(() => {
+    (_, since) = (joined("eve+1"), checkpoint())
+    expect signed_in("eve+1").send(Server.account.my_name()) == "eve+1"
+    expect anonymous().send(Server.account.sign_in("eve@example.com", "a-password")) fails _
+    anonymous().send(Server.reset.send_link("eve+1@example.com"))
+    anonymous().send(Server.reset.set_password(mailed_code("eve+1", since), "another-password"))
+  })
+}
+
+test "the forms for joining and inviting give the reason, even for a disabled account"
+    with test_tabs {
+  play(() => {
+    (_, admin) = (joined("eve+1"), signed_in("admin"))
+    admin.send(Server.people.set_disabled("eve+1@example.com", each(false, true)))
+    tab = open_tab("/account")
+    join_by_form(tab, "eve+2")
+    expect tab.has_text(css("form"), refusal)
+
+    office = admin.open_tab("/people")
+    office.type("Their name", "Eve")
+    office.type("Their email", "eve+a+b@example.com")
+    since = checkpoint()
+    office.click("Invite")
+    expect office.has_text(css("form"), refusal)
+    expect consistently(20s, () => since.outgoing_calls("MAIL").is_empty())
+    expect addresses() == ["admin@example.com", "eve+1@example.com"]
+  })
+}
+
+test "if a mailbox joins twice at once, or joins as it's invited, just one account is made" {
+  is_invited = each(false, true)
+  play(() => {
+    (admin, first_code, second_code) =
+      (signed_in("admin"), code_to_join("fay+1"), code_to_join("fay+2"))
+    replies = simulate(only: [], () => tasks.map_index(2, i => if i == 0 {
+      post_join("fay+1", first_code)
+    } else if is_invited {
+      admin.post_call(Server.people.invite("Fay", "fay+2@example.com", :applicant))
+    } else {
+      post_join("fay+2", second_code)
+    }))
+
+    expect replies.count(it => it.status() == 200) == 1
+    expect replies.count(it => it.contains(refusal)) == 1
+    expect addresses().count(it => it.starts_with("fay")) == 1
+  })
+}
+
+test "the admin whom the server is started with may share a mailbox, but one who's invited may not" {
+  play(() => {
+    _ = joined("eve+1")
+    kill()
+    start(["ADMIN_EMAIL=eve@example.com"])
+    inviting = Server.people.invite("Eve", "eve+2@example.com", :admin)
+    expect signed_in("eve").post_call(inviting).contains(refusal)
+    expect signed_in("eve+1").send(Server.account.my_name()) == "eve+1"
   })
 }
 

@@ -1,6 +1,21 @@
 // What each of `State.rules` tests, given the State before a change and after it.
 part of state
 
+// An account gets its row in `names` in the change that adds it, which is how this finds it.
+fn new_accounts_have_own_mailboxes(tx: saved_state.Tx, before: State, after: State) -> Bool {
+  after.names.all_changes(before.names, (id, old_name, _) => {
+    // The admin whom the server is started with is the only one who adds themselves.
+    is_starting_admin = id == tx.user_id and tx.role >= Role.admin.rank()
+    old_name is not none or is_starting_admin or not shares_mailbox(tx.members, id)
+  })
+}
+
+fn shares_mailbox(everyone: members.Members, id: Str) -> Bool {
+  member = everyone.get(id) else return false
+  mailbox = mailbox_key(member.name)
+  everyone.list().items.any(other => other.id != id and mailbox_key(other.name) == mailbox)
+}
+
 fn permits_are_untouched(before: State, after: State) -> Bool {
   after.permits.all_changes(before.permits, (_, _, _) => false)
 }

@@ -14,6 +14,7 @@ import server/store
 import ../share/timeline { Timeline, remind_after }
 import ../share/weeks { Week, week_of }
 import ./roles { Role }
+import ./spelling { mailbox_key }
 
 // A form shows the message that follows each `where`.
 pub type UserName = Text
@@ -143,6 +144,14 @@ pub State is saved_state.Stored {
     tx.guard_rule(
       "only a moderator can set someone else's name",
       only_own_name or tx.role >= Role.moderator.rank(),
+    )
+
+    // This is what refuses a join or an invitation. It isn't an invariant, since accounts that
+    // already share a mailbox go on working.
+    tx.guard_rule(
+      "a mailbox gets one account",
+      new_accounts_have_own_mailboxes(tx, before, after),
+      message: "That mailbox already has an account or an invitation. Capitals don't make it another mailbox, and nor does anything from a “+” up to the “@”.",
     )
 
     kept_permits = tx.keeps_rule(
