@@ -83,3 +83,13 @@ test "a moderator who comes later isn't sent the time at which an applicant join
     expect reply.contains("ann@example.com") and not reply.contains(hour_joined)
   })
 }
+
+test "a moderator can't watch an account arrive, or disable it to see which case goes silent"
+    with scenarios {
+  play(() => {
+    (mo, _) = (invited("mo", :moderator), joined("ann"))
+    expect mo.send(Server.people.list()) fails e and e.kind is :forbidden
+    expect mo.send(Server.people.set_disabled("ann@example.com", true)) fails e
+      and e.kind is :forbidden
+  })
+}
