@@ -26,16 +26,30 @@ test "each route keeps users apart" with scenarios {
 
 // The test above lets a `:shared` route send anything. This one plays a scene twice, changing only
 // a secret, and fails if any route then sends an outsider something different.
-test "only a moderator can tell what an applicant's email address is" with scenarios {
+test "only an admin can tell what an applicant's email address is" with scenarios {
   set_time_limit(5m)
   two_worlds.run(play, worlds => {
     (admin, bo) = (signed_in("admin"), invited("bo"))
     _ = worlds.secretly_either(
       owner: admin,
-      outsiders: [bo, anonymous()],
+      outsiders: [bo, invited("mo", :moderator), anonymous()],
       () => admin.post_call(Server.people.invite("Ann", "ann@example.com", :applicant)),
       () => admin.post_call(Server.people.invite("Ann", "amy@example.com", :applicant)),
     )
+  })
+}
+
+test "only an admin can tell that an account has been added, disabled or given a role"
+    with scenarios {
+  set_time_limit(5m)
+  two_worlds.run(play, worlds => {
+    (admin, bo, mo, _) =
+      (signed_in("admin"), joined("bo"), invited("mo", :moderator), joined("ann"))
+    _ = worlds.secretly(owner: admin, outsiders: [bo, mo, anonymous()], () => {
+      admin.send(Server.people.set_role("ann@example.com", :moderator))
+      admin.send(Server.people.set_disabled("ann@example.com", true))
+      admin.post_call(Server.people.invite("Cy", "cy@example.com", :applicant))
+    })
   })
 }
 
@@ -57,12 +71,6 @@ test "nobody else can tell whose a case is, or what its note says, not even the 
   })
 }
 
-// List what a lower role may use after `except`, so that a route that's added later is refused too.
-const only_for_admins = """
-  /_calls/people/* except /_calls/people/list /_calls/people/invite /_calls/people/withdraw
-  /_calls/people/set_disabled
-  """
-
 // This is called for each of two users, on one server. If the test can't make an export work, it
 // prints a line to add here, and a release waits for that.
 fn set_up_users(name: Str) -> Customer {
@@ -77,7 +85,7 @@ fn set_up_users(name: Str) -> Customer {
       "/_calls/people/*",
       "/_calls/permits/* except /_calls/permits/list /_calls/permits/one",
     ],
-    refused: [(signed_out, "/_calls/account/my_name"), (clerk, only_for_admins)],
+    refused: [(signed_out, "/_calls/account/my_name"), (clerk, "/_calls/people/*")],
     leavers: [
       (leaver, admin.new_call(Server.people.set_disabled("left-{name}@example.com", true))),
     ],

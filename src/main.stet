@@ -10,12 +10,14 @@ import server/compression
 import server/config
 import server/earlier_pages
 import server/http
+import server/members
 import server/saved_state
 import ./case_lists
 import ./people
 import ./privacy
 import ./queues
 import ./reminders
+import ./roles { Role }
 import ./routes
 import ./state { database }
 
@@ -30,6 +32,10 @@ claim never uses state.State.clear_reminder except [reminders.enqueue_when_due]
 // privacy.stet covers can read them.
 claim never uses state.State.timelines except [queues.queue_for]
 claim never uses state.State.timelines_seen_by except [case_lists.list]
+
+// Only an admin can get the permission that it takes to change someone else's account.
+claim before members.as_staff(staff) { staff.role >= Role.admin.rank() }
+claim never uses members.allowed_by_app
 
 fn main() {
   system.private_file_modes()  // so that this machine's other users can't read what it saves

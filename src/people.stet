@@ -43,6 +43,8 @@ pub data Person {
 pub Person is fields.Fields
 
 export query list(staff: Staff) -> List<Person> {
+  claim if succeeds { staff.role >= Role.admin.rank() }
+
   everyone = database.members().list().items.sorted_by(member => unicode.lower(member.name))
   everyone.map(member => Person {
     email: member.name,
