@@ -12,8 +12,8 @@ Each says what the app does until the owner decides otherwise.
 |-|-|-|
 | A visitor | The permits, each week's bar, which weeks are disputed, the front and the typical wait | Join and sign in |
 | An applicant | That, every case's dates without a name, and all of their own cases | Add, confirm, decide, correct and delete their own cases |
-| A moderator | The same, and the list of accounts, but not when each joined or whose a case is | Also list, edit, close and remove permits, mark weeks as disputed and lift the marks, and invite and disable applicants |
-| An admin | The same as a moderator | Also give out roles |
+| A moderator | The same | Also list, edit, close and remove permits, and mark weeks as disputed and lift the marks |
+| An admin | The same, and the list of accounts, but not when each joined or whose a case is | Also invite and name people, withdraw invitations, disable and enable accounts, and give out roles |
 
 1. Only I can add, change or delete a case of mine. A moderator or an admin can't.
 2. Nobody else is shown that a case is mine, or my note on it.
@@ -27,6 +27,7 @@ Each says what the app does until the owner decides otherwise.
 10. A case stays with its permit, a permit that has cases is never removed, and a closed permit takes no new ones.
 11. No public figure depends on whose the cases are. So a disabled account's cases still count, and the typical wait needs three decisions, not three people.
 12. No joining or invitation gives a mailbox a second account. Two addresses are one mailbox if they're the same without capitals, and without the part from the first "+" up to the "@". Dots matter.
+13. A moderator is told no more about other people's accounts than an applicant is.
 
 ## Other rules that a user would notice
 - An address with a "+" may join, and signs in and gets mail as it was typed.

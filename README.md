@@ -8,7 +8,7 @@ A moderator lists the permits. An applicant adds the day they filed, confirms no
 
     ADMIN_EMAIL=you@example.com ADMIN_PASSWORD=… stet run --watch
 
-Open the address that it prints, sign in, and list a permit under Permits. Anyone can then join, with a code that `stet run` prints in place of mailing it. An admin makes moderators under People, and can demote or disable any other admin. It needs Node 22.15 or later, and the tests also need Chromium and Python 3.
+Open the address that it prints, sign in, and list a permit under Permits. Anyone can then join, with a code that `stet run` prints in place of mailing it. Only an admin sees People, where they make moderators, and can demote or disable any other admin. It needs Node 22.15 or later, and the tests also need Chromium and Python 3.
 
     stet prove --thorough && stet test --thorough --scripts
 
@@ -19,6 +19,9 @@ Of every mutation and job (src/state.stet):
 - Only its applicant adds, changes or deletes a case, and only a moderator or an admin changes the permits.
 - No date is saved that hasn't begun anywhere on Earth, nobody hears back before they filed, and a confirmation has the time at which it was made.
 - A case starts under an open permit and stays there, a permit that has cases isn't removed, and no account goes over the limit on cases.
+
+Of the accounts (src/people.stet and main.stet):
+- Only an admin gets the list of people, or the permission that it takes to invite someone, withdraw an invitation, give a role, or disable or enable someone else.
 
 Of adding, confirming, deciding, correcting and deleting a case (src/cases.stet):
 - Each is accepted exactly when the rules in NOTES.md allow it, such as the limits of 20 cases and ten years. A correction or a deletion also has to be of the case as it now is, and a case that's decided can't be confirmed or decided again.
@@ -41,7 +44,7 @@ Of namelessness (src/privacy.stet):
 
 ## What's checked on every write
 - That an account has one case for a permit in a week. Adding and correcting are proved to refuse a second, and the store would refuse it of any other code.
-- That only a moderator or an admin sets someone else's name.
+- That only an admin sets someone else's name.
 - That someone who joins or is invited has a mailbox that no other account has. The check finds a new account by the name that's saved with it.
 
 ## What's only tested
@@ -49,12 +52,15 @@ Of namelessness (src/privacy.stet):
 - That the first screen has each permit just once, under its own office, and that the counts of cases to confirm and of each permit's cases are right.
 - That the other routes keep cases nameless: the mutations, the accounts, the moderators' screens, and any that's added later. Also that no reply has the time of day of someone else's case, or tells when someone else joined. src/privacy.tests and src/access.tests play scenes in two worlds, and compare every route. The tables of cases and reminders are private to their module. Cases aren't `Private` rows, since those show their owner, which is the secret here.
 - That a moderator's changes to the permits are accepted, and saved as they were asked for, and that names which read alike are taken for the same.
-- The accounts. Which addresses are one mailbox, and the reminders, are each compared with a plain model.
+- That no route tells a moderator, an applicant or a visitor about someone else's account.
+- The rest of the accounts. Which addresses are one mailbox, and the reminders, are each compared with a plain model.
 
 ## Its limits
 A mailbox gets one account, but three real mailboxes can still lie, and move the front.
 
-Nameless isn't anonymous. Whoever runs the server can tell from its files and log whose a case is. Someone who knows your filing date may recognize it, and a moderator who keeps watching a quiet site can match an account with a case, as NOTES.md explains. Anyone who keeps watching a queue can see when a case changes or goes silent, and so work out its time of day.
+Applicants have to trust the admins. An admin can tell whose a case is, by disabling someone and seeing which case goes silent, or by watching an account and a case arrive together.
+
+Nameless isn't anonymous. Whoever runs the server can tell from its files and log whose a case is. Someone who knows your filing date may recognize it. Anyone who keeps watching a queue can see when a case changes or goes silent, and so work out its time of day.
 
 ## Finding your way
 - share/ does the counting. src/ is the server, which starts at state.stet, and site/src/ is the page, which starts at app.stet.

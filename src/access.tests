@@ -42,7 +42,9 @@ test "only an admin can tell what an applicant's email address is" with scenario
 test "only an admin can tell that an account has been added, disabled or given a role"
     with scenarios {
   set_time_limit(5m)
-  two_worlds.run(play, worlds => {
+
+  // The outsiders would sign in with Ann's password. account.tests tries a wrong one.
+  two_worlds.run(play, except: ["POST /_calls/account/sign_in"], worlds => {
     (admin, bo, mo, _) =
       (signed_in("admin"), joined("bo"), invited("mo", :moderator), joined("ann"))
     _ = worlds.secretly(owner: admin, outsiders: [bo, mo, anonymous()], () => {

@@ -78,6 +78,19 @@ test "signing in takes the right password, which its owner can change" with scen
   })
 }
 
+test "a wrong password doesn't tell whether an account exists, or is invited or disabled"
+    with scenarios {
+  play(() => {
+    (admin, _, _) = (signed_in("admin"), joined("ann"), joined("bo"))
+    admin.send(Server.people.set_disabled("bo@example.com", true))
+    admin.send(Server.people.invite("cy", "cy@example.com", :applicant))
+    replies = ["ann", "bo", "cy", "nobody"].map(
+      name => anonymous().post_call(Server.account.sign_in("{name}@example.com", "a-wrong-one"))
+    )
+    expect replies.all(it => it.status() == replies[0].status() and it.body == replies[0].body)
+  })
+}
+
 test "nobody joins without the code that was mailed to their address" with scenarios {
   play(() => {
     since = checkpoint()

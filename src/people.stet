@@ -1,6 +1,8 @@
-// What moderators and admins do to other people's accounts. Each can change those of a lower rank,
-// and admins can also demote or disable each other. Nobody can change their own, so an admin is
-// always left.
+// What admins do to other people's accounts. They can demote or disable each other, but nobody can
+// change their own, so an admin is always left.
+//
+// Whoever can watch or disable accounts can work out whose a case is. `Staff` lets moderators in
+// too, so each export refuses them before it looks at an address.
 //
 // Nothing here sets a password or an address, since whoever can do that can sign in as anyone, and
 // read what's private to them. People choose their own passwords, by a link that's mailed to them.
@@ -30,7 +32,7 @@ pub fn add_first_admin() {
 }
 
 // An account's id tells when it was made, which is often the day that a nameless case was last
-// confirmed. So staff know people by their addresses, and get them in that order.
+// confirmed. So admins know people by their addresses, and get them in that order.
 pub data Person {
   key email: Text,
   name: Text,
@@ -45,6 +47,7 @@ pub Person is fields.Fields
 export query list(staff: Staff) -> List<Person> {
   claim if succeeds { staff.role >= Role.admin.rank() }
 
+  roles.check_at_least(staff.role, :admin)
   everyone = database.members().list().items.sorted_by(member => unicode.lower(member.name))
   everyone.map(member => Person {
     email: member.name,
@@ -52,8 +55,7 @@ export query list(staff: Staff) -> List<Person> {
     role: roles.with_rank(member.role),
     is_invited: member.invited,
     is_disabled: member.disabled,
-    may_change: member.role < staff.role
-      or (member.role == staff.role and staff.role >= Role.admin.rank() and member.id != staff.id),
+    may_change: member.id != staff.id,
   })
 }
 
@@ -69,7 +71,7 @@ data Invitation { name: UserName, email: Text, role: Role }
 
 Invitation is backend.Change {
   fn save(self, staff: Staff, edit db: State, edit tx: Tx) {
-    if @role is not :applicant { roles.check_at_least(staff.role, :admin) }
+    roles.check_at_least(staff.role, :admin)
     member = password_reset.invite(edit tx, @email, members.as_staff(staff), database)
     members.set_role(edit tx, member.id, @role.rank(), members.as_staff(staff), database)
     db.names.put(member.id, @name)
@@ -78,6 +80,7 @@ Invitation is backend.Change {
 
 // Removes someone who hasn't accepted, which ends their link and frees their address.
 export mutation withdraw(staff: Staff, edit db: State, edit tx: Tx, email: Text) {
+  roles.check_at_least(staff.role, :admin)
   id = id_of(tx, email)
   members.withdraw_invitation(edit tx, id, members.as_staff(staff), database)
   db.names.remove(id)
@@ -96,6 +99,7 @@ export mutation set_disabled(
   email: Text,
   is_disabled: Bool,
 ) {
+  roles.check_at_least(staff.role, :admin)
   id = id_of(tx, email)
   if is_disabled {
     members.disable(edit tx, id, members.as_staff(staff), database)

@@ -1,10 +1,11 @@
-import test_tabs { open_tab }
+import test_tabs { css, open_tab }
 import server/scenarios { TestClient, anonymous, checkpoint, wait }
 import ./account { joined, mailed_code, signed_in }
 import ./main { play }
 import ./people
 import ./reset
 import ./roles { Role }
+import ./permits
 
 // Returns someone whom the admin has invited.
 pub fn invited(name: Str, role: Role = :applicant) -> TestClient {
@@ -26,13 +27,13 @@ test "an admin invites someone as a moderator, demotes them, and disables them"
     anonymous().send(Server.reset.set_password(mailed_code("ann", since), "a-password"))
 
     ann = signed_in("ann")
-    expect ann.send(Server.people.list()).size == 2
+    expect ann.send(Server.permits.manage()).is_empty()
     office.click("Change ann@example.com")
     office.click("Make applicant")
-    expect ann.send(Server.people.list()) fails e and e.kind is :forbidden
+    expect ann.send(Server.permits.manage()) fails e and e.kind is :forbidden
     office.click("Change ann@example.com")
     office.click("Disable")
-    expect ann.send(Server.people.list()) fails e and e.kind is :signed_out
+    expect ann.send(Server.permits.manage()) fails e and e.kind is :signed_out
   })
 }
 
@@ -41,7 +42,7 @@ test "a moderator can't give a role, or change their equals or an admin" with sc
     (ann, _) = (invited("ann", :moderator), invited("bo", :moderator))
     inviting = Server.people.invite("cy", "cy@example.com", :moderator)
     expect ann.send(inviting) fails e and e.kind is :forbidden
-    for person in ann.send(Server.people.list()) {
+    for person in signed_in("admin").send(Server.people.list()) {
       expect ann.send(Server.people.set_disabled(person.email, true)) fails e
         and e.kind is :forbidden
     }
@@ -51,6 +52,7 @@ test "a moderator can't give a role, or change their equals or an admin" with sc
 test "an admin can disable another, even the first, but not themselves" with scenarios {
   play(() => {
     (ann, first) = (invited("ann", :admin), signed_in("admin"))
+    expect ann.send(Server.people.list()).map(it => it.may_change) == [true, false]
     ann.send(Server.people.set_disabled("admin@example.com", true))
     expect first.send(Server.people.list()) fails e and e.kind is :signed_out
     expect ann.send(Server.people.set_disabled("ann@example.com", true)) fails e
@@ -73,13 +75,13 @@ test "a withdrawn invitation frees its address, and can't then remove whoever jo
 }
 
 // An id begins with the microsecond in which it was made, in hex. Six digits give about the hour.
-test "a moderator who comes later isn't sent the time at which an applicant joined" with scenarios {
+test "an admin who comes later isn't sent the time at which an applicant joined" with scenarios {
   play(() => {
     wait(72h)
     _ = joined("ann")
     hour_joined = (checkpoint().at * 1000).hex(14)[..6]
     wait(72h)
-    reply = invited("mo", :moderator).post_call(Server.people.list())
+    reply = invited("mo", :admin).post_call(Server.people.list())
     expect reply.contains("ann@example.com") and not reply.contains(hour_joined)
   })
 }
@@ -91,5 +93,37 @@ test "a moderator can't watch an account arrive, or disable it to see which case
     expect mo.send(Server.people.list()) fails e and e.kind is :forbidden
     expect mo.send(Server.people.set_disabled("ann@example.com", true)) fails e
       and e.kind is :forbidden
+  })
+}
+
+test "a moderator gets the same refusal for an account, an invitation and an unknown address"
+    with scenarios {
+  play(() => {
+    (admin, mo, _) = (signed_in("admin"), invited("mo", :moderator), joined("ann"))
+    admin.send(Server.people.invite("bo", "bo@example.com", :applicant))
+    (everyone, refusal) = (admin.send(Server.people.list()), mo.post_call(Server.people.list()))
+    for name in ["ann", "ann+1", "bo", "nobody"] {
+      email = "{name}@example.com"
+      replies = [
+        mo.post_call(Server.people.invite("Someone", email, :applicant)),
+        mo.post_call(Server.people.withdraw(email)),
+        mo.post_call(Server.people.set_role(email, :applicant)),
+        mo.post_call(Server.people.set_disabled(email, false)),
+        mo.post_call(Server.people.set_disabled(email, true)),
+      ]
+
+      for reply in replies { expect reply.status() == 403 and reply.body == refusal.body }
+    }
+
+    expect admin.send(Server.people.list()) == everyone
+  })
+}
+
+test "a moderator has no link to People, and can't open it" with scenarios, test_tabs {
+  play(() => {
+    tab = invited("mo", :moderator).open_tab("/")
+    expect tab.texts(css("nav a")) == ["Queues", "My cases", "Permits"]
+    tab.visit("/people")
+    expect tab.is_visible("You aren't allowed to do that.")
   })
 }

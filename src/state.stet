@@ -142,8 +142,8 @@ pub State is saved_state.Stored {
 
     only_own_name = names.all_changes(before.names, (member_id, _, _) => member_id == tx.user_id)
     tx.guard_rule(
-      "only a moderator can set someone else's name",
-      only_own_name or tx.role >= Role.moderator.rank(),
+      "only an admin can set someone else's name",
+      only_own_name or tx.role >= Role.admin.rank(),
     )
 
     // This is what refuses a join or an invitation. It isn't an invariant, since accounts that

@@ -37,10 +37,11 @@ fn is_allowed(user_id: Str, role: Int = 0, make_edit: fn(edit State)) -> Bool {
   tx.broken_rule is none
 }
 
-test "only a moderator can set someone else's name" {
+test "only an admin can set someone else's name" {
   expect is_allowed("ann", current => current.names.put("ann", "Ann"))
   expect not is_allowed("bo", current => current.names.put("ann", "Ann"))
-  expect is_allowed("bo", Role.moderator.rank(), current => current.names.put("ann", "Ann"))
+  expect not is_allowed("bo", Role.moderator.rank(), current => current.names.put("ann", "Ann"))
+  expect is_allowed("bo", Role.admin.rank(), current => current.names.put("ann", "Ann"))
 }
 
 test "only a moderator changes the list of permits" {

@@ -69,6 +69,8 @@ view Navigation(me: Profile) {
       <a href="/permits" aria-current={if @section == "permits" { "page" }}>
         <Icon name={icons.stamp}/>"Permits"
       </a>
+    }
+    if me.is_admin {
       <a href="/people" aria-current={if @section == "people" { "page" }}>
         <Icon name={icons.users}/>"People"
       </a>

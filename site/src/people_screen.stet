@@ -1,20 +1,17 @@
-// The moderators' list of accounts. Anyone else is refused, and gets the error page.
+// The admins' list of accounts. Anyone else is refused, and gets the error page.
 import icons { Icon }
 import extra/data_table { DataTable }
 import widgets/menus
-import ../../src/account
 import ../../src/people { Person }
 import ../../src/roles { Role }
 import ./layout { Field, Shell }
 
 view PeopleScreen() at "/people" in Shell {
   live everyone = await Server.people.list()
-  live me = await Server.account.me()
-  live is_admin = @me?.is_admin == true
 
   <title>"People"</title>
   <hgroup><h1>"People"</h1><p>"Nothing here says which cases are whose."</p></hgroup>
-  <PeopleTable everyone={@everyone} is_admin={@is_admin}/>
+  <PeopleTable everyone={@everyone}/>
   <h2>"Invite someone"</h2>
   <form
     class="card short-form"
@@ -28,19 +25,17 @@ view PeopleScreen() at "/people" in Shell {
     <label>
       "Their role"
       <select name="role">
-        for role in Role.all.filter(it => @is_admin or it is :applicant) key role {
+        for role in Role.all key role {
           <option value={role}>{role.name}</option>
         }
       </select>
     </label>
-    if @is_admin {
-      <p class="muted">"An admin can demote or disable any other admin, including you."</p>
-    }
+    <p class="muted">"An admin can demote or disable any other admin, including you."</p>
     <button class="primary">"Invite"</button>
   </form>
 }
 
-view PeopleTable(everyone: List<Person>, is_admin: Bool) {
+view PeopleTable(everyone: List<Person>) {
   live columns = [
     data_table.column("name", "Name"),
     data_table.column("email", "Email"),
@@ -57,17 +52,17 @@ view PeopleTable(everyone: List<Person>, is_admin: Bool) {
           if person.is_invited { <span class="badge">"Invited"</span> }
           if person.is_disabled { <span class="badge danger">"Disabled"</span> }
         }
-        "actions" => if person.may_change { <PersonMenu person={person} is_admin={is_admin}/> }
+        "actions" => if person.may_change { <PersonMenu person={person}/> }
         else => "{@table.cell_text(person, field)}"
       }
     }
   </DataTable>
 }
 
-view PersonMenu(person: Person, is_admin: Bool) {
+view PersonMenu(person: Person) {
   <menus.Menu class="ghost icon small" aria-label="Change {person.email}">
     view label() { <Icon name={icons.ellipsis}/> }
-    for role in Role.all.filter(it => is_admin and it != person.role) key role {
+    for role in Role.all.filter(it => it != person.role) key role {
       <menus.MenuItem on.click={await Server.people.set_role(person.email, role)}>
         "Make {role.name}"
       </menus.MenuItem>
