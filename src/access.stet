@@ -35,6 +35,12 @@ pub fn State.timelines(self, permit_id: Str) -> List<Timeline> {
 
 pub fn State.case_count(self, permit_id: Str) -> Int { @cases.count_by(it => it.permit, permit_id) }
 
+pub fn State.has_case_in(self, permit_id: Str, week: Week) -> Bool {
+  claim result == @saved_timelines(permit_id).any(it => it.week() == week)
+
+  @timelines(permit_id).any(it => it.week() == week)
+}
+
 // ## What only the applicant may know
 
 pub spec fn State.saved_timelines_seen_by(

@@ -2,13 +2,14 @@ import calls { Edit }
 import server/access_test { Customer }
 import server/scenarios { TestClient, anonymous }
 import server/two_worlds
-import ../share/weeks { day }
+import ../share/weeks { day, week_of }
 import ./account { joined, signed_in }
 import ./case_lists
 import ./cases { CaseDetails, dates, file }
 import ./main { play }
 import ./people { invited }
 import ./permits { PermitDetails, listed }
+import ./disputes
 
 // This fails if a user can see or change what's another's, or use what's only for staff. It finds
 // each export by itself. If the app is meant to share
@@ -24,7 +25,15 @@ test "each route keeps users apart" with scenarios {
   ])
 }
 
-// The test above lets a `:shared` route send anything. This one plays a scene twice, changing only
+// The scenes below can only try the routes for disputes once they've seen a call that works.
+fn moderator_at_work() -> TestClient {
+  (mo, work) = (invited("mo", :moderator), listed("Work"))
+  _ = file(mo, work, "2027-01-06")
+  mo.send(Server.disputes.mark(work, week_of(day("2027-01-06"))))
+  mo
+}
+
+// The first test lets a `:shared` route send anything. This one plays a scene twice, changing only
 // a secret, and fails if any route then sends an outsider something different.
 test "only an admin can tell what an applicant's email address is" with scenarios {
   set_time_limit(5m)
@@ -32,7 +41,7 @@ test "only an admin can tell what an applicant's email address is" with scenario
     (admin, bo) = (signed_in("admin"), invited("bo"))
     _ = worlds.secretly_either(
       owner: admin,
-      outsiders: [bo, invited("mo", :moderator), anonymous()],
+      outsiders: [bo, moderator_at_work(), anonymous()],
       () => admin.post_call(Server.people.invite("Ann", "ann@example.com", :applicant)),
       () => admin.post_call(Server.people.invite("Ann", "amy@example.com", :applicant)),
     )
@@ -45,8 +54,7 @@ test "only an admin can tell that an account has been added, disabled or given a
 
   // The outsiders would sign in with Ann's password. account.tests tries a wrong one.
   two_worlds.run(play, except: ["POST /_calls/account/sign_in"], worlds => {
-    (admin, bo, mo, _) =
-      (signed_in("admin"), joined("bo"), invited("mo", :moderator), joined("ann"))
+    (admin, bo, mo, _) = (signed_in("admin"), joined("bo"), moderator_at_work(), joined("ann"))
     _ = worlds.secretly(owner: admin, outsiders: [bo, mo, anonymous()], () => {
       admin.send(Server.people.set_role("ann@example.com", :moderator))
       admin.send(Server.people.set_disabled("ann@example.com", true))
@@ -84,6 +92,7 @@ fn set_up_users(name: Str) -> Customer {
     people: [user],
     staff: [copy admin, copy clerk],
     staff_only: [
+      "/_calls/disputes/*",
       "/_calls/people/*",
       "/_calls/permits/* except /_calls/permits/list /_calls/permits/one",
     ],
@@ -105,4 +114,5 @@ fn add_cases(name: Str, user: TestClient, admin: TestClient) {
   noted = CaseDetails { ..dates("2027-01-06"), note: "Receipt of {name}" }
   _ = user.send(Server.cases.add(permit_id, noted))
   user.send(Server.cases.record_decision(file(user, permit_id, "2026-12-01"), day("2027-02-01")))
+  admin.send(Server.disputes.mark(permit_id, week_of(day("2026-12-01"))))
 }

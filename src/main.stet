@@ -29,8 +29,8 @@ claim never uses state.State.reminder_times except [reminders.enqueue_when_due]
 claim never uses state.State.clear_reminder except [reminders.enqueue_when_due]
 
 // Timelines have times of day, and come in the order that they were added. So only code that
-// privacy.stet covers can read them.
-claim never uses state.State.timelines except [queues.queue_for]
+// privacy.stet covers can read them, and `has_case_in`, which tells less than the chart does.
+claim never uses state.State.timelines except [queues.queue_for, state.State.has_case_in]
 claim never uses state.State.timelines_seen_by except [case_lists.list]
 
 // Only an admin can get the permission that it takes to change someone else's account.

@@ -77,6 +77,7 @@ export mutation remove(_: Staff, edit db: State, seen: Seen<ListedPermit>) {
     fail calls.invalid("That permit has cases, which belong to their applicants. Close it instead.")
   }
 
+  _ = db.disputes.remove_range(:under(id))
   db.permits.remove(id)
 }
 

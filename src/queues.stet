@@ -16,6 +16,7 @@ import ./typical_wait { TypicalWait, is_typical_wait, typical_wait_of }
 pub data Queue {
   permit: ListedPermit,
   piles: List<Pile>,
+  disputed: List<Week>,
   front: Week?,
   skipped_count: Int,
   typical_wait: TypicalWait?,
@@ -40,6 +41,7 @@ pub fn queue_for(db: State, permit: ListedPermit, now: Moment) -> Queue {
   Queue {
     permit,
     piles: by_week,
+    disputed: db.disputed_weeks(permit.id),
     front,
     skipped_count: cases.count(case => seems_skipped(case, front, now)),
     typical_wait: typical_wait_of(cases, time.date(now)),

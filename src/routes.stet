@@ -5,6 +5,7 @@ import ./account
 import ./account_mail
 import ./case_lists
 import ./cases
+import ./disputes
 import ./my_cases
 import ./people
 import ./permits
@@ -25,6 +26,7 @@ pub fn add(edit router: backend.Router) {
   account.add_routes(edit router)
   case_lists.add_routes(edit router)
   cases.add_routes(edit router)
+  disputes.add_routes(edit router)
   my_cases.add_routes(edit router)
   people.add_routes(edit router)
   permits.add_routes(edit router)

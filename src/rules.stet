@@ -20,6 +20,14 @@ fn permits_are_untouched(before: State, after: State) -> Bool {
   after.permits.all_changes(before.permits, (_, _, _) => false)
 }
 
+fn disputes_are_untouched(before: State, after: State) -> Bool {
+  after.disputes.all_changes(before.disputes, (_, _, _) => false)
+}
+
+fn cases_are_untouched(before: State, after: State) -> Bool {
+  after.cases.all_changes(before.cases, (_, _, _) => false)
+}
+
 fn changes_only_cases_of(user_id: Str, before: State, after: State) -> Bool {
   after.cases.all_old_rows(before.cases, case => case.applicant_id == user_id)
     and after.cases.all_new_values(before.cases, case => case.applicant_id, id => id == user_id)

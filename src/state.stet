@@ -111,11 +111,19 @@ pub type State {
   pub permits: store.Table<Text, Permit, store.InMemory, PermitIndexes> = store.Table(),  // by id
   cases: store.Table<Text, Case, store.InMemory, CaseIndexes> = store.Table(),  // by id
 
+  // The filing weeks that are disputed, by permit id and week. A row doesn't say who marked it.
+  pub disputes: store.Table<(Text, Week), ()> = store.Table(),
+
   // When each case's next reminder is due. It's apart, so that sending one doesn't edit the case.
   reminders: store.Table<Text, Moment, store.InMemory, ReminderIndexes> = store.Table(),
 }
 
 pub State is store.Tables
+
+// Returns a permit's disputed weeks, oldest first.
+pub fn State.disputed_weeks(self, permit_id: Str) -> List<Week> {
+  @disputes.keys_in(:under(permit_id)).map(((_, week)) => week)
+}
 
 pub const database = saved_state.Database<State>.new()
 
@@ -138,7 +146,7 @@ pub State is saved_state.Stored {
   // nothing is saved.
   fn rules(before: State, after: State, edit tx: saved_state.Tx) {
     // A new table won't compile until it's listed here. Give it a rule, or write `name: _`.
-    State { names, permits: _, cases: _, reminders: _ } = after
+    State { names, permits: _, cases: _, disputes: _, reminders: _ } = after
 
     only_own_name = names.all_changes(before.names, (member_id, _, _) => member_id == tx.user_id)
     tx.guard_rule(
@@ -159,6 +167,13 @@ pub State is saved_state.Stored {
       permits_are_untouched(before, after) or tx.role >= Role.moderator.rank(),
     )
     proved require kept_permits
+
+    kept_disputes = tx.keeps_rule(
+      "only a moderator marks a week or lifts a mark, and that changes no case",
+      disputes_are_untouched(before, after)
+        or (tx.role >= Role.moderator.rank() and cases_are_untouched(before, after)),
+    )
+    proved require kept_disputes
 
     kept_own_cases = tx.keeps_rule(
       "only its applicant adds, changes or deletes a case",
@@ -193,7 +208,7 @@ pub State is saved_state.Stored {
 
   // These also hold of the rows that a release starts with.
   fn invariants(before: State, after: State, edit checks: saved_state.Checks) {
-    State { permits, cases, .. } = after
+    State { permits, cases, disputes, .. } = after
     has_permit = cases.all_new_values(before.cases, case => case.permit_id, id => permits.has(id))
       and permits.all_changes(
         before.permits,
@@ -201,5 +216,17 @@ pub State is saved_state.Stored {
       )
     kept_has_permit = checks.keeps_rule("every case's permit is listed", has_permit)
     proved require kept_has_permit
+
+    dispute_has_permit = disputes.all_changes(
+      before.disputes,
+      ((id, _), _, mark) => mark is none or permits.has(id),
+    )
+      and permits.all_changes(
+        before.permits,
+        (id, _, _) => permits.has(id) or disputes.count_under(id) == 0,
+      )
+    kept_dispute_has_permit =
+      checks.keeps_rule("every disputed week's permit is listed", dispute_has_permit)
+    proved require kept_dispute_has_permit
   }
 }

@@ -20,11 +20,14 @@ fn case_of(applicant_id: Str, permit_id: Str = "work") -> Case {
   }
 }
 
-// Ann has the only case, which is for a work permit. The permit "old" is closed.
+// Ann has the only case, which is for a work permit. The permit "old" is closed, and "odd" has a
+// disputed week.
 pub fn sample_state() -> State {
   var sample = State {}
   sample.permits.insert("work", work_permit())
   sample.permits.insert("old", Permit { ..work_permit(), name: "Old", is_open: false })
+  sample.permits.insert("odd", Permit { ..work_permit(), name: "Odd" })
+  sample.disputes.insert(("odd", 7), ())
   sample.cases.insert("1", case_of("ann"))
   sample
 }
@@ -50,6 +53,17 @@ test "only a moderator changes the list of permits" {
   closed = Permit { ..work_permit(), is_open: false }
   expect is_allowed("bo", role.rank(), db => db.permits.put(id, closed)) == is_moderator
   expect is_allowed("bo", role.rank(), db => db.permits.remove("old")) == is_moderator
+}
+
+test "only a moderator marks a week or lifts a mark, and that changes no case" {
+  role = each(Role.all)
+  is_moderator = role is not :applicant
+  expect is_allowed("ann", role.rank(), db => db.disputes.put(("work", 7), ())) == is_moderator
+  expect is_allowed("ann", role.rank(), db => db.disputes.remove(("odd", 7))) == is_moderator
+  expect not is_allowed("ann", role.rank(), db => {
+    db.disputes.put(("work", 7), ())
+    db.cases.remove("1")
+  })
 }
 
 test "only its applicant adds, changes or deletes a case" {
@@ -107,6 +121,11 @@ test "an account has a limited number of cases" {
 
 test "every case's permit is listed" {
   expect not is_allowed("bo", Role.admin.rank(), db => db.permits.remove("work"))
+}
+
+test "every disputed week's permit is listed" {
+  expect not is_allowed("bo", Role.admin.rank(), db => db.permits.remove("odd"))
+  expect not is_allowed("bo", Role.admin.rank(), db => db.disputes.put(("unknown", 7), ()))
 }
 
 test "a reminder that was held up is dropped if the case has been confirmed since" {
