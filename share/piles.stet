@@ -11,13 +11,14 @@ pub data Pile { key week: Week, decided: Size = 0, waiting: Size = 0, silent: Si
 pub fn Pile.counted(self) -> Int { Int(@decided) + @waiting }
 pub fn Pile.total(self) -> Int { @counted() + @silent }
 
-pub fn Pile.is_reached(self) -> Bool {
-  claim result == (@decided + @waiting >= 3 and 2 * @decided > @decided + @waiting)
+pub fn Pile.is_reached(self, disputed: [Week]) -> Bool {
+  claim result
+    == (not disputed.has(@week) and @decided + @waiting >= 3 and 2 * @decided > @decided + @waiting)
 
   // One early decision mustn't tell everyone before it that they've been skipped.
   claim if result { @decided >= 2 }
 
-  @counted() >= fewest_counted and @decided > @waiting
+  @counted() >= fewest_counted and @decided > @waiting and not disputed.has(@week)
 }
 
 spec fn count_in(cases: [Timeline], week: Week, status: Status, now: Moment) -> Int {
@@ -75,50 +76,62 @@ fn count_by_week(cases: [Timeline], now: Moment) -> Map<Week, Pile> {
 }
 
 // The front is the latest week that's reached.
-pub fn front_of(piles: [Pile]) -> Week? {
+pub fn front_of(piles: [Pile], disputed: [Week]) -> Week? {
   claim if result is some(front) {
-    any pile in piles { pile.week == front and pile.is_reached() }
+    any pile in piles { pile.week == front and pile.is_reached(disputed) }
   }
 
   claim every pile in piles {
-    if pile.is_reached() { result is some(front) and pile.week <= front }
+    if pile.is_reached(disputed) { result is some(front) and pile.week <= front }
   }
 
-  piles.filter(pile => pile.is_reached()).map(pile => pile.week).max()
+  piles.filter(pile => pile.is_reached(disputed)).map(pile => pile.week).max()
 }
 
-// The brief's rule, stated of the cases themselves.
-spec fn is_reached_by(cases: [Timeline], week: Week, now: Moment) -> Bool {
+// The same rule, stated of the cases themselves.
+spec fn is_reached_by(cases: [Timeline], disputed: [Week], week: Week, now: Moment) -> Bool {
   decided = count_in(cases, week, :decided, now)
   counted = decided + count_in(cases, week, :waiting, now)
-  counted >= 3 and 2 * decided > counted
+  not disputed.has(week) and counted >= 3 and 2 * decided > counted
 }
 
-pub spec fn latest_reached(cases: [Timeline], now: Moment) -> Week? {
+pub spec fn latest_reached(cases: [Timeline], disputed: [Week], now: Moment) -> Week? {
   opaque
 
-  claim if result is some(front) { is_reached_by(cases, front, now) }
+  claim if result is some(front) { is_reached_by(cases, disputed, front, now) }
   claim every week: Week {
-    if is_reached_by(cases, week, now) { result is some(front) and week <= front }
+    if is_reached_by(cases, disputed, week, now) { result is some(front) and week <= front }
   }
 
-  latest_among(cases, cases, now)
+  latest_among(cases, cases, disputed, now)
 }
 
 // The latest reached week in which one of `candidates` was filed.
-spec fn latest_among(candidates: [Timeline], cases: [Timeline], now: Moment) -> Week? {
-  claim if result is some(front) { is_reached_by(cases, front, now) }
+spec fn latest_among(
+  candidates: [Timeline],
+  cases: [Timeline],
+  disputed: [Week],
+  now: Moment,
+) -> Week? {
+  claim if result is some(front) { is_reached_by(cases, disputed, front, now) }
   claim every case in candidates {
-    if is_reached_by(cases, case.week(), now) { result is some(front) and case.week() <= front }
+    if is_reached_by(cases, disputed, case.week(), now) {
+      result is some(front) and case.week() <= front
+    }
   }
 
   week = (try candidates.first()).week()
-  other = latest_among(candidates[1..], cases, now)
-  if is_reached_by(cases, week, now) and (other else week) <= week { week } else { other }
+  other = latest_among(candidates[1..], cases, disputed, now)
+  if is_reached_by(cases, disputed, week, now) and (other else week) <= week { week } else { other }
 }
 
-pub proof fn front_is_latest_reached(piles: [Pile], cases: [Timeline], now: Moment) {
+pub proof fn front_is_latest_reached(
+  piles: [Pile],
+  cases: [Timeline],
+  disputed: [Week],
+  now: Moment,
+) {
   require are_piles_of(piles, cases, now)
 
-  claim front_of(piles) == latest_reached(cases, now)
+  claim front_of(piles, disputed) == latest_reached(cases, disputed, now)
 }

@@ -8,8 +8,9 @@ table is_reached_by_hand(decided: Int, waiting: Int) -> Bool {
 
 test "a week needs three counted cases with over half decided, whatever is silent" {
   (decided, waiting, silent) = (each(0..4), each(0..4), each(0, 9))
-  expect Pile { week: 0, decided, waiting, silent }.is_reached()
-    == is_reached_by_hand(decided, waiting)
+  pile = Pile { week: 0, decided, waiting, silent }
+  expect pile.is_reached([]) == is_reached_by_hand(decided, waiting)
+  expect not pile.is_reached([0])
 }
 
 test "a waiting case is silent after exactly thirty days, and a decided one never is" {
@@ -31,6 +32,8 @@ test "the front is the latest week that's reached, in whatever order the piles c
     Pile { week: 5, decided: 2, waiting: 2 },
   ]
 
-  expect front_of(piles) == 7
-  expect front_of(piles[..1]) is none and front_of([]) is none
+  expect front_of(piles, []) == 7
+  expect front_of(piles[..1], []) is none and front_of([], []) is none
+  expect front_of(piles, [2, 9]) == 7 and front_of(piles, [7]) == 2
+  expect front_of(piles, [7, 2]) is none
 }

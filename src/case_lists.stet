@@ -40,7 +40,7 @@ spec fn without_name(seen: (Timeline, Bool), front: Week?, now: Moment) -> Namel
 }
 
 pub spec fn nameless_cases(db: State, user_id: Str, permit_id: Str, now: Moment) -> [NamelessCase] {
-  front = latest_reached(db.saved_timelines(permit_id), now)
+  front = latest_reached(db.saved_timelines(permit_id), db.saved_disputes(permit_id), now)
   db.saved_timelines_seen_by(user_id, permit_id).map(seen => without_name(seen, front, now))
 }
 

@@ -1,7 +1,7 @@
 import calls { Edit, Seen }
 import tasks
 import server/scenarios { TestClient, anonymous, kill, start, stored_rows, wait }
-import ../share/weeks { day, week_of }
+import ../share/weeks { day, monday_of, week_of }
 import ./account { joined, signed_in }
 import ./cases { cases_of, file }
 import ./main { play }
@@ -9,10 +9,13 @@ import ./people { invited }
 import ./permits { PermitDetails, first_permit, listed }
 import ./queues
 import ./town { Town }
+import ./case_lists
+import ./my_cases
 
 with scenarios
 
 const nov_23 = week_of(day("2026-11-23"))
+const mar_29 = week_of(day("2027-03-29"))
 
 fn disputed(permit_id: Str) -> List<Week> {
   anonymous().send(Server.queues.one(permit_id)).disputed
@@ -120,5 +123,71 @@ test "if a week is marked just as its last case and its permit go, no mark is le
         or it.contains("nothing to dispute")
         or it.contains("no longer listed")
     )
+  })
+}
+
+// The front's Monday, how many seem skipped, and the typical wait.
+fn figures(town: Town) -> Text {
+  queue = anonymous().send(Server.queues.one(town.work))
+  expect anonymous().send(Server.queues.overview())[0].queues.has(queue)
+  expect town.ann.send(Server.case_lists.list(town.work, :skipped)).size == queue.skipped_count
+  (some(front), some(typical)) = (queue.front, queue.typical_wait) else return "unknown"
+  "{monday_of(front)}, {queue.skipped_count} skipped, {typical.days} days of {typical.decision_count}"
+}
+
+fn case_filed(applicant: TestClient, filed: Str) -> my_cases.MyCase {
+  applicant.send(Server.my_cases.list()).first_where(it => it.case.details.filed == day(filed))
+    else panic("no such case")
+}
+
+fn three_liars() -> List<TestClient> { ["eve", "fay", "gus"].map(name => joined(name)) }
+
+fn report_this_week(liars: [TestClient], permit_id: Str) {
+  for liar in liars { _ = file(liar, permit_id, "2027-03-29", "2027-03-30") }
+}
+
+test "marking a false front's week puts every figure back, under that permit alone" {
+  play(() => {
+    (town, study, liars) = (Town(), listed("Study"), three_liars())
+    expect figures(town) == "2026-11-23, 2 skipped, 112 days of 7"
+    for permit_id in [town.work, study] { report_this_week(liars, permit_id) }
+    expect figures(town) == "2027-03-29, 6 skipped, 101 days of 10"
+
+    invited("mo", :moderator).send(Server.disputes.mark(town.work, mar_29))
+    expect figures(town) == "2026-11-23, 2 skipped, 112 days of 7"
+    anns = case_filed(town.ann, "2027-01-12")
+    expect anns.standing == :behind(7)
+      and not anns.seems_skipped
+      and anns.likely_day == day("2027-05-04")
+    expect town.ann.send(Server.case_lists.list(town.work, :filed_in(mar_29))).size == 3
+    expect anonymous().send(Server.queues.one(study)).front == mar_29
+  })
+}
+
+test "a disputed week's cases keep a standing and can be updated, and count once it's lifted" {
+  play(() => {
+    (town, mo) = (Town(), invited("mo", :moderator))
+    report_this_week(three_liars(), town.work)
+    for week in [mar_29, nov_23] { mo.send(Server.disputes.mark(town.work, week)) }
+    expect figures(town) == "2026-11-02, 0 skipped, 105 days of 5"
+    cys = case_filed(town.cy, "2026-11-29")
+    expect cys.standing == :behind(3)
+    town.cy.send(Server.cases.confirm(cys.case.id))
+    expect case_filed(town.cy, "2026-11-29").confirmed_at > cys.confirmed_at
+
+    for week in [mar_29, nov_23] { mo.send(Server.disputes.lift(town.work, week)) }
+    expect figures(town) == "2027-03-29, 6 skipped, 101 days of 10"
+  })
+}
+
+test "deleting false cases and adding them again doesn't shake off the mark" {
+  play(() => {
+    (town, liars) = (Town(), three_liars())
+    report_this_week(liars, town.work)
+    invited("mo", :moderator).send(Server.disputes.mark(town.work, mar_29))
+    for liar in liars { delete_cases(liar) }
+    expect disputed(town.work) == [mar_29]
+    report_this_week(liars, town.work)
+    expect figures(town) == "2026-11-23, 2 skipped, 112 days of 7"
   })
 }

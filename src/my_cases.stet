@@ -6,7 +6,7 @@ import server/backend { Now, User }
 import ../share/piles { latest_reached }
 import ../share/standing { Standing, seems_skipped, standing_of }
 import ../share/timeline { Status, Timeline, remind_after }
-import ../share/weeks { week_of }
+import ../share/weeks { Week, week_of }
 import ./cases { OwnCase }
 import ./permits { ListedPermit }
 import ./privacy { look_alike_to }
@@ -25,8 +25,8 @@ pub data MyCase {
 }
 
 // `queue` is every case that has the same permit.
-spec fn MyCase.tells_of(self, case: Case, queue: [Timeline], now: Moment) -> Bool {
-  front = latest_reached(queue, now)
+spec fn MyCase.tells_of(self, case: Case, queue: [Timeline], disputed: [Week], now: Moment) -> Bool {
+  front = latest_reached(queue, disputed, now)
   @case.details.are_those_of(case)
     and @permit.id == case.permit_id
     and @confirmed_at == case.confirmed_at
@@ -34,14 +34,14 @@ spec fn MyCase.tells_of(self, case: Case, queue: [Timeline], now: Moment) -> Boo
     and @standing == standing_of(week_of(case.filed), front)
     and @seems_skipped == seems_skipped(case.timeline(), front, now)
     and any typical: TypicalWait? {
-      is_typical_wait(typical, queue, time.date(now))
+      is_typical_wait(typical, queue, disputed, time.date(now))
         and @likely_day
           == if typical is some(wait) { case.filed.plus_days(wait.days) } else { none }
     }
 }
 
 spec fn MyCase.is_right_for(self, case: Case, db: State, now: Moment) -> Bool {
-  @permit.is_as_saved(db) and @tells_of(case, db.saved_timelines(case.permit_id), now)
+  @permit.is_as_saved(db) and @tells_of(case, db.saved_timelines(case.permit_id), db.saved_disputes(case.permit_id), now)
 }
 
 // Undecided cases come first, then the earliest filed, and then the first that was added.
@@ -140,8 +140,8 @@ fn place_all(db: State, own: Map<Text, Case>, now: Moment) -> List<MyCase> {
 fn place(id: Str, case: Case, queue: Queue, now: Moment) -> MyCase {
   claim result.case.id == id and result.permit == queue.permit
   claim every cases: [Timeline] {
-    if queue.permit.id == case.permit_id and queue.sums_up(cases, now) {
-      result.tells_of(case, cases, now)
+    if queue.permit.id == case.permit_id and queue.sums_up(cases, queue.disputed, now) {
+      result.tells_of(case, cases, queue.disputed, now)
     }
   }
 

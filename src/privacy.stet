@@ -10,9 +10,9 @@ import ./permits
 import ./queues
 import ./state { Case, State }
 
-// They have the same permits, and the same dates in each queue.
+// They have the same permits and disputed weeks, and the same dates in each queue.
 pub spec fn look_alike(one: State, other: State) -> Bool {
-  identical(one.permits, other.permits) and every permit_id: Text {
+  identical(one.permits, other.permits) and identical(one.disputes, other.disputes) and every permit_id: Text {
     is_permutation(one.saved_timelines(permit_id), other.saved_timelines(permit_id))
   }
 }

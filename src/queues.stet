@@ -24,34 +24,40 @@ pub data Queue {
 
 pub data Office { name: Text, queues: List<Queue> = [] }
 
-pub spec fn Queue.sums_up(self, cases: [Timeline], now: Moment) -> Bool {
+pub spec fn Queue.sums_up(self, cases: [Timeline], disputed: [Week], now: Moment) -> Bool {
   are_piles_of(@piles, cases, now)
-    and @front == latest_reached(cases, now)
+    and identical(@disputed, disputed)
+    and @front == latest_reached(cases, disputed, now)
     and @skipped_count == cases.count(case => seems_skipped(case, @front, now))
-    and is_typical_wait(@typical_wait, cases, time.date(now))
+    and is_typical_wait(@typical_wait, cases, disputed, time.date(now))
+}
+
+pub spec fn Queue.sums_up_saved(self, db: State, now: Moment) -> Bool {
+  @sums_up(db.saved_timelines(@permit.id), db.saved_disputes(@permit.id), now)
 }
 
 pub fn queue_for(db: State, permit: ListedPermit, now: Moment) -> Queue {
-  claim result.permit == permit and result.sums_up(db.saved_timelines(permit.id), now)
+  claim result.permit == permit and result.sums_up_saved(db, now)
 
   cases = db.timelines(permit.id)
+  disputed = db.disputed_weeks(permit.id)
   by_week = sort_into_piles(cases, now)
-  front = front_of(by_week)
-  proof piles.front_is_latest_reached(by_week, cases, now)
+  front = front_of(by_week, disputed)
+  proof piles.front_is_latest_reached(by_week, cases, disputed, now)
   Queue {
     permit,
     piles: by_week,
-    disputed: db.disputed_weeks(permit.id),
+    disputed,
     front,
     skipped_count: cases.count(case => seems_skipped(case, front, now)),
-    typical_wait: typical_wait_of(cases, time.date(now)),
+    typical_wait: typical_wait_of(cases, disputed, time.date(now)),
   }
 }
 
 export query overview(db: State, now: Now) -> List<Office> by anyone {
   claim succeeds and every office in result {
     every queue in office.queues {
-      queue.permit.is_as_saved(db) and queue.sums_up(db.saved_timelines(queue.permit.id), now)
+      queue.permit.is_as_saved(db) and queue.sums_up_saved(db, now)
     }
   }
 
@@ -74,9 +80,8 @@ pub fn queues_for(db: State, listed: [ListedPermit], now: Moment) -> List<Queue>
 }
 
 pub spec fn are_queues_for(found: [Queue], listed: [ListedPermit], db: State, now: Moment) -> Bool {
-  found.size == listed.size and every i, queue in found {
-    queue.permit == listed[i] and queue.sums_up(db.saved_timelines(queue.permit.id), now)
-  }
+  found.size == listed.size
+    and every i, queue in found { queue.permit == listed[i] and queue.sums_up_saved(db, now) }
 }
 
 fn by_office(take found: List<Queue>) -> List<Office> {
@@ -111,7 +116,7 @@ export query one(db: State, now: Now, permit_id: Text) -> Queue by anyone {
   claim if succeeds {
     result.permit.id == permit_id
       and result.permit.is_as_saved(db)
-      and result.sums_up(db.saved_timelines(permit_id), now)
+      and result.sums_up_saved(db, now)
   }
 
   queue_for(db, permits.find(db, permit_id), now)

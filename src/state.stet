@@ -120,8 +120,14 @@ pub type State {
 
 pub State is store.Tables
 
-// Returns a permit's disputed weeks, oldest first.
+// A permit's disputed weeks, oldest first.
+pub spec fn State.saved_disputes(self, permit_id: Str) -> [Week] {
+  @disputes.entries().map(it => it.0).filter(((id, _)) => id == permit_id).map(((_, week)) => week)
+}
+
 pub fn State.disputed_weeks(self, permit_id: Str) -> List<Week> {
+  claim identical(result, @saved_disputes(permit_id))
+
   @disputes.keys_in(:under(permit_id)).map(((_, week)) => week)
 }
 

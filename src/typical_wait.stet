@@ -3,6 +3,7 @@ part proofs/typical_wait
 
 import time { Date }
 import ../share/timeline { Timeline }
+import ../share/weeks { Week }
 
 const recent_days = 60
 const fewest_decisions = 3
@@ -10,10 +11,14 @@ const fewest_decisions = 3
 // `days` is the median, which one very late decision doesn't move.
 pub data TypicalWait { days: Int, decision_count: Int }
 
-// How many days each of the last sixty days' decisions took.
-spec fn recent_waits(cases: [Timeline], today: Date) -> [Int] {
+// How many days each of the last sixty days' decisions took, if its filing week isn't disputed.
+spec fn recent_waits(cases: [Timeline], disputed: [Week], today: Date) -> [Int] {
   cases
-    .filter(it => it.decided is some(day) and day.day_number() >= today.day_number() - 60)
+    .filter(
+      it => it.decided is some(day)
+        and day.day_number() >= today.day_number() - 60
+        and not disputed.has(it.week())
+    )
     .map(it => time.days_between(it.filed, it.decided else it.filed))
 }
 
@@ -22,33 +27,39 @@ spec fn is_median(days: Int, waits: [Int]) -> Bool {
   2 * waits.count(it => it < days) < waits.size <= 2 * waits.count(it => it <= days)
 }
 
-pub spec fn is_typical_wait(typical: TypicalWait?, cases: [Timeline], today: Date) -> Bool {
-  waits = recent_waits(cases, today)
+pub spec fn is_typical_wait(
+  typical: TypicalWait?,
+  cases: [Timeline],
+  disputed: [Week],
+  today: Date,
+) -> Bool {
+  waits = recent_waits(cases, disputed, today)
   wait = typical else return waits.size < 3
   wait.decision_count == waits.size and waits.size >= 3 and is_median(wait.days, waits)
 }
 
-pub fn typical_wait_of(cases: [Timeline], today: Date) -> TypicalWait? {
-  claim is_typical_wait(result, cases, today)
+pub fn typical_wait_of(cases: [Timeline], disputed: [Week], today: Date) -> TypicalWait? {
+  claim is_typical_wait(result, cases, disputed, today)
 
   // One mistyped date can't make the wait seem longer than every other case's, or shorter.
   claim if result is some(wait) {
-    recent_waits(cases, today).count(it => it >= wait.days) >= 2
-      and recent_waits(cases, today).count(it => it <= wait.days) >= 2
+    recent_waits(cases, disputed, today).count(it => it >= wait.days) >= 2
+      and recent_waits(cases, disputed, today).count(it => it <= wait.days) >= 2
   }
 
-  waits = cases.filter_map(case => recent_wait(case, today)).sorted()
+  waits = cases.filter_map(case => recent_wait(case, disputed, today)).sorted()
   if waits.size < fewest_decisions { return none }
   middle = (waits.size - 1) / 2
   proof counts_around(waits, middle)
-  prove cases.filter_map(case => recent_wait(case, today)) == recent_waits(cases, today)
+  prove cases.filter_map(case => recent_wait(case, disputed, today))
+    == recent_waits(cases, disputed, today)
   prove is_median(waits[middle], waits)
-  prove is_median(waits[middle], cases.filter_map(case => recent_wait(case, today)))
+  prove is_median(waits[middle], cases.filter_map(case => recent_wait(case, disputed, today)))
   TypicalWait { days: waits[middle], decision_count: waits.size }
 }
 
-fn recent_wait(case: Timeline, today: Date) -> Int? {
+fn recent_wait(case: Timeline, disputed: [Week], today: Date) -> Int? {
   decided = try case.decided
-  if time.days_between(decided, today) > recent_days { return none }
+  if time.days_between(decided, today) > recent_days or disputed.has(case.week()) { return none }
   time.days_between(case.filed, decided)
 }

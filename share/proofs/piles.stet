@@ -2,10 +2,15 @@
 // front.
 part of piles
 
-pub proof fn only_one_front(cases: [Timeline], reordered: [Timeline], now: Moment) {
+pub proof fn only_one_front(
+  cases: [Timeline],
+  reordered: [Timeline],
+  disputed: [Week],
+  now: Moment,
+) {
   require is_permutation(cases, reordered)
 
-  claim latest_reached(cases, now) == latest_reached(reordered, now)
+  claim latest_reached(cases, disputed, now) == latest_reached(reordered, disputed, now)
 }
 
 pub proof fn only_one_chart(

@@ -77,10 +77,10 @@ view AxisLabel(week: Week, names_month: Bool) {
 }
 
 // Says in words what one bar shows, and why its week is or isn't reached.
-pub view WeekSummary(pile: Pile) {
+pub view WeekSummary(pile: Pile, disputed: [Week]) {
   <div class="week-summary" role="status">
     <p><strong>{describe(pile)}</strong></p>
-    <p class="muted">{verdict(pile)}</p>
+    <p class="muted">{verdict(pile, disputed)}</p>
   </div>
 }
 
@@ -88,13 +88,14 @@ fn describe(pile: Pile) -> Text {
   "{week_name(pile.week)}: {pile.decided} decided, {pile.waiting} waiting, {pile.silent} silent"
 }
 
-fn verdict(pile: Pile) -> Text {
+fn verdict(pile: Pile, disputed: [Week]) -> Text {
+  if disputed.has(pile.week) { return "Disputed, so it isn't reached, however many cases are decided." }
   if pile.counted() < fewest_counted {
     return "Too few to tell. A week needs {fewest_counted} counted cases, and this has {pile.counted()}."
   }
 
   share = "{pile.decided} of {pile.counted()} counted cases decided"
-  if pile.is_reached() {
+  if pile.is_reached(disputed) {
     "Reached, with {share}."
   } else {
     "Not reached, with {share}. It takes over half."

@@ -69,7 +69,7 @@ view Weeks(queue: Queue, my_weeks: [Week], usual_week: Week, is_signed_in: Bool)
       chosen={@week}
       on.choose={show(:filed_in(value))}
     />
-    <WeekSummary pile={queue.piles.first_where(it => it.week == @week) else Pile { week: @week }}/>
+    <WeekSummary pile={queue.piles.first_where(it => it.week == @week) else Pile { week: @week }} disputed={queue.disputed}/>
   </div>
   if is_signed_in {
     <div class="card stack">

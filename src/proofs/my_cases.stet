@@ -47,14 +47,15 @@ proof fn is_among(
   claim any twin in shown { identical(twin, mine) }
 
   (cases, reordered) = (one.saved_timelines(mine.permit.id), other.saved_timelines(mine.permit.id))
+  disputed = one.saved_disputes(mine.permit.id)
   today = time.date(now)
-  piles.only_one_front(cases, reordered, now)
+  piles.only_one_front(cases, reordered, disputed, now)
   prove every x: TypicalWait? {
     every y: TypicalWait? {
-      if is_typical_wait(x, cases, today) and is_typical_wait(y, reordered, today) { x == y }
+      if is_typical_wait(x, cases, disputed, today) and is_typical_wait(y, reordered, disputed, today) { x == y }
     }
   } by {
-    typical_wait.only_one_wait(x, y, cases, reordered, today)
+    typical_wait.only_one_wait(x, y, cases, reordered, disputed, today)
   }
 
   prove every twin in shown {

@@ -4,13 +4,21 @@ part of queues
 pub proof fn only_one_queue(a: Queue, b: Queue, one: State, other: State, now: Moment) {
   spec cases = one.saved_timelines(a.permit.id)
   spec reordered = other.saved_timelines(a.permit.id)
+  spec disputed = one.saved_disputes(a.permit.id)
 
   require look_alike(one, other), a.permit == b.permit
-  require a.sums_up(cases, now), b.sums_up(reordered, now)
+  require a.sums_up_saved(one, now), b.sums_up_saved(other, now)
 
   claim identical(a, b)
 
-  piles.only_one_front(cases, reordered, now)
+  piles.only_one_front(cases, reordered, disputed, now)
   piles.only_one_chart(a.piles, b.piles, cases, reordered, now)
-  typical_wait.only_one_wait(a.typical_wait, b.typical_wait, cases, reordered, time.date(now))
+  typical_wait.only_one_wait(
+    a.typical_wait,
+    b.typical_wait,
+    cases,
+    reordered,
+    disputed,
+    time.date(now),
+  )
 }

@@ -13,19 +13,23 @@ pub proof fn only_one_wait(
   b: TypicalWait?,
   cases: [Timeline],
   reordered: [Timeline],
+  disputed: [Week],
   today: Date,
 ) {
   require is_permutation(cases, reordered),
-    is_typical_wait(a, cases, today),
-    is_typical_wait(b, reordered, today)
+    is_typical_wait(a, cases, disputed, today),
+    is_typical_wait(b, reordered, disputed, today)
 
   claim a == b
 
-  prove is_permutation(recent_waits(cases, today), recent_waits(reordered, today))
+  prove is_permutation(
+    recent_waits(cases, disputed, today),
+    recent_waits(reordered, disputed, today),
+  )
 
   if a is some(x) and b is some(y) {
-    counts_rise(recent_waits(cases, today), x.days, y.days)
-    counts_rise(recent_waits(cases, today), y.days, x.days)
+    counts_rise(recent_waits(cases, disputed, today), x.days, y.days)
+    counts_rise(recent_waits(cases, disputed, today), y.days, x.days)
   }
 }
 
