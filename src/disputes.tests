@@ -1,5 +1,6 @@
 import calls { Edit, Seen }
 import tasks
+import test_tabs { BrowserTab, css, open_tab }
 import server/scenarios { TestClient, anonymous, kill, start, stored_rows, wait }
 import ../share/weeks { day, monday_of, week_of }
 import ./account { joined, signed_in }
@@ -189,5 +190,76 @@ test "deleting false cases and adding them again doesn't shake off the mark" {
     expect disputed(town.work) == [mar_29]
     report_this_week(liars, town.work)
     expect figures(town) == "2026-11-23, 2 skipped, 112 days of 7"
+  })
+}
+
+fn stats(tab: BrowserTab) -> List<Text> { tab.texts(css(".stats dt + dd")) }
+fn listed_weeks(tab: BrowserTab) -> List<Text> { tab.texts(css(".disputes li > div")) }
+
+test "a moderator marks weeks on the queue's page, and everyone's open screens follow"
+    with test_tabs {
+  play(() => {
+    town = Town()
+    report_this_week(three_liars(), town.work)
+    mo = invited("mo", :moderator).open_tab(town.queue_page())
+    (visitor, home, ann) = (open_tab(town.queue_page()), open_tab("/"), town.ann.open_tab("/cases"))
+    expect stats(visitor) == ["Week of Mar 29, 2027", "101 days", "6", "6"]
+    expect not visitor.is_visible("Disputed weeks") and visitor.count(css(".disputed-sign")) == 0
+    expect ann.is_visible("11 weeks ahead of the front")
+
+    mo.click("Mark as disputed")
+    label = "Week of Mar 29, 2027 (disputed): 3 decided, 0 waiting, 0 silent"
+    expect mo.texts(css(".week-summary p"))
+      == [label, "Disputed, so it isn't reached, however many cases are decided."]
+    expect not mo.is_visible("Mark as disputed")
+    wait(5s)
+    expect stats(visitor) == ["Week of Nov 23, 2026", "112 days", "6", "2"]
+    expect visitor.attribute(css(".week:has(.disputed-sign) input"), "aria-label") == label
+    expect visitor.texts(css(".week:has(.disputed-sign) .total")) == ["3"]
+    expect listed_weeks(visitor) == ["Week of Mar 29, 2027"]
+    expect ann.is_visible("7 weeks behind the front")
+    expect home.texts(css(".totals"))
+      == ["11 decided · 6 waiting, of whom 2 seem skipped · 1 week disputed"]
+    expect home.count(css(".disputed-sign")) == 1
+      and home.count(css(".sketch > :last-child .disputed-sign")) == 1
+
+    mo.click("Week of Nov 23, 2026: 2 decided, 1 waiting, 1 silent")
+    mo.click("Mark as disputed")
+    expect stats(mo) == ["Week of Nov 2, 2026", "105 days", "6", "0"]
+    expect listed_weeks(mo) == ["Week of Nov 23, 2026", "Week of Mar 29, 2027"]
+    for name in listed_weeks(mo) { mo.click("Lift the mark: {name}") }
+    expect stats(mo)[0] == "Week of Mar 29, 2027" and not mo.is_visible("Disputed weeks")
+  })
+}
+
+test "only a moderator has the buttons, and none for marking an empty week" with test_tabs {
+  play(() => {
+    (town, mo) = (Town(), invited("mo", :moderator))
+    mo.send(Server.disputes.mark(town.work, nov_23))
+    for tab in [open_tab(town.queue_page()), town.ann.open_tab(town.queue_page())] {
+      expect listed_weeks(tab) == ["Week of Nov 23, 2026"]
+      expect not tab.is_visible("Mark as disputed") and tab.count(css(".disputes button")) == 0
+    }
+
+    office = mo.open_tab(town.queue_page())
+    expect office.is_visible("Mark as disputed")
+    office.click("Week of Nov 16, 2026: 0 decided, 0 waiting, 0 silent")
+    expect not office.is_visible("Mark as disputed")
+  })
+}
+
+test "a mark is listed and can be lifted once its cases have gone, even in an empty queue"
+    with test_tabs {
+  play(() => {
+    (town, study) = (Town(), listed("Study"))
+    permit_id = each(town.work, study)
+    (liars, mo) = (three_liars(), invited("mo", :moderator))
+    report_this_week(liars, permit_id)
+    mo.send(Server.disputes.mark(permit_id, mar_29))
+    for liar in liars { delete_cases(liar) }
+    tab = mo.open_tab("/queues/{permit_id}")
+    expect listed_weeks(tab) == ["Week of Mar 29, 2027"]
+    tab.click("Lift the mark: Week of Mar 29, 2027")
+    expect listed_weeks(tab).is_empty() and disputed(permit_id).is_empty()
   })
 }

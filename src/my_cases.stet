@@ -25,7 +25,13 @@ pub data MyCase {
 }
 
 // `queue` is every case that has the same permit.
-spec fn MyCase.tells_of(self, case: Case, queue: [Timeline], disputed: [Week], now: Moment) -> Bool {
+spec fn MyCase.tells_of(
+  self,
+  case: Case,
+  queue: [Timeline],
+  disputed: [Week],
+  now: Moment,
+) -> Bool {
   front = latest_reached(queue, disputed, now)
   @case.details.are_those_of(case)
     and @permit.id == case.permit_id
@@ -41,7 +47,8 @@ spec fn MyCase.tells_of(self, case: Case, queue: [Timeline], disputed: [Week], n
 }
 
 spec fn MyCase.is_right_for(self, case: Case, db: State, now: Moment) -> Bool {
-  @permit.is_as_saved(db) and @tells_of(case, db.saved_timelines(case.permit_id), db.saved_disputes(case.permit_id), now)
+  @permit.is_as_saved(db)
+    and @tells_of(case, db.saved_timelines(case.permit_id), db.saved_disputes(case.permit_id), now)
 }
 
 // Undecided cases come first, then the earliest filed, and then the first that was added.

@@ -12,9 +12,11 @@ import ./state { Case, State }
 
 // They have the same permits and disputed weeks, and the same dates in each queue.
 pub spec fn look_alike(one: State, other: State) -> Bool {
-  identical(one.permits, other.permits) and identical(one.disputes, other.disputes) and every permit_id: Text {
-    is_permutation(one.saved_timelines(permit_id), other.saved_timelines(permit_id))
-  }
+  identical(one.permits, other.permits)
+    and identical(one.disputes, other.disputes)
+    and every permit_id: Text {
+      is_permutation(one.saved_timelines(permit_id), other.saved_timelines(permit_id))
+    }
 }
 
 // The user also has the same cases in both.

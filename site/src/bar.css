@@ -10,6 +10,9 @@
 .skipped { background: var(--skipped) }
 .silent { background: repeating-linear-gradient(135deg, var(--silent) 0 2px, var(--secondary) 2px 5px) }
 
+.disputed { opacity: .55 }
+.disputed-sign { position: relative; flex: none; width: 1rem; border: 1px solid; border-radius: 3px; background: var(--card); color: var(--foreground); font-size: .75rem; font-weight: 700; line-height: .875rem; text-align: center }
+
 .legend { display: flex; flex-wrap: wrap; gap: .25rem 1rem; margin: 0; padding: 0; list-style: none; font-size: .8125rem; color: var(--muted-foreground) }
 .legend li { display: flex; align-items: center; gap: .375rem; margin: 0 }
 .swatch { width: .875rem; height: .875rem; border-radius: 3px }

@@ -62,8 +62,7 @@ fn explanation(mine: MyCase) -> Text {
   }
 
   match mine.standing {
-    :no_front =>
-      "No week has enough decisions yet. The more people add their dates, the sooner one will."
+    :no_front => "No week has enough undisputed decisions yet. The more people add their dates, the sooner one will."
     :ahead(_) =>
       "The office has moved on to people who filed after you, so you seem to have been skipped."
     :at_front => "The office has reached your week's pile. You could be next."

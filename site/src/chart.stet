@@ -4,7 +4,7 @@ import icons { Icon }
 import locale
 import ../../share/piles { Pile, fewest_counted }
 import ../../share/weeks { Week, monday_of }
-import ./bar { Bar }
+import ./bar { Bar, DisputedSign }
 import ./chart_columns { lay_out, scale_for, starts_month }
 import ./words { week_name }
 
@@ -15,7 +15,14 @@ const page_margins = 140
 
 const columns_on_a_phone = 8
 
-pub view Chart(piles: [Pile], front: Week?, my_weeks: [Week], chosen: Week, on.choose: Week) {
+pub view Chart(
+  piles: [Pile],
+  disputed: [Week],
+  front: Week?,
+  my_weeks: [Week],
+  chosen: Week,
+  on.choose: Week,
+) {
   live columns = lay_out(piles)
   live scale = scale_for(piles)
 
@@ -33,12 +40,12 @@ pub view Chart(piles: [Pile], front: Week?, my_weeks: [Week], chosen: Week, on.c
         :pile(pile) => <label
           class="week"
           class.front={pile.week == front}
-          data-tip={describe(pile)}
+          data-tip={describe(pile, disputed)}
         >
           <input
             type="radio"
             name="week"
-            aria-label={describe(pile)}
+            aria-label={describe(pile, disputed)}
             data-never-store=""
             checked={pile.week == chosen}
             on.change={on.choose(pile.week)}
@@ -48,8 +55,9 @@ pub view Chart(piles: [Pile], front: Week?, my_weeks: [Week], chosen: Week, on.c
           if pile.week == front { <span class="flag"><Icon name={icons.flag}/>"Front"</span> }
           <span class="plot">
             if my_weeks.has(pile.week) { <span class="you">"You"</span> }
+            if disputed.has(pile.week) { <DisputedSign/> }
             if pile.total() > 0 { <span class="total">{pile.total()}</span> }
-            <Bar pile={pile} front={front} scale={@scale}/>
+            <Bar pile={pile} is_disputed={disputed.has(pile.week)} front={front} scale={@scale}/>
           </span>
           <AxisLabel week={pile.week} names_month={starts_month(@columns, i)}/>
         </label>
@@ -77,19 +85,26 @@ view AxisLabel(week: Week, names_month: Bool) {
 }
 
 // Says in words what one bar shows, and why its week is or isn't reached.
-pub view WeekSummary(pile: Pile, disputed: [Week]) {
-  <div class="week-summary" role="status">
-    <p><strong>{describe(pile)}</strong></p>
-    <p class="muted">{verdict(pile, disputed)}</p>
+pub view WeekSummary(pile: Pile, disputed: [Week], children: view()) {
+  <div class="week-summary row spread">
+    <div role="status">
+      <p><strong>{describe(pile, disputed)}</strong></p>
+      <p class="muted">{verdict(pile, disputed)}</p>
+    </div>
+    children()
   </div>
 }
 
-fn describe(pile: Pile) -> Text {
-  "{week_name(pile.week)}: {pile.decided} decided, {pile.waiting} waiting, {pile.silent} silent"
+fn describe(pile: Pile, disputed: [Week]) -> Text {
+  doubt = if disputed.has(pile.week) { " (disputed)" } else { "" }
+  "{week_name(pile.week)}{doubt}: {pile.decided} decided, {pile.waiting} waiting, {pile.silent} silent"
 }
 
 fn verdict(pile: Pile, disputed: [Week]) -> Text {
-  if disputed.has(pile.week) { return "Disputed, so it isn't reached, however many cases are decided." }
+  if disputed.has(pile.week) {
+    return "Disputed, so it isn't reached, however many cases are decided."
+  }
+
   if pile.counted() < fewest_counted {
     return "Too few to tell. A week needs {fewest_counted} counted cases, and this has {pile.counted()}."
   }

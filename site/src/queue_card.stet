@@ -1,8 +1,8 @@
 // A queue in brief, with a small copy of its chart.
 import ../../src/queues { Queue }
-import ./bar { Bar }
+import ./bar { Bar, DisputedSign }
 import ./chart_columns { scale_for }
-import ./words { week_name }
+import ./words { week_name, weeks_text }
 
 pub view QueueCard(queue: Queue) {
   live scale = scale_for(queue.piles)
@@ -18,12 +18,17 @@ pub view QueueCard(queue: Queue) {
     </p>
     <div class="sketch" aria-hidden="true" style.--weeks={queue.piles.size}>
       for pile in queue.piles {
+        is_disputed = queue.disputed.has(pile.week)
         <span class.front={pile.week == queue.front}>
-          <Bar pile={pile} front={queue.front} scale={@scale}/>
+          if is_disputed { <DisputedSign/> }
+          <Bar pile={pile} is_disputed={is_disputed} front={queue.front} scale={@scale}/>
         </span>
       }
     </div>
-    <p class="muted totals">{totals(queue)}</p>
+    <p class="muted totals">
+      {totals(queue)}
+      if not queue.disputed.is_empty() { " · {weeks_text(queue.disputed.size)} disputed" }
+    </p>
   </article>
 }
 

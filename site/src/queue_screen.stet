@@ -10,6 +10,7 @@ import ./bar { Legend }
 import ./case_card { CaseCard }
 import ./case_table { CaseTabs }
 import ./chart { Chart, WeekSummary }
+import ./disputed_weeks { DisputedWeeks, MarkButton }
 import ./layout { Shell }
 import ./sign_in { SignInButton }
 import ./words { days_text, week_name }
@@ -19,6 +20,7 @@ view QueueScreen(id: Text) at "/queues/{id}" in Shell {
   live me = await Server.account.me()
   live own = await Server.my_cases.in_queue(id)
   live my_weeks = @own.map(mine => week_of(mine.case.details.filed))
+  live is_moderator = @me?.is_moderator == true
   live permit = @queue.permit.details
 
   <title>"{@permit.name}, {@permit.office}"</title>
@@ -41,19 +43,28 @@ view QueueScreen(id: Text) at "/queues/{id}" in Shell {
       my_weeks={@my_weeks}
       usual_week={@queue.front else newest.week}
       is_signed_in={@me is not none}
+      is_moderator={@is_moderator}
     />
   } else {
     <p class="empty">
       "Nobody has added a case yet. Three people who filed in the same week are enough to begin."
     </p>
+    <DisputedWeeks queue={@queue} is_moderator={@is_moderator}/>
   }
 }
 
 // The chart, and the lists that go with it. It shows `usual_week` until someone picks another.
-view Weeks(queue: Queue, my_weeks: [Week], usual_week: Week, is_signed_in: Bool) {
+view Weeks(
+  queue: Queue,
+  my_weeks: [Week],
+  usual_week: Week,
+  is_signed_in: Bool,
+  is_moderator: Bool,
+) {
   var picked: Week? = none
   var shown = CaseList.next_in_line
   live week = @picked else usual_week
+  live pile = queue.piles.first_where(it => it.week == @week) else Pile { week: @week }
 
   fn show(list: CaseList) {
     @shown = list
@@ -61,16 +72,24 @@ view Weeks(queue: Queue, my_weeks: [Week], usual_week: Week, is_signed_in: Bool)
   }
 
   <div class="card stack">
-    <div class="row spread"><h2>"Cases by filing week"</h2><Legend/></div>
+    <div class="row spread">
+      <h2>"Cases by filing week"</h2><Legend has_disputes={not queue.disputed.is_empty()}/>
+    </div>
     <Chart
       piles={queue.piles}
+      disputed={queue.disputed}
       front={queue.front}
       my_weeks={my_weeks}
       chosen={@week}
       on.choose={show(:filed_in(value))}
     />
-    <WeekSummary pile={queue.piles.first_where(it => it.week == @week) else Pile { week: @week }} disputed={queue.disputed}/>
+    <WeekSummary pile={@pile} disputed={queue.disputed}>
+      if is_moderator and @pile.total() > 0 and not queue.disputed.has(@week) {
+        <MarkButton permit_id={queue.permit.id} week={@week} on.mark={@picked = @week}/>
+      }
+    </WeekSummary>
   </div>
+  <DisputedWeeks queue={queue} is_moderator={is_moderator}/>
   if is_signed_in {
     <div class="card stack">
       <CaseTabs permit_id={queue.permit.id} week={@week} shown={@shown} on.select={show(value)}/>
@@ -91,10 +110,16 @@ view Figures(queue: Queue) {
       <dt>"The office has reached"</dt>
       if queue.front is some(front) {
         <dd>{week_name(front)}</dd>
-        <dd>"The front: the latest week that's mostly decided"</dd>
+        <dd>
+          "The front: the latest week that's mostly decided"
+          if not queue.disputed.is_empty() { " and isn't disputed" }
+        </dd>
       } else {
         <dd>"No week yet"</dd>
-        <dd>"A week needs three counted cases, over half of them decided"</dd>
+        <dd>
+          "A week needs three counted cases, over half of them decided"
+          if not queue.disputed.is_empty() { ", and no dispute" }
+        </dd>
       }
     </div>
     <div>

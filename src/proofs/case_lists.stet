@@ -31,7 +31,12 @@ pub proof fn only_one_list(
   claim a == b
 
   disputed = one.saved_disputes(permit_id)
-  piles.only_one_front(one.saved_timelines(permit_id), other.saved_timelines(permit_id), disputed, now)
+  piles.only_one_front(
+    one.saved_timelines(permit_id),
+    other.saved_timelines(permit_id),
+    disputed,
+    now,
+  )
   front = latest_reached(one.saved_timelines(permit_id), disputed, now)
   permutation_map(
     one.saved_timelines_seen_by(user_id, permit_id),

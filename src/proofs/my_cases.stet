@@ -52,7 +52,10 @@ proof fn is_among(
   piles.only_one_front(cases, reordered, disputed, now)
   prove every x: TypicalWait? {
     every y: TypicalWait? {
-      if is_typical_wait(x, cases, disputed, today) and is_typical_wait(y, reordered, disputed, today) { x == y }
+      if is_typical_wait(x, cases, disputed, today)
+          and is_typical_wait(y, reordered, disputed, today) {
+        x == y
+      }
     }
   } by {
     typical_wait.only_one_wait(x, y, cases, reordered, disputed, today)
