@@ -135,3 +135,29 @@ pub proof fn front_is_latest_reached(
 
   claim front_of(piles, disputed) == latest_reached(cases, disputed, now)
 }
+
+// Whatever is reported for a disputed week, the front is where it would be without those cases.
+pub proof fn disputed_cases_move_no_front(
+  honest: [Timeline],
+  lies: [Timeline],
+  disputed: [Week],
+  now: Moment,
+) {
+  require every lie in lies { disputed.has(lie.week()) }
+
+  claim latest_reached(honest + lies, disputed, now) == latest_reached(honest, disputed, now)
+}
+
+// A dispute never moves the front forward, so a moderator can't make anyone seem skipped by one.
+pub proof fn disputes_only_move_the_front_back(
+  cases: [Timeline],
+  fewer: [Week],
+  more: [Week],
+  now: Moment,
+) {
+  require every week in fewer { more.has(week) }
+
+  claim if latest_reached(cases, more, now) is some(after) {
+    latest_reached(cases, fewer, now) is some(before) and after <= before
+  }
+}

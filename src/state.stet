@@ -127,8 +127,12 @@ pub spec fn State.saved_disputes(self, permit_id: Str) -> [Week] {
 
 pub fn State.disputed_weeks(self, permit_id: Str) -> List<Week> {
   claim identical(result, @saved_disputes(permit_id))
+  claim every week: Week { result.has(week) == @disputes.has((permit_id, week)) }
 
-  @disputes.keys_in(:under(permit_id)).map(((_, week)) => week)
+  keys = @disputes.keys_in(:under(permit_id))
+  spec saved = @disputes.entries().map(it => it.0).filter(((id, _)) => id == permit_id)
+  proof same_members_sorted(keys, saved, (a, b) => a < b)
+  keys.map(((_, week)) => week)
 }
 
 pub const database = saved_state.Database<State>.new()

@@ -58,6 +58,20 @@ pub fn typical_wait_of(cases: [Timeline], disputed: [Week], today: Date) -> Typi
   TypicalWait { days: waits[middle], decision_count: waits.size }
 }
 
+// Whatever is reported for a disputed week, the wait is what it would be without those cases.
+pub proof fn disputed_cases_move_no_wait(
+  typical: TypicalWait?,
+  honest: [Timeline],
+  lies: [Timeline],
+  disputed: [Week],
+  today: Date,
+) {
+  require every lie in lies { disputed.has(lie.week()) }
+
+  claim is_typical_wait(typical, honest + lies, disputed, today)
+    == is_typical_wait(typical, honest, disputed, today)
+}
+
 fn recent_wait(case: Timeline, disputed: [Week], today: Date) -> Int? {
   decided = try case.decided
   if time.days_between(decided, today) > recent_days or disputed.has(case.week()) { return none }
