@@ -63,6 +63,30 @@ test "only an admin can tell that an account has been added, disabled or given a
   })
 }
 
+test "nobody is told who marked a week" with scenarios {
+  set_time_limit(5m)
+  two_worlds.run(play, worlds => {
+    (mo, admin, ann, work) =
+      (invited("mo", :moderator), signed_in("admin"), joined("ann"), listed("Work"))
+    _ = file(ann, work, "2027-01-06")
+    marking = Server.disputes.mark(work, week_of(day("2027-01-06")))
+
+    // A scene needs someone who can tell the worlds apart, so Mo writes down who it was.
+    _ = worlds.secretly_either(
+      owner: mo,
+      outsiders: [ann, anonymous()],
+      () => {
+        mo.send(marking)
+        mo.post_call(Server.cases.add(work, CaseDetails { ..dates("2027-01-06"), note: "Me" }))
+      },
+      () => {
+        admin.send(marking)
+        mo.post_call(Server.cases.add(work, dates("2027-01-06")))
+      },
+    )
+  })
+}
+
 test "nobody else can tell whose a case is, or what its note says, not even the admin"
     with scenarios {
   set_time_limit(5m)

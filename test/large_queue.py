@@ -62,13 +62,14 @@ def add_cases(call, seed, permit_id):
     return added
 
 
-def check(queue, cases):
+def check(queue, cases, disputed):
     counts, mondays = Counter(cases), sorted({monday for monday, _ in cases})
     expected = [(monday, counts[monday, True], counts[monday, False]) for monday in mondays]
     shown = [(monday_of(pile["week"]), pile["decided"], pile["waiting"]) for pile in queue["piles"]]
     assert shown == expected
     reached = [day for day, done, left in expected if done + left >= 3 and done > (done + left) / 2]
-    assert monday_of(queue["front"]) == max(reached)
+    assert monday_of(queue["front"]) == max(set(reached) - {monday_of(week) for week in disputed})
+    assert queue["disputed"] == disputed
 
 
 def monday_of(week):
@@ -83,13 +84,25 @@ def fill_and_check():
     with ThreadPoolExecutor(4) as pool:
         cases = sum(pool.map(lambda n: add_cases(people[n], n, permit_id), range(APPLICANTS)), [])
 
+    queue = read_and_check(admin, permit_id, cases, disputed=[])
+    disputed = [pile["week"] for pile in queue["piles"][10:]]
+    for week in reversed(disputed):
+        admin("disputes/mark", permit_id=permit_id, week=week)
+    read_and_check(admin, permit_id, cases, disputed)
+    for week in disputed:
+        admin("disputes/lift", permit_id=permit_id, week=week)
+    read_and_check(admin, permit_id, cases, disputed=[])
+
+
+def read_and_check(admin, permit_id, cases, disputed):
     started = time.monotonic()
     queue = new_client()("queues/one", permit_id=permit_id)
     skipped = admin("case_lists/list", permit_id=permit_id, which="skipped")
     print(f"Reading {len(cases)} cases took {(time.monotonic() - started) * 1000:.0f} ms.")
-    check(queue, cases)
+    check(queue, cases, disputed)
     front = monday_of(queue["front"])
     assert len(skipped) == sum(monday < front and not is_decided for monday, is_decided in cases)
+    return queue
 
 
 settings = {"ADMIN_EMAIL": "admin@example.com", "ADMIN_PASSWORD": PASSWORD, "SMTP": "log"}
