@@ -1,52 +1,14 @@
 #!/usr/bin/env python3
 """Fills one queue of the built server with 4,000 cases, and checks it against a count made here."""
-import json
-import os
 import random
-import re
-import subprocess
 import time
-import urllib.request
-import uuid
 from collections import Counter
 from concurrent.futures import ThreadPoolExecutor
 from datetime import date, timedelta
-from pathlib import Path
+
+from built_server import join, new_client, play, sign_in
 
 APPLICANTS, CASES_EACH, WEEKS = 200, 20, 150
-PASSWORD = "a-long-enough-password"
-LOG = Path("server.log")
-
-
-def new_client():
-    opener = urllib.request.build_opener(
-        urllib.request.ProxyHandler({}), urllib.request.HTTPCookieProcessor()
-    )
-
-    def call(export, **arguments):
-        headers = {"content-type": "application/json", "idempotency-key": str(uuid.uuid4())}
-        address = f"{os.environ['URL']}/_calls/{export}"
-        request = urllib.request.Request(address, json.dumps(arguments).encode(), headers)
-        with opener.open(request, timeout=60) as reply:
-            return json.loads(reply.read() or "null")
-
-    return call
-
-
-def wait_for_log(pattern):
-    deadline = time.monotonic() + 60
-    while not (found := re.search(pattern, LOG.read_text(), re.DOTALL)):
-        assert time.monotonic() < deadline, f"the server never logged {pattern}"
-        time.sleep(0.01)
-    return found
-
-
-def join(number):
-    call, email = new_client(), f"p{number}@example.com"
-    call("account/join", name="Someone", email=email, password=PASSWORD)
-    code = wait_for_log(re.escape(email) + r".*?mail: +(\w{4}-\w{4}-\w{4})")[1]
-    call("account/join", name="Someone", email=email, password=PASSWORD, code=code)
-    return call
 
 
 def add_cases(call, seed, permit_id):
@@ -77,10 +39,9 @@ def monday_of(week):
 
 
 def fill_and_check():
-    admin = new_client()
-    admin("account/sign_in", email="admin@example.com", password=PASSWORD)
+    admin = sign_in("admin")
     permit_id = admin("permits/add", details={"office": "Town hall", "name": "Work"})
-    people = [join(number) for number in range(APPLICANTS)]
+    people = [join(f"p{number}") for number in range(APPLICANTS)]
     with ThreadPoolExecutor(4) as pool:
         cases = sum(pool.map(lambda n: add_cases(people[n], n, permit_id), range(APPLICANTS)), [])
 
@@ -105,13 +66,4 @@ def read_and_check(admin, permit_id, cases, disputed):
     return queue
 
 
-settings = {"ADMIN_EMAIL": "admin@example.com", "ADMIN_PASSWORD": PASSWORD, "SMTP": "log"}
-with LOG.open("w") as log:
-    program = os.environ["PROGRAM"]
-    server = subprocess.Popen(program, env=os.environ | settings, stdout=log, stderr=log)
-    try:
-        wait_for_log("ready")
-        fill_and_check()
-    finally:
-        server.terminate()
-        server.wait()
+play(fill_and_check)
