@@ -38,7 +38,7 @@ Each says what the app does until the owner decides otherwise.
 - A case seems skipped if it's waiting, isn't silent, and was filed in a week before the front. There's no week of grace.
 - A week that was decided out of turn can be the front, even if the weeks before it aren't reached.
 - Every change shows at once, on every screen.
-- A disputed week's cases are left out of the typical wait. They're still drawn, listed and given a standing, and applicants add and update them as in any other week.
+- A disputed week's cases are still drawn, listed and given a standing, and applicants add and update them as in any other week.
 - Only a week that has a case can be marked as disputed. The case may be silent, and the permit may be closed.
 - A mark stays listed until it's lifted, even if its cases go, and it's removed with its permit. Marking a week that's marked, or lifting a mark that isn't there, succeeds and changes nothing.
 - Thirty days is 720 hours. A case is silent from that moment, and counts again once it's confirmed or decided. A decided case never goes silent.
@@ -54,5 +54,5 @@ Each says what the app does until the owner decides otherwise.
 - The list of accounts is in order of email address.
 - More than three empty weeks in a row are folded into one gap in the chart.
 - My own cases are listed with the undecided first, and then by filing date.
-- The typical wait is the median of the decisions that are at most 60 days old in UTC, or the shorter of the middle two, and needs three. It gives an applicant a likely day, unless that day or the front has passed them.
+- The typical wait is the median of the decisions that are at most 60 days old in UTC and weren't filed in a disputed week, or the shorter of the middle two, and needs three. It gives an applicant a likely day, unless that day or the front has passed them.
 - Unless they've turned it off for that case, a waiting applicant gets one email 23 days after each confirmation. It names no permit or date, and a disabled account gets none. If the mail relay is down, it's tried for a week, and if the relay's answer is lost, it may come twice.
