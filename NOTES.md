@@ -3,56 +3,66 @@
 ## Open questions
 Each says what the app does until the owner decides otherwise.
 
-- **Is an older invitation to a shared mailbox still good?** Yes. An invitation counts as an account from when it's first sent, so one that already shares a mailbox can still be accepted, or sent again. An admin can withdraw it.
-- **Are other capitals "another spelling" of an invitation?** No. Inviting Eve@ while eve@ is invited sends that invitation again, and makes no second account.
+- **Is a fast-tracked case among those "still waiting" or "decided" in a queue's totals?** No. The totals add up the bars, so they give the fast-tracked as a fourth number.
+- **May a card's action replace a day that's already recorded?** Yes, with any day that keeps the order, so a new request may be dated before the old one. The card offers fast-tracking and sending only while that day is missing, but a screen that was drawn earlier isn't refused.
 
 ## Rules that always hold
 
 | Who | May see | May do |
 |-|-|-|
-| A visitor | The permits, each week's bar, which weeks are disputed, the front and the typical wait | Join and sign in |
-| An applicant | That, every case's dates without a name, and all of their own cases | Add, confirm, decide, correct and delete their own cases |
+| A visitor | The permits, each week's bar, which weeks are disputed, the front and each track's typical wait | Join and sign in |
+| An applicant | That, every case's dates and track without a name, and all of their own cases | Add, confirm, decide, correct and delete their own cases, and record their fast-track, asked and sent days |
 | A moderator | The same | Also list, edit, close and remove permits, and mark weeks as disputed and lift the marks |
 | An admin | The same, and the list of accounts, but not when each joined or whose a case is | Also invite and name people, withdraw invitations, disable and enable accounts, and give out roles |
 
 1. Only I can add, change or delete a case of mine. A moderator or an admin can't.
-2. Nobody else is shown that a case is mine, or my note on it.
+2. Nobody else is shown that a case is mine, my note on it, or that it's overdue.
 3. Only a moderator or an admin changes the list of permits, marks a week as disputed or lifts a mark. Marking and lifting change no case, and nobody is shown who did them.
 4. A waiting case that hasn't been confirmed for thirty days is silent. It's drawn, but not counted.
 5. A week is reached only when it isn't disputed, has at least three counted cases, and has over half of them decided.
 6. The front is the latest week that's reached, and I'm told how many weeks from it I stand.
 7. I have at most one case for a permit in a filing week, so a week isn't reached without cases from three accounts.
-8. Nobody files or hears back in the future, or hears back before they filed.
+8. None of a case's days is in the future, before its filing or after its decision. A sent day needs an asked day, and isn't before it.
 9. A confirmation has the time at which it was made.
 10. A case stays with its permit, a permit that has cases is never removed, and a closed permit takes no new ones.
 11. No public figure depends on whose the cases are. So a disabled account's cases still count, and the typical wait needs three decisions, not three people.
 12. No joining or invitation gives a mailbox a second account. Two addresses are one mailbox if they're the same without capitals, and without the part from the first "+" up to the "@". Dots matter.
 13. A moderator is told no more about other people's accounts than an applicant is.
+14. A fast-tracked case never moves the ordinary line. The front, the ordinary typical wait and who seems skipped are what they'd be if it didn't exist.
+15. Nobody who was fast-tracked or asked for papers seems skipped.
 
 ## Other rules that a user would notice
 - An address with a "+" may join, and signs in and gets mail as it was typed.
 - Someone who joins from a mailbox that has an account or an invitation is told so only after the right code. A disabled account keeps its mailbox, and so does an expired invitation until it's withdrawn.
-- Accounts that already share a mailbox go on working, and ADMIN_EMAIL may share one.
+- Accounts that already share a mailbox go on working, and ADMIN_EMAIL may share one. An invitation that already shares one can still be accepted, or sent again.
+- Inviting Eve@ while eve@ is invited sends that invitation again, and makes no second account.
 - A week runs from Monday to Sunday.
 - Someone who filed before the front's week is *ahead* of it, and someone who filed after it is *behind*.
-- A case seems skipped if it's waiting, isn't silent, and was filed in a week before the front. There's no week of grace.
+- A case with a fast-track day is on the *fast track*. Otherwise one with an asked day is on the *papers track*, and the rest are *ordinary*.
+- A fast-tracked case is a fourth kind in its week's bar, whether it's decided, waiting or silent, and isn't counted. One on the papers track is drawn and counted by its status.
+- A case seems skipped if it's ordinary, is waiting, isn't silent, and was filed in a week before the front. There's no week of grace.
 - A week that was decided out of turn can be the front, even if the weeks before it aren't reached.
 - Every change shows at once, on every screen.
 - A disputed week's cases are still drawn, listed and given a standing, and applicants add and update them as in any other week.
-- Only a week that has a case can be marked as disputed. The case may be silent, and the permit may be closed.
+- Only a week that has a case can be marked as disputed. The case may be silent or fast-tracked, and the permit may be closed.
 - A mark stays listed until it's lifted, even if its cases go, and it's removed with its permit. Marking a week that's marked, or lifting a mark that isn't there, succeeds and changes nothing.
 - Thirty days is 720 hours. A case is silent from that moment, and counts again once it's confirmed or decided. A decided case never goes silent.
 - Adding a case confirms it, and so does taking back its decision. Other corrections don't.
+- Recording a fast-track, asked or sent day from a card confirms the case, and is refused once it's decided. A request for papers there replaces the last one, and clears the sent day.
 - The server doesn't know an applicant's time zone, so it takes a day that has begun anywhere on Earth. The page stops at the device's today.
 - A filing date is less than ten years back when it's entered, which catches a mistyped year.
 - An account has at most 20 cases.
 - The app records that a decision came, and never what it was.
 - An office can't have two permits of the same name, whatever their capitals, extra spaces or invisible characters. Offices whose names differ only in those are one office.
 - The cases of a closed permit can still be updated.
-- "Next in line" lists the ten earliest filed of the waiting cases that don't seem skipped. "Latest decisions" lists ten too.
+- "Next in line" lists the ten earliest filed of the ordinary waiting cases that don't seem skipped. "Latest decisions" lists ten too.
 - The nameless lists give the day of a confirmation in UTC, and my own card gives it by my device.
 - The list of accounts is in order of email address.
 - More than three empty weeks in a row are folded into one gap in the chart.
-- My own cases are listed with the undecided first, and then by filing date.
-- The typical wait is the median of the decisions that are at most 60 days old in UTC and weren't filed in a disputed week, or the shorter of the middle two, and needs three. It gives an applicant a likely day, unless that day or the front has passed them.
+- My own cases are listed with the undecided first, and then by filing date. On a queue's page, the decided ones come last, below the chart and its lists.
+- A case's *clock* starts on the latest of its filing, fast-track and sent days. It has none if papers were asked for and not sent, even if it's fast-tracked or decided. The days waited, on a card or in a list, are counted from the filing.
+- Each track has its own typical wait, and the headline figure is the ordinary one. It's the median of the days from the clock's start to the decision, or the shorter of the middle two. It takes the decisions that have a clock, are at most 60 days old in UTC and weren't filed in a disputed week, and needs three.
+- A likely day is the clock's start plus the typical wait of the case's own track. It's hidden once that day has passed, and for an ordinary case, once the front has passed it.
+- A waiting case that isn't ordinary or silent is *overdue* once its clock has run, by the UTC date, for more than twice its track's typical wait. Its card then gives the permit's advice. Without a clock or that wait, it isn't overdue.
+- The card of an undecided case that isn't ordinary leads with the first of these that applies, even if it's silent: the office is waiting for papers, it's overdue, it's fast-tracked, the papers are sent.
 - Unless they've turned it off for that case, a waiting applicant gets one email 23 days after each confirmation. It names no permit or date, and a disabled account gets none. If the mail relay is down, it's tried for a week, and if the relay's answer is lost, it may come twice.
