@@ -9,7 +9,7 @@ import ./main { play }
 import ./people { invited }
 import ./permits { PermitDetails, first_permit, listed }
 import ./queues
-import ./town { Town }
+import ./town { Town, case_filed, figures }
 import ./case_lists
 import ./my_cases
 
@@ -125,20 +125,6 @@ test "if a week is marked just as its last case and its permit go, no mark is le
         or it.contains("no longer listed")
     )
   })
-}
-
-// The front's Monday, how many seem skipped, and the typical wait.
-fn figures(town: Town) -> Text {
-  queue = anonymous().send(Server.queues.one(town.work))
-  expect anonymous().send(Server.queues.overview())[0].queues.has(queue)
-  expect town.ann.send(Server.case_lists.list(town.work, :skipped)).size == queue.skipped_count
-  (some(front), some(typical)) = (queue.front, queue.typical_wait) else return "unknown"
-  "{monday_of(front)}, {queue.skipped_count} skipped, {typical.days} days of {typical.decision_count}"
-}
-
-fn case_filed(applicant: TestClient, filed: Str) -> my_cases.MyCase {
-  applicant.send(Server.my_cases.list()).first_where(it => it.case.details.filed == day(filed))
-    else panic("no such case")
 }
 
 fn three_liars() -> List<TestClient> { ["eve", "fay", "gus"].map(name => joined(name)) }

@@ -8,10 +8,14 @@
 //   Jan 11       0        1       0
 //
 // It's Wednesday, March 31, 2027 by the time that it has been built.
-import server/scenarios { TestClient, wait }
+import server/scenarios { TestClient, anonymous, wait }
+import ../share/weeks { day, monday_of }
 import ./account { joined, signed_in }
+import ./case_lists
 import ./cases { file }
+import ./my_cases
 import ./permits { listed }
+import ./queues
 
 pub data Town { work: Text, ann: TestClient, bo: TestClient, cy: TestClient, di: TestClient }
 
@@ -40,3 +44,17 @@ pub fn Town.new() -> Town {
 }
 
 pub fn Town.queue_page(self) -> Text { "/queues/{@work}" }
+
+// The front's Monday, how many seem skipped, and the typical wait.
+pub fn figures(town: Town) -> Text {
+  queue = anonymous().send(Server.queues.one(town.work))
+  expect anonymous().send(Server.queues.overview())[0].queues.has(queue)
+  expect town.ann.send(Server.case_lists.list(town.work, :skipped)).size == queue.skipped_count
+  (some(front), some(typical)) = (queue.front, queue.typical_wait) else return "unknown"
+  "{monday_of(front)}, {queue.skipped_count} skipped, {typical.days} days of {typical.decision_count}"
+}
+
+pub fn case_filed(applicant: TestClient, filed: Str) -> my_cases.MyCase {
+  applicant.send(Server.my_cases.list()).first_where(it => it.case.details.filed == day(filed))
+    else panic("no such case")
+}

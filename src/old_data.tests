@@ -1,0 +1,62 @@
+// test/before_tracks is what the last build that had no tracks wrote to a scene's disk. It has the
+// queue from town.tests, with the week of November 9 disputed.
+import server/scenarios { anonymous, checkpoint, start, wait }
+import ../share/piles { Pile }
+import ../share/weeks { day, week_of }
+import ./account { signed_in }
+import ./main { play_on }
+import ./permits { first_permit }
+import ./queues
+import ./town { Town, case_filed, figures }
+
+with scenarios
+
+const first_file: [u8] = embed "../test/before_tracks/state.0"
+const second_file: [u8] = embed "../test/before_tracks/state.1"
+const end_file: [u8] = embed "../test/before_tracks/state.end"
+
+// The scene begins on March 31, an hour after that build stopped, and starts the server itself.
+fn play_on_old_data(scene: fn()) {
+  files: [(Str, [u8])] = [
+    ("data/state.0", first_file),
+    ("data/state.1", second_file),
+    ("data/state.end", end_file),
+  ]
+  play_on(files, () => {
+    wait(24h * 30 + 1h)
+    scene()
+  })
+}
+
+test "data from before there were tracks opens, and every figure is as it was" {
+  play_on_old_data(() => {
+    start([])
+    (ann, bo, cy, di) = (signed_in("ann"), signed_in("bo"), signed_in("cy"), signed_in("di"))
+    town = Town { work: first_permit().id, ann, bo, cy, di }
+    expect figures(town) == "2026-11-23, 2 skipped, 112 days of 6"
+    expect case_filed(town.ann, "2027-01-12").likely_day == day("2027-05-04")
+
+    (queue, nov_2) = (anonymous().send(Server.queues.one(town.work)), week_of(day("2026-11-02")))
+    expect queue.disputed == [nov_2 + 1]
+    expect queue.piles == [
+      Pile { week: nov_2, decided: 3, waiting: 1 },
+      Pile { week: nov_2 + 1, decided: 1, waiting: 1, silent: 1 },
+      Pile { week: nov_2 + 3, decided: 2, waiting: 1, silent: 1 },
+      Pile { week: nov_2 + 4, decided: 2, waiting: 2 },
+      Pile { week: nov_2 + 10, waiting: 1 },
+    ]
+  })
+}
+
+test "that data's reminders are sent, whether they fall due before the new build starts or after" {
+  days_down = each(0, 24)
+  play_on_old_data(() => {
+    since = checkpoint()
+    wait(24h * days_down)
+    start([])
+    wait(24h * (25 - days_down))
+    expect ["ann", "bo", "cy", "di"].map(
+      name => since.outgoing_calls("MAIL {name}@example.com").size
+    ) == [1, 1, 2, 2]
+  })
+}
