@@ -1,11 +1,17 @@
 // The dates of one case, which say nothing of whose it is.
 import time { Date }
+import ./tracks { TrackDays }
 import ./weeks { Week, week_of }
 
 pub const silent_after = 24h * 30
 pub const remind_after = silent_after - 24h * 7
 
-pub data Timeline { filed: Date, decided: Date?, confirmed_at: Moment }
+pub data Timeline {
+  filed: Date,
+  decided: Date?,
+  confirmed_at: Moment,
+  track_days: TrackDays = TrackDays {},
+}
 
 pub type Status = decided | waiting | silent
 

@@ -2,6 +2,7 @@
 import calls { Edit, Seen }
 import time { Date }
 import server/backend { Tx }
+import ../share/tracks { TrackDays }
 import ../share/weeks { week_of }
 import ./permits
 import ./state { Case, Note, State, latest_today, max_cases_each }
@@ -11,6 +12,7 @@ pub data CaseDetails {
   decided: Date? = none,
   note: Note = "",
   wants_reminders: Bool = true,
+  track_days: TrackDays = TrackDays {},
 }
 
 pub spec fn CaseDetails.are_those_of(self, case: Case) -> Bool {
@@ -18,6 +20,7 @@ pub spec fn CaseDetails.are_those_of(self, case: Case) -> Bool {
     and @decided == case.decided
     and @note == case.note
     and @wants_reminders == case.wants_reminders
+    and @track_days == case.track_days
 }
 
 pub data OwnCase { key id: Text, details: CaseDetails }
@@ -26,14 +29,18 @@ pub data OwnCase { key id: Text, details: CaseDetails }
 const max_years_back = 10
 
 pub fn OwnCase.new(id: Str, case: Case) -> OwnCase {
-  Case { filed, decided, note, wants_reminders, .. } = case
-  OwnCase { id, details: CaseDetails { filed, decided, note, wants_reminders } }
+  Case { filed, decided, note, wants_reminders, track_days, .. } = case
+  OwnCase { id, details: CaseDetails { filed, decided, note, wants_reminders, track_days } }
 }
 
 // `State.rules` would also hold if every request were refused, or other dates were saved. The
 // claims below say which requests are accepted, and what they save.
-spec fn are_possible(filed: Date, decided: Date?, now: Moment) -> Bool {
-  filed <= (decided else filed) <= latest_today(now)
+spec fn are_possible(filed: Date, days: TrackDays, decided: Date?, now: Moment) -> Bool {
+  last = decided else latest_today(now)
+  filed <= last <= latest_today(now)
+    and (if days.fast_tracked is some(day) { filed <= day <= last })
+    and (if days.asked is some(day) { filed <= day <= last })
+    and if days.sent is some(day) { days.asked is some(asked) and asked <= day <= last }
 }
 
 // A case that's being `moved` isn't in its own way.
@@ -58,7 +65,7 @@ export mutation add(edit db: State, edit tx: Tx, permit_id: Text, details: CaseD
   claim succeeds
     == ((old db).permits.row(permit_id)?.is_open == true
       and (old db).saved_count_of(tx.user_id) < 20
-      and are_possible(details.filed, details.decided, tx.now)
+      and are_possible(details.filed, details.track_days, details.decided, tx.now)
       and can_file(old db, tx.user_id, permit_id, details.filed, tx.now, none))
   claim if succeeds {
     db.saved_case_of(tx.user_id, result) is some(saved)
@@ -82,7 +89,7 @@ export mutation add(edit db: State, edit tx: Tx, permit_id: Text, details: CaseD
   id = tx.new_id()
   check_dates(details, tx.now)
   check_filing(db, tx, id, permit_id, details.filed)
-  CaseDetails { filed, decided, note, wants_reminders } = details
+  CaseDetails { filed, decided, note, wants_reminders, track_days } = details
   case = Case {
     applicant_id: tx.user_id,
     permit_id,
@@ -91,6 +98,7 @@ export mutation add(edit db: State, edit tx: Tx, permit_id: Text, details: CaseD
     confirmed_at: tx.now,
     note,
     wants_reminders,
+    track_days,
   }
 
   db.add_case(id, case, tx.now)
@@ -112,13 +120,15 @@ export mutation confirm(edit db: State, edit tx: Tx, id: Text) {
 export mutation record_decision(edit db: State, edit tx: Tx, id: Text, decided: Date) {
   spec before = (old db).saved_case_of((old tx).user_id, id)
   claim succeeds
-    == (before is some(was) and was.decided is none and are_possible(was.filed, decided, tx.now))
+    == (before is some(was)
+      and was.decided is none
+      and are_possible(was.filed, was.track_days, decided, tx.now))
   claim if succeeds and before is some(was) {
     db.saved_case_of(tx.user_id, id) == Case { ..was, decided } and db.changes_only_case(old db, id)
   }
 
   case = undecided_case(db, tx, id)
-  check_dates(CaseDetails { filed: case.filed, decided }, tx.now)
+  check_dates(CaseDetails { filed: case.filed, decided, track_days: case.track_days }, tx.now)
   db.put_case(id, Case { ..case, decided }, tx.now)
 }
 
@@ -129,11 +139,11 @@ export mutation correct(
   change: Edit<CaseDetails>,
 ) -> CaseDetails {
   spec before = (old db).saved_case_of((old tx).user_id, id)
-  claim if before is some(was) and change.over(OwnCase(id, was).details) returns asked {
+  claim if before is some(was) and change.over(OwnCase(id, was).details) returns wanted {
     succeeds
-      == (are_possible(asked.filed, asked.decided, tx.now)
-        and (asked.filed == was.filed
-          or can_file(old db, tx.user_id, was.permit_id, asked.filed, tx.now, id)))
+      == (are_possible(wanted.filed, wanted.track_days, wanted.decided, tx.now)
+        and (wanted.filed == was.filed
+          or can_file(old db, tx.user_id, was.permit_id, wanted.filed, tx.now, id)))
   }
 
   // A correction confirms a case only if it takes back its decision.
@@ -153,14 +163,18 @@ export mutation correct(
 
   case = db.own_case(tx, id)
   details = change.over(OwnCase(id, case).details)
-  CaseDetails { filed, decided, note, wants_reminders } = details
+  CaseDetails { filed, decided, note, wants_reminders, track_days } = details
   check_dates(details, tx.now)
   if filed != case.filed { check_filing(db, tx, id, case.permit_id, filed) }
 
   // To take a decision back is to say that you're still waiting.
   is_reopened = case.decided is not none and decided is none
   confirmed_at = if is_reopened { tx.now } else { case.confirmed_at }
-  db.put_case(id, Case { ..case, filed, decided, confirmed_at, note, wants_reminders }, tx.now)
+  db.put_case(
+    id,
+    Case { ..case, filed, decided, confirmed_at, note, wants_reminders, track_days },
+    tx.now,
+  )
   details
 }
 
@@ -194,13 +208,41 @@ fn check_dates(details: CaseDetails, now: Moment) {
     fail calls.invalid("The day you filed can't be in the future.")
   }
 
-  decided = details.decided else return
-  if decided > today {
-    fail calls.invalid("The day you heard back can't be in the future.")
+  if details.decided is some(decided) {
+    if decided > today {
+      fail calls.invalid("The day you heard back can't be in the future.")
+    }
+
+    if decided < details.filed {
+      fail calls.invalid("You can't have heard back before you filed.")
+    }
   }
 
-  if decided < details.filed {
-    fail calls.invalid("You can't have heard back before you filed.")
+  days = details.track_days
+  check_track_day(days.fast_tracked, "been fast-tracked", details, today)
+  check_track_day(days.asked, "been asked for papers", details, today)
+  check_track_day(days.sent, "sent the papers", details, today)
+
+  sent = days.sent else return
+  asked = days.asked
+    else fail calls.invalid("If you sent papers, give the day that they were asked for too.")
+  if sent < asked {
+    fail calls.invalid("You can't have sent the papers before they were asked for.")
+  }
+}
+
+fn check_track_day(given: Date?, event: Literal, details: CaseDetails, today: Date) {
+  day = given else return
+  if day > today {
+    fail calls.invalid("You can't have {event} on a day in the future.")
+  }
+
+  if day < details.filed {
+    fail calls.invalid("You can't have {event} before you filed.")
+  }
+
+  if details.decided is some(decided) and day > decided {
+    fail calls.invalid("You can't have {event} after you heard back.")
   }
 }
 

@@ -11,7 +11,6 @@ import ./permits { PermitDetails, first_permit, listed }
 import ./queues
 import ./town { Town, case_filed, figures }
 import ./case_lists
-import ./my_cases
 
 with scenarios
 

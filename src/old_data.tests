@@ -2,8 +2,10 @@
 // queue from town.tests, with the week of November 9 disputed.
 import server/scenarios { anonymous, checkpoint, start, wait }
 import ../share/piles { Pile }
+import ../share/tracks { TrackDays }
 import ../share/weeks { day, week_of }
 import ./account { signed_in }
+import ./cases { cases_of }
 import ./main { play_on }
 import ./permits { first_permit }
 import ./queues
@@ -28,10 +30,13 @@ fn play_on_old_data(scene: fn()) {
   })
 }
 
-test "data from before there were tracks opens, and every figure is as it was" {
+test "data from before there were tracks opens, every case is ordinary, and every figure is as it was" {
   play_on_old_data(() => {
     start([])
     (ann, bo, cy, di) = (signed_in("ann"), signed_in("bo"), signed_in("cy"), signed_in("di"))
+    everyones = [ann, bo, cy, di].flat_map(it => cases_of(it))
+    expect everyones.count(it => it.details.track_days == TrackDays {}) == 16
+
     town = Town { work: first_permit().id, ann, bo, cy, di }
     expect figures(town) == "2026-11-23, 2 skipped, 112 days of 6"
     expect case_filed(town.ann, "2027-01-12").likely_day == day("2027-05-04")

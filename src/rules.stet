@@ -36,6 +36,15 @@ fn changes_only_cases_of(user_id: Str, before: State, after: State) -> Bool {
 fn has_no_dates_after(today: Date, before: State, after: State) -> Bool {
   after.cases.all_new_values(before.cases, it => it.filed, day => day <= today)
     and after.cases.all_new_values(before.cases, it => it.decided, day => (day else today) <= today)
+    and after.cases.all_new_values(
+      before.cases,
+      it => it.track_days,
+      days => {
+        (days.fast_tracked else today) <= today
+          and (days.asked else today) <= today
+          and (days.sent else today) <= today
+      },
+    )
 }
 
 fn confirms_only_at(now: Moment, before: State, after: State) -> Bool {

@@ -12,6 +12,7 @@ import server/members
 import server/saved_state
 import server/store
 import ../share/timeline { Timeline, remind_after }
+import ../share/tracks { TrackDays }
 import ../share/weeks { Week, week_of }
 import ./roles { Role }
 import ./spelling { mailbox_key }
@@ -56,11 +57,21 @@ pub data Case {
   confirmed_at: Moment,
   note: Note,
   wants_reminders: Bool,
-} where (decided else filed) >= filed
+  track_days: TrackDays = TrackDays {},
+} where (decided else filed) >= filed and track_days.are_in_order(filed, decided)
 
 // The mutations refuse such dates first, so no other proof would miss the `where` above.
 pub proof fn nobody_hears_back_before_filing(case: Case) {
   claim if case.decided is some(decided) { case.filed <= decided }
+}
+
+pub proof fn a_cases_days_are_in_order(case: Case) {
+  spec days = case.track_days
+  claim every given in [days.fast_tracked, days.asked, days.sent] {
+    if given is some(day) { case.filed <= day <= (case.decided else day) }
+  }
+
+  claim if days.sent is some(sent) { days.asked is some(asked) and asked <= sent }
 }
 
 pub fn Case.timeline(self) -> Timeline {
@@ -68,8 +79,14 @@ pub fn Case.timeline(self) -> Timeline {
   claim result.filed == @filed
     and result.decided == @decided
     and result.confirmed_at == @confirmed_at
+    and result.track_days == @track_days
 
-  Timeline { filed: @filed, decided: @decided, confirmed_at: @confirmed_at }
+  Timeline {
+    filed: @filed,
+    decided: @decided,
+    confirmed_at: @confirmed_at,
+    track_days: @track_days,
+  }
 }
 
 fn Case.reminder_time(self) -> Moment? {
@@ -192,7 +209,7 @@ pub State is saved_state.Stored {
     proved require kept_own_cases
 
     kept_dates = tx.keeps_rule(
-      "nobody files or hears back in the future",
+      "none of a case's days is in the future",
       has_no_dates_after(latest_today(tx.now), before, after),
     )
     proved require kept_dates

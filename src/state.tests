@@ -81,6 +81,17 @@ test "nobody files or hears back in the future" {
   expect is_allowed("ann", db => db.cases.put("1", case)) == has_begun
 }
 
+test "nobody is fast-tracked, is asked for papers or sends them in the future" {
+  (text, has_begun) = each(("2027-03-02", true), ("2027-03-03", false))
+  track_days = each(
+    TrackDays { fast_tracked: day(text) },
+    TrackDays { asked: day(text) },
+    TrackDays { asked: day("2027-02-01"), sent: day(text) },
+  )
+  expect is_allowed("ann", db => db.cases.put("1", Case { ..case_of("ann"), track_days }))
+    == has_begun
+}
+
 test "tomorrow begins at 10:00 UTC, which is midnight in Kiribati" {
   expect latest_today(noon() - 2h - 1ms) == day("2027-03-01")
   expect latest_today(noon() - 2h) == day("2027-03-02")

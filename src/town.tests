@@ -8,11 +8,13 @@
 //   Jan 11       0        1       0
 //
 // It's Wednesday, March 31, 2027 by the time that it has been built.
+import calls { Edit }
 import server/scenarios { TestClient, anonymous, wait }
+import ../share/tracks { TrackDays }
 import ../share/weeks { day, monday_of }
 import ./account { joined, signed_in }
 import ./case_lists
-import ./cases { file }
+import ./cases { CaseDetails, file }
 import ./my_cases
 import ./permits { listed }
 import ./queues
@@ -57,4 +59,10 @@ pub fn figures(town: Town) -> Text {
 pub fn case_filed(applicant: TestClient, filed: Str) -> my_cases.MyCase {
   applicant.send(Server.my_cases.list()).first_where(it => it.case.details.filed == day(filed))
     else panic("no such case")
+}
+
+pub fn correct_days(applicant: TestClient, filed: Str, track_days: TrackDays) {
+  case = case_filed(applicant, filed).case
+  change = Edit.of(case.details, CaseDetails { ..case.details, track_days })
+  _ = applicant.send(Server.cases.correct(case.id, change))
 }

@@ -1,6 +1,7 @@
 // The forms for a case's dates.
 import editing { Draft }
 import widgets/dialog
+import ../../share/tracks { TrackDays }
 import ../../src/cases { CaseDetails, OwnCase }
 import ./clock
 import ./layout { Field }
@@ -21,6 +22,7 @@ pub view CaseFields(edit draft: Draft<CaseDetails>) {
     max={clock.today}
     value={edit @draft.decided}
   />
+  <TrackFields days={edit @draft.track_days}/>
   <Field
     label="Private note"
     hint="Optional. It's shown only to you."
@@ -31,6 +33,38 @@ pub view CaseFields(edit draft: Draft<CaseDetails>) {
     <input type="checkbox" checked={edit @draft.wants_reminders}/>
     "Email me a week before my case goes silent"
   </label>
+}
+
+// Most cases have none of these days, so they're folded away until there is one.
+view TrackFields(edit days: Draft<TrackDays>) {
+  live has_days = @days.value() != TrackDays {}
+  var has_had_days = false
+
+  // They stay open, or clearing the last day would fold them away under the cursor.
+  task unfold {
+    run while @has_days
+
+    @has_had_days = true
+  }
+
+  <details open={@has_had_days}>
+    <summary>"Fast-tracked, or asked for papers?"</summary>
+    <div class="stack">
+      <Field
+        label="Day it was fast-tracked"
+        type="date"
+        max={clock.today}
+        value={edit @days.fast_tracked}
+      />
+      <Field
+        label="Day they asked for papers"
+        type="date"
+        max={clock.today}
+        value={edit @days.asked}
+      />
+      <Field label="Day you sent the papers" type="date" max={clock.today} value={edit @days.sent}/>
+    </div>
+  </details>
 }
 
 pub view CaseEditor(case: OwnCase, on.close) {

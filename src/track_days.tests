@@ -1,0 +1,147 @@
+// Scenes in which an applicant gives their fast-track, asked and sent days.
+import calls { Edit, Seen }
+import test_tabs
+import server/scenarios
+import ../share/tracks { TrackDays, track_days }
+import ../share/weeks { day }
+import ./account { joined, signed_in }
+import ./cases { CaseDetails, OwnCase, cases_of, dates }
+import ./main { play }
+import ./permits { listed }
+import ./town { Town, case_filed, correct_days }
+
+with scenarios
+
+// Ann's case of January 12, with papers that were asked for on February 1 and sent on February 10.
+fn anns_with_papers(town: Town) -> OwnCase {
+  correct_days(town.ann, "2027-01-12", track_days(asked: "2027-02-01", sent: "2027-02-10"))
+  case_filed(town.ann, "2027-01-12").case
+}
+
+test "days that are out of order are refused with the reason, in a correction and in a new case" {
+  play(() => {
+    town = Town()
+    case = anns_with_papers(town)
+    (saved, days) = (case.details, case.details.track_days)
+    wrong_days = [
+      (TrackDays { ..days, fast_tracked: day("2027-01-11") }, "fast-tracked before you filed"),
+      (
+        TrackDays { ..days, fast_tracked: day("2027-04-02") },
+        "fast-tracked on a day in the future",
+      ),
+      (TrackDays { ..days, sent: day("2027-01-31") }, "before they were asked for"),
+      (TrackDays { ..days, sent: day("9999-12-31") }, "sent the papers on a day in the future"),
+      (TrackDays { ..days, asked: none }, "give the day that they were asked for"),
+      (track_days(asked: "2027-04-02"), "asked for papers on a day in the future"),
+    ]
+    mistakes = wrong_days.map(
+      ((wrong, reason)) => (CaseDetails { ..saved, track_days: wrong }, reason)
+    )
+      + [
+        (
+          CaseDetails { ..saved, decided: day("2027-02-09") },
+          "sent the papers after you heard back",
+        ),
+        (CaseDetails { ..saved, filed: day("2027-02-02") }, "asked for papers before you filed"),
+      ]
+
+    for (details, reason) in mistakes {
+      expect town.ann.send(Server.cases.correct(case.id, Edit.of(saved, details))) fails e
+        and e.message.contains(reason)
+      expect town.bo.send(Server.cases.add(town.work, details)) fails e
+        and e.message.contains(reason)
+    }
+
+    expect case_filed(town.ann, "2027-01-12").case == case and cases_of(town.bo).size == 4
+  })
+}
+
+test "a decision may come on the day that the papers were sent, but not before" {
+  play(() => {
+    town = Town()
+    case = anns_with_papers(town)
+    expect town.ann.send(Server.cases.record_decision(case.id, day("2027-02-09"))) fails e
+      and e.message == "You can't have sent the papers after you heard back."
+    town.ann.send(Server.cases.record_decision(case.id, day("2027-02-10")))
+    expect case_filed(town.ann, "2027-01-12").case.details
+      == CaseDetails { ..case.details, decided: day("2027-02-10") }
+  })
+}
+
+test "nobody else can set a case's days, not even the admin" {
+  play(() => {
+    town = Town()
+    case = anns_with_papers(town)
+    rushed = CaseDetails { ..case.details, track_days: track_days(fast_tracked: "2027-03-01") }
+    for other in [copy town.bo, signed_in("admin")] {
+      expect other.send(Server.cases.correct(case.id, Edit.of(case.details, rushed))) fails e
+        and e.kind is :not_found
+    }
+
+    expect case_filed(town.ann, "2027-01-12").case == case
+  })
+}
+
+test "a screen that hasn't seen a case's new days can't erase them, or delete the case" {
+  play(() => {
+    town = Town()
+    seen = case_filed(town.ann, "2027-01-12").case
+    case = anns_with_papers(town)
+    noting = Edit.of(seen.details, CaseDetails { ..seen.details, note: "Desk 2" })
+    expect town.ann.send(Server.cases.correct(seen.id, noting)) fails e
+      and e.code == "changed_elsewhere"
+    expect town.ann.send(Server.cases.delete(Seen.of(seen))) fails e
+      and e.code == "changed_elsewhere"
+    expect case_filed(town.ann, "2027-01-12").case == case
+  })
+}
+
+test "the form folds the new days away until they're wanted, and takes all five on one day"
+    with test_tabs {
+  play(() => {
+    town = Town()
+    (tab, today) = (town.ann.open_tab("{town.queue_page()}/add"), "2027-03-31")
+    expect not tab.is_visible("Day it was fast-tracked")
+    tab.click("Fast-tracked, or asked for papers?")
+    for event in [
+      "you filed",
+      "you heard back",
+      "it was fast-tracked",
+      "they asked for papers",
+      "you sent the papers",
+    ] {
+      tab.type("Day {event}", today)
+    }
+
+    tab.click("See where I stand")
+    expect case_filed(town.ann, today).case.details
+      == CaseDetails { ..dates(today, today), track_days: track_days(today, today, today) }
+  })
+}
+
+test "a day that comes back after a reload isn't left folded away" with test_tabs {
+  play(() => {
+    tab = joined("ann").open_tab("/queues/{listed("Work")}/add")
+    tab.click("Fast-tracked, or asked for papers?")
+    tab.type("Day it was fast-tracked", "2027-02-01")
+    tab.reload()
+    expect tab.is_visible("Day it was fast-tracked")
+    expect tab.value("Day it was fast-tracked") == "2027-02-01"
+  })
+}
+
+test "the editor opens with a case's days showing, and can clear them" with test_tabs {
+  play(() => {
+    ann = joined("ann")
+    asked = CaseDetails { ..dates("2027-01-06"), track_days: track_days(asked: "2027-02-01") }
+    _ = ann.send(Server.cases.add(listed("Work"), asked))
+    tab = ann.open_tab("/cases")
+    tab.click("More")
+    tab.click("Edit")
+    expect tab.value("Day they asked for papers") == "2027-02-01"
+    tab.type("Day they asked for papers", "")
+    expect tab.is_visible("Day they asked for papers")
+    tab.click("Save")
+    expect cases_of(ann)[0].details == dates("2027-01-06")
+  })
+}
