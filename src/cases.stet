@@ -2,7 +2,7 @@
 import calls { Edit, Seen }
 import time { Date }
 import server/backend { Tx }
-import ../share/tracks { TrackDays }
+import ../share/tracks { News, TrackDays }
 import ../share/weeks { week_of }
 import ./permits
 import ./state { Case, Note, State, latest_today, max_cases_each }
@@ -130,6 +130,24 @@ export mutation record_decision(edit db: State, edit tx: Tx, id: Text, decided: 
   case = undecided_case(db, tx, id)
   check_dates(CaseDetails { filed: case.filed, decided, track_days: case.track_days }, tx.now)
   db.put_case(id, Case { ..case, decided }, tx.now)
+}
+
+export mutation record_news(edit db: State, edit tx: Tx, id: Text, news: News, day: Date) {
+  spec before = (old db).saved_case_of((old tx).user_id, id)
+  claim succeeds
+    == (before is some(was)
+      and was.decided is none
+      and are_possible(was.filed, was.track_days.with_news(news, day), none, tx.now))
+  claim if succeeds and before is some(was) {
+    db.saved_case_of(tx.user_id, id)
+        == Case { ..was, track_days: was.track_days.with_news(news, day), confirmed_at: tx.now }
+      and db.changes_only_case(old db, id)
+  }
+
+  case = undecided_case(db, tx, id)
+  track_days = case.track_days.with_news(news, day)
+  check_dates(CaseDetails { filed: case.filed, track_days }, tx.now)
+  db.put_case(id, Case { ..case, track_days, confirmed_at: tx.now }, tx.now)
 }
 
 export mutation correct(

@@ -10,7 +10,7 @@
 // It's Wednesday, March 31, 2027 by the time that it has been built.
 import calls { Edit }
 import server/scenarios { TestClient, anonymous, wait }
-import ../share/tracks { TrackDays }
+import ../share/tracks { News, TrackDays }
 import ../share/weeks { day, monday_of }
 import ./account { joined, signed_in }
 import ./case_lists
@@ -65,4 +65,8 @@ pub fn correct_days(applicant: TestClient, filed: Str, track_days: TrackDays) {
   case = case_filed(applicant, filed).case
   change = Edit.of(case.details, CaseDetails { ..case.details, track_days })
   _ = applicant.send(Server.cases.correct(case.id, change))
+}
+
+pub fn record(applicant: TestClient, filed: Str, news: News, on: Str) {
+  applicant.send(Server.cases.record_news(case_filed(applicant, filed).case.id, news, day(on)))
 }

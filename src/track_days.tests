@@ -1,14 +1,15 @@
 // Scenes in which an applicant gives their fast-track, asked and sent days.
 import calls { Edit, Seen }
-import test_tabs
-import server/scenarios
-import ../share/tracks { TrackDays, track_days }
+import tasks
+import test_tabs { BrowserTab, css }
+import server/scenarios { checkpoint, wait }
+import ../share/tracks { News, TrackDays, track_days }
 import ../share/weeks { day }
 import ./account { joined, signed_in }
-import ./cases { CaseDetails, OwnCase, cases_of, dates }
+import ./cases { CaseDetails, OwnCase, cases_of, dates, file }
 import ./main { play }
 import ./permits { listed }
-import ./town { Town, case_filed, correct_days }
+import ./town { Town, case_filed, correct_days, figures, record }
 
 with scenarios
 
@@ -74,6 +75,11 @@ test "nobody else can set a case's days, not even the admin" {
     case = anns_with_papers(town)
     rushed = CaseDetails { ..case.details, track_days: track_days(fast_tracked: "2027-03-01") }
     for other in [copy town.bo, signed_in("admin")] {
+      for news in News.all {
+        expect other.send(Server.cases.record_news(case.id, news, day("2027-03-01"))) fails e
+          and e.kind is :not_found
+      }
+
       expect other.send(Server.cases.correct(case.id, Edit.of(case.details, rushed))) fails e
         and e.kind is :not_found
     }
@@ -143,5 +149,138 @@ test "the editor opens with a case's days showing, and can clear them" with test
     expect tab.is_visible("Day they asked for papers")
     tab.click("Save")
     expect cases_of(ann)[0].details == dates("2027-01-06")
+  })
+}
+
+// `card` has to match just one of the cards.
+pub fn record_on_card(tab: BrowserTab, card: Str, news: Str, on: Str) {
+  tab.click(css("{card} button", text: "Other news"))
+  tab.click(news)
+  tab.type(css("dialog input"), on)
+  tab.click("Record it")
+}
+
+fn news_on_offer(tab: BrowserTab) -> List<Text> {
+  tab.click("Other news")
+  offered = tab.texts(css("[role=menuitem]"))
+  tab.press("escape")
+  offered
+}
+
+test "a card records each day as it happens, and a new request clears the sent day" with test_tabs {
+  play(() => {
+    ann = joined("ann")
+    _ = file(ann, listed("Work"), "2027-01-06")
+    tab = ann.open_tab("/cases")
+    expect news_on_offer(tab) == ["It's been fast-tracked", "They've asked for papers"]
+    record_on_card(tab, ".case", "They've asked for papers", "2027-02-01")
+    record_on_card(tab, ".case", "I've sent the papers", "2027-02-02")
+    record_on_card(tab, ".case", "It's been fast-tracked", "2027-02-03")
+    expect cases_of(ann)[0].details.track_days
+      == track_days("2027-02-03", "2027-02-01", "2027-02-02")
+    expect news_on_offer(tab) == ["They've asked for papers"]
+
+    record_on_card(tab, ".case", "They've asked for papers", "2027-02-04")
+    expect cases_of(ann)[0].details.track_days == track_days("2027-02-03", "2027-02-04")
+    expect news_on_offer(tab) == ["They've asked for papers", "I've sent the papers"]
+    record_on_card(tab, ".case", "I've sent the papers", "2027-02-03")
+    expect tab.is_visible("You can't have sent the papers before they were asked for.")
+  })
+}
+
+test "a day that was typed for one kind of news isn't offered for another" with test_tabs {
+  play(() => {
+    ann = joined("ann")
+    _ = file(ann, listed("Work"), "2027-01-06")
+    tab = ann.open_tab("/cases")
+    tab.click("Other news")
+    tab.click("It's been fast-tracked")
+    tab.type("Day it was fast-tracked", "2027-02-01")
+    tab.reload()
+    tab.click("Other news")
+    tab.click("They've asked for papers")
+    expect tab.value("Day they asked for papers") == "2027-03-01"
+  })
+}
+
+test "a card's news is refused if it's out of order, and then confirms nothing" {
+  play(() => {
+    town = Town()
+    before = case_filed(town.di, "2026-11-26")
+    mistakes: [(News, Str, Str)] = [
+      (:fast_tracked, "2026-11-25", "before you filed"),
+      (:fast_tracked, "2027-04-02", "in the future"),
+      (:asked, "2026-11-25", "before you filed"),
+      (:asked, "2027-04-02", "in the future"),
+      (:sent, "2027-03-20", "give the day that they were asked for"),
+    ]
+
+    for (news, on, reason) in mistakes {
+      expect record(town.di, "2026-11-26", news, on) fails e and e.message.contains(reason)
+    }
+
+    expect case_filed(town.di, "2026-11-26") == before
+  })
+}
+
+test "a correction leaves a silent case silent, and news from its card confirms it" with test_tabs {
+  play(() => {
+    town = Town()
+    correct_days(town.di, "2026-11-26", track_days(asked: "2027-03-15"))
+    expect case_filed(town.di, "2026-11-26").status is :silent
+    expect figures(town) == "2026-11-23, 2 skipped, 112 days of 7"
+
+    tab = town.di.open_tab("/cases")
+    record_on_card(tab, ".case.silent", "I've sent the papers", "2027-03-20")
+    expect tab.texts(css(".actions > small"))[1] == "Confirmed Mar 31, 2027. Goes silent on Apr 30."
+    expect figures(town) == "2026-11-02, 0 skipped, 112 days of 7"
+    tab.close()
+
+    // Her other cases would be due a reminder on the same day.
+    for filed in ["2026-11-03", "2026-12-06"] {
+      town.di.send(Server.cases.delete(Seen.of(case_filed(town.di, filed).case)))
+    }
+
+    since = checkpoint()
+    wait(24h * 23 - 1h)
+    expect since.outgoing_calls("MAIL di@example.com").is_empty()
+    wait(2h)
+    expect since.outgoing_calls("MAIL di@example.com").size == 1
+    wait(24h * 7 - 2h)
+    expect case_filed(signed_in("di"), "2026-11-26").status is :waiting
+    wait(2h)
+    expect case_filed(signed_in("di"), "2026-11-26").status is :silent
+  })
+}
+
+test "once a case is decided, its card's news is refused, even from a screen that's out of date" {
+  play(() => {
+    town = Town()
+    id = anns_with_papers(town).id
+    town.ann.send(Server.cases.record_decision(id, day("2027-02-10")))
+    decided = case_filed(town.ann, "2027-01-12")
+    for news in News.all {
+      expect town.ann.send(Server.cases.record_news(id, news, day("2027-02-10"))) fails e
+        and e.message.contains("already recorded")
+    }
+
+    expect case_filed(town.ann, "2027-01-12") == decided
+  })
+}
+
+test "if a request for papers and an earlier decision come at once, exactly one of them is saved" {
+  play(() => {
+    ann = joined("ann")
+    id = file(ann, listed("Work"), "2027-01-06")
+    replies = simulate(only: [], () => tasks.map_index(2, i => if i == 0 {
+      ann.post_call(Server.cases.record_news(id, :asked, day("2027-02-10")))
+    } else {
+      ann.post_call(Server.cases.record_decision(id, day("2027-02-01")))
+    }))
+
+    saved = cases_of(ann)[0].details
+    expect replies.count(reply => reply.status() == 200) == 1
+    expect [saved.track_days.asked, saved.decided].map(it => it is not none)
+      == replies.map(it => it.status() == 200)
   })
 }

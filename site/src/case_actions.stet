@@ -6,9 +6,10 @@ import widgets/dialog
 import widgets/menus
 import widgets/toasts
 import ../../share/timeline { silent_after }
+import ../../share/tracks { News }
 import ../../src/cases { OwnCase }
 import ../../src/my_cases { MyCase }
-import ./case_forms { CaseEditor, DecisionDialog }
+import ./case_forms { CaseEditor, DecisionDialog, NewsDialog, news_title }
 
 pub view CaseActions(mine: MyCase) {
   var is_deciding = false
@@ -23,11 +24,33 @@ pub view CaseActions(mine: MyCase) {
     <Icon name={icons.hourglass}/>"I'm still waiting"
   </button>
   <button on.click={@is_deciding = true}><Icon name={icons.mail_check}/>"I've heard back"</button>
+  <NewsMenu case={mine.case}/>
   <small class={if mine.status is :silent { "danger" } else { "muted" }}>
     {freshness(mine)}
   </small>
   if @is_deciding {
     <DecisionDialog case={mine.case} on.close={@is_deciding = false}/>
+  }
+}
+
+view NewsMenu(case: OwnCase) {
+  live days = case.details.track_days
+  live offered = News.all.filter(news => match news {
+    :fast_tracked => @days.fast_tracked is none
+    :asked => true
+    :sent => @days.awaits_papers()
+  })
+
+  var recording: News? = none
+
+  <menus.Menu>
+    view label() { "Other news"<Icon name={icons.chevron_down}/> }
+    for news in @offered {
+      <menus.MenuItem on.click={@recording = news}>{news_title(news)}</menus.MenuItem>
+    }
+  </menus.Menu>
+  if @recording is some(news) {
+    <NewsDialog case={case} news={news} on.close={@recording = none}/>
   }
 }
 

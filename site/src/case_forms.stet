@@ -1,7 +1,8 @@
 // The forms for a case's dates.
 import editing { Draft }
+import time { Date }
 import widgets/dialog
-import ../../share/tracks { TrackDays }
+import ../../share/tracks { News, TrackDays }
 import ../../src/cases { CaseDetails, OwnCase }
 import ./clock
 import ./layout { Field }
@@ -51,18 +52,13 @@ view TrackFields(edit days: Draft<TrackDays>) {
     <summary>"Fast-tracked, or asked for papers?"</summary>
     <div class="stack">
       <Field
-        label="Day it was fast-tracked"
+        label={day_label(:fast_tracked)}
         type="date"
         max={clock.today}
         value={edit @days.fast_tracked}
       />
-      <Field
-        label="Day they asked for papers"
-        type="date"
-        max={clock.today}
-        value={edit @days.asked}
-      />
-      <Field label="Day you sent the papers" type="date" max={clock.today} value={edit @days.sent}/>
+      <Field label={day_label(:asked)} type="date" max={clock.today} value={edit @days.asked}/>
+      <Field label={day_label(:sent)} type="date" max={clock.today} value={edit @days.sent}/>
     </div>
   </details>
 }
@@ -90,19 +86,56 @@ pub view CaseEditor(case: OwnCase, on.close) {
 }
 
 pub view DecisionDialog(case: OwnCase, on.close) {
-  <dialog.AlertDialog aria-label="The wait is over" on.close={on.close()}>
-    <form
-      on.submit={
-        // allow(unchecked-edit): It only suggests today, and never replaces a saved decision.
-        await Server.cases.record_decision(case.id, form)
-        await on.close()
+  <DayDialog
+    title="The wait is over"
+    label="Day you heard back"
+    hint="We only ask when, and not what they said."
+    on.record={await Server.cases.record_decision(case.id, value)}
+    on.close={on.close()}
+  />
+}
+
+pub view NewsDialog(case: OwnCase, news: News, on.close) {
+  <DayDialog
+    title={news_title(news)}
+    label={day_label(news)}
+    hint={
+      if news is :asked and case.details.track_days.asked is not none {
+        "This replaces their last request, and clears any day that you sent papers for it."
+      } else {
+        "This also confirms that you're still waiting."
       }
-    >
-      <h2>"The wait is over"</h2>
+    }
+    on.record={await Server.cases.record_news(case.id, news, value)}
+    on.close={on.close()}
+  />
+}
+
+pub table news_title(news: News) -> Str {
+  :fast_tracked => "It's been fast-tracked"
+  :asked        => "They've asked for papers"
+  :sent         => "I've sent the papers"
+}
+
+table day_label(news: News) -> Str {
+  :fast_tracked => "Day it was fast-tracked"
+  :asked        => "Day they asked for papers"
+  :sent         => "Day you sent the papers"
+}
+
+view DayDialog(title: Str, label: Str, hint: Str, on.record: Date, on.close) {
+  fn record(day: Date) {
+    await on.record(day)
+    await on.close()
+  }
+
+  <dialog.AlertDialog aria-label={title} on.close={on.close()}>
+    <form on.submit={await record(form)}>
+      <h2>{title}</h2>
       <Field
-        label="Day you heard back"
-        hint="We only ask when, and not what they said."
-        name="decided"
+        label={label}
+        hint={hint}
+        name="day"
         type="date"
         max={clock.today}
         value={clock.today}
