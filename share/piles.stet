@@ -6,10 +6,18 @@ import ./weeks { Week }
 
 pub const fewest_counted = 3
 
-pub data Pile { key week: Week, decided: Size = 0, waiting: Size = 0, silent: Size = 0 }
+// A fast-tracked case is only in `fast_tracked`, whatever its status.
+pub data Pile {
+  key week: Week,
+  decided: Size = 0,
+  waiting: Size = 0,
+  silent: Size = 0,
+  fast_tracked: Size = 0,
+  held: Size = 0,  // How many of the waiting are on the papers track.
+}
 
 pub fn Pile.counted(self) -> Int { Int(@decided) + @waiting }
-pub fn Pile.total(self) -> Int { @counted() + @silent }
+pub fn Pile.total(self) -> Int { @counted() + @silent + @fast_tracked }
 
 pub fn Pile.is_reached(self, disputed: [Week]) -> Bool {
   claim result
@@ -22,19 +30,24 @@ pub fn Pile.is_reached(self, disputed: [Week]) -> Bool {
 }
 
 spec fn count_in(cases: [Timeline], week: Week, status: Status, now: Moment) -> Int {
-  cases.count(it => it.week() == week and it.status(now) == status)
+  cases.count(it => it.week() == week and it.track() is not :fast and it.status(now) == status)
 }
 
 spec fn Pile.is_count_of(self, cases: [Timeline], now: Moment) -> Bool {
   @decided == count_in(cases, @week, :decided, now)
     and @waiting == count_in(cases, @week, :waiting, now)
     and @silent == count_in(cases, @week, :silent, now)
+    and @fast_tracked == cases.count(it => it.week() == @week and it.track() is :fast)
+    and @held == cases.count(
+      it => it.week() == @week and it.track() is :papers and it.status(now) is :waiting
+    )
 }
 
 // There's a pile for each week in which someone filed and for no other, oldest first.
 pub spec fn are_piles_of(piles: [Pile], cases: [Timeline], now: Moment) -> Bool {
   (every pile in piles {
-    pile.is_count_of(cases, now) and pile.decided + pile.waiting + pile.silent > 0
+    pile.is_count_of(cases, now)
+      and pile.decided + pile.waiting + pile.silent + pile.fast_tracked > 0
   })
     and (every case in cases { piles.any(pile => pile.week == case.week()) })
     and every i in 1..piles.size { piles[i - 1].week < piles[i].week }
@@ -48,7 +61,10 @@ pub fn sort_into_piles(cases: [Timeline], now: Moment) -> List<Pile> {
 
 fn count_by_week(cases: [Timeline], now: Moment) -> Map<Week, Pile> {
   claim every week, pile in result { pile.week == week and pile.is_count_of(cases, now) }
-  claim every _, pile in result { pile.decided + pile.waiting + pile.silent > 0 }
+  claim every _, pile in result {
+    pile.decided + pile.waiting + pile.silent + pile.fast_tracked > 0
+  }
+
   claim every case in cases { result.has(case.week()) }
 
   var by_week = Map<Week, Pile>()
@@ -58,15 +74,20 @@ fn count_by_week(cases: [Timeline], now: Moment) -> Map<Week, Pile> {
     }
 
     invariant every at, counted in by_week { counted.week == at }
-    invariant every _, counted in by_week { counted.decided + counted.waiting + counted.silent > 0 }
+    invariant every _, counted in by_week { counted.total() > 0 }
     invariant every earlier in cases[..done] { by_week.has(earlier.week()) }
 
     week = case.week()
     var pile = by_week.get(week) else Pile { week }
-    match case.status(now) {
-      :decided => pile.decided += 1
-      :waiting => pile.waiting += 1
-      :silent => pile.silent += 1
+    match (case.track(), case.status(now)) {
+      (:fast, _) => pile.fast_tracked += 1
+      (_, :decided) => pile.decided += 1
+      (_, :silent) => pile.silent += 1
+      (:ordinary, :waiting) => pile.waiting += 1
+      (:papers, :waiting) => {
+        pile.waiting += 1
+        pile.held += 1
+      }
     }
 
     by_week[week] = pile

@@ -1,4 +1,5 @@
 // Where a case stands, measured from the front.
+import ./piles { Pile }
 import ./timeline { Timeline }
 import ./weeks { Week }
 
@@ -19,10 +20,26 @@ pub fn standing_of(week: Week, front: Week?) -> Standing {
 }
 
 pub fn seems_skipped(case: Timeline, front: Week?, now: Moment) -> Bool {
-  claim result == (case.status(now) is :waiting and front is some(at) and case.week() < at)
+  claim result
+    == (case.track() is :ordinary
+      and case.status(now) is :waiting
+      and front is some(at)
+      and case.week() < at)
 
   // Nobody is sent to chase a decision that they have, or one that they may have had for a month.
   claim if result { case.decided is none and now - case.confirmed_at < 720h }
 
-  case.status(now) is :waiting and standing_of(case.week(), front) is :ahead(_)
+  // Nor is anyone whose file the office has plainly opened.
+  claim if result {
+    case.track_days.fast_tracked is none and case.track_days.asked is none
+  }
+
+  case.track() is :ordinary
+    and case.status(now) is :waiting
+    and standing_of(case.week(), front) is :ahead(_)
+}
+
+// How many of a pile's waiting cases seem skipped.
+pub fn skipped_in(pile: Pile, front: Week?) -> Int {
+  if standing_of(pile.week, front) is :ahead(_) { Int(pile.waiting) - pile.held } else { 0 }
 }

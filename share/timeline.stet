@@ -1,6 +1,6 @@
 // The dates of one case, which say nothing of whose it is.
 import time { Date }
-import ./tracks { TrackDays }
+import ./tracks { Track, TrackDays }
 import ./weeks { Week, week_of }
 
 pub const silent_after = 24h * 30
@@ -21,6 +21,8 @@ pub fn Timeline.week(self) -> Week {
 
   week_of(@filed)
 }
+
+pub fn Timeline.track(self) -> Track { @track_days.track() }
 
 pub fn Timeline.status(self, now: Moment) -> Status {
   claim (result is :decided) == (@decided is not none)

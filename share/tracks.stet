@@ -4,6 +4,16 @@ import time { Date }
 // `asked` is when the office last asked for papers, and `sent` is when those were sent.
 pub data TrackDays { fast_tracked: Date? = none, asked: Date? = none, sent: Date? = none }
 
+pub type Track = ordinary | papers | fast
+
+pub fn TrackDays.track(self) -> Track {
+  claim (result is :fast) == (@fast_tracked is not none)
+  claim (result is :ordinary) == (@fast_tracked is none and @asked is none)
+
+  if @fast_tracked is not none { return :fast }
+  if @asked is not none { :papers } else { :ordinary }
+}
+
 pub fn TrackDays.awaits_papers(self) -> Bool { @asked is not none and @sent is none }
 
 // What an applicant can record from their card as it happens.

@@ -9,6 +9,7 @@
   --waiting: light-dark(#eab648, #e6bd62);
   --skipped: light-dark(#d9502f, #e2603f);
   --silent: light-dark(#a8a29a, #77716a);
+  --fast: light-dark(#23836b, #4fbfa0);
 }
 
 h1, h2, h3, hgroup p { overflow-wrap: anywhere }

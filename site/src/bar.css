@@ -9,6 +9,7 @@
 .waiting { background: var(--waiting) }
 .skipped { background: var(--skipped) }
 .silent { background: repeating-linear-gradient(135deg, var(--silent) 0 2px, var(--secondary) 2px 5px) }
+.fast { background: radial-gradient(var(--card) 1.25px, transparent 1.75px) center / 6px 6px var(--fast) }
 
 .disputed { opacity: .55 }
 .disputed-sign { position: relative; flex: none; width: 1rem; border: 1px solid; border-radius: 3px; background: var(--card); color: var(--foreground); font-size: .75rem; font-weight: 700; line-height: .875rem; text-align: center }

@@ -1,11 +1,11 @@
 // One week's pile, drawn as a stack of papers.
 import ../../share/piles { Pile }
-import ../../share/standing { standing_of }
+import ../../share/standing { skipped_in }
 import ../../share/weeks { Week }
 
 // A pile of `scale` cases is as high as the bar's parent.
 pub view Bar(pile: Pile, is_disputed: Bool, front: Week?, scale: Int) {
-  live is_passed = standing_of(pile.week, front) is :ahead(_)
+  live skipped = skipped_in(pile, front)
 
   <span
     class="bar"
@@ -13,8 +13,10 @@ pub view Bar(pile: Pile, is_disputed: Bool, front: Week?, scale: Int) {
     class.has-sheets={scale <= 30}
     style.height="{F64(100 * pile.total()) / F64(scale)}%"
   >
+    <Part kind="fast" count={pile.fast_tracked}/>
     <Part kind="silent" count={pile.silent}/>
-    <Part kind={if @is_passed { "skipped" } else { "waiting" }} count={pile.waiting}/>
+    <Part kind="waiting" count={pile.waiting - @skipped}/>
+    <Part kind="skipped" count={@skipped}/>
     <Part kind="decided" count={pile.decided}/>
   </span>
 }
@@ -31,6 +33,7 @@ pub view Legend(has_disputes: Bool) {
     <li><span class="swatch waiting"></span>"Waiting"</li>
     <li><span class="swatch skipped"></span>"Waiting, seems skipped"</li>
     <li><span class="swatch silent"></span>"Silent, not counted"</li>
+    <li><span class="swatch fast"></span>"Fast-tracked, not counted"</li>
     if has_disputes { <li><DisputedSign/>"Disputed"</li> }
   </ul>
 }

@@ -130,6 +130,7 @@ view DayDialog(title: Str, label: Str, hint: Str, on.record: Date, on.close) {
   }
 
   <dialog.AlertDialog aria-label={title} on.close={on.close()}>
+    // allow(unchecked-edit): It only suggests today, and never starts from a saved day.
     <form on.submit={await record(form)}>
       <h2>{title}</h2>
       <Field

@@ -97,7 +97,8 @@ pub view WeekSummary(pile: Pile, disputed: [Week], children: view()) {
 
 fn describe(pile: Pile, disputed: [Week]) -> Text {
   doubt = if disputed.has(pile.week) { " (disputed)" } else { "" }
-  "{week_name(pile.week)}{doubt}: {pile.decided} decided, {pile.waiting} waiting, {pile.silent} silent"
+  fast = if pile.fast_tracked > 0 { ", {pile.fast_tracked} fast-tracked" } else { "" }
+  "{week_name(pile.week)}{doubt}: {pile.decided} decided, {pile.waiting} waiting, {pile.silent} silent{fast}"
 }
 
 fn verdict(pile: Pile, disputed: [Week]) -> Text {

@@ -6,6 +6,7 @@ import ./words { week_name, weeks_text }
 
 pub view QueueCard(queue: Queue) {
   live scale = scale_for(queue.piles)
+  live fast_tracked = queue.piles.sum(pile => pile.fast_tracked)
 
   <article class="card queue">
     <div class="row spread">
@@ -27,6 +28,7 @@ pub view QueueCard(queue: Queue) {
     </div>
     <p class="muted totals">
       {totals(queue)}
+      if @fast_tracked > 0 { " · {@fast_tracked} fast-tracked" }
       if not queue.disputed.is_empty() { " · {weeks_text(queue.disputed.size)} disputed" }
     </p>
   </article>

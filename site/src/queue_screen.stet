@@ -105,6 +105,8 @@ view Weeks(
 }
 
 view Figures(queue: Queue) {
+  live fast_tracked = queue.piles.sum(pile => pile.fast_tracked)
+
   <dl class="stats">
     <div class="lead">
       <dt>"The office has reached"</dt>
@@ -137,12 +139,13 @@ view Figures(queue: Queue) {
       <dd>{queue.piles.sum(pile => pile.waiting)}</dd>
       <dd>
         "Besides {queue.piles.sum(pile => pile.decided)} decided and {queue.piles.sum(pile => pile.silent)} silent"
+        if @fast_tracked > 0 { ", and {@fast_tracked} fast-tracked" }
       </dd>
     </div>
     <div>
       <dt>"Seem skipped"</dt>
       <dd>{queue.skipped_count}</dd>
-      <dd>"Waiting since before the front"</dd>
+      <dd>"In the ordinary line since before the front"</dd>
     </div>
   </dl>
 }
