@@ -24,6 +24,18 @@ pub fn Timeline.week(self) -> Week {
 
 pub fn Timeline.track(self) -> Track { @track_days.track() }
 
+// The day that the case's wait is measured from. It has none while the office waits for papers.
+pub fn Timeline.clock_start(self) -> Date? {
+  spec days = [some(@filed), @track_days.fast_tracked, @track_days.sent]
+  claim (result is none) == (@track_days.asked is not none and @track_days.sent is none)
+  claim if result is some(start) {
+    days.has(start) and every day in days { (day else start) <= start }
+  }
+
+  if @track_days.awaits_papers() { return none }
+  max(@filed, max(@track_days.fast_tracked else @filed, @track_days.sent else @filed))
+}
+
 pub fn Timeline.status(self, now: Moment) -> Status {
   claim (result is :decided) == (@decided is not none)
   claim (result is :silent) == (@decided is none and now - @confirmed_at >= 720h)

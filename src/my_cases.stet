@@ -32,17 +32,21 @@ spec fn MyCase.tells_of(
   disputed: [Week],
   now: Moment,
 ) -> Bool {
-  front = latest_reached(queue, disputed, now)
+  (dates, front) = (case.timeline(), latest_reached(queue, disputed, now))
   @case.details.are_those_of(case)
     and @permit.id == case.permit_id
     and @confirmed_at == case.confirmed_at
-    and @status == case.timeline().status(now)
+    and @status == dates.status(now)
     and @standing == standing_of(week_of(case.filed), front)
-    and @seems_skipped == seems_skipped(case.timeline(), front, now)
+    and @seems_skipped == seems_skipped(dates, front, now)
     and any typical: TypicalWait? {
-      is_typical_wait(typical, queue, disputed, time.date(now))
+      is_typical_wait(typical, queue, dates.track(), disputed, time.date(now))
         and @likely_day
-          == if typical is some(wait) { case.filed.plus_days(wait.days) } else { none }
+          == if typical is some(wait) and dates.clock_start() is some(start) {
+            start.plus_days(wait.days)
+          } else {
+            none
+          }
     }
 }
 
@@ -160,10 +164,10 @@ fn place(id: Str, case: Case, queue: Queue, now: Moment) -> MyCase {
     status: dates.status(now),
     standing: standing_of(dates.week(), queue.front),
     seems_skipped: seems_skipped(dates, queue.front, now),
-    likely_day: if queue.typical_wait is some(wait) {
-      case.filed.plus_days(wait.days)
-    } else {
-      none
-    },
+    likely_day: likely_day(dates, queue.wait_on(dates.track())),
   }
+}
+
+fn likely_day(case: Timeline, typical: TypicalWait?) -> Date? {
+  (try case.clock_start()).plus_days((try typical).days)
 }

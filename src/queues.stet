@@ -6,6 +6,7 @@ import server/backend { Now }
 import ../share/piles { Pile, are_piles_of, front_of, latest_reached, sort_into_piles }
 import ../share/standing { seems_skipped }
 import ../share/timeline { Timeline }
+import ../share/tracks { Track }
 import ../share/weeks { Week }
 import ./permits { ListedPermit }
 import ./privacy { look_alike }
@@ -19,7 +20,17 @@ pub data Queue {
   disputed: List<Week>,
   front: Week?,
   skipped_count: Int,
-  typical_wait: TypicalWait?,
+  typical_wait: TypicalWait?,  // of the ordinary cases
+  papers_wait: TypicalWait?,
+  fast_wait: TypicalWait?,
+}
+
+pub fn Queue.wait_on(self, track: Track) -> TypicalWait? {
+  match track {
+    :ordinary => @typical_wait
+    :papers => @papers_wait
+    :fast => @fast_wait
+  }
 }
 
 pub data Office { name: Text, queues: List<Queue> = [] }
@@ -29,7 +40,9 @@ pub spec fn Queue.sums_up(self, cases: [Timeline], disputed: [Week], now: Moment
     and identical(@disputed, disputed)
     and @front == latest_reached(cases, disputed, now)
     and @skipped_count == cases.count(case => seems_skipped(case, @front, now))
-    and is_typical_wait(@typical_wait, cases, disputed, time.date(now))
+    and is_typical_wait(@typical_wait, cases, :ordinary, disputed, time.date(now))
+    and is_typical_wait(@papers_wait, cases, :papers, disputed, time.date(now))
+    and is_typical_wait(@fast_wait, cases, :fast, disputed, time.date(now))
 }
 
 pub spec fn Queue.sums_up_saved(self, db: State, now: Moment) -> Bool {
@@ -50,7 +63,9 @@ pub fn queue_for(db: State, permit: ListedPermit, now: Moment) -> Queue {
     disputed,
     front,
     skipped_count: cases.count(case => seems_skipped(case, front, now)),
-    typical_wait: typical_wait_of(cases, disputed, time.date(now)),
+    typical_wait: typical_wait_of(cases, :ordinary, disputed, time.date(now)),
+    papers_wait: typical_wait_of(cases, :papers, disputed, time.date(now)),
+    fast_wait: typical_wait_of(cases, :fast, disputed, time.date(now)),
   }
 }
 

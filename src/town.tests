@@ -9,6 +9,7 @@
 //
 // It's Wednesday, March 31, 2027 by the time that it has been built.
 import calls { Edit }
+import test_tabs { BrowserTab, css }
 import server/scenarios { TestClient, anonymous, wait }
 import ../share/tracks { News, TrackDays }
 import ../share/weeks { day, monday_of }
@@ -69,4 +70,12 @@ pub fn correct_days(applicant: TestClient, filed: Str, track_days: TrackDays) {
 
 pub fn record(applicant: TestClient, filed: Str, news: News, on: Str) {
   applicant.send(Server.cases.record_news(case_filed(applicant, filed).case.id, news, day(on)))
+}
+
+// `card` has to match just one of the cards.
+pub fn record_on_card(tab: BrowserTab, card: Str, news: Str, on: Str) {
+  tab.click(css("{card} button", text: "Other news"))
+  tab.click(news)
+  tab.type(css("dialog input"), on)
+  tab.click("Record it")
 }

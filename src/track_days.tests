@@ -9,7 +9,7 @@ import ./account { joined, signed_in }
 import ./cases { CaseDetails, OwnCase, cases_of, dates, file }
 import ./main { play }
 import ./permits { listed }
-import ./town { Town, case_filed, correct_days, figures, record }
+import ./town { Town, case_filed, correct_days, figures, record, record_on_card }
 
 with scenarios
 
@@ -150,14 +150,6 @@ test "the editor opens with a case's days showing, and can clear them" with test
     tab.click("Save")
     expect cases_of(ann)[0].details == dates("2027-01-06")
   })
-}
-
-// `card` has to match just one of the cards.
-pub fn record_on_card(tab: BrowserTab, card: Str, news: Str, on: Str) {
-  tab.click(css("{card} button", text: "Other news"))
-  tab.click(news)
-  tab.type(css("dialog input"), on)
-  tab.click("Record it")
 }
 
 fn news_on_offer(tab: BrowserTab) -> List<Text> {

@@ -1,8 +1,10 @@
-// How long decisions have been taking lately. An office's pace changes, so older ones are ignored.
+// How long a track's decisions have been taking lately. An office's pace changes, so older ones are
+// ignored.
 part proofs/typical_wait
 
 import time { Date }
 import ../share/timeline { Timeline }
+import ../share/tracks { Track }
 import ../share/weeks { Week }
 
 const recent_days = 60
@@ -12,14 +14,16 @@ const fewest_decisions = 3
 pub data TypicalWait { days: Int, decision_count: Int }
 
 // How many days each of the last sixty days' decisions took, if its filing week isn't disputed.
-spec fn recent_waits(cases: [Timeline], disputed: [Week], today: Date) -> [Int] {
+spec fn recent_waits(cases: [Timeline], track: Track, disputed: [Week], today: Date) -> [Int] {
   cases
     .filter(
       it => it.decided is some(day)
         and day.day_number() >= today.day_number() - 60
         and not disputed.has(it.week())
+        and it.track() == track
+        and it.clock_start() is not none
     )
-    .map(it => time.days_between(it.filed, it.decided else it.filed))
+    .map(it => time.days_between(it.clock_start() else it.filed, it.decided else it.filed))
 }
 
 // Of an even number of waits, this is only true of the shorter of the middle two.
@@ -30,31 +34,40 @@ spec fn is_median(days: Int, waits: [Int]) -> Bool {
 pub spec fn is_typical_wait(
   typical: TypicalWait?,
   cases: [Timeline],
+  track: Track,
   disputed: [Week],
   today: Date,
 ) -> Bool {
-  waits = recent_waits(cases, disputed, today)
+  waits = recent_waits(cases, track, disputed, today)
   wait = typical else return waits.size < 3
   wait.decision_count == waits.size and waits.size >= 3 and is_median(wait.days, waits)
 }
 
-pub fn typical_wait_of(cases: [Timeline], disputed: [Week], today: Date) -> TypicalWait? {
-  claim is_typical_wait(result, cases, disputed, today)
+pub fn typical_wait_of(
+  cases: [Timeline],
+  track: Track,
+  disputed: [Week],
+  today: Date,
+) -> TypicalWait? {
+  claim is_typical_wait(result, cases, track, disputed, today)
 
   // One mistyped date can't make the wait seem longer than every other case's, or shorter.
   claim if result is some(wait) {
-    recent_waits(cases, disputed, today).count(it => it >= wait.days) >= 2
-      and recent_waits(cases, disputed, today).count(it => it <= wait.days) >= 2
+    recent_waits(cases, track, disputed, today).count(it => it >= wait.days) >= 2
+      and recent_waits(cases, track, disputed, today).count(it => it <= wait.days) >= 2
   }
 
-  waits = cases.filter_map(case => recent_wait(case, disputed, today)).sorted()
+  waits = cases.filter_map(case => recent_wait(case, track, disputed, today)).sorted()
   if waits.size < fewest_decisions { return none }
   middle = (waits.size - 1) / 2
   proof counts_around(waits, middle)
-  prove cases.filter_map(case => recent_wait(case, disputed, today))
-    == recent_waits(cases, disputed, today)
+  prove cases.filter_map(case => recent_wait(case, track, disputed, today))
+    == recent_waits(cases, track, disputed, today)
   prove is_median(waits[middle], waits)
-  prove is_median(waits[middle], cases.filter_map(case => recent_wait(case, disputed, today)))
+  prove is_median(
+    waits[middle],
+    cases.filter_map(case => recent_wait(case, track, disputed, today)),
+  )
   TypicalWait { days: waits[middle], decision_count: waits.size }
 }
 
@@ -63,17 +76,19 @@ pub proof fn disputed_cases_move_no_wait(
   typical: TypicalWait?,
   honest: [Timeline],
   lies: [Timeline],
+  track: Track,
   disputed: [Week],
   today: Date,
 ) {
   require every lie in lies { disputed.has(lie.week()) }
 
-  claim is_typical_wait(typical, honest + lies, disputed, today)
-    == is_typical_wait(typical, honest, disputed, today)
+  claim is_typical_wait(typical, honest + lies, track, disputed, today)
+    == is_typical_wait(typical, honest, track, disputed, today)
 }
 
-fn recent_wait(case: Timeline, disputed: [Week], today: Date) -> Int? {
+fn recent_wait(case: Timeline, track: Track, disputed: [Week], today: Date) -> Int? {
+  if case.track() != track { return none }
   decided = try case.decided
   if time.days_between(decided, today) > recent_days or disputed.has(case.week()) { return none }
-  time.days_between(case.filed, decided)
+  time.days_between(try case.clock_start(), decided)
 }

@@ -14,7 +14,7 @@ fn typical(decisions: [(Int, Int)]) -> Int? {
     confirmed_at: Moment.epoch(),
   })
 
-  typical_wait_of(cases, [], Date.from_day_number(0))?.days
+  typical_wait_of(cases, :ordinary, [], Date.from_day_number(0))?.days
 }
 
 test "it takes three decisions in the last sixty days" {

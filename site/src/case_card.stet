@@ -13,6 +13,7 @@ pub view CaseCard(mine: MyCase, children: view()) {
   live details = mine.case.details
   live waited =
     days_text(max(0, time.days_between(@details.filed, @details.decided else clock.today)))
+  live is_passed = @details.track_days.track() is :ordinary and mine.standing is :ahead(_)
 
   <article class="card case {mine.status.name}" class.skipped={mine.seems_skipped}>
     <div class="about">
@@ -31,7 +32,7 @@ pub view CaseCard(mine: MyCase, children: view()) {
       } else {
         <strong>{headline(mine.standing)}</strong>
         <p>{explanation(mine)}</p>
-        if mine.standing is not :ahead(_) and mine.likely_day is some(day) and day >= clock.today {
+        if not @is_passed and mine.likely_day is some(day) and day >= clock.today {
           <p class="estimate">
             "If yours takes as long as recent ones, you'd hear around "
             <b>{locale.date(day)}</b> "."

@@ -6,6 +6,7 @@ import ../../src/account
 import ../../src/case_lists { CaseList }
 import ../../src/my_cases
 import ../../src/queues { Queue }
+import ../../src/typical_wait { TypicalWait }
 import ./bar { Legend }
 import ./case_card { CaseCard }
 import ./case_table { CaseTabs }
@@ -38,6 +39,7 @@ view QueueScreen(id: Text) at "/queues/{id}" in Shell {
   for mine in @own key mine.case.id { <CaseCard mine={mine}><h2>"Your case"</h2></CaseCard> }
   if @queue.piles.last() is some(newest) {
     <Figures queue={@queue}/>
+    <OtherWaits queue={@queue}/>
     <Weeks
       queue={@queue}
       my_weeks={@my_weeks}
@@ -148,4 +150,29 @@ view Figures(queue: Queue) {
       <dd>"In the ordinary line since before the front"</dd>
     </div>
   </dl>
+}
+
+view OtherWaits(queue: Queue) {
+  if queue.fast_wait is none and queue.papers_wait is none { return }
+  <dl class="columns other-waits">
+    <OtherWait
+      name="Fast track"
+      typical={queue.fast_wait}
+      start="from the day of fast-tracking, or of sending papers if that came later"
+    />
+    <OtherWait
+      name="Papers track"
+      typical={queue.papers_wait}
+      start="from the day that the papers were sent"
+    />
+  </dl>
+}
+
+view OtherWait(name: Str, typical: TypicalWait?, start: Str) {
+  wait = typical else return
+
+  <div>
+    <dt>"{name}: typically {days_text(wait.days)}"</dt>
+    <dd>"The median of {wait.decision_count} recent decisions, {start}"</dd>
+  </div>
 }

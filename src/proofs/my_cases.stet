@@ -48,17 +48,17 @@ proof fn is_among(
 
   (cases, reordered) = (one.saved_timelines(mine.permit.id), other.saved_timelines(mine.permit.id))
   disputed = one.saved_disputes(mine.permit.id)
-  today = time.date(now)
+  (track, today) = (mine.case.details.track_days.track(), time.date(now))
   piles.only_one_front(cases, reordered, disputed, now)
   prove every x: TypicalWait? {
     every y: TypicalWait? {
-      if is_typical_wait(x, cases, disputed, today)
-          and is_typical_wait(y, reordered, disputed, today) {
+      if is_typical_wait(x, cases, track, disputed, today)
+          and is_typical_wait(y, reordered, track, disputed, today) {
         x == y
       }
     }
   } by {
-    typical_wait.only_one_wait(x, y, cases, reordered, disputed, today)
+    typical_wait.only_one_wait(x, y, cases, reordered, track, disputed, today)
   }
 
   prove every twin in shown {

@@ -13,12 +13,15 @@ pub proof fn only_one_queue(a: Queue, b: Queue, one: State, other: State, now: M
 
   piles.only_one_front(cases, reordered, disputed, now)
   piles.only_one_chart(a.piles, b.piles, cases, reordered, now)
-  typical_wait.only_one_wait(
-    a.typical_wait,
-    b.typical_wait,
-    cases,
-    reordered,
-    disputed,
-    time.date(now),
-  )
+  prove every track: Track { a.wait_on(track) == b.wait_on(track) } by {
+    typical_wait.only_one_wait(
+      a.wait_on(track),
+      b.wait_on(track),
+      cases,
+      reordered,
+      track,
+      disputed,
+      time.date(now),
+    )
+  }
 }

@@ -13,23 +13,24 @@ pub proof fn only_one_wait(
   b: TypicalWait?,
   cases: [Timeline],
   reordered: [Timeline],
+  track: Track,
   disputed: [Week],
   today: Date,
 ) {
   require is_permutation(cases, reordered),
-    is_typical_wait(a, cases, disputed, today),
-    is_typical_wait(b, reordered, disputed, today)
+    is_typical_wait(a, cases, track, disputed, today),
+    is_typical_wait(b, reordered, track, disputed, today)
 
   claim a == b
 
   prove is_permutation(
-    recent_waits(cases, disputed, today),
-    recent_waits(reordered, disputed, today),
+    recent_waits(cases, track, disputed, today),
+    recent_waits(reordered, track, disputed, today),
   )
 
   if a is some(x) and b is some(y) {
-    counts_rise(recent_waits(cases, disputed, today), x.days, y.days)
-    counts_rise(recent_waits(cases, disputed, today), y.days, x.days)
+    counts_rise(recent_waits(cases, track, disputed, today), x.days, y.days)
+    counts_rise(recent_waits(cases, track, disputed, today), y.days, x.days)
   }
 }
 
