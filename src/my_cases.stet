@@ -21,7 +21,8 @@ pub data MyCase {
   status: Status,
   standing: Standing,
   seems_skipped: Bool,
-  likely_day: Date?,  // When the typical wait would end.
+  likely_day: Date?,  // When its track's typical wait would end.
+  is_overdue: Bool,
 }
 
 // `queue` is every case that has the same permit.
@@ -47,6 +48,12 @@ spec fn MyCase.tells_of(
           } else {
             none
           }
+        and @is_overdue
+          == (dates.status(now) is :waiting
+            and dates.track() is not :ordinary
+            and typical is some(wait)
+            and dates.clock_start() is some(start)
+            and time.date(now).day_number() > start.day_number() + 2 * wait.days)
     }
 }
 
@@ -157,6 +164,7 @@ fn place(id: Str, case: Case, queue: Queue, now: Moment) -> MyCase {
   }
 
   dates = case.timeline()
+  typical = queue.wait_on(dates.track())
   MyCase {
     case: OwnCase(id, case),
     permit: queue.permit,
@@ -164,10 +172,22 @@ fn place(id: Str, case: Case, queue: Queue, now: Moment) -> MyCase {
     status: dates.status(now),
     standing: standing_of(dates.week(), queue.front),
     seems_skipped: seems_skipped(dates, queue.front, now),
-    likely_day: likely_day(dates, queue.wait_on(dates.track())),
+    likely_day: likely_day(dates, typical),
+    is_overdue: is_overdue(dates, typical, now),
   }
 }
 
 fn likely_day(case: Timeline, typical: TypicalWait?) -> Date? {
   (try case.clock_start()).plus_days((try typical).days)
+}
+
+fn is_overdue(case: Timeline, typical: TypicalWait?, now: Moment) -> Bool {
+  // Nobody is sent to chase an office that has answered them, or that's waiting for their papers.
+  claim if result {
+    case.decided is none and (case.track_days.asked is none or case.track_days.sent is not none)
+  }
+
+  if case.track() is :ordinary or case.status(now) is not :waiting { return false }
+  (some(start), some(wait)) = (case.clock_start(), typical) else return false
+  time.days_between(start, time.date(now)) > 2 * wait.days
 }

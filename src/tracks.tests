@@ -3,13 +3,14 @@ import test_tabs { BrowserTab, css, open_tab }
 import server/scenarios { anonymous, wait }
 import ../share/tracks { track_days }
 import ../share/weeks { day, week_of }
-import ./account { joined }
+import ./account { joined, signed_in }
+import ./case_lists
 import ./cases { CaseDetails, dates }
 import ./disputes
 import ./main { play }
 import ./people { invited }
 import ./queues
-import ./town { Town, correct_days, figures, record, record_on_card }
+import ./town { Town, case_filed, correct_days, figures, record, record_on_card }
 
 with scenarios, test_tabs
 
@@ -91,6 +92,9 @@ fn other_waits(town: Town) -> List<Text> {
   open_tab(town.queue_page()).texts(css(".other-waits dt, .other-waits dd"))
 }
 
+// What the first card leads with.
+fn lead(tab: BrowserTab) -> Text { tab.texts(css(".case strong"))[0] }
+
 fn likely_days(tab: BrowserTab) -> List<Text> { tab.texts(css(".estimate b")) }
 
 test "a fast-tracked case's likely day follows its clock, and the fast track's own wait" {
@@ -105,10 +109,11 @@ test "a fast-tracked case's likely day follows its clock, and the fast track's o
     ann = town.ann.open_tab(town.queue_page())
     record_on_card(ann, ".case.waiting", "It's been fast-tracked", "2027-03-25")
     expect likely_days(ann) == ["Apr 8, 2027"]
+    expect lead(ann) == "It's fast-tracked" and ann.is_visible("7 weeks behind the front.")
     record_on_card(ann, ".case.waiting", "They've asked for papers", "2027-03-26")
-    expect likely_days(ann).is_empty()
+    expect likely_days(ann).is_empty() and lead(ann) == "The office is waiting for papers"
     record_on_card(ann, ".case.waiting", "I've sent the papers", "2027-03-30")
-    expect likely_days(ann) == ["Apr 13, 2027"]
+    expect likely_days(ann) == ["Apr 13, 2027"] and lead(ann) == "It's fast-tracked"
 
     invited("mo", :moderator).send(Server.disputes.mark(town.work, week_of(day("2027-03-01"))))
     wait(5s)
@@ -139,5 +144,74 @@ test "the papers track has its own wait, and gives a likely day though the front
     correct_days(town.ann, "2026-11-09", track_days(asked: "2027-01-10"))
     expect figures(town) == "2026-11-23, 1 skipped, 114 days of 4"
     expect other_waits(town).is_empty() and likely_days(town.di.open_tab("/cases")).is_empty()
+  })
+}
+
+test "someone whose papers the office is waiting for isn't told that they seem skipped" {
+  play(() => {
+    town = Town()
+    record(town.di, "2026-11-03", :asked, "2027-01-20")
+    di = town.di.open_tab("/cases")
+    expect lead(di) == "The office is waiting for papers"
+    expect di.texts(css(".case:first-of-type p")) == [
+      "Filed Nov 3, 2026 · 148 days so far",
+      "Asked for papers Jan 20, 2027",
+      "Record the day you send them, and your wait is measured from then.",
+      "3 weeks ahead of the front.",
+    ]
+    expect di.count(css(".skipped")) == 0
+  })
+}
+
+test "a case is overdue after more than twice its track's wait, and only its own card says so" {
+  play(() => {
+    town = Town()
+    correct_three_to_papers(town)
+    correct_days(town.di, "2026-11-03", track_days(asked: "2027-01-20", sent: "2027-02-09"))
+    di = town.di.open_tab("/cases")
+    expect lead(di) == "The papers are sent" and di.count(css(".advice")) == 0
+
+    correct_days(town.di, "2026-11-03", track_days(asked: "2027-01-20", sent: "2027-02-08"))
+    wait(5s)
+    expect lead(di) == "It's overdue" and likely_days(di).is_empty()
+    expect di.texts(css(".advice")) == ["What you can do: Write to room 4."]
+    expect figures(town) == "2026-11-23, 1 skipped, 114 days of 4"
+    week = week_of(day("2026-11-03"))
+    expect not town.bo.post_call(Server.case_lists.list(town.work, :filed_in(week)))
+      .contains("overdue")
+
+    record_on_card(di, ".overdue", "They've asked for papers", "2027-03-30")
+    expect lead(di) == "The office is waiting for papers" and di.count(css(".advice")) == 0
+    expect case_filed(town.di, "2026-11-03").case.details.track_days
+      == track_days(asked: "2027-03-30")
+  })
+}
+
+test "a fast-tracked case is overdue from midnight in UTC, until it goes silent" {
+  play(() => {
+    town = Town()
+    record(town.ann, "2027-01-12", :fast_tracked, "2027-03-03")
+    add_three_rushed(town)
+    wait(14h + 50m)
+    tab = town.ann.open_tab("/cases")
+    expect lead(tab) == "It's fast-tracked"
+    wait(11m)
+    expect lead(tab) == "It's overdue"
+    tab.close()
+
+    wait(24h * 30)
+    ann = signed_in("ann").open_tab("/cases")
+    expect lead(ann) == "It's fast-tracked" and ann.has_text(css(".silent"), "has gone silent")
+    expect not other_waits(town).is_empty()
+  })
+}
+
+test "without its own track's wait, a case has no likely day and is never overdue" {
+  play(() => {
+    town = Town()
+    add_three_rushed(town)
+    correct_days(town.di, "2026-11-03", track_days(asked: "2026-11-03", sent: "2026-11-03"))
+    mine = case_filed(town.di, "2026-11-03")
+    expect mine.likely_day is none and not mine.is_overdue
   })
 }

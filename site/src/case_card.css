@@ -4,7 +4,7 @@
 .decided { --edge: var(--decided) }
 .waiting { --edge: var(--waiting) }
 .silent { --edge: var(--silent) }
-.skipped { --edge: var(--skipped) }
+.skipped, .overdue { --edge: var(--skipped) }
 
 .about, .standing { display: grid; gap: .25rem; align-content: start; padding-inline-end: 1.75rem }
 .about p, .standing p { color: var(--muted-foreground) }

@@ -1,8 +1,18 @@
 // Phrases that several screens use.
 import locale
+import ../../share/tracks { TrackDays }
 import ../../share/weeks { Week, monday_of }
 
 pub fn week_name(week: Week) -> Text { "Week of {locale.date(monday_of(week))}" }
 
 pub fn weeks_text(count: Int) -> Text { count.with_noun("week", "weeks") }
 pub fn days_text(count: Int) -> Text { count.with_noun("day", "days") }
+
+// A phrase for each of the days that a case has.
+pub fn track_phrases(days: TrackDays) -> List<Text> {
+  [
+    ("Fast-tracked", days.fast_tracked),
+    ("Asked for papers", days.asked),
+    ("Sent papers", days.sent),
+  ].filter_map(((what, day)) => some("{what} {locale.date(try day)}"))
+}
