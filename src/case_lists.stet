@@ -7,6 +7,7 @@ import server/backend { Now, User }
 import ../share/piles { latest_reached }
 import ../share/standing { seems_skipped }
 import ../share/timeline { Status, Timeline }
+import ../share/tracks { TrackDays }
 import ../share/weeks { Week, week_of }
 import ./permits
 import ./privacy { look_alike_to }
@@ -20,6 +21,7 @@ pub data NamelessCase {
   status: Status,
   seems_skipped: Bool,
   is_mine: Bool,
+  track_days: TrackDays,
 }
 
 pub NamelessCase is fields.Fields
@@ -36,6 +38,7 @@ spec fn without_name(seen: (Timeline, Bool), front: Week?, now: Moment) -> Namel
     status: dates.status(now),
     seems_skipped: seems_skipped(dates, front, now),
     is_mine,
+    track_days: dates.track_days,
   }
 }
 
@@ -46,7 +49,8 @@ pub spec fn nameless_cases(db: State, user_id: Str, permit_id: Str, now: Moment)
 
 spec fn CaseList.is_for(self, case: NamelessCase) -> Bool {
   match self {
-    :next_in_line => case.status is :waiting and not case.seems_skipped
+    :next_in_line =>
+      case.track_days.track() is :ordinary and case.status is :waiting and not case.seems_skipped
     :skipped => case.seems_skipped
     :latest_decisions => case.status is :decided
     :filed_in(week) => week_of(case.filed) == week
@@ -54,8 +58,8 @@ spec fn CaseList.is_for(self, case: NamelessCase) -> Bool {
 }
 
 // Two cases tie only if they look just alike.
-spec fn NamelessCase.rank(self) -> (Date, Date, Int, Bool, Bool) {
-  (@filed, @last_news, Int(@status), @is_mine, @seems_skipped)
+spec fn NamelessCase.rank(self) -> (Date, Date, Int, Bool, Bool, (Int, Int, Int)) {
+  (@filed, @last_news, Int(@status), @is_mine, @seems_skipped, day_numbers(@track_days))
 }
 
 spec fn CaseList.may_put_first(self, upper: NamelessCase, lower: NamelessCase) -> Bool {
@@ -110,12 +114,23 @@ fn NamelessCase.new(dates: Timeline, is_mine: Bool, front: Week?, now: Moment) -
     status: dates.status(now),
     seems_skipped: seems_skipped(dates, front, now),
     is_mine,
+    track_days: dates.track_days,
   }
 }
 
 // Ties are broken by what's shown, so the order says nothing of who added their case first.
-fn NamelessCase.sort_key(self) -> (Date, Date, Int, Bool, Bool) {
-  (@filed, @last_news, Int(@status), @is_mine, @seems_skipped)
+fn NamelessCase.sort_key(self) -> (Date, Date, Int, Bool, Bool, (Int, Int, Int)) {
+  (@filed, @last_news, Int(@status), @is_mine, @seems_skipped, day_numbers(@track_days))
+}
+
+// A day that's missing comes first.
+fn day_numbers(days: TrackDays) -> (Int, Int, Int) {
+  missing = Int.min_value()
+  (
+    days.fast_tracked?.day_number() else missing,
+    days.asked?.day_number() else missing,
+    days.sent?.day_number() else missing,
+  )
 }
 
 fn pick(which: CaseList, cases: [NamelessCase]) -> List<NamelessCase> {
@@ -123,7 +138,11 @@ fn pick(which: CaseList, cases: [NamelessCase]) -> List<NamelessCase> {
   claim is_list_of(result, which, cases)
 
   match which {
-    :next_in_line => first_few(cases.filter(it => it.status is :waiting and not it.seems_skipped))
+    :next_in_line => first_few(
+      cases.filter(
+        it => it.track_days.track() is :ordinary and it.status is :waiting and not it.seems_skipped
+      )
+    )
     :skipped => cases.filter(it => it.seems_skipped)
     :latest_decisions => {
       decided = cases.filter(it => it.status is :decided)

@@ -1,15 +1,16 @@
 import test_tabs { BrowserTab, css, open_tab, role }
 import server/scenarios { anonymous }
+import ../share/tracks { track_days }
 import ../share/weeks { day }
 import ./account { joined, signed_in }
-import ./cases { file }
+import ./cases { CaseDetails, dates, file }
 import ./main { play }
 import ./permits { listed }
 import ./town { Town }
 
 fn rows(tab: BrowserTab) -> List<Text> {
   cells = tab.texts(css("tbody tr > *"))
-  List.filled_by(cells.size / 4, row => cells[4 * row..4 * row + 4].join(" | "))
+  List.filled_by(cells.size / 5, row => cells[5 * row..5 * row + 5].join(" | "))
 }
 
 fn in_brief(viewer: Str, permit_id: Str, which: CaseList) -> List<Text> {
@@ -24,27 +25,27 @@ test "each list has the right cases, in order, and marks the viewer's own"
     town = Town()
     tab = town.bo.open_tab(town.queue_page())
     expect rows(tab) == [
-      "Nov 29, 2026 | Waiting | Confirmed Mar 31, 2027 | 122",
-      "Dec 2, 2026 | Waiting | Confirmed Mar 31, 2027 | 119",
-      "Dec 6, 2026 | Waiting | Confirmed Mar 31, 2027 | 115",
-      "Jan 12, 2027 | Waiting | Confirmed Mar 31, 2027 | 78",
+      "Nov 29, 2026 | Waiting | Ordinary | Confirmed Mar 31, 2027 | 122",
+      "Dec 2, 2026 | Waiting | Ordinary | Confirmed Mar 31, 2027 | 119",
+      "Dec 6, 2026 | Waiting | Ordinary | Confirmed Mar 31, 2027 | 115",
+      "Jan 12, 2027 | Waiting | Ordinary | Confirmed Mar 31, 2027 | 78",
     ]
 
     tab.click(role(:tab, "Seem skipped"))
     expect rows(tab) == [
-      "Nov 3, 2026 | Seems skipped | Confirmed Mar 31, 2027 | 148",
-      "Nov 15, 2026 You | Seems skipped | Confirmed Mar 31, 2027 | 136",
+      "Nov 3, 2026 | Seems skipped | Ordinary | Confirmed Mar 31, 2027 | 148",
+      "Nov 15, 2026 You | Seems skipped | Ordinary | Confirmed Mar 31, 2027 | 136",
     ]
 
     tab.click(role(:tab, "Latest decisions"))
-    expect rows(tab)[0] == "Dec 1, 2026 You | Decided | Heard back Mar 30, 2027 | 119"
+    expect rows(tab)[0] == "Dec 1, 2026 You | Decided | Ordinary | Heard back Mar 30, 2027 | 119"
     expect tab.texts(css("tbody tr > :last-child")).join(" ") == "119 119 114 112 105 101 98 70"
 
     tab.click("Week of Nov 9, 2026: 1 decided, 1 waiting, 1 silent")
     expect rows(tab) == [
-      "Nov 9, 2026 | Decided | Heard back Feb 22, 2027 | 105",
-      "Nov 11, 2026 | Silent | Confirmed Mar 1, 2027 | 140",
-      "Nov 15, 2026 You | Seems skipped | Confirmed Mar 31, 2027 | 136",
+      "Nov 9, 2026 | Decided | Ordinary | Heard back Feb 22, 2027 | 105",
+      "Nov 11, 2026 | Silent | Ordinary | Confirmed Mar 1, 2027 | 140",
+      "Nov 15, 2026 You | Seems skipped | Ordinary | Confirmed Mar 31, 2027 | 136",
     ]
   })
 }
@@ -110,6 +111,29 @@ test "cases that were filed on one day are in the same order, whoever added thei
   })
 }
 
+test "cases that differ only in their new days are in the same order, whoever added theirs first"
+    with scenarios {
+  reports: List<TrackDays> = [
+    track_days(),
+    track_days(asked: "2027-02-01"),
+    track_days(asked: "2027-02-01", sent: "2027-02-02"),
+    track_days(asked: "2027-02-02"),
+    track_days(fast_tracked: "2027-02-01"),
+    track_days(fast_tracked: "2027-02-02"),
+  ]
+  in_turn = each(reports, reports.reversed())
+  play(() => {
+    work = listed("Work")
+    for i, days in in_turn {
+      details = CaseDetails { ..dates("2027-01-06"), track_days: days }
+      _ = joined("p{i}").send(Server.cases.add(work, details))
+    }
+
+    shown = joined("ann").send(Server.case_lists.list(work, :filed_in(week_of(day("2027-01-06")))))
+    expect shown.map(it => it.track_days) == reports
+  })
+}
+
 test "a visitor has to sign in to see single cases" with scenarios, test_tabs {
   play(() => {
     town = Town()
@@ -128,6 +152,7 @@ test "the short lists stop at ten, but everyone who seems skipped is listed" {
     status: :waiting,
     seems_skipped: false,
     is_mine: false,
+    track_days: TrackDays {},
   })
 
   decided = waiting.map(case => NamelessCase { ..case, status: :decided })

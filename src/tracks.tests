@@ -215,3 +215,31 @@ test "without its own track's wait, a case has no likely day and is never overdu
     expect mine.likely_day is none and not mine.is_overdue
   })
 }
+
+test "the nameless lists show each case's track and days, and only an ordinary one is next in line" {
+  play(() => {
+    town = Town()
+    add_three_rushed(town)
+    record(town.ann, "2027-01-12", :fast_tracked, "2027-03-25")
+    record(town.di, "2026-11-03", :asked, "2027-01-20")
+    tab = town.bo.open_tab(town.queue_page())
+    next_in_line: List<Text> = ["Nov 29, 2026", "Dec 2, 2026", "Dec 6, 2026"]
+    expect tab.texts(css("tbody tr > :first-child")) == next_in_line
+    record(town.di, "2026-11-03", :sent, "2027-03-20")
+    wait(5s)
+    expect tab.texts(css("tbody tr > :first-child")) == next_in_line
+
+    tab.click("Latest decisions")
+    expect tab.texts(css("tr:has(.track small) .track > *")) == [
+      "Fast track", "Fast-tracked Mar 10, 2027",
+      "Fast track", "Fast-tracked Mar 5, 2027",
+      "Fast track", "Fast-tracked Mar 1, 2027",
+    ]
+    expect tab.texts(css("tr:has(.track small) > :first-child"))
+      == ["Mar 3, 2027", "Mar 2, 2027", "Mar 1, 2027"]
+
+    tab.click("Week of Nov 2, 2026: 3 decided, 1 waiting, 0 silent")
+    expect tab.texts(css("tr:has(.track small) :is(.status, .track > *)"))
+      == ["Waiting", "Papers track", "Asked for papers Jan 20, 2027", "Sent papers Mar 20, 2027"]
+  })
+}

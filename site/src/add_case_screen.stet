@@ -32,7 +32,7 @@ view AddCaseScreen(id: Text) at "/queues/{id}/add" in Shell {
       <hgroup>
         <h2>"What others see"</h2>
         <p>
-          "The days on which you filed, last confirmed and heard back. They don't see your name or your note, and nor do the moderators. We never ask what the decision was."
+          "The days on which you filed, last confirmed and heard back, and any on which you were fast-tracked, were asked for papers or sent them. They don't see your name or your note, and nor do the moderators. We never ask what the decision was."
         </p>
       </hgroup>
       <hgroup>

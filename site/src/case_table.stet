@@ -4,13 +4,14 @@ import locale
 import time
 import extra/data_table
 import widgets/tabs
+import ../../share/tracks { Track }
 import ../../share/weeks { Week }
 import ../../src/case_lists { CaseList, NamelessCase }
 import ./clock
 import ./pager { Pager }
-import ./words { week_name }
+import ./words { track_phrases, week_name }
 
-data Row { position: Int, case: NamelessCase, days: Int }
+data Row { position: Int, case: NamelessCase, track: Track, days: Int }
 
 Row is fields.Fields
 
@@ -39,10 +40,16 @@ fn title(list: CaseList) -> Text {
 }
 
 table when_empty(list: CaseList) -> Str {
-  :next_in_line     => "Nobody is waiting at the front or behind it."
+  :next_in_line     => "Nobody in the ordinary line is waiting at the front or behind it."
   :skipped          => "Nobody seems to have been skipped."
   :latest_decisions => "Nobody has heard back yet."
   :filed_in(_)      => "Nobody here filed in that week."
+}
+
+table track_name(track: Track) -> Str {
+  :ordinary => "Ordinary"
+  :papers   => "Papers track"
+  :fast     => "Fast track"
 }
 
 view CaseTable(permit_id: Str, list: CaseList) {
@@ -50,6 +57,7 @@ view CaseTable(permit_id: Str, list: CaseList) {
   live columns = [
     data_table.column("case.filed", "Filed"),
     data_table.column("case.status", "Status", cell_class: "card-top"),
+    data_table.column("track", "Track"),
     data_table.column("case.last_news", "Latest news"),
     data_table.column("days", "Days waited"),
   ]
@@ -69,6 +77,10 @@ view CaseTable(permit_id: Str, list: CaseList) {
           if case.is_mine { " " <span class="badge primary">"You"</span> }
         }
         "case.status" => <StatusBadge case={case}/>
+        "track" => <div class="track">
+          <span>{track_name(row.track)}</span>
+          for phrase in track_phrases(case.track_days) { <small class="muted">{phrase}</small> }
+        </div>
         "case.last_news" => "{if case.status is :decided { "Heard back" } else { "Confirmed" }} {locale.date(case.last_news)}"
         else => "{row.days}"
       }
@@ -81,7 +93,12 @@ fn rows_for(cases: [NamelessCase], today: time.Date) -> List<Row> {
   List.filled_by(cases.size, position => {
     case = cases[position]
     end = if case.status is :decided { case.last_news } else { today }
-    Row { position, case, days: max(0, time.days_between(case.filed, end)) }
+    Row {
+      position,
+      case,
+      track: case.track_days.track(),
+      days: max(0, time.days_between(case.filed, end)),
+    }
   })
 }
 

@@ -1,0 +1,1 @@
+.track { display: grid }
