@@ -67,3 +67,18 @@ test "a mistake is explained, and what was typed stays" {
     expect tab.has_text(css("main"), "You have no cases yet.")
   })
 }
+
+test "on a queue's page, undecided cases come before the chart, and decided ones after it" {
+  play(() => {
+    town = Town()
+    tab = town.ann.open_tab(town.queue_page())
+    (case, chart) = ("Your case", "Cases by filing week")
+    expect tab.texts(css("main h2")) == [case, chart, case, case, case, case]
+    expect tab.texts(css(".case strong"))[0] == "7 weeks behind the front"
+
+    tab.click("I've heard back")
+    tab.click("Record it")
+    expect tab.texts(css("main h2")) == [chart, case, case, case, case, case]
+    expect tab.is_visible("Thank you. Your decision is recorded.")
+  })
+}

@@ -2,6 +2,7 @@
 import editing { Draft }
 import time { Date }
 import widgets/dialog
+import widgets/toasts
 import ../../share/tracks { News, TrackDays }
 import ../../src/cases { CaseDetails, OwnCase }
 import ./clock
@@ -90,7 +91,12 @@ pub view DecisionDialog(case: OwnCase, on.close) {
     title="The wait is over"
     label="Day you heard back"
     hint="We only ask when, and not what they said."
-    on.record={await Server.cases.record_decision(case.id, value)}
+    on.record={
+      await Server.cases.record_decision(case.id, value)
+
+      // The card moves down the page, and may go out of sight.
+      toasts.show("Thank you. Your decision is recorded.", kind: :success)
+    }
     on.close={on.close()}
   />
 }

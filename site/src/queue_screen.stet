@@ -4,7 +4,7 @@ import ../../share/piles { Pile }
 import ../../share/weeks { Week, week_of }
 import ../../src/account
 import ../../src/case_lists { CaseList }
-import ../../src/my_cases
+import ../../src/my_cases { MyCase }
 import ../../src/queues { Queue }
 import ../../src/typical_wait { TypicalWait }
 import ./bar { Legend }
@@ -36,7 +36,7 @@ view QueueScreen(id: Text) at "/queues/{id}" in Shell {
       <span class="badge">"Closed to new cases"</span>
     }
   </header>
-  for mine in @own key mine.case.id { <CaseCard mine={mine}><h2>"Your case"</h2></CaseCard> }
+  <OwnCases cases={@own.filter(mine => mine.status is not :decided)}/>
   if @queue.piles.last() is some(newest) {
     <Figures queue={@queue}/>
     <OtherWaits queue={@queue}/>
@@ -53,6 +53,11 @@ view QueueScreen(id: Text) at "/queues/{id}" in Shell {
     </p>
     <DisputedWeeks queue={@queue} is_moderator={@is_moderator}/>
   }
+  <OwnCases cases={@own.filter(mine => mine.status is :decided)}/>
+}
+
+view OwnCases(cases: [MyCase]) {
+  for mine in cases key mine.case.id { <CaseCard mine={mine}><h2>"Your case"</h2></CaseCard> }
 }
 
 // The chart, and the lists that go with it. It shows `usual_week` until someone picks another.
