@@ -107,6 +107,7 @@ test "a fast-tracked case's likely day follows its clock, and the fast track's o
     ]
 
     ann = town.ann.open_tab(town.queue_page())
+    expect ann.is_visible("The median of 7 recent decisions in the ordinary line")
     record_on_card(ann, ".case.waiting", "It's been fast-tracked", "2027-03-25")
     expect likely_days(ann) == ["Apr 8, 2027"]
     expect lead(ann) == "It's fast-tracked" and ann.is_visible("7 weeks behind the front.")
@@ -155,7 +156,7 @@ test "someone whose papers the office is waiting for isn't told that they seem s
     expect lead(di) == "The office is waiting for papers"
     expect di.texts(css(".case:first-of-type p")) == [
       "Filed Nov 3, 2026 · 148 days so far",
-      "Asked for papers Jan 20, 2027",
+      "Papers asked for Jan 20, 2027",
       "Record the day you send them, and your wait is measured from then.",
       "3 weeks ahead of the front.",
     ]
@@ -240,6 +241,6 @@ test "the nameless lists show each case's track and days, and only an ordinary o
 
     tab.click("Week of Nov 2, 2026: 3 decided, 1 waiting, 0 silent")
     expect tab.texts(css("tr:has(.track small) :is(.status, .track > *)"))
-      == ["Waiting", "Papers track", "Asked for papers Jan 20, 2027", "Sent papers Mar 20, 2027"]
+      == ["Waiting", "Papers track", "Papers asked for Jan 20, 2027", "Papers sent Mar 20, 2027"]
   })
 }

@@ -56,7 +56,7 @@ view HowItWorks() {
       <div>
         <h3><Icon name={icons.flag}/>"Watch the front move"</h3>
         <p>
-          "A week is reached once it has at least three counted cases and over half are decided, unless a moderator disputes it. The latest such week is the front."
+          "A week is reached once it has at least three counted cases and over half are decided, unless a moderator disputes it. The latest such week is the front. Fast-tracked cases aren't counted."
         </p>
       </div>
     </div>

@@ -113,6 +113,7 @@ view Weeks(
 
 view Figures(queue: Queue) {
   live fast_tracked = queue.piles.sum(pile => pile.fast_tracked)
+  live scope = if has_other_waits(queue) { " in the ordinary line" } else { "" }
 
   <dl class="stats">
     <div class="lead">
@@ -135,10 +136,10 @@ view Figures(queue: Queue) {
       <dt>"Typical wait"</dt>
       if queue.typical_wait is some(wait) {
         <dd>{days_text(wait.days)}</dd>
-        <dd>"The median of {wait.decision_count} recent decisions"</dd>
+        <dd>"The median of {wait.decision_count} recent decisions{@scope}"</dd>
       } else {
         <dd>"Unknown"</dd>
-        <dd>"Too few recent decisions"</dd>
+        <dd>"Too few recent decisions{@scope}"</dd>
       }
     </div>
     <div>
@@ -157,8 +158,12 @@ view Figures(queue: Queue) {
   </dl>
 }
 
+fn has_other_waits(queue: Queue) -> Bool {
+  queue.fast_wait is not none or queue.papers_wait is not none
+}
+
 view OtherWaits(queue: Queue) {
-  if queue.fast_wait is none and queue.papers_wait is none { return }
+  if not has_other_waits(queue) { return }
   <dl class="columns other-waits">
     <OtherWait
       name="Fast track"

@@ -12,7 +12,7 @@ pub fn days_text(count: Int) -> Text { count.with_noun("day", "days") }
 pub fn track_phrases(days: TrackDays) -> List<Text> {
   [
     ("Fast-tracked", days.fast_tracked),
-    ("Asked for papers", days.asked),
-    ("Sent papers", days.sent),
+    ("Papers asked for", days.asked),
+    ("Papers sent", days.sent),
   ].filter_map(((what, day)) => some("{what} {locale.date(try day)}"))
 }
