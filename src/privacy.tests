@@ -3,6 +3,7 @@
 import calls { Edit, Seen }
 import server/scenarios { Reply, TestClient, anonymous, wait }
 import server/two_worlds
+import ../share/tracks { News }
 import ../share/weeks { day, week_of }
 import ./account { code_to_join, joined, post_join, signed_in }
 import ./cases { CaseDetails, OwnCase, dates, file }
@@ -57,6 +58,10 @@ fn read_every_list(reader: TestClient, permit_id: Str) {
 fn try_to_change(outsider: TestClient, guess: OwnCase) {
   _ = outsider.post_call(Server.cases.confirm(guess.id))
   _ = outsider.post_call(Server.cases.record_decision(guess.id, day("2027-03-11")))
+  for news in News.all {
+    _ = outsider.post_call(Server.cases.record_news(guess.id, news, day("2027-02-05")))
+  }
+
   _ = outsider.post_call(Server.cases.correct(guess.id, Edit.of(guess.details, guess.details)))
   _ = outsider.post_call(Server.cases.delete(Seen.of(guess)))
 }
@@ -99,6 +104,41 @@ test "a case that's silent, skipped, decided, corrected or a disabled account's 
     expect queue.piles.map(it => (it.decided, it.waiting, it.silent))
       == [(0, 0, 1), (0, 1, 0), (3, 0, 0), (0, 1, 0), (0, 1, 0)]
     expect watchers[0].send(Server.case_lists.list(work, :skipped)).size == 1
+  })
+}
+
+// The reply has the id of the case on the papers track.
+fn Secret.add_each_track(self, permit_id: Str) -> Reply {
+  (fast, papers) = (@add(permit_id, "2027-01-06"), @add(permit_id, "2027-01-13"))
+  applicant = signed_in(@name)
+  applicant.send(Server.cases.record_news(fast.text_at(""), :fast_tracked, day("2027-02-01")))
+  applicant.send(Server.cases.record_news(papers.text_at(""), :asked, day("2027-02-01")))
+  applicant.send(Server.cases.record_news(papers.text_at(""), :sent, day("2027-02-10")))
+  papers
+}
+
+test "a case that was fast-tracked or asked for papers is nameless too" {
+  set_time_limit(5m)
+  two_worlds.run(play, worlds => {
+    (_, bo, _, work) = (invited("ann"), joined("bo"), joined("cy"), listed("Work"))
+    watchers = outsiders()
+    papers = worlds.secretly_either(
+      owner: bo,
+      outsiders: watchers,
+      () => anns.add_each_track(work),
+      () => bos.add_each_track(work),
+    )
+
+    for watcher in watchers {
+      read_every_list(watcher, work)
+      try_to_change(watcher, OwnCase {
+        id: papers.text_at(""),
+        details: anns.details("2027-01-13"),
+      })
+    }
+
+    expect anonymous().send(Server.queues.one(work)).piles.map(it => (it.fast_tracked, it.held))
+      == [(1, 0), (0, 1)]
   })
 }
 

@@ -2,6 +2,7 @@ import calls { Edit, Seen }
 import server/scenarios {
   Checkpoint, TestClient, checkpoint, kill, last_as_reply, set_peer, start, wait,
 }
+import ../share/tracks { track_days }
 import ../share/weeks { day }
 import ./account { joined, signed_in }
 import ./cases { CaseDetails, OwnCase, cases_of, dates, file }
@@ -79,7 +80,16 @@ test "a reminder waits for a mail relay that's down, for as long as it could sti
   })
 }
 
-type Action = confirm | decide | reopen | turn_off | turn_on | move_filing | restart
+type Action =
+  | confirm
+  | record_request
+  | correct_days
+  | decide
+  | reopen
+  | turn_off
+  | turn_on
+  | move_filing
+  | restart
 
 // These add up to either side of day 23.
 table Pause | days: Int {
@@ -100,12 +110,12 @@ data Model {
 
 fn Model.step(edit self, action: Action, pause: Pause) {
   match action {
-    :confirm => @days_unconfirmed = 0
+    :confirm | :record_request => @days_unconfirmed = 0
     :decide => @is_decided = true
     :reopen => if @is_decided { (@is_decided, @days_unconfirmed) = (false, 0) }
     :turn_off => @wants_mail = false
     :turn_on => @wants_mail = true
-    :move_filing | :restart => {}
+    :correct_days | :move_filing | :restart => {}
   }
 
   for _ in 0..pause.days {
@@ -118,6 +128,13 @@ fn act(applicant: TestClient, action: Action) {
   OwnCase { id, details } = copy cases_of(applicant)[0]
   match action {
     :confirm => if details.decided is none { applicant.send(Server.cases.confirm(id)) }
+    :record_request => if details.decided is none {
+      applicant.send(Server.cases.record_news(id, :asked, day("2027-02-01")))
+    }
+    :correct_days => change(applicant, CaseDetails {
+      ..details,
+      track_days: track_days(fast_tracked: "2027-02-01"),
+    })
     :decide => change(applicant, CaseDetails { ..details, decided: day("2027-02-26") })
     :reopen => change(applicant, CaseDetails { ..details, decided: none })
     :turn_off => change(applicant, CaseDetails { ..details, wants_reminders: false })
@@ -154,6 +171,7 @@ test "reminders and check-ins agree with a plain model" (steps: Steps) {
 test "a reminder is put off by a confirmation, and comes back with a case or its setting" {
   steps: List<(Action, Pause)> = each(
     [(:move_filing, :longest), (:confirm, :longest), (:restart, :brief)],
+    [(:correct_days, :long), (:record_request, :longest), (:correct_days, :brief)],
     [(:decide, :long), (:reopen, :longest), (:move_filing, :brief)],
     [(:turn_off, :long), (:turn_on, :long), (:reopen, :brief)],
     [(:turn_off, :brief), (:confirm, :brief), (:turn_on, :longest)],

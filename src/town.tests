@@ -46,6 +46,7 @@ pub fn Town.new() -> Town {
   Town { work, ann, bo, cy, di }
 }
 
+pub fn Town.applicants(self) -> List<TestClient> { [@ann, @bo, @cy, @di] }
 pub fn Town.queue_page(self) -> Text { "/queues/{@work}" }
 
 // The front's Monday, how many seem skipped, and the typical wait.
