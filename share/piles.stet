@@ -33,7 +33,7 @@ spec fn count_in(cases: [Timeline], week: Week, status: Status, now: Moment) -> 
   cases.count(it => it.week() == week and it.track() is not :fast and it.status(now) == status)
 }
 
-spec fn Pile.is_count_of(self, cases: [Timeline], now: Moment) -> Bool {
+pub spec fn Pile.is_count_of(self, cases: [Timeline], now: Moment) -> Bool {
   @decided == count_in(cases, @week, :decided, now)
     and @waiting == count_in(cases, @week, :waiting, now)
     and @silent == count_in(cases, @week, :silent, now)
@@ -167,6 +167,19 @@ pub proof fn disputed_cases_move_no_front(
   require every lie in lies { disputed.has(lie.week()) }
 
   claim latest_reached(honest + lies, disputed, now) == latest_reached(honest, disputed, now)
+
+  prove every week: Week {
+    is_reached_by(honest + lies, disputed, week, now) == is_reached_by(honest, disputed, week, now)
+  }
+}
+
+pub proof fn fast_tracked_cases_move_no_front(cases: [Timeline], disputed: [Week], now: Moment) {
+  spec others = cases.filter(it => it.track_days.fast_tracked is none)
+  claim latest_reached(cases, disputed, now) == latest_reached(others, disputed, now)
+
+  prove every week: Week {
+    is_reached_by(cases, disputed, week, now) == is_reached_by(others, disputed, week, now)
+  }
 }
 
 // A dispute never moves the front forward, so a moderator can't make anyone seem skipped by one.

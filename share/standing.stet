@@ -41,5 +41,13 @@ pub fn seems_skipped(case: Timeline, front: Week?, now: Moment) -> Bool {
 
 // How many of a pile's waiting cases seem skipped.
 pub fn skipped_in(pile: Pile, front: Week?) -> Int {
+  claim every cases: [Timeline] {
+    every now: Moment {
+      if pile.is_count_of(cases, now) {
+        result == cases.count(it => it.week() == pile.week and seems_skipped(it, front, now))
+      }
+    }
+  }
+
   if standing_of(pile.week, front) is :ahead(_) { Int(pile.waiting) - pile.held } else { 0 }
 }

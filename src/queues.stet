@@ -49,6 +49,33 @@ pub spec fn Queue.sums_up_saved(self, db: State, now: Moment) -> Bool {
   @sums_up(db.saved_timelines(@permit.id), db.saved_disputes(@permit.id), now)
 }
 
+// The ordinary line is what it would be if the fast-tracked cases didn't exist.
+pub proof fn fast_tracked_cases_move_nothing(
+  whole: Queue,
+  rest: Queue,
+  cases: [Timeline],
+  disputed: [Week],
+  now: Moment,
+) {
+  spec others = cases.filter(it => it.track_days.fast_tracked is none)
+
+  require whole.sums_up(cases, disputed, now), rest.sums_up(others, disputed, now)
+
+  claim whole.front == rest.front
+  claim whole.typical_wait == rest.typical_wait
+  claim whole.skipped_count == rest.skipped_count
+    and cases.filter(it => seems_skipped(it, whole.front, now))
+      == others.filter(it => seems_skipped(it, rest.front, now))
+
+  today = time.date(now)
+  piles.fast_tracked_cases_move_no_front(cases, disputed, now)
+  typical_wait.fast_tracked_cases_move_no_wait(whole.typical_wait, cases, disputed, today)
+  typical_wait.only_one_wait(
+    whole.typical_wait, rest.typical_wait, others, others, :ordinary, disputed, today,
+  )
+  same_cases_seem_skipped(cases, whole.front, now)
+}
+
 pub fn queue_for(db: State, permit: ListedPermit, now: Moment) -> Queue {
   claim result.permit == permit and result.sums_up_saved(db, now)
 

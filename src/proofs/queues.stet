@@ -1,6 +1,7 @@
-// A lemma for privacy.stet: only the cases' dates matter to a queue.
+// Lemmas about what makes no difference to a queue.
 part of queues
 
+// Only the cases' dates matter, which privacy.stet relies on.
 pub proof fn only_one_queue(a: Queue, b: Queue, one: State, other: State, now: Moment) {
   spec cases = one.saved_timelines(a.permit.id)
   spec reordered = other.saved_timelines(a.permit.id)
@@ -24,4 +25,14 @@ pub proof fn only_one_queue(a: Queue, b: Queue, one: State, other: State, now: M
       time.date(now),
     )
   }
+}
+
+proof fn same_cases_seem_skipped(cases: [Timeline], front: Week?, now: Moment) {
+  spec others = cases.filter(it => it.track_days.fast_tracked is none)
+  claim identical(
+    cases.filter(it => seems_skipped(it, front, now)),
+    others.filter(it => seems_skipped(it, front, now)),
+  )
+
+  if cases.size > 0 { same_cases_seem_skipped(cases[..cases.size - 1], front, now) }
 }

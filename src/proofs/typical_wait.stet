@@ -39,3 +39,30 @@ proof fn counts_rise(waits: [Int], short: Int, long: Int) {
     waits.count(it => it <= short) <= waits.count(it => it < long)
   }
 }
+
+pub proof fn fast_tracked_cases_move_no_wait(
+  typical: TypicalWait?,
+  cases: [Timeline],
+  disputed: [Week],
+  today: Date,
+) {
+  spec others = cases.filter(it => it.track_days.fast_tracked is none)
+
+  require is_typical_wait(typical, cases, :ordinary, disputed, today)
+
+  claim is_typical_wait(typical, others, :ordinary, disputed, today)
+
+  same_ordinary_waits(cases, disputed, today)
+}
+
+proof fn same_ordinary_waits(cases: [Timeline], disputed: [Week], today: Date) {
+  spec others = cases.filter(it => it.track_days.fast_tracked is none)
+  claim identical(
+    recent_waits(cases, :ordinary, disputed, today),
+    recent_waits(others, :ordinary, disputed, today),
+  )
+
+  if cases.size > 0 {
+    same_ordinary_waits(cases[..cases.size - 1], disputed, today)
+  }
+}
