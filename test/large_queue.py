@@ -4,7 +4,8 @@ import random
 import time
 from collections import Counter
 from concurrent.futures import ThreadPoolExecutor
-from datetime import date, timedelta
+from datetime import date, datetime, timedelta, timezone
+from statistics import median_low
 
 from built_server import join, new_client, play, sign_in
 
@@ -53,16 +54,52 @@ def fill_and_check():
     for week in disputed:
         admin("disputes/lift", permit_id=permit_id, week=week)
     read_and_check(admin, permit_id, cases, disputed=[])
+    check_tracks(admin, permit_id, people, cases)
 
 
-def read_and_check(admin, permit_id, cases, disputed):
+def leave_the_line(call, news):
+    """Gives all of a person's cases these days, on their filing day. Returns their recent waits."""
+    waits, today = [], datetime.now(timezone.utc).date()
+    for mine in call("my_cases/list"):
+        case_id, details = mine["case"]["id"], mine["case"]["details"]
+        if "decided" not in details:
+            for kind in news:
+                call("cases/record_news", id=case_id, news=kind, day=details["filed"])
+            continue
+
+        changed = details | {"track_days": dict.fromkeys(news, details["filed"])}
+        call("cases/correct", id=case_id, change={"was": details, "now": changed})
+        filed, decided = (date.fromisoformat(details[day]) for day in ["filed", "decided"])
+        if (today - decided).days <= 60:
+            waits.append((decided - filed).days)
+    return waits
+
+
+def check_tracks(admin, permit_id, people, cases):
+    """Fast-tracks the first third of the people, and puts the next on the papers track."""
+    third, began_on = APPLICANTS // 3, datetime.now(timezone.utc).date()
+    fast = sum((leave_the_line(call, ["fast_tracked"]) for call in people[:third]), [])
+    papers = sum((leave_the_line(call, ["asked", "sent"]) for call in people[third : 2 * third]), [])
+
+    moved = third * CASES_EACH
+    queue = read_and_check(admin, permit_id, cases[moved:], disputed=[], first_ordinary=moved)
+    assert sum(pile["fast_tracked"] for pile in queue["piles"]) == moved
+
+    # If midnight has passed, the server has a different sixty days.
+    if datetime.now(timezone.utc).date() == began_on:
+        for name, waits in [("fast_wait", fast), ("papers_wait", papers)]:
+            assert queue[name] == {"days": median_low(waits), "decision_count": len(waits)}
+
+
+def read_and_check(admin, permit_id, cases, disputed, first_ordinary=0):
     started = time.monotonic()
     queue = new_client()("queues/one", permit_id=permit_id)
     skipped = admin("case_lists/list", permit_id=permit_id, which="skipped")
-    print(f"Reading {len(cases)} cases took {(time.monotonic() - started) * 1000:.0f} ms.")
+    print(f"Reading the queue took {(time.monotonic() - started) * 1000:.0f} ms.")
     check(queue, cases, disputed)
     front = monday_of(queue["front"])
-    assert len(skipped) == sum(monday < front and not is_decided for monday, is_decided in cases)
+    ordinary = cases[first_ordinary:]
+    assert len(skipped) == sum(monday < front and not is_decided for monday, is_decided in ordinary)
     return queue
 
 
