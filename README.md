@@ -2,7 +2,9 @@
 
 Applicants pool their filing and decision dates, to see which week's pile a slow office has reached and who seems to have been skipped.
 
-A moderator lists the permits. An applicant adds the day they filed, confirms now and then that they're still waiting, and records the day they hear back. Each filing week is drawn as a bar of decided, waiting and silent cases. The latest week that's mostly decided is the *front*, and each applicant is told how many weeks ahead of it or behind it they stand. They also get the typical wait, and an email before their case goes silent. If a week's reports look false, a moderator chooses its bar and marks it as *disputed*, which keeps it out of the front and the typical wait. NOTES.md has the rules.
+A moderator lists the permits. An applicant adds the day they filed, confirms now and then that they're still waiting, and records the day they hear back. Each filing week is drawn as a bar of decided, waiting and silent cases. The latest week that's mostly decided is the *front*, and each applicant is told how many weeks ahead of it or behind it they stand. They also get the typical wait, and an email before their case goes silent. If a week's reports look false, a moderator chooses its bar and marks it as *disputed*, which keeps it out of the front and the typical wait.
+
+An applicant can also say that their case was fast-tracked, or that the office asked for papers and when they sent them. That puts it on a *track* with a typical wait of its own. Such a case never seems skipped, but its card says if it's overdue. A fast-tracked case is drawn as a fourth kind, and doesn't count toward the front. NOTES.md has the rules.
 
 ## Starting it
 
@@ -18,15 +20,16 @@ The proofs cover calls that return. They take Stet's word for what the store doe
 Of every mutation and job (src/state.stet):
 - Only its applicant adds, changes or deletes a case, and only a moderator or an admin changes the permits.
 - Only a moderator or an admin marks a week as disputed or lifts a mark, and that changes no case. No mark outlasts its permit.
-- No date is saved that hasn't begun anywhere on Earth, nobody hears back before they filed, and a confirmation has the time at which it was made.
+- No date is saved that hasn't begun anywhere on Earth, and a confirmation has the time at which it was made.
+- None of a case's days is before its filing or after its decision. A sent day has an asked day, and isn't before it.
 - A case starts under an open permit and stays there, a permit that has cases isn't removed, and no account goes over the limit on cases.
 
 Of the accounts (src/people.stet and main.stet):
 - Only an admin gets the list of people, or the permission that it takes to invite someone, withdraw an invitation, give a role, or disable or enable someone else.
 
-Of adding, confirming, deciding, correcting and deleting a case (src/cases.stet):
-- Each is accepted exactly when the rules in NOTES.md allow it, such as the limits of 20 cases and ten years. A correction or a deletion also has to be of the case as it now is, and a case that's decided can't be confirmed or decided again.
-- Each saves what was asked for, and touches no other case. A correction confirms a case only if it takes back its decision.
+Of adding, confirming, deciding, correcting and deleting a case, and of recording a fast-track, asked or sent day from its card (src/cases.stet):
+- Each is accepted exactly when the rules in NOTES.md allow it, such as the limits of 20 cases and ten years. A correction or a deletion also has to be of the case as it now is, and a case that's decided can't be confirmed, be decided again, or get a day from its card.
+- Each saves what was asked for, and touches no other case. A correction confirms a case only if it takes back its decision. A day from the card always does, and a request for papers there clears the sent day.
 
 Of marking a week and lifting the mark (src/disputes.stet):
 - A moderator's mark is accepted exactly when the permit is listed, and the week has a case or is marked already. Lifting is always accepted.
@@ -34,15 +37,17 @@ Of marking a week and lifting the mark (src/disputes.stet):
 
 Of the counting (share/):
 - A case is silent exactly when it's undecided and has gone thirty days unconfirmed.
-- Each case is counted once, in the pile of its Monday-to-Sunday week.
-- A week is reached exactly when it isn't disputed, has at least three cases that aren't silent, and has over half of those decided. The front is the latest such week.
+- A case's track and the start of its clock are those that NOTES.md describes.
+- Each case is in the pile of its Monday-to-Sunday week, once: as fast-tracked if it is, and otherwise by its status.
+- A week is reached exactly when it isn't disputed, has at least three cases that aren't silent or fast-tracked, and has over half of those decided. The front is the latest such week.
 - No case in a disputed week moves the front, and disputing a week never moves the front forward.
-- A standing is the number of weeks between a case's week and the front. A case seems skipped exactly when it's waiting, isn't silent, and was filed in a week before the front.
+- A standing is the number of weeks between a case's week and the front. A case seems skipped exactly when it was neither fast-tracked nor asked for papers, is waiting, isn't silent, and was filed in a week before the front. A bar's count of skipped cases is the number of those in its week.
 
 Of what the queries say (src/queues.stet, my_cases.stet and case_lists.stet):
-- A queue's bars, front, count of skipped cases and typical wait come from all of its permit's saved cases and disputed weeks, and from no others. It lists just those disputed weeks. The typical wait is the median that NOTES.md describes, and no case in a disputed week changes it.
+- A queue's bars, front, count of skipped cases and typical waits come from all of its permit's saved cases and disputed weeks, and from no others. It lists just those disputed weeks. Each track's typical wait is the median that NOTES.md describes, and no case in a disputed week changes it.
+- The front, the ordinary typical wait and who seems skipped are what they'd be without the fast-tracked cases.
 - The first screen's reply has a queue for every permit, and each queue has its permit's name, office and advice as they're saved.
-- An applicant gets each of their own cases once, with its standing and likely day in its own permit's queue.
+- An applicant gets each of their own cases once, with its standing in its own permit's queue. Its likely day is its clock's start plus its own track's wait, and it's overdue exactly when NOTES.md says so.
 - Each nameless list has just the cases that it's for, or the first ten of them. Its order depends only on what it shows.
 
 Of namelessness (src/privacy.stet):
@@ -54,26 +59,27 @@ Of namelessness (src/privacy.stet):
 - That a new account has a mailbox that no other has, unless it's ADMIN_EMAIL's. The check finds a new account by the name that's saved with it.
 
 ## What's only tested
-- That the screens show what the queries say, and send what was typed. That includes when a likely day is hidden.
+- That the screens show what the queries say, and send what was typed. That includes when a likely day is hidden, which state a card leads with, and when it gives the advice.
+- That the nameless lists don't say that a case is overdue.
 - That the first screen has each permit just once, under its own office, and that the counts of cases to confirm and of each permit's cases are right.
 - That the other routes keep cases nameless: the mutations, the accounts, the moderators' screens, and any that's added later. Also that no reply has the time of day of someone else's case, or tells when someone else joined. src/privacy.tests and src/access.tests play scenes in two worlds, and compare every route. The tables of cases and reminders are private to their module. Cases aren't `Private` rows, since those show their owner, which is the secret here.
 - That a moderator's changes to the permits are accepted, and saved as they were asked for, and that names which read alike are taken for the same.
 - That a mark stays when its permit is edited or another is removed, and that nobody is told who made it.
 - That no route tells a moderator, an applicant or a visitor about someone else's account, unless they have its password or its mail.
-- That data from before there were disputes still opens, even if its accounts share a mailbox (test/old_data.py).
+- That data from before there were disputes still opens, even if its accounts share a mailbox (test/old_data.py). Data from before there were tracks does too, and keeps its figures and reminders (src/old_data.tests).
 - The rest of the accounts. Which addresses are one mailbox, and the reminders, are each compared with a plain model.
 
 ## Its limits
-A mailbox gets one account, but three real mailboxes can still lie, and move the front. The typical wait needs three decisions, not three people, so one account can set it for a quiet permit, or outvote up to nineteen others. The remedy for both is to dispute those weeks. That sets aside their honest cases too, and doesn't stop a liar from picking another week.
+A mailbox gets one account, but three real mailboxes can still lie, and move the front. The typical wait needs three decisions, not three people, so one account can set it for a quiet permit, or outvote up to nineteen others. The remedy for both is to dispute those weeks. That sets aside their honest cases too, and doesn't stop a liar from picking another week. The fast and papers tracks have fewer decisions, so their waits are easier to sway, and with them who is told that they're overdue.
 
 Applicants have to trust the admins. An admin can tell whose a case is, by disabling someone and seeing which case goes silent, or by watching an account and a case arrive together.
 
-Nameless isn't anonymous. Whoever runs the server can tell from its files and log whose a case is. Someone who knows your filing date may recognize it. Anyone who keeps watching a queue can see when a case changes or goes silent, and so work out its time of day.
+Nameless isn't anonymous. Whoever runs the server can tell from its files and log whose a case is. Someone who knows your filing date, or the day that you were fast-tracked or asked for papers, may recognize it. They can also work out from its days whether it's overdue. Anyone who keeps watching a queue can see when a case changes or goes silent, and so work out its time of day.
 
 ## Finding your way
 - share/ does the counting. src/ is the server, which starts at state.stet, and site/src/ is the page, which starts at app.stet.
 - Claims stand beside the code that they're about. Their lemmas are in src/proofs/ and share/proofs/, and proofs/found/ has the proofs that took a long search.
-- src/town.tests is a small queue, worked out by hand, that the page tests read back.
+- src/town.tests is a small queue, worked out by hand, that the page tests read back. src/tracks_model.tests changes it at random, and compares the server with a plain model.
 - The page uses Stet's look, data table, dialogs, tabs, menus, combobox, tooltips, toasts and icons. Stet has no chart, so that's our own. It scrolls instead of using extra/zoomable, which would shrink its labels to fit. Confirmations show a date instead of widgets/relative_time, since the deadline is a date too.
 - Run `stet accept` after a saved type changes.
 
