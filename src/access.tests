@@ -136,7 +136,8 @@ fn add_cases(name: Str, user: TestClient, admin: TestClient) {
   _ = admin.send(Server.permits.update(permit_id, Edit.of(details, advised)))
 
   noted = CaseDetails { ..dates("2027-01-06"), note: "Receipt of {name}" }
-  id = user.send(Server.cases.add(permit_id, noted))
+  _ = user.send(Server.cases.add(permit_id, noted))
+  id = file(user, permit_id, "2027-01-13")
   user.send(Server.cases.record_news(id, :asked, day("2027-02-01")))
   user.send(Server.cases.record_news(id, :sent, day("2027-02-10")))
   user.send(Server.cases.record_decision(file(user, permit_id, "2026-12-01"), day("2027-02-01")))
