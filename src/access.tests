@@ -142,4 +142,7 @@ fn add_cases(name: Str, user: TestClient, admin: TestClient) {
   user.send(Server.cases.record_news(id, :sent, day("2027-02-10")))
   user.send(Server.cases.record_decision(file(user, permit_id, "2026-12-01"), day("2027-02-01")))
   admin.send(Server.disputes.mark(permit_id, week_of(day("2026-12-01"))))
+
+  // Only a date can tell one user's nameless list from the other's.
+  _ = file(user, permit_id, "2026-10-1{name.size}")
 }
