@@ -3,19 +3,19 @@
 ## Open questions
 Each says what the app does until the owner decides otherwise.
 
-- **Is a fast-tracked case among those "still waiting" or "decided" in a queue's totals?** No. The totals add up the bars, so they give the fast-tracked as a fourth number.
-- **May a card's action replace a day that's already recorded?** Yes, with any day that keeps the order, so a new request may be dated before the old one. The card offers fast-tracking and sending only while that day is missing, but a screen that was drawn earlier isn't refused.
+- **May a case be moved to a closed permit, since a move isn't a new filing?** No. Rule 10 says that a closed permit takes no new cases, and the case would be new to it. A case may leave a closed permit, but can't go back until a moderator reopens it.
+- **What if I already have a case under the other permit, filed in the same week?** The move is refused, by rule 7, and both cases stay. They aren't merged, since a move changes no other case.
 
 ## Rules that always hold
 
 | Who | May see | May do |
 |-|-|-|
 | A visitor | The permits, each week's bar, which weeks are disputed, the front and each track's typical wait | Join and sign in |
-| An applicant | That, every case's dates and track without a name, and all of their own cases | Add, confirm, decide, correct and delete their own cases, and record their fast-track, asked and sent days |
+| An applicant | That, every case's dates and track without a name, and all of their own cases | Add, confirm, decide, correct, move and delete their own cases, and record their fast-track, asked and sent days |
 | A moderator | The same | Also list, edit, close and remove permits, and mark weeks as disputed and lift the marks |
 | An admin | The same, and the list of accounts, but not when each joined or whose a case is | Also invite and name people, withdraw invitations, disable and enable accounts, and give out roles |
 
-1. Only I can add, change or delete a case of mine. A moderator or an admin can't.
+1. Only I can add, change, move or delete a case of mine. A moderator or an admin can't.
 2. Nobody else is shown that a case is mine, my note on it, or that it's overdue.
 3. Only a moderator or an admin changes the list of permits, marks a week as disputed or lifts a mark. Marking and lifting change no case, and nobody is shown who did them.
 4. A waiting case that hasn't been confirmed for thirty days is silent. It's drawn, but not counted.
@@ -24,12 +24,13 @@ Each says what the app does until the owner decides otherwise.
 7. I have at most one case for a permit in a filing week, so a week isn't reached without cases from three accounts.
 8. None of a case's days is in the future, before its filing or after its decision. A sent day needs an asked day, and isn't before it.
 9. A confirmation has the time at which it was made.
-10. A case stays with its permit, a permit that has cases is never removed, and a closed permit takes no new ones.
+10. A permit that has cases is never removed, and a closed permit takes no new ones, whether they're added or moved.
 11. No public figure depends on whose the cases are. So a disabled account's cases still count, and the typical wait needs three decisions, not three people.
 12. No joining or invitation gives a mailbox a second account. Two addresses are one mailbox if they're the same without capitals, and without the part from the first "+" up to the "@". Dots matter.
 13. A moderator is told no more about other people's accounts than an applicant is.
 14. A fast-tracked case never moves the ordinary line. The front, the ordinary typical wait and who seems skipped are what they'd be if it didn't exist.
 15. Nobody who was fast-tracked or asked for papers seems skipped.
+16. A move changes which permit one case is under, and nothing else about any case.
 
 ## Other rules that a user would notice
 - An address with a "+" may join, and signs in and gets mail as it was typed.
@@ -40,18 +41,23 @@ Each says what the app does until the owner decides otherwise.
 - Someone who filed before the front's week is *ahead* of it, and someone who filed after it is *behind*.
 - A case with a fast-track day is on the *fast track*. Otherwise one with an asked day is on the *papers track*, and the rest are *ordinary*.
 - A fast-tracked case is a fourth kind in its week's bar, whether it's decided, waiting or silent, and isn't counted. One on the papers track is drawn and counted by its status.
+- A queue's totals add up its bars, so they give the fast-tracked as a fourth number, and not among the waiting or the decided.
 - A case seems skipped if it's ordinary, is waiting, isn't silent, and was filed in a week before the front. There's no week of grace.
 - A week that was decided out of turn can be the front, even if the weeks before it aren't reached.
 - Every change shows at once, on every screen.
 - A disputed week's cases are still drawn, listed and given a standing, and applicants add and update them as in any other week.
 - Only a week that has a case can be marked as disputed. The case may be silent or fast-tracked, and the permit may be closed.
-- A mark stays listed until it's lifted, even if its cases go, and it's removed with its permit. Marking a week that's marked, or lifting a mark that isn't there, succeeds and changes nothing.
+- A mark stays listed until it's lifted, even if its cases are deleted or moved, and it's removed with its permit. It doesn't travel with a case. Marking a week that's marked, or lifting a mark that isn't there, succeeds and changes nothing.
 - Thirty days is 720 hours. A case is silent from that moment, and counts again once it's confirmed or decided. A decided case never goes silent.
-- Adding a case confirms it, and so does taking back its decision. Other corrections don't.
+- Adding a case confirms it, and so does taking back its decision. Other corrections don't, and nor does a move, so its reminder is neither put off nor sent again.
 - Recording a fast-track, asked or sent day from a card confirms the case, and is refused once it's decided. A request for papers there replaces the last one, and clears the sent day.
+- A card's action may replace a recorded day with any that keeps the order, so a new request may be dated before the old one. The card offers fast-tracking and sending only while that day is missing, but a screen that was drawn earlier isn't refused.
 - The server doesn't know an applicant's time zone, so it takes a day that has begun anywhere on Earth. The page stops at the device's today.
 - A filing date is less than ten years back when it's entered, which catches a mistyped year.
 - An account has at most 20 cases.
+- A waiting, silent or decided case can be moved to any open permit, at any office. A move isn't a new filing, so the limits of 20 cases and ten years don't stop it.
+- Moving a case to the permit that it's already under succeeds and changes nothing, even if that permit is closed.
+- Deleting a case is refused if it has been moved since the screen was drawn. A correction from such a screen is saved, and leaves the case where it now is.
 - The app records that a decision came, and never what it was.
 - An office can't have two permits of the same name, whatever their capitals, extra spaces or invisible characters. Offices whose names differ only in those are one office.
 - The cases of a closed permit can still be updated.
