@@ -116,6 +116,10 @@ pub spec fn State.changes_only_case(self, before: State, id: Str) -> Bool {
   @cases.differs_only_at(before.cases, id)
 }
 
+pub spec fn State.changes_only_cases(self, before: State) -> Bool {
+  identical(self, State { ..before, cases: @cases })
+}
+
 pub fn State.add_case(edit self, id: Str, take case: Case, now: Moment) {
   @schedule_reminder(id, case, now)
   @cases.insert(id, case)

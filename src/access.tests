@@ -21,7 +21,7 @@ test "each route keeps users apart" with scenarios {
     :shared("/_calls/reset/*"),
     :shared("/_calls/permits/list /_calls/permits/one"),
     :shared("/_calls/queues/*"),
-    :shared_input("POST /_calls/cases/add /_calls/case_lists/list", "permit_id"),
+    :shared_input("POST /_calls/cases/add /_calls/cases/move /_calls/case_lists/list", "permit_id"),
   ])
 }
 

@@ -4,7 +4,7 @@ import time { Date }
 import server/backend { Tx }
 import ../share/tracks { News, TrackDays }
 import ../share/weeks { week_of }
-import ./permits
+import ./permits { ListedPermit }
 import ./state { Case, Note, State, latest_today, max_cases_each }
 
 pub data CaseDetails {
@@ -43,7 +43,17 @@ spec fn are_possible(filed: Date, days: TrackDays, decided: Date?, now: Moment) 
     and if days.sent is some(day) { days.asked is some(asked) and asked <= day <= last }
 }
 
-// A case that's being `moved` isn't in its own way.
+// A case that's being `moved`, to another week or permit, isn't in its own way.
+spec fn is_week_free(db: State, user_id: Str, permit_id: Str, filed: Date, moved: Text?) -> Bool {
+  every id: Text {
+    if db.saved_case_of(user_id, id) is some(other)
+        and other.permit_id == permit_id
+        and moved != id {
+      week_of(other.filed) != week_of(filed)
+    }
+  }
+}
+
 spec fn can_file(
   db: State,
   user_id: Str,
@@ -52,13 +62,7 @@ spec fn can_file(
   now: Moment,
   moved: Text?,
 ) -> Bool {
-  filed.months_until(time.date(now)) < 120 and every id: Text {
-    if db.saved_case_of(user_id, id) is some(other)
-        and other.permit_id == permit_id
-        and moved != id {
-      week_of(other.filed) != week_of(filed)
-    }
-  }
+  filed.months_until(time.date(now)) < 120 and is_week_free(db, user_id, permit_id, filed, moved)
 }
 
 export mutation add(edit db: State, edit tx: Tx, permit_id: Text, details: CaseDetails) -> Text {
@@ -78,10 +82,7 @@ export mutation add(edit db: State, edit tx: Tx, permit_id: Text, details: CaseD
   // A new case never takes the place of one that the applicant had.
   claim if succeeds { (old db).saved_case_of(tx.user_id, result) is none }
 
-  if not permits.find(db, permit_id).details.is_open {
-    fail calls.invalid("That permit has been closed to new cases.")
-  }
-
+  check_is_open(permits.find(db, permit_id))
   if db.own_case_count(tx) >= max_cases_each {
     fail calls.invalid("You already have {max_cases_each} cases. Delete an old one to add another.")
   }
@@ -170,6 +171,7 @@ export mutation correct(
       and db.saved_case_of(tx.user_id, id) is some(saved)
       and result == change.over(OwnCase(id, was).details)
       and result.are_those_of(saved)
+      and saved.permit_id == was.permit_id
       and saved.confirmed_at
         == (if was.decided is not none and saved.decided is none {
           tx.now
@@ -196,6 +198,40 @@ export mutation correct(
   details
 }
 
+// Returns the permit that the case is then under.
+export mutation move(edit db: State, edit tx: Tx, id: Text, permit_id: Text) -> ListedPermit {
+  spec before = (old db).saved_case_of((old tx).user_id, id)
+  claim succeeds
+    == (before is some(was)
+      and (old db).permits.row(permit_id) is some(wanted)
+      and (was.permit_id == permit_id
+        or (wanted.is_open and is_week_free(old db, tx.user_id, permit_id, was.filed, id))))
+  claim if succeeds and before is some(was) {
+    db.saved_case_of(tx.user_id, id) == Case { ..was, permit_id }
+      and db.changes_only_case(old db, id)
+      and result.id == permit_id
+      and result.is_as_saved(db)
+  }
+
+  // No reminder is put off or sent again, and no mark travels with the case.
+  claim db.changes_only_cases(old db)
+  claim if fails or before?.permit_id == permit_id { identical(db, old db) }
+
+  case = db.own_case(tx, id)
+  permit = permits.find(db, permit_id)
+  if case.permit_id == permit_id { return permit }
+
+  check_is_open(permit)
+  if db.own_case_in_week(tx, permit_id, week_of(case.filed)) is not none {
+    fail calls.invalid(
+      "You already have a case for that permit, filed in the same week as this one. Applications that you filed together count as one."
+    )
+  }
+
+  db.put_case(id, Case { ..case, permit_id }, tx.now)
+  permit
+}
+
 export mutation delete(edit db: State, edit tx: Tx, seen: Seen<OwnCase>) {
   claim succeeds
     == ((old db).saved_case_of(tx.user_id, seen.value.id) is some(was)
@@ -218,6 +254,12 @@ fn undecided_case(db: State, tx: Tx, id: Str) -> Case {
   }
 
   case
+}
+
+fn check_is_open(permit: ListedPermit) {
+  if not permit.details.is_open {
+    fail calls.invalid("That permit has been closed to new cases.")
+  }
 }
 
 fn check_dates(details: CaseDetails, now: Moment) {

@@ -13,7 +13,7 @@ import ./permits { listed }
 
 with scenarios
 
-fn mail_count(since: Checkpoint, name: Str) -> Int {
+pub fn mail_count(since: Checkpoint, name: Str) -> Int {
   since.outgoing_calls("MAIL {name}@example.com").size
 }
 

@@ -51,11 +51,18 @@ fn confirms_only_at(now: Moment, before: State, after: State) -> Bool {
   after.cases.all_new_values(before.cases, case => case.confirmed_at, at => at == now)
 }
 
-fn cases_are_in_their_queues(before: State, after: State) -> Bool {
-  after.cases.all_changes(before.cases, (_, old_case, new_case) => match (old_case, new_case) {
-    (none, some(added)) => after.permits.get(added.permit_id)?.is_open == true
-    (some(previous), some(edited)) => edited.permit_id == previous.permit_id
-    (_, none) => true
+fn cases_join_only_open_permits(before: State, after: State) -> Bool {
+  after.cases.all_new_values(
+    before.cases,
+    case => case.permit_id,
+    id => after.permits.get(id)?.is_open == true,
+  )
+}
+
+fn moves_change_only_the_permit(before: State, after: State) -> Bool {
+  after.cases.all_changes(before.cases, (_, old_case, new_case) => {
+    (some(was), some(saved)) = (old_case, new_case) else return true
+    saved.permit_id == was.permit_id or saved == Case { ..was, permit_id: saved.permit_id }
   })
 }
 

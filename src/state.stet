@@ -221,10 +221,16 @@ pub State is saved_state.Stored {
     proved require kept_confirmations
 
     kept_queues = tx.keeps_rule(
-      "a case starts under an open permit, and stays there",
-      cases_are_in_their_queues(before, after),
+      "a case is only added or moved to an open permit",
+      cases_join_only_open_permits(before, after),
     )
     proved require kept_queues
+
+    kept_moves = tx.keeps_rule(
+      "a case that's moved changes in no other way",
+      moves_change_only_the_permit(before, after),
+    )
+    proved require kept_moves
 
     kept_limit = tx.keeps_rule(
       "an account has a limited number of cases",

@@ -115,10 +115,21 @@ test "a confirmation has the time at which it was made" {
   expect not is_allowed("ann", db => db.cases.put("1", case))
 }
 
-test "a case starts under an open permit, and stays there" {
+test "a case is only added or moved to an open permit" {
   expect is_allowed("bo", db => db.cases.put("2", case_of("bo")))
   expect not is_allowed("bo", db => db.cases.put("2", case_of("bo", each("old", "unknown"))))
-  expect not is_allowed("ann", db => db.cases.put("1", case_of("ann", "old")))
+  expect is_allowed("ann", db => db.cases.put("1", case_of("ann", "odd")))
+  expect not is_allowed("ann", db => db.cases.put("1", case_of("ann", each("old", "unknown"))))
+}
+
+test "a case that's moved changes in no other way" {
+  edited = each(
+    Case { ..case_of("ann"), note: "Desk 2" },
+    Case { ..case_of("ann"), filed: day("2027-01-07") },
+    Case { ..case_of("ann"), wants_reminders: false },
+  )
+  expect is_allowed("ann", db => db.cases.put("1", edited))
+  expect not is_allowed("ann", db => db.cases.put("1", Case { ..edited, permit_id: "odd" }))
 }
 
 test "an account has a limited number of cases" {

@@ -50,10 +50,12 @@ pub fn Town.applicants(self) -> List<TestClient> { [@ann, @bo, @cy, @di] }
 pub fn Town.queue_page(self) -> Text { "/queues/{@work}" }
 
 // The front's Monday, how many seem skipped, and the typical wait.
-pub fn figures(town: Town) -> Text {
-  queue = anonymous().send(Server.queues.one(town.work))
-  expect anonymous().send(Server.queues.overview())[0].queues.has(queue)
-  expect town.ann.send(Server.case_lists.list(town.work, :skipped)).size == queue.skipped_count
+pub fn figures(town: Town) -> Text { figures_of(town, town.work) }
+
+pub fn figures_of(town: Town, permit_id: Str) -> Text {
+  queue = anonymous().send(Server.queues.one(permit_id))
+  expect anonymous().send(Server.queues.overview()).any(office => office.queues.has(queue))
+  expect town.ann.send(Server.case_lists.list(permit_id, :skipped)).size == queue.skipped_count
   (some(front), some(typical)) = (queue.front, queue.typical_wait) else return "unknown"
   "{monday_of(front)}, {queue.skipped_count} skipped, {typical.days} days of {typical.decision_count}"
 }
