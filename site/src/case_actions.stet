@@ -10,6 +10,7 @@ import ../../share/tracks { News }
 import ../../src/cases { OwnCase }
 import ../../src/my_cases { MyCase }
 import ./case_forms { CaseEditor, DecisionDialog, NewsDialog, news_title }
+import ./move_dialog { MoveDialog }
 
 pub view CaseActions(mine: MyCase) {
   var is_deciding = false
@@ -64,9 +65,10 @@ fn freshness(mine: MyCase) -> Text {
   }
 }
 
-pub view CaseMenu(case: OwnCase) {
-  live decision = calls.deciding_on(case)
+pub view CaseMenu(mine: MyCase) {
+  live decision = calls.deciding_on(mine.case)
   var is_editing = false
+  var is_moving = false
 
   action delete() {
     skip if running
@@ -85,7 +87,9 @@ pub view CaseMenu(case: OwnCase) {
   <menus.Menu class="ghost icon" aria-label="More">
     view label() { <Icon name={icons.ellipsis}/> }
     <menus.MenuItem on.click={@is_editing = true}>"Edit"</menus.MenuItem>
+    <menus.MenuItem on.click={@is_moving = true}>"Move to another permit"</menus.MenuItem>
     <menus.MenuItem on.click={delete()}>"Delete"</menus.MenuItem>
   </menus.Menu>
-  if @is_editing { <CaseEditor case={case} on.close={@is_editing = false}/> }
+  if @is_editing { <CaseEditor case={mine.case} on.close={@is_editing = false}/> }
+  if @is_moving { <MoveDialog mine={mine} on.close={@is_moving = false}/> }
 }

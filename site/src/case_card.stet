@@ -51,7 +51,7 @@ pub view CaseCard(mine: MyCase, children: view()) {
       <p class="advice"><b>"What you can do: "</b>{mine.permit.details.advice}</p>
     }
     if mine.status is not :decided { <div class="row actions"><CaseActions mine={mine}/></div> }
-    <div class="corner"><CaseMenu case={mine.case}/></div>
+    <div class="corner"><CaseMenu mine={mine}/></div>
   </article>
 }
 
