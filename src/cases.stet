@@ -23,14 +23,18 @@ pub spec fn CaseDetails.are_those_of(self, case: Case) -> Bool {
     and @track_days == case.track_days
 }
 
-pub data OwnCase { key id: Text, details: CaseDetails }
+pub data OwnCase { key id: Text, permit_id: Text, details: CaseDetails }
 
 // A date that's further back than this is taken for a mistyped year.
 const max_years_back = 10
 
 pub fn OwnCase.new(id: Str, case: Case) -> OwnCase {
-  Case { filed, decided, note, wants_reminders, track_days, .. } = case
-  OwnCase { id, details: CaseDetails { filed, decided, note, wants_reminders, track_days } }
+  Case { permit_id, filed, decided, note, wants_reminders, track_days, .. } = case
+  OwnCase {
+    id,
+    permit_id,
+    details: CaseDetails { filed, decided, note, wants_reminders, track_days },
+  }
 }
 
 // `State.rules` would also hold if every request were refused, or other dates were saved. The
@@ -235,6 +239,7 @@ export mutation move(edit db: State, edit tx: Tx, id: Text, permit_id: Text) -> 
 export mutation delete(edit db: State, edit tx: Tx, seen: Seen<OwnCase>) {
   claim succeeds
     == ((old db).saved_case_of(tx.user_id, seen.value.id) is some(was)
+      and seen.value.permit_id == was.permit_id
       and seen.value.details.are_those_of(was))
   claim if succeeds {
     db.saved_case_of(tx.user_id, seen.value.id) is none

@@ -23,15 +23,15 @@ pub fn cases_of(applicant: TestClient) -> List<OwnCase> {
 
 test "an applicant adds a case, records its decision, corrects it and deletes it" {
   play(() => {
-    ann = joined("ann")
-    id = file(ann, listed("Work"), "2027-01-06")
+    (ann, permit_id) = (joined("ann"), listed("Work"))
+    id = file(ann, permit_id, "2027-01-06")
     ann.send(Server.cases.record_decision(id, day("2027-02-26")))
     recorded = dates("2027-01-06", "2027-02-26")
-    expect cases_of(ann) == [OwnCase { id, details: recorded }]
+    expect cases_of(ann) == [OwnCase { id, permit_id, details: recorded }]
 
     corrected = CaseDetails { ..dates("2027-01-07", "2027-02-25"), note: "Desk 2" }
     _ = ann.send(Server.cases.correct(id, Edit.of(recorded, corrected)))
-    expect cases_of(ann) == [OwnCase { id, details: corrected }]
+    expect cases_of(ann) == [OwnCase { id, permit_id, details: corrected }]
     ann.send(Server.cases.delete(Seen.of(cases_of(ann)[0])))
     expect cases_of(ann).is_empty()
   })

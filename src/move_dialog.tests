@@ -149,3 +149,18 @@ test "the page says where a case went, whatever the network does" {
     expect case_filed(ann, "2027-01-06").permit.id == work
   })
 }
+
+test "the card that a case was moved from can move it again, and then delete it" {
+  play(() => {
+    ann = joined("ann")
+    _ = (file(ann, listed("Work"), "2027-01-06"), list_study(), listed("Visit"))
+    tab = ann.open_tab("/cases")
+    move_on_card(tab, ".case", "Study, University")
+    move_on_card(tab, ".case", "Visit, Town hall")
+    expect tab.texts(css(".case h2")) == ["Visit"]
+    tab.click("More")
+    tab.click("Delete")
+    tab.click("Delete it")
+    expect tab.count(css(".case")) == 0
+  })
+}

@@ -12,7 +12,6 @@ import ./case_lists
 import ./cases { CaseDetails, cases_of, dates, file }
 import ./disputes
 import ./main { play }
-import ./my_cases
 import ./people { invited }
 import ./permits { PermitDetails, listed }
 import ./queues { Queue }
@@ -205,5 +204,19 @@ test "a move can't give an account two cases in one week's pile" {
     reply = ann.post_call(Server.cases.move(id, study))
     expect reply.contains("filed in the same week") == is_same_week
     expect (saved_rows() == before) == is_same_week
+  })
+}
+
+// The old screen still has it under the wrong permit, where it may look like a leftover.
+test "a screen drawn before a move can't delete the case, and its correction doesn't move it back" {
+  play(() => {
+    (town, study) = (Town(), list_study())
+    seen = case_filed(town.ann, "2027-01-12").case
+    move(town.ann, "2027-01-12", study)
+    expect town.ann.send(Server.cases.delete(Seen.of(seen))) fails e
+      and e.code == "changed_elsewhere"
+
+    _ = town.ann.send(Server.cases.correct(seen.id, Edit.of(seen.details, dates("2027-01-13"))))
+    expect case_filed(town.ann, "2027-01-13").permit.id == study
   })
 }

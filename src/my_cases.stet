@@ -35,6 +35,7 @@ spec fn MyCase.tells_of(
 ) -> Bool {
   (dates, front) = (case.timeline(), latest_reached(queue, disputed, now))
   @case.details.are_those_of(case)
+    and @case.permit_id == case.permit_id
     and @permit.id == case.permit_id
     and @confirmed_at == case.confirmed_at
     and @status == dates.status(now)

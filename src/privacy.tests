@@ -94,7 +94,12 @@ test "a case that's silent, skipped, decided, corrected or a disabled account's 
     for watcher in watchers { read_every_list(watcher, work) }
     signed_in("admin").send(Server.people.set_disabled("ann@example.com", true))
 
-    guess = OwnCase { id: decided.text_at(""), details: anns.details("2027-01-06", "2027-03-10") }
+    guess = OwnCase {
+      id: decided.text_at(""),
+      permit_id: work,
+      details: anns.details("2027-01-06", "2027-03-10"),
+    }
+
     for watcher in watchers {
       read_every_list(watcher, work)
       try_to_change(watcher, guess)
@@ -133,6 +138,7 @@ test "a case that was fast-tracked or asked for papers is nameless too" {
       read_every_list(watcher, work)
       try_to_change(watcher, OwnCase {
         id: papers.text_at(""),
+        permit_id: work,
         details: anns.details("2027-01-13"),
       })
     }

@@ -125,7 +125,7 @@ fn Model.step(edit self, action: Action, pause: Pause) {
 }
 
 fn act(applicant: TestClient, action: Action) {
-  OwnCase { id, details } = copy cases_of(applicant)[0]
+  OwnCase { id, details, .. } = copy cases_of(applicant)[0]
   match action {
     :confirm => if details.decided is none { applicant.send(Server.cases.confirm(id)) }
     :record_request => if details.decided is none {

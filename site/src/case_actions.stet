@@ -90,6 +90,8 @@ pub view CaseMenu(mine: MyCase) {
     <menus.MenuItem on.click={@is_moving = true}>"Move to another permit"</menus.MenuItem>
     <menus.MenuItem on.click={delete()}>"Delete"</menus.MenuItem>
   </menus.Menu>
-  if @is_editing { <CaseEditor case={mine.case} on.close={@is_editing = false}/> }
+  if @is_editing {
+    <CaseEditor case={mine.case} on.close={@is_editing = false}/>
+  }
   if @is_moving { <MoveDialog mine={mine} on.close={@is_moving = false}/> }
 }

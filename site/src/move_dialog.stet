@@ -10,9 +10,11 @@ import ../../src/permits { PermitDetails }
 pub view MoveDialog(mine: MyCase, on.close) {
   var search = ""
   live listed = Server.permits.list()
-  live choices = @listed.map(all => all
-    .filter(permit => permit.details.is_open and permit.id != mine.permit.id)
-    .map(permit => combobox.Option { value: permit.id, label: permit_name(permit.details) }))
+  live choices = @listed.map(
+    all => all
+      .filter(permit => permit.details.is_open and permit.id != mine.permit.id)
+      .map(permit => combobox.Option { value: permit.id, label: permit_name(permit.details) })
+  )
   live matches = @choices.map(all => all.filter(it => text_search.contains(it.label, @search)))
   live has_no_choice = @choices?.size == 0
 
@@ -25,6 +27,7 @@ pub view MoveDialog(mine: MyCase, on.close) {
   }
 
   <dialog.AlertDialog aria-label="Move your case" on.close={on.close()}>
+    // allow(unchecked-edit): Its field starts empty, and never from the saved permit.
     <form on.submit={await move(form)}>
       <h2>"Move your case"</h2>
       <p>
@@ -43,7 +46,9 @@ pub view MoveDialog(mine: MyCase, on.close) {
             autofocus
           />
         </label>
-        if @has_no_choice { <small class="hint">"No other permit is open to new cases."</small> }
+        if @has_no_choice {
+          <small class="hint">"No other permit is open to new cases."</small>
+        }
       </div>
       <footer>
         <button type="button" on.click={on.close()}>"Cancel"</button>
