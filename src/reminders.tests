@@ -89,6 +89,7 @@ type Action =
   | turn_off
   | turn_on
   | move_filing
+  | change_permit
   | restart
 
 // These add up to either side of day 23.
@@ -115,7 +116,7 @@ fn Model.step(edit self, action: Action, pause: Pause) {
     :reopen => if @is_decided { (@is_decided, @days_unconfirmed) = (false, 0) }
     :turn_off => @wants_mail = false
     :turn_on => @wants_mail = true
-    :correct_days | :move_filing | :restart => {}
+    :correct_days | :move_filing | :change_permit | :restart => {}
   }
 
   for _ in 0..pause.days {
@@ -125,7 +126,7 @@ fn Model.step(edit self, action: Action, pause: Pause) {
 }
 
 fn act(applicant: TestClient, action: Action) {
-  OwnCase { id, details, .. } = copy cases_of(applicant)[0]
+  OwnCase { id, permit_id, details } = copy cases_of(applicant)[0]
   match action {
     :confirm => if details.decided is none { applicant.send(Server.cases.confirm(id)) }
     :record_request => if details.decided is none {
@@ -140,6 +141,10 @@ fn act(applicant: TestClient, action: Action) {
     :turn_off => change(applicant, CaseDetails { ..details, wants_reminders: false })
     :turn_on => change(applicant, CaseDetails { ..details, wants_reminders: true })
     :move_filing => change(applicant, CaseDetails { ..details, filed: day("2027-01-20") })
+    :change_permit => {
+      others = applicant.send(Server.permits.list()).filter(it => it.id != permit_id)
+      _ = applicant.send(Server.cases.move(id, others[0].id))
+    }
     :restart => {
       kill()
       start([])
@@ -149,7 +154,7 @@ fn act(applicant: TestClient, action: Action) {
 
 fn compare_with_model(steps: [(Action, Pause)]) {
   play(() => {
-    _ = file(joined("ann"), listed("Work"), "2027-01-06")
+    _ = (file(joined("ann"), listed("Work"), "2027-01-06"), listed("Study"))
     since = checkpoint()
     var model = Model {}
     for (action, pause) in steps {
@@ -172,6 +177,7 @@ test "a reminder is put off by a confirmation, and comes back with a case or its
   steps: List<(Action, Pause)> = each(
     [(:move_filing, :longest), (:confirm, :longest), (:restart, :brief)],
     [(:correct_days, :long), (:record_request, :longest), (:correct_days, :brief)],
+    [(:change_permit, :longest), (:change_permit, :brief), (:change_permit, :longest)],
     [(:decide, :long), (:reopen, :longest), (:move_filing, :brief)],
     [(:turn_off, :long), (:turn_on, :long), (:reopen, :brief)],
     [(:turn_off, :brief), (:confirm, :brief), (:turn_on, :longest)],

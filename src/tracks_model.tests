@@ -1,4 +1,4 @@
-// Makes random changes to the town's cases, and compares the server with a plain model of the
+// Changes and moves the town's cases at random, and compares the server with a plain model of the
 // tracks. The model's days are numbers, and it shares no code with the server.
 import calls { Edit }
 import random
@@ -7,8 +7,9 @@ import server/scenarios { anonymous }
 import ../share/tracks { News, TrackDays }
 import ../share/weeks { day, monday_of }
 import ./case_lists
-import ./cases { CaseDetails }
+import ./cases { CaseDetails, file }
 import ./main { play }
+import ./moves { list_study }
 import ./my_cases
 import ./queues
 import ./town { Town }
@@ -23,6 +24,7 @@ fn date_of(number: Int) -> Date { first_day.plus_days(number) else panic("no suc
 data Model {
   id: Text,
   owner: Int,
+  permit_id: Text,
   is_silent: Bool,
   filed: Int,
   decided: Int?,
@@ -80,8 +82,10 @@ fn typical(all: [Model], track: Str) -> Int? {
   if waits.size >= 3 { waits[(waits.size - 1) / 2] } else { none }
 }
 
-fn compare(town: Town, all: [Model]) {
-  queue = anonymous().send(Server.queues.one(town.work))
+fn compare(town: Town, permit_id: Str, everyones: [Model]) {
+  all = everyones.filter(it => it.permit_id == permit_id)
+  queue = anonymous().send(Server.queues.one(permit_id))
+  expect queue.piles.sum(it => it.total()) == all.size
   expect queue.front.map(week => number_of(monday_of(week)) / 7) == front(all)
   expect [queue.typical_wait, queue.papers_wait, queue.fast_wait].map(it => it?.days)
     == ["ordinary", "papers", "fast"].map(track => typical(all, track))
@@ -90,10 +94,10 @@ fn compare(town: Town, all: [Model]) {
   in_line = all.filter(it => it.is_waiting() and it.track() == "ordinary")
   skipped = in_line.filter(it => it.filed / 7 < (front(all) else 0))
   expect queue.skipped_count == skipped.size
-  expect town.bo.send(Server.case_lists.list(town.work, :next_in_line)).size
+  expect town.bo.send(Server.case_lists.list(permit_id, :next_in_line)).size
     == in_line.size - skipped.size
 
-  for mine in town.applicants().flat_map(it => it.send(Server.my_cases.list())) {
+  for mine in town.applicants().flat_map(it => it.send(Server.my_cases.in_queue(permit_id))) {
     case = all.first_where(it => it.id == mine.case.id) else panic("no such case")
     expect mine.case.details == case.details() and (mine.status is :waiting) == case.is_waiting()
     expect mine.seems_skipped == skipped.has(case)
@@ -147,16 +151,29 @@ fn change(town: Town, edit draw: random.Rng, case: Model) -> Model {
   if is_allowed { wanted } else { case }
 }
 
+// Asks for a move, and returns the case as it should then be.
+fn move(town: Town, all: [Model], case: Model, permit_id: Str) -> Model {
+  is_in_the_way = all.any(
+    it => it.id != case.id
+      and (it.owner, it.permit_id, it.filed / 7) == (case.owner, permit_id, case.filed / 7)
+  )
+  reply = town.applicants()[case.owner].post_call(Server.cases.move(case.id, permit_id))
+  expect (reply.status() == 200) != is_in_the_way and reply.status() < 500
+  if is_in_the_way { case } else { Model { ..case, permit_id } }
+}
+
 test "the tracks agree with a plain model" (seed: u32) with scenarios {
   set_time_limit(2m)
   play(() => {
-    town = Town()
+    (town, study) = (Town(), list_study())
+    _ = (file(town.ann, study, "2026-11-25", "2027-03-01"), file(town.cy, study, "2026-11-27"))
     var all = List<Model>(), draw = random.new(seed)
     for owner, applicant in town.applicants() {
       for mine in applicant.send(Server.my_cases.list()) {
         all.push(Model {
           id: mine.case.id,
           owner,
+          permit_id: mine.permit.id,
           is_silent: mine.status is :silent,
           filed: number_of(mine.case.details.filed),
           decided: mine.case.details.decided.map(number_of),
@@ -164,10 +181,18 @@ test "the tracks agree with a plain model" (seed: u32) with scenarios {
       }
     }
 
-    for step in 1..=90 {
+    // The moves come last, since they leave each queue fewer decisions to take a wait from.
+    for step in 1..=135 {
       at = draw.below(all.size)
-      all[at] = change(town, edit draw, all[at])
-      if step % 15 == 0 { compare(town, all) }
+      all[at] = if step > 90 and draw.below(3) > 0 {
+        move(town, all, all[at], if draw.below(2) == 0 { study } else { town.work })
+      } else {
+        change(town, edit draw, all[at])
+      }
+
+      if step % 15 == 0 {
+        for permit_id in [town.work, study] { compare(town, permit_id, all) }
+      }
     }
   })
 }
