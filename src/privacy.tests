@@ -63,6 +63,7 @@ fn try_to_change(outsider: TestClient, guess: OwnCase) {
   }
 
   _ = outsider.post_call(Server.cases.correct(guess.id, Edit.of(guess.details, guess.details)))
+  _ = outsider.post_call(Server.cases.move(guess.id, guess.permit_id))
   _ = outsider.post_call(Server.cases.delete(Seen.of(guess)))
 }
 
@@ -145,6 +146,36 @@ test "a case that was fast-tracked or asked for papers is nameless too" {
 
     expect anonymous().send(Server.queues.one(work)).piles.map(it => (it.fast_tracked, it.held))
       == [(1, 0), (0, 1)]
+  })
+}
+
+// The reply has the id of the case.
+fn Secret.add_and_move(self, first_id: Str, second_id: Str) -> Reply {
+  added = @add(first_id, "2027-01-06")
+  _ = signed_in(@name).send(Server.cases.move(added.text_at(""), second_id))
+  added
+}
+
+test "a case that was moved is nameless too" {
+  set_time_limit(5m)
+  two_worlds.run(play, worlds => {
+    (_, bo, _) = (invited("ann"), joined("bo"), joined("cy"))
+    (work, study, watchers) = (listed("Work"), listed("Study"), outsiders())
+    moved = worlds.secretly_either(
+      owner: bo,
+      outsiders: watchers,
+      () => anns.add_and_move(work, study),
+      () => bos.add_and_move(work, study),
+    )
+
+    for watcher in watchers {
+      for permit_id in [work, study] {
+        read_every_list(watcher, permit_id)
+        _ = watcher.post_call(Server.cases.move(moved.text_at(""), permit_id))
+      }
+    }
+
+    expect [work, study].map(id => anonymous().send(Server.queues.one(id)).piles.size) == [0, 1]
   })
 }
 

@@ -46,6 +46,37 @@ test "if a permit is removed just as a case is added, exactly one of them happen
   })
 }
 
+test "of two moves and a new case for one place in a pile, all at once, just one gets it" {
+  play(() => {
+    (ann, study) = (joined("ann"), listed("Study"))
+    ids = ["Work", "Visit"].map(name => file(ann, listed(name), "2027-01-06"))
+    replies = simulate(only: [], () => tasks.map_index(3, i => match ids.get(i) {
+      some(id) => ann.post_call(Server.cases.move(id, study))
+      none => ann.post_call(Server.cases.add(study, dates("2027-01-07")))
+    }))
+
+    expect replies.count(reply => reply.contains("You already have a case")) == 2
+    expect cases_of(ann).count(case => case.permit_id == study) == 1
+  })
+}
+
+test "if a permit is removed just as a case is moved to it, exactly one of them happens" {
+  play(() => {
+    (study, ann, admin) = (listed("Study"), joined("ann"), signed_in("admin"))
+    removing = Server.permits.remove(Seen.of(first_permit()))
+    moving = Server.cases.move(file(ann, listed("Work"), "2027-01-06"), study)
+    replies = simulate(only: [], () => tasks.map_index(2, i => if i == 0 {
+      ann.post_call(moving)
+    } else {
+      admin.post_call(removing)
+    }))
+
+    expect replies.count(reply => reply.status() == 200) == 1
+    expect replies[0].contains("no longer listed") or replies[1].contains("Close it instead")
+    expect (cases_of(ann)[0].permit_id == study) == (replies[0].status() == 200)
+  })
+}
+
 test "a case is added once, whatever the network does" with test_tabs {
   play(() => {
     ann = joined("ann")
