@@ -54,7 +54,29 @@ def fill_and_check():
     for week in disputed:
         admin("disputes/lift", permit_id=permit_id, week=week)
     read_and_check(admin, permit_id, cases, disputed=[])
+    check_moves(admin, permit_id, people, cases)
     check_tracks(admin, permit_id, people, cases)
+
+
+def move_cases(people, permit_id):
+    def move_own(call):
+        for mine in call("my_cases/list"):
+            call("cases/move", id=mine["case"]["id"], permit_id=permit_id)
+
+    with ThreadPoolExecutor(4) as pool:
+        list(pool.map(move_own, people))
+
+
+def check_moves(admin, permit_id, people, cases):
+    """Moves the cases of half of the people to another permit, and back."""
+    other_id = admin("permits/add", details={"office": "University", "name": "Study"})
+    half, started = APPLICANTS // 2, time.monotonic()
+    move_cases(people[:half], other_id)
+    print(f"Moving {half * CASES_EACH} cases took {time.monotonic() - started:.1f} s.")
+    read_and_check(admin, other_id, cases[: half * CASES_EACH], disputed=[])
+    read_and_check(admin, permit_id, cases[half * CASES_EACH :], disputed=[])
+    move_cases(people[:half], permit_id)
+    read_and_check(admin, permit_id, cases, disputed=[])
 
 
 def leave_the_line(call, news):
