@@ -116,7 +116,7 @@ pub spec fn State.changes_only_case(self, before: State, id: Str) -> Bool {
   @cases.differs_only_at(before.cases, id)
 }
 
-pub spec fn State.changes_only_cases(self, before: State) -> Bool {
+pub spec fn State.keeps_other_tables_of(self, before: State) -> Bool {
   identical(self, State { ..before, cases: @cases })
 }
 

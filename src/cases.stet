@@ -218,7 +218,7 @@ export mutation move(edit db: State, edit tx: Tx, id: Text, permit_id: Text) -> 
   }
 
   // No reminder is put off or sent again, and no mark travels with the case.
-  claim db.changes_only_cases(old db)
+  claim db.keeps_other_tables_of(old db)
   claim if fails or before?.permit_id == permit_id { identical(db, old db) }
 
   case = db.own_case(tx, id)
