@@ -2,7 +2,7 @@
 
 Applicants pool their filing and decision dates, to see which week's pile a slow office has reached and who seems to have been skipped.
 
-A moderator lists the permits. An applicant adds the day they filed, confirms now and then that they're still waiting, and records the day they hear back. Each filing week is drawn as a bar of decided, waiting and silent cases. The latest week that's mostly decided is the *front*, and each applicant is told how many weeks ahead of it or behind it they stand. They also get the typical wait, and an email before their case goes silent. If a week's reports look false, a moderator chooses its bar and marks it as *disputed*, which keeps it out of the front and the typical wait.
+A moderator lists the permits. An applicant adds the day they filed, confirms now and then that they're still waiting, and records the day they hear back. Each filing week is drawn as a bar of decided, waiting and silent cases. The latest week that's mostly decided is the *front*, and each applicant is told how many weeks ahead of it or behind it they stand. They also get the typical wait, and an email before their case goes silent. A case that's under the wrong permit can be moved from its card's menu. If a week's reports look false, a moderator chooses its bar and marks it as *disputed*, which keeps it out of the front and the typical wait.
 
 An applicant can also say that their case was fast-tracked, or that the office asked for papers and when they sent them. That puts it on a *track* with a typical wait of its own. Such a case never seems skipped, but its card says if it's overdue. A fast-tracked case is drawn as a fourth kind, and doesn't count toward the front. NOTES.md has the rules.
 
@@ -18,18 +18,20 @@ Open the address that it prints, sign in, and list a permit under Permits. Anyon
 The proofs cover calls that return. They take Stet's word for what the store does, who is calling and what time it is, and they stop at the server's reply.
 
 Of every mutation and job (src/state.stet):
-- Only its applicant adds, changes or deletes a case, and only a moderator or an admin changes the permits.
+- Only its applicant adds, changes, moves or deletes a case, and only a moderator or an admin changes the permits.
 - Only a moderator or an admin marks a week as disputed or lifts a mark, and that changes no case. No mark outlasts its permit.
 - No date is saved that hasn't begun anywhere on Earth, and a confirmation has the time at which it was made.
 - None of a case's days is before its filing or after its decision. A sent day has an asked day, and isn't before it.
-- A case starts under an open permit and stays there, a permit that has cases isn't removed, and no account goes over the limit on cases.
+- A case is only added or moved to an open permit, and one that's moved changes in no other way.
+- A permit that has cases isn't removed, and no account goes over the limit on cases.
 
 Of the accounts (src/people.stet and main.stet):
 - Only an admin gets the list of people, or the permission that it takes to invite someone, withdraw an invitation, give a role, or disable or enable someone else.
 
-Of adding, confirming, deciding, correcting and deleting a case, and of recording a fast-track, asked or sent day from its card (src/cases.stet):
-- Each is accepted exactly when the rules in NOTES.md allow it, such as the limits of 20 cases and ten years. A correction or a deletion also has to be of the case as it now is, and a case that's decided can't be confirmed, be decided again, or get a day from its card.
+Of adding, confirming, deciding, correcting, moving and deleting a case, and of recording a fast-track, asked or sent day from its card (src/cases.stet):
+- Each is accepted exactly when the rules in NOTES.md allow it, such as the limits of 20 cases and ten years. A correction also has to be of the case's details as they now are, and a deletion of its details and its permit. A case that's decided can't be confirmed, be decided again, or get a day from its card.
 - Each saves what was asked for, and touches no other case. A correction confirms a case only if it takes back its decision. A day from the card always does, and a request for papers there clears the sent day.
+- Only a move changes a case's permit. It leaves the reminders, the marks and the permits as they were, and replies with the permit that the case is then under. One that's refused, or is to the case's own permit, changes nothing.
 
 Of marking a week and lifting the mark (src/disputes.stet):
 - A moderator's mark is accepted exactly when the permit is listed, and the week has a case or is marked already. Lifting is always accepted.
@@ -54,12 +56,12 @@ Of namelessness (src/privacy.stet):
 - The queues, the nameless lists, your own cases, your count of cases to confirm and the public list of permits give you the same reply or refusal, whoever the other cases belong to. They don't depend on those cases' notes, ids or reminders either, or on the order in which they were added.
 
 ## What's checked on every write
-- That an account has one case for a permit in a week. Adding and correcting are proved to refuse a second, and the store would refuse it of any other code.
+- That an account has one case for a permit in a week. Adding, correcting and moving are proved to refuse a second, and the store would refuse it of any other code.
 - That only an admin sets someone else's name.
 - That a new account has a mailbox that no other has, unless it's ADMIN_EMAIL's. The check finds a new account by the name that's saved with it.
 
 ## What's only tested
-- That the screens show what the queries say, and send what was typed. That includes when a likely day is hidden, which state a card leads with, and when it gives the advice.
+- That the screens show what the queries say, and send what was typed. That includes when a likely day is hidden, which state a card leads with, and when it gives the advice. It also includes which permits a move offers, and the reason given for a refusal.
 - That the nameless lists don't say that a case is overdue.
 - That the first screen has each permit just once, under its own office, and that the counts of cases to confirm and of each permit's cases are right.
 - That the other routes keep cases nameless: the mutations, the accounts, the moderators' screens, and any that's added later. Also that no reply has the time of day of someone else's case, or tells when someone else joined. src/privacy.tests and src/access.tests play scenes in two worlds, and compare every route. The tables of cases and reminders are private to their module. Cases aren't `Private` rows, since those show their owner, which is the secret here.
@@ -74,12 +76,12 @@ A mailbox gets one account, but three real mailboxes can still lie, and move the
 
 Applicants have to trust the admins. An admin can tell whose a case is, by disabling someone and seeing which case goes silent, or by watching an account and a case arrive together.
 
-Nameless isn't anonymous. Whoever runs the server can tell from its files and log whose a case is. Someone who knows your filing date, or the day that you were fast-tracked or asked for papers, may recognize it. They can also work out from its days whether it's overdue. Anyone who keeps watching a queue can see when a case changes or goes silent, and so work out its time of day.
+Nameless isn't anonymous. Whoever runs the server can tell from its files and log whose a case is. Someone who knows your filing date, or the day that you were fast-tracked or asked for papers, may recognize it, and follow it by those days if it's moved. They can also work out from its days whether it's overdue. Anyone who keeps watching a queue can see when a case changes or goes silent, and so work out its time of day.
 
 ## Finding your way
 - share/ does the counting. src/ is the server, which starts at state.stet, and site/src/ is the page, which starts at app.stet.
 - Claims stand beside the code that they're about. Their lemmas are in src/proofs/ and share/proofs/, and proofs/found/ has the proofs that took a long search.
-- src/town.tests is a small queue, worked out by hand, that the page tests read back. src/tracks_model.tests changes it at random, and compares the server with a plain model.
+- src/town.tests is a small queue, worked out by hand, that the page tests read back. src/tracks_model.tests changes and moves its cases at random, and compares the server with a plain model.
 - The page uses Stet's look, data table, dialogs, tabs, menus, combobox, tooltips, toasts and icons. Stet has no chart, so that's our own. It scrolls instead of using extra/zoomable, which would shrink its labels to fit. Confirmations show a date instead of widgets/relative_time, since the deadline is a date too.
 - Run `stet accept` after a saved type changes.
 
