@@ -17,11 +17,11 @@ Open the address that it prints, sign in, and list a permit under Permits. Anyon
 ## What's proved
 The proofs cover calls that return. They take Stet's word for what the store does, who is calling and what time it is, and they stop at the server's reply.
 
-Of every mutation and job (src/state.stet):
+Of every change that the server saves (src/state.stet):
 - Only its applicant adds, changes, moves or deletes a case, and only a moderator or an admin changes the permits.
 - Only a moderator or an admin marks a week as disputed or lifts a mark, and that changes no case. No mark outlasts its permit.
-- No date is saved that hasn't begun anywhere on Earth, and a confirmation has the time at which it was made.
-- None of a case's days is before its filing or after its decision. A sent day has an asked day, and isn't before it.
+- No day is in the future. A day may be entered once it has begun somewhere on Earth. A confirmation has the time at which it was made.
+- None of a case's days is before its filing or after its decision. Papers are sent only on or after the day that they were asked for.
 - A case is only added or moved to an open permit, and one that's moved changes in no other way.
 - A permit that has cases isn't removed, and no account goes over the limit on cases.
 
@@ -29,8 +29,10 @@ Of the accounts (src/people.stet and main.stet):
 - Only an admin gets the list of people, or the permission that it takes to invite someone, withdraw an invitation, give a role, or disable or enable someone else.
 
 Of adding, confirming, deciding, correcting, moving and deleting a case, and of recording a fast-track, asked or sent day from its card (src/cases.stet):
-- Each is accepted exactly when the rules in NOTES.md allow it, such as the limits of 20 cases and ten years. A correction also has to be of the case's details as they now are, and a deletion of its details and its permit. A case that's decided can't be confirmed, be decided again, or get a day from its card.
-- Each saves what was asked for, and touches no other case. A correction confirms a case only if it takes back its decision. A day from the card always does, and a request for papers there clears the sent day.
+- Each is accepted exactly when the rules in NOTES.md allow it, such as the limits of 20 cases and ten years. A case that's decided can't be confirmed, be decided again, or get a day from its card.
+- A correction or a deletion is refused if the case's days, note or choice about reminders have changed since you saw them. A deletion is also refused if the case is now under another permit.
+- Each saves what was asked for, and changes no other case. Apart from a move, what it does to the reminders is only tested.
+- A correction confirms a case only if it takes back its decision. Recording a fast-track, asked or sent day from the card always confirms it, and a request for papers there clears the sent day.
 - Only a move changes a case's permit. It leaves the reminders, the marks and the permits as they were, and replies with the permit that the case is then under. One that's refused, or is to the case's own permit, changes nothing.
 
 Of marking a week and lifting the mark (src/disputes.stet):
@@ -39,7 +41,8 @@ Of marking a week and lifting the mark (src/disputes.stet):
 
 Of the counting (share/):
 - A case is silent exactly when it's undecided and has gone thirty days unconfirmed.
-- A case's track and the start of its clock are those that NOTES.md describes.
+- A case is on the fast track if it was fast-tracked, and otherwise on the papers track if it was asked for papers. The rest are ordinary.
+- A case's wait starts on the latest of its filing, fast-track and sent days, and has no start while the office is waiting for papers.
 - Each case is in the pile of its Monday-to-Sunday week, once: as fast-tracked if it is, and otherwise by its status.
 - A week is reached exactly when it isn't disputed, has at least three cases that aren't silent or fast-tracked, and has over half of those decided. The front is the latest such week.
 - No case in a disputed week moves the front, and disputing a week never moves the front forward.
@@ -49,8 +52,8 @@ Of what the queries say (src/queues.stet, my_cases.stet and case_lists.stet):
 - A queue's bars, front, count of skipped cases and typical waits come from all of its permit's saved cases and disputed weeks, and from no others. It lists just those disputed weeks. Each track's typical wait is the median that NOTES.md describes, and no case in a disputed week changes it.
 - The front, the ordinary typical wait and who seems skipped are what they'd be without the fast-tracked cases.
 - The first screen's reply has a queue for every permit, and each queue has its permit's name, office and advice as they're saved.
-- An applicant gets each of their own cases once, with its standing in its own permit's queue. Its likely day is its clock's start plus its own track's wait, and it's overdue exactly when NOTES.md says so.
-- Each nameless list has just the cases that it's for, or the first ten of them. Its order depends only on what it shows.
+- An applicant gets each of their own cases once, with its standing in its own permit's queue. Its likely day is the start of its wait plus its own track's typical wait, and it's overdue exactly when NOTES.md says so.
+- Each list under the chart has just the cases that it's for. "Next in line" and "Latest decisions" stop at the first ten. A list's order depends only on what it shows.
 
 Of namelessness (src/privacy.stet):
 - The queues, the nameless lists, your own cases, your count of cases to confirm and the public list of permits give you the same reply or refusal, whoever the other cases belong to. They don't depend on those cases' notes, ids or reminders either, or on the order in which they were added.
@@ -58,21 +61,22 @@ Of namelessness (src/privacy.stet):
 ## What's checked on every write
 - That an account has one case for a permit in a week. Adding, correcting and moving are proved to refuse a second, and the store would refuse it of any other code.
 - That only an admin sets someone else's name.
-- That a new account has a mailbox that no other has, unless it's ADMIN_EMAIL's. The check finds a new account by the name that's saved with it.
+- That a new account's address differs from every other by more than its capitals or a "+" part, unless it's ADMIN_EMAIL. That doesn't catch every spelling of one mailbox (see Its limits). The check finds a new account by the name that's saved with it.
 
 ## What's only tested
 - That the screens show what the queries say, and send what was typed. That includes when a likely day is hidden, which state a card leads with, and when it gives the advice. It also includes which permits a move offers, and the reason given for a refusal.
 - That the nameless lists don't say that a case is overdue.
 - That the first screen has each permit just once, under its own office, and that the counts of cases to confirm and of each permit's cases are right.
 - That the other routes keep cases nameless: the mutations, the accounts, the moderators' screens, and any that's added later. Also that no reply has the time of day of someone else's case, or tells when someone else joined. src/privacy.tests and src/access.tests play scenes in two worlds, and compare every route. The tables of cases and reminders are private to their module. Cases aren't `Private` rows, since those show their owner, which is the secret here.
-- That a moderator's changes to the permits are accepted, and saved as they were asked for, and that names which read alike are taken for the same.
+- That a moderator's changes to the permits are accepted, and saved as they were asked for, and that names which read alike are taken for the same. That fails for some Turkish and Greek names in capitals (REVIEWS.md).
 - That a mark stays when its permit is edited or another is removed, and that nobody is told who made it.
 - That no route tells a moderator, an applicant or a visitor about someone else's account, unless they have its password or its mail.
 - That data from before there were disputes still opens, even if its accounts share a mailbox (test/old_data.py). Data from before there were tracks does too, and keeps its figures and reminders (src/old_data.tests).
-- The rest of the accounts. Which addresses are one mailbox, and the reminders, are each compared with a plain model.
+- When a reminder is sent, and to whom. Its timing is compared with a plain model.
+- The rest of the accounts. Which addresses are taken for one mailbox is compared with a plain model.
 
 ## Its limits
-A mailbox gets one account, but three real mailboxes can still lie, and move the front. The typical wait needs three decisions, not three people, so one account can set it for a quiet permit, or outvote up to nineteen others. The remedy for both is to dispute those weeks. That sets aside their honest cases too, and doesn't stop a liar from picking another week. The fast and papers tracks have fewer decisions, so their waits are easier to sway, and with them who is told that they're overdue.
+Three accounts can lie, and move the front. A mailbox is meant to get just one, but it gets more by adding dots where its provider ignores them, as Gmail does, or by respelling a domain that isn't ASCII (a bug, in REVIEWS.md). The typical wait needs three decisions, not three people, so one account can set it for a quiet permit, or outvote up to nineteen others. The remedy for both is to dispute those weeks. That sets aside their honest cases too, and doesn't stop a liar from picking another week, or from moving the cases to another permit. The fast and papers tracks have fewer decisions, so their waits are easier to sway, and with them who is told that they're overdue.
 
 Applicants have to trust the admins. An admin can tell whose a case is, by disabling someone and seeing which case goes silent, or by watching an account and a case arrive together.
 
