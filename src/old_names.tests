@@ -1,0 +1,103 @@
+// test/before_plain_names is what the last build that took any address or name wrote to a scene's
+// disk. It has:
+// - The admins admin@example.com, admin@müller.de and rex@example.com.
+// - The applicants ann@почта.рф and bo@xn--mller-kva.de.
+// - Rex's invitations to spare@example.org, as an admin, and to kim@ſhop.example, with a long "s".
+// - "Çalışma" and "ÇALIŞMA" at "Göç İdaresi", with a case of Ann's each, and "Vize" at "GÖÇ
+//   İDARESİ".
+// - A permit with a NUL in its name, and one with a newline in its name and its office.
+import calls { Edit }
+import test_tabs { css, open_tab }
+import server/scenarios { TestClient, anonymous, as_user, checkpoint, start, wait }
+import ./account { code_mailed_to, signed_in }
+import ./cases { cases_of }
+import ./main { play_on }
+import ./people
+import ./permits { PermitDetails }
+import ./queues
+import ./reset
+
+with scenarios
+
+const first_file: [u8] = embed "../test/before_plain_names/state.0"
+const second_file: [u8] = embed "../test/before_plain_names/state.1"
+const end_file: [u8] = embed "../test/before_plain_names/state.end"
+
+// What was mailed to spare@example.org.
+const spare_code = "b0b634debfabf38f90ef520ed7a893cn"
+
+fn play_on_old_names(scene: fn()) {
+  files: [(Str, [u8])] = [
+    ("data/state.0", first_file),
+    ("data/state.1", second_file),
+    ("data/state.end", end_file),
+  ]
+  play_on(files, () => {
+    wait(1h)
+    start([])
+    scene()
+  })
+}
+
+fn signed_in_as(address: Str) -> TestClient {
+  as_user("someone")
+    .with_login(anonymous().post_call(Server.account.sign_in(address, "a-password")))
+}
+
+test "an older account whose address isn't ASCII signs in, and has its cases in their own queues" {
+  play_on_old_names(() => {
+    queues_of_ann = cases_of(signed_in_as("ann@почта.рф"))
+      .map(case => anonymous().send(Server.queues.one(case.permit_id)))
+    expect queues_of_ann.map(it => Text(it.permit.details.name)) == ["Çalışma", "ÇALIŞMA"]
+    expect queues_of_ann.map(queue => queue.piles.sum(it => it.waiting)) == [1, 1]
+  })
+}
+
+test "a server still starts with an ADMIN_EMAIL that isn't ASCII, if that account is there" {
+  play_on_old_names(() => {
+    start(["ADMIN_EMAIL={each("admin@müller.de", "Admin@MÜLLER.de", "ann@почта.рф")}"])
+    expect signed_in_as("admin@müller.de").send(Server.people.list()).size == 7
+  })
+}
+
+test "someone whose browser respelled their domain as they joined still gets in by typing it"
+    with test_tabs {
+  play_on_old_names(() => {
+    (tab, since) = (open_tab("/forgot-password"), checkpoint())
+    tab.type("Email", "bo@müller.de")
+    tab.click("Send a link")
+    _ = code_mailed_to("bo@xn--mller-kva.de", since)
+
+    tab.visit("/account")
+    tab.type("Email", "bo@müller.de")
+    tab.type("Password", "a-password")
+    tab.click("Sign in")
+    expect tab.is_visible("Signed in as Bo")
+  })
+}
+
+test "an older invitation stays, and can be accepted, after its sender is disabled" {
+  play_on_old_names(() => {
+    signed_in("admin").send(Server.people.set_disabled("rex@example.com", true))
+    anonymous().send(Server.reset.set_password(spare_code, "a-password"))
+    expect signed_in_as("spare@example.org").send(Server.people.list()).size == 7
+  })
+}
+
+test "every older permit can be closed from the page, and keeps its name and its office"
+    with test_tabs {
+  play_on_old_names(() => {
+    (tab, before) =
+      (signed_in("admin").open_tab("/permits"), anonymous().send(Server.permits.list()))
+    expect before.map(it => Text(it.details.name)).sorted()
+      == ["Two\nlines", "Vize", "Work\u{0}", "ÇALIŞMA", "Çalışma"]
+    for row in 1..=before.size {
+      tab.click(css("tbody tr:nth-child({row}) button", text: "Edit"))
+      tab.click("Open to new cases")
+      tab.click("Save")
+    }
+
+    expect anonymous().send(Server.permits.list()).map(it => it.details)
+      == before.map(it => PermitDetails { ..it.details, is_open: false })
+  })
+}
