@@ -13,7 +13,7 @@ with scenarios
 
 const refusal = "That mailbox already has an account or an invitation."
 
-fn addresses() -> List<Text> {
+pub fn addresses() -> List<Text> {
   signed_in("admin").send(Server.people.list()).map(it => it.email)
 }
 
@@ -117,7 +117,7 @@ type Step = join(Spelling) | invite(Spelling) | withdraw(Spelling)
 
 data Account { spelling: Spelling, is_invited: Bool }
 
-fn try_to_join(address: Str) -> Reply {
+pub fn try_to_join(address: Str) -> Reply {
   since = checkpoint()
   anonymous().send(Server.account.join("Eve", address, "a-password", none))
   code = code_mailed_to(address, since)

@@ -10,6 +10,7 @@ import calls { Edit }
 import test_tabs { css, open_tab }
 import server/scenarios { TestClient, anonymous, as_user, checkpoint, start, wait }
 import ./account { code_mailed_to, signed_in }
+import ./addresses { mails_nothing }
 import ./cases { cases_of }
 import ./main { play_on }
 import ./people
@@ -33,7 +34,7 @@ fn play_on_old_names(scene: fn()) {
     ("data/state.end", end_file),
   ]
   play_on(files, () => {
-    wait(1h)
+    wait(72h)  // by when the server has forgotten the requests' keys, which each scene reuses
     start([])
     scene()
   })
@@ -81,6 +82,20 @@ test "an older invitation stays, and can be accepted, after its sender is disabl
     signed_in("admin").send(Server.people.set_disabled("rex@example.com", true))
     anonymous().send(Server.reset.set_password(spare_code, "a-password"))
     expect signed_in_as("spare@example.org").send(Server.people.list()).size == 7
+  })
+}
+
+// Without its capitals, the long "s" is a plain one.
+test "an invitation isn't mailed to an older one's address that only looks like what was typed" {
+  play_on_old_names(() => {
+    (admin, since) = (signed_in("admin"), checkpoint())
+    inviting = Server.people.invite("Kim", "kim@shop.example", :admin)
+    reply = admin.post_call(inviting)
+    expect mails_nothing(since) and reply.contains("That mailbox already has")
+
+    admin.send(Server.people.withdraw("kim@ſhop.example"))
+    admin.send(inviting)
+    _ = code_mailed_to("kim@shop.example", since)
   })
 }
 

@@ -1,0 +1,133 @@
+// A new account's address is plain ASCII, and its mail goes to the address that was typed.
+import test_tabs { BrowserTab, css, open_tab }
+import server/scenarios {
+  Checkpoint, anonymous, checkpoint, consistently, program_is_running, start, wait,
+}
+import ./account { code_mailed_to, signed_in }
+import ./mailboxes { addresses, try_to_join }
+import ./main { play, play_on }
+import ./people
+
+with scenarios
+
+pub const reason = "An email address has to be plain ASCII. A domain with other letters can be given in its “xn--” spelling."
+
+pub fn mails_nothing(since: Checkpoint) -> Bool {
+  consistently(20s, () => since.outgoing_calls("MAIL").is_empty())
+}
+
+fn send_invitation(tab: BrowserTab, typed: Str) {
+  tab.type("Their name", "Bo")
+  tab.type("Their email", typed)
+  tab.click("Invite")
+}
+
+fn ask_to_join(tab: BrowserTab, typed: Str) {
+  tab.type("Email", typed)
+  tab.type("Name", "Ann")
+  tab.type("Password", "a-password")
+  tab.click("Join")
+}
+
+fn join_form() -> BrowserTab {
+  tab = open_tab("/account")
+  tab.click("Create an account")
+  tab
+}
+
+fn sign_in_with(tab: BrowserTab, typed: Str) {
+  tab.type("Email", typed)
+  tab.type("Password", "a-password")
+  tab.click("Sign in")
+}
+
+// Only a real browser respells a domain. Measuring the form makes the test run in one.
+fn shows_reason(tab: BrowserTab) -> Bool {
+  tab.has_text(css("form"), reason) and not tab.overflows_horizontally(css("form"))
+}
+
+test "an invitation for straße.de isn't mailed to strasse.de" with test_tabs {
+  play(() => {
+    (tab, since) = (signed_in("admin").open_tab("/people"), checkpoint())
+    send_invitation(tab, "bo@straße.de")
+    expect mails_nothing(since) and shows_reason(tab)
+    expect addresses() == ["admin@example.com"]
+
+    send_invitation(tab, "bo@strasse.de")
+    _ = code_mailed_to("bo@strasse.de", since)
+    expect addresses() == ["admin@example.com", "bo@strasse.de"]
+  })
+}
+
+test "someone whose domain has other letters is told to join by its xn-- spelling" with test_tabs {
+  play(() => {
+    (tab, since) = (join_form(), checkpoint())
+    for typed in ["ann@straße.de", "ann@müller.de"] {
+      ask_to_join(tab, typed)
+      expect mails_nothing(since) and shows_reason(tab)
+    }
+
+    expect addresses() == ["admin@example.com"]
+    ask_to_join(tab, "ann@xn--mller-kva.de")
+    tab.type("Code", code_mailed_to("ann@xn--mller-kva.de", since))
+    tab.click("Join")
+    tab.click("Sign out")
+    tab.visit("/account")
+    sign_in_with(tab, "ann@xn--mller-kva.de")
+    expect tab.is_visible("Signed in as Ann")
+  })
+}
+
+test "a mailbox can't get more accounts by respelling its domain in direct calls" {
+  play(() => {
+    (admin, since) = (signed_in("admin"), checkpoint())
+    for address in [
+      "ann@почта.рф",
+      "ann@почта.xn--p1ai",
+      "ann@xn--80a1acny.рф",
+      "josé@example.com",
+      "eve@ｅxample.com",
+    ] {
+      joining = Server.account.join("Ann", address, "a-password", none)
+      expect anonymous().send(joining) fails e and e.message == reason
+      inviting = Server.people.invite("Ann", address, :applicant)
+      expect admin.send(inviting) fails e and e.message == reason
+    }
+
+    expect mails_nothing(since)
+    expect try_to_join("ann@xn--80a1acny.xn--p1ai").status() == 200
+    expect try_to_join("ANN+1@XN--80A1ACNY.xn--p1ai")
+      .contains("That mailbox already has an account")
+    expect addresses() == ["admin@example.com", "ann@xn--80a1acny.xn--p1ai"]
+  })
+}
+
+fn stops_for(admin_email: Str) -> Bool {
+  since = checkpoint()
+  start(["ADMIN_EMAIL={admin_email}"])
+  wait(5s)
+  not program_is_running()
+    and since.exit_codes().last() == 2
+    and since.was_logged("ADMIN_EMAIL: {reason}")
+}
+
+test "a new server stops sooner than add an admin who couldn't sign in from the page"
+    with test_tabs {
+  play_on([], () => {
+    expect stops_for("admin@müller.de") and stops_for("josé@example.com")
+    start(["ADMIN_EMAIL=admin@xn--mller-kva.de"])
+    tab = open_tab("/people")
+    sign_in_with(tab, "admin@xn--mller-kva.de")
+    expect tab.count(css("tbody tr")) == 1 and tab.is_visible("admin@xn--mller-kva.de")
+  })
+}
+
+test "a server that has accounts stops for such an admin too, and adds nobody" {
+  play_on([], () => {
+    start([])
+    wait(5s)
+    expect stops_for("admin@müller.de")
+    start(["ADMIN_EMAIL=admin@example.com"])
+    expect addresses() == ["admin@example.com"]
+  })
+}
