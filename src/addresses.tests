@@ -131,3 +131,60 @@ test "a server that has accounts stops for such an admin too, and adds nobody" {
     expect addresses() == ["admin@example.com"]
   })
 }
+
+// Browsers, relays and the rules for capitals each make something else of some of these.
+table Letter   | text: Str  | is_ascii: Bool {
+  plain        | "s"        | true
+  capital      | "S"        | true
+  digit        | "7"        | true
+  sharp_s      | "ß"        | false
+  final_sigma  | "ς"        | false
+  umlaut       | "ü"        | false
+  loose_accent | "e\u{301}" | false
+  full_width   | "ｅ"       | false
+  kelvin_sign  | "\u{212a}" | false
+  ligature     | "ﬁ"        | false
+  soft_hyphen  | "\u{ad}"   | false
+  joiner       | "\u{200d}" | false
+  wide_dot     | "。"       | false
+}
+
+test "whatever is typed in either form, mail goes to just that address, or the form says why not"
+    with test_tabs {
+  set_time_limit(3m)
+  is_joining = each(false, true)
+  play(() => {
+    tab = if is_joining { join_form() } else { signed_in("admin").open_tab("/people") }
+    for letter in Letter.all {
+      for typed in [
+        "a{letter.text}b@{Int(letter)}.example",
+        "bo{Int(letter)}@a{letter.text}b.example",
+      ] {
+        since = checkpoint()
+        if is_joining { ask_to_join(tab, typed) } else { send_invitation(tab, typed) }
+        if not letter.is_ascii {
+          expect mails_nothing(since) and shows_reason(tab)
+          continue
+        }
+
+        _ = code_mailed_to("", since)
+        expect since.outgoing_calls("MAIL").map(it => it.text.words().list()[1].lower_ascii())
+          == [typed.lower_ascii()]
+        if is_joining {
+          for button in ["Back", "Create an account"] { tab.click(button) }
+        }
+      }
+    }
+  })
+}
+
+test "the spaces that a phone puts around an address aren't part of it" with test_tabs {
+  play(() => {
+    (office, tab, since) = (signed_in("admin").open_tab("/people"), join_form(), checkpoint())
+    send_invitation(office, " bo@example.com ")
+    ask_to_join(tab, " ann@example.com ")
+    tab.type("Code", code_mailed_to("ann@example.com", since))
+    tab.click("Join")
+    expect addresses() == ["admin@example.com", "ann@example.com", "bo@example.com"]
+  })
+}

@@ -11,6 +11,7 @@ import server/config
 import server/earlier_pages
 import server/http
 import server/members
+import server/password_reset
 import server/saved_state
 import ./case_lists
 import ./people
@@ -36,6 +37,10 @@ claim never uses state.State.timelines_seen_by except [case_lists.list]
 // Only an admin can get the permission that it takes to change someone else's account.
 claim before members.as_staff(staff) { staff.role >= Role.admin.rank() }
 claim never uses members.allowed_by_app
+
+// Any other address has several spellings, and some of those are another mailbox's.
+claim before backend.sign_up_with_code(email: address) { address.bytes.is_ascii() }
+claim before password_reset.invite(name: address) { address.bytes.is_ascii() }
 
 fn main() {
   system.private_file_modes()  // so that this machine's other users can't read what it saves

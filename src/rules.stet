@@ -10,6 +10,13 @@ fn new_accounts_have_own_mailboxes(tx: saved_state.Tx, before: State, after: Sta
   })
 }
 
+fn new_accounts_have_ascii_addresses(tx: saved_state.Tx, before: State, after: State) -> Bool {
+  after.names.all_changes(before.names, (id, old_name, _) => {
+    member = tx.members.get(id) else return true
+    old_name is not none or member.name.bytes.is_ascii()
+  })
+}
+
 fn shares_mailbox(everyone: members.Members, id: Str) -> Bool {
   member = everyone.get(id) else return false
   mailbox = mailbox_key(member.name)

@@ -189,6 +189,11 @@ pub State is saved_state.Stored {
       message: "That mailbox already has an account or an invitation. Capitals don't make it another mailbox, and nor does anything from a “+” up to the “@”.",
     )
 
+    tx.guard_rule(
+      "a new account's address is ASCII",
+      new_accounts_have_ascii_addresses(tx, before, after),
+    )
+
     kept_permits = tx.keeps_rule(
       "only a moderator changes the list of permits",
       permits_are_untouched(before, after) or tx.role >= Role.moderator.rank(),

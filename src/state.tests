@@ -47,6 +47,15 @@ test "only an admin can set someone else's name" {
   expect is_allowed("bo", Role.admin.rank(), current => current.names.put("ann", "Ann"))
 }
 
+test "a new account's address is ASCII" {
+  (address, is_ascii) = each(("ann@xn--mller-kva.de", true), ("ann@müller.de", false))
+  var after = sample_state(), tx = saved_state.fake_tx("admin", noon(), Role.admin.rank())
+  member = members.add_account(edit tx, address, members.no_password(), database)
+  after.names.insert(member.id, "Ann")
+  saved_state.run_rules(sample_state(), after, edit tx)
+  expect (tx.broken_rule is none) == is_ascii
+}
+
 test "only a moderator changes the list of permits" {
   (id, role) = (each("work", "study"), each(Role.all))
   is_moderator = role is not :applicant
