@@ -3,8 +3,7 @@
 ## Open questions
 Each says what the app does until the owner decides otherwise.
 
-- **May a case be moved to a closed permit, since a move isn't a new filing?** No. Rule 10 says that a closed permit takes no new cases, and the case would be new to it. A case may leave a closed permit, but can't go back until a moderator reopens it.
-- **What if I already have a case under the other permit, filed in the same week?** The move is refused, by rule 7, and both cases stay. They aren't merged, since a move changes no other case.
+- **May an older invitation to an address that isn't ASCII be sent again?** No, since inviting refuses any such address. Its link still works, and it can be withdrawn.
 
 ## Rules that always hold
 
@@ -31,9 +30,11 @@ Each says what the app does until the owner decides otherwise.
 14. A fast-tracked case never moves the ordinary line. The front, the ordinary typical wait and who seems skipped are what they'd be if it didn't exist.
 15. Nobody who was fast-tracked or asked for papers seems skipped.
 16. A move changes which permit one case is under, and nothing else about any case.
+17. A new account's address is plain ASCII, as it was typed. An invitation or a code to join goes only to that address.
 
 ## Other rules that a user would notice
 - An address with a "+" may join, and signs in and gets mail as it was typed.
+- The forms drop the spaces around an address. Those for signing in and for a forgotten password let the browser respell a domain, so whoever joined by typing ann@müller.de still gets in by typing that.
 - Someone who joins from a mailbox that has an account or an invitation is told so only after the right code. A disabled account keeps its mailbox, and so does an expired invitation until it's withdrawn.
 - Accounts that already share a mailbox go on working, and ADMIN_EMAIL may share one. An invitation that already shares one can still be accepted, or sent again.
 - Inviting Eve@ while eve@ is invited sends that invitation again, and makes no second account.
@@ -56,6 +57,7 @@ Each says what the app does until the owner decides otherwise.
 - A filing date is less than ten years back when it's entered, which catches a mistyped year.
 - An account has at most 20 cases.
 - A waiting, silent or decided case can be moved to any open permit, at any office. A move isn't a new filing, so the limits of 20 cases and ten years don't stop it.
+- A case may leave a closed permit, but can't go back until a moderator reopens it. A move into a week where I have a case is refused, and both cases stay.
 - Moving a case to the permit that it's already under succeeds and changes nothing, even if that permit is closed.
 - Deleting a case is refused if it has been moved since the screen was drawn. A correction from such a screen is saved, and leaves the case where it now is.
 - The app records that a decision came, and never what it was.

@@ -10,7 +10,7 @@ An applicant can also say that their case was fast-tracked, or that the office a
 
     ADMIN_EMAIL=you@example.com ADMIN_PASSWORD=… stet run --watch
 
-Open the address that it prints, sign in, and list a permit under Permits. Anyone can then join, with a code that `stet run` prints in place of mailing it. Only an admin sees People, where they make moderators, and can demote or disable any other admin. It needs Node 22.15 or later, and the tests also need Chromium and Python 3.
+Open the address that it prints, sign in, and list a permit under Permits. Anyone can then join, with a code that `stet run` prints in place of mailing it. Only an admin sees People, where they make moderators, and can demote or disable any other admin. A new account's address has to be plain ASCII, so give a domain with other letters in its "xn--" spelling. It needs Node 22.15 or later, and the tests also need Chromium and Python 3.
 
     stet prove --thorough && stet test --thorough --scripts
 
@@ -27,6 +27,7 @@ Of every change that the server saves (src/state.stet):
 
 Of the accounts (src/people.stet and main.stet):
 - Only an admin gets the list of people, or the permission that it takes to invite someone, withdraw an invitation, give a role, or disable or enable someone else.
+- Joining and inviting only ask for mail to an address that's plain ASCII. That it's the address that was typed is only tested.
 
 Of adding, confirming, deciding, correcting, moving and deleting a case, and of recording a fast-track, asked or sent day from its card (src/cases.stet):
 - Each is accepted exactly when the rules in NOTES.md allow it, such as the limits of 20 cases and ten years. A case that's decided can't be confirmed, be decided again, or get a day from its card.
@@ -61,7 +62,7 @@ Of namelessness (src/privacy.stet):
 ## What's checked on every write
 - That an account has one case for a permit in a week. Adding, correcting and moving are proved to refuse a second, and the store would refuse it of any other code.
 - That only an admin sets someone else's name.
-- That a new account's address differs from every other by more than its capitals or a "+" part, unless it's ADMIN_EMAIL. That doesn't catch every spelling of one mailbox (see Its limits). The check finds a new account by the name that's saved with it.
+- That a new account's address is plain ASCII. Also that it differs from every other by more than its capitals or a "+" part, unless it's ADMIN_EMAIL. That doesn't catch every spelling of one mailbox (see Its limits). These checks find a new account by the name that's saved with it.
 
 ## What's only tested
 - That the screens show what the queries say, and send what was typed. That includes when a likely day is hidden, which state a card leads with, and when it gives the advice. It also includes which permits a move offers, and the reason given for a refusal.
@@ -71,12 +72,13 @@ Of namelessness (src/privacy.stet):
 - That a moderator's changes to the permits are accepted, and saved as they were asked for, and that names which read alike are taken for the same. That fails for some Turkish and Greek names in capitals (REVIEWS.md).
 - That a mark stays when its permit is edited or another is removed, and that nobody is told who made it.
 - That no route tells a moderator, an applicant or a visitor about someone else's account, unless they have its password or its mail.
-- That data from before there were disputes still opens, even if its accounts share a mailbox (test/old_data.py). Data from before there were tracks does too, and keeps its figures and reminders (src/old_data.tests).
+- That data from before there were disputes still opens, even if its accounts share a mailbox (test/old_data.py). Data from before there were tracks does too, and keeps its figures and reminders (src/old_data.tests). So does data with addresses or names that would now be refused (src/old_names.tests).
 - When a reminder is sent, and to whom. Its timing is compared with a plain model.
+- That an invitation or a code to join goes to the address that was typed, in Chromium, and that a server stops sooner than add an admin whose address isn't ASCII.
 - The rest of the accounts. Which addresses are taken for one mailbox is compared with a plain model.
 
 ## Its limits
-Three accounts can lie, and move the front. A mailbox is meant to get just one, but it gets more by adding dots where its provider ignores them, as Gmail does, or by respelling a domain that isn't ASCII (a bug, in REVIEWS.md). The typical wait needs three decisions, not three people, so one account can set it for a quiet permit, or outvote up to nineteen others. The remedy for both is to dispute those weeks. That sets aside their honest cases too, and doesn't stop a liar from picking another week, or from moving the cases to another permit. The fast and papers tracks have fewer decisions, so their waits are easier to sway, and with them who is told that they're overdue.
+Three accounts can lie, and move the front. A mailbox is meant to get just one, but it gets more by adding dots where its provider ignores them, as Gmail does. An older account keeps an address that isn't ASCII, so its mailbox may still get a second, in the "xn--" spelling. The typical wait needs three decisions, not three people, so one account can set it for a quiet permit, or outvote up to nineteen others. The remedy for both is to dispute those weeks. That sets aside their honest cases too, and doesn't stop a liar from picking another week, or from moving the cases to another permit. The fast and papers tracks have fewer decisions, so their waits are easier to sway, and with them who is told that they're overdue.
 
 Applicants have to trust the admins. An admin can tell whose a case is, by disabling someone and seeing which case goes silent, or by watching an account and a case arrive together.
 
@@ -96,5 +98,5 @@ For a hosting service, run `stet release --verify --target x86_64-linux-gnu` and
 - HOST=0.0.0.0 serves other machines, and PORT is 8080 by default. HOSTS lists the names that people call it by, separated by commas, such as queue.example.com or a router's nas.lan or nas.fritz.box. The server refuses any other, apart from an address or a local name such as localhost.
 - STET_BEHIND_PROXY=https says that a proxy in front of it handles TLS. With no proxy, as on a local network, set it to `none`. Passwords and cookies then travel unencrypted.
 - DATA is the folder that it saves in, which has to be on a disk that lasts. After the first start, set DATA_THERE=1, so that it won't start empty if that disk is missing. Back it up with `out/backup --from FOLDER --to NEW_FOLDER`, and never with cp.
-- ADMIN_EMAIL and ADMIN_PASSWORD add an admin. Use an address that's yours, since its mail can reset the password. If no admin can sign in, a new address adds another.
+- ADMIN_EMAIL and ADMIN_PASSWORD add an admin. Use an address that's yours, since its mail can reset the password. If no admin can sign in, a new address adds another. The server stops if it would have to add one whose address isn't plain ASCII.
 - SMTP is the mail relay's HOST:PORT, and SMTP_LOGIN is user:password@HOST if it needs a login. MAIL_FROM is the sender's address, and SITE_URL is where a mail's links lead.

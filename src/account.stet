@@ -24,6 +24,14 @@ export query me(user: User?, db: State) -> Profile? by anyone {
 
 export query my_name(user: User, db: State) -> Text { name_of(db, user.id) }
 
+pub const ascii_only = "An email address has to be plain ASCII. A domain with other letters can be given in its “xn--” spelling."
+
+pub fn check_new_address(email: Str) {
+  claim succeeds == email.bytes.is_ascii()
+
+  if not email.bytes.is_ascii() { fail calls.invalid(ascii_only, field: "email") }
+}
+
 // The page calls this twice: the first call mails a code, and the second brings it. Without that, a
 // stranger could take someone's address, and be given their records by staff who go by it. The
 // function that's passed last runs in the transaction that adds the user. It can refuse them or
@@ -38,6 +46,7 @@ export mutation join(
   safe to repeat
 
   if not anyone_may_join { fail calls.forbidden("You need an invitation to join.") }
+  check_new_address(email)
   account_mail.check_can_send()
   backend.sign_up_with_code(edit session, email, password, code, database, (draft, user) => {
     draft.state.names.insert(user.id, name)

@@ -10,7 +10,7 @@ import calls { Edit }
 import test_tabs { css, open_tab }
 import server/scenarios { TestClient, anonymous, as_user, checkpoint, start, wait }
 import ./account { code_mailed_to, signed_in }
-import ./addresses { mails_nothing }
+import ./addresses { mails_nothing, reason }
 import ./cases { cases_of }
 import ./main { play_on }
 import ./people
@@ -82,6 +82,14 @@ test "an older invitation stays, and can be accepted, after its sender is disabl
     signed_in("admin").send(Server.people.set_disabled("rex@example.com", true))
     anonymous().send(Server.reset.set_password(spare_code, "a-password"))
     expect signed_in_as("spare@example.org").send(Server.people.list()).size == 7
+  })
+}
+
+test "an older invitation to an address that isn't ASCII isn't sent again" {
+  play_on_old_names(() => {
+    (admin, since) = (signed_in("admin"), checkpoint())
+    expect admin.post_call(Server.people.invite("Kim", "kim@ſhop.example", :admin)).contains(reason)
+    expect mails_nothing(since)
   })
 }
 

@@ -8,6 +8,7 @@
 // read what's private to them. People choose their own passwords, by a link that's mailed to them.
 import calls
 import fields
+import settings
 import unicode
 import server/backend { After, Staff, Tx }
 import server/members
@@ -22,6 +23,12 @@ import ./state { database, State }
 // If the role went to whoever joined first, a stranger could take over a new server. If no admin
 // can sign in, a new ADMIN_EMAIL adds another, who can then disable the old ones.
 pub fn add_first_admin() {
+  // Once there are accounts, the call below only logs a warning if it can't add the admin.
+  email = settings.text("ADMIN_EMAIL") else ""
+  if not email.bytes.is_ascii() and database.members().by_name(email) is none {
+    fail settings.invalid("ADMIN_EMAIL", account.ascii_only)
+  }
+
   members.add_admin_from_env_with(
     "ADMIN_EMAIL",
     "ADMIN_PASSWORD",
@@ -72,6 +79,7 @@ data Invitation { name: UserName, email: Text, role: Role }
 Invitation is backend.Change {
   fn save(self, staff: Staff, edit db: State, edit tx: Tx) {
     roles.check_at_least(staff.role, :admin)
+    account.check_new_address(@email)
     member = password_reset.invite(edit tx, @email, members.as_staff(staff), database)
     members.set_role(edit tx, member.id, @role.rank(), members.as_staff(staff), database)
     db.names.put(member.id, @name)

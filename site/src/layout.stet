@@ -86,3 +86,18 @@ pub view Field(label: Str, hint: Str = "", ...input) {
     if not hint.is_empty() { <small class="hint">{hint}</small> }
   </div>
 }
+
+// For a new account's address. With type="email", a browser would send bo@straße.de as
+// bo@strasse.de. Unlike that field, this one keeps the spaces at its ends, so trim its text.
+pub view NewEmailField(label: Str, ...Field) {
+  <Field
+    label={label}
+    name="email"
+    inputmode="email"
+    autocapitalize="none"
+    autocorrect="off"
+    spellcheck="false"
+    required
+    ...
+  />
+}

@@ -2,12 +2,17 @@
 import icons { Icon }
 import extra/data_table { DataTable }
 import widgets/menus
+import ../../src/account { UserName }
 import ../../src/people { Person }
 import ../../src/roles { Role }
-import ./layout { Field, Shell }
+import ./layout { Field, NewEmailField, Shell }
 
 view PeopleScreen() at "/people" in Shell {
   live everyone = await Server.people.list()
+
+  fn invite(name: UserName, email: Text, role: Role) {
+    await Server.people.invite(name, email.trim(), role)
+  }
 
   <title>"People"</title>
   <hgroup><h1>"People"</h1><p>"Nothing here says which cases are whose."</p></hgroup>
@@ -16,12 +21,12 @@ view PeopleScreen() at "/people" in Shell {
   <form
     class="card short-form"
     on.submit={
-      await Server.people.invite(form)
+      await invite(form)
       form.reset()
     }
   >
     <Field label="Their name" name="name" required autocomplete="off"/>
-    <Field label="Their email" name="email" type="email" required autocomplete="off"/>
+    <NewEmailField label="Their email" autocomplete="off"/>
     <label>
       "Their role"
       <select name="role">

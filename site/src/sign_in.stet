@@ -4,7 +4,7 @@ import icons { Icon }
 import widgets/dialog
 import ../../share/joining { anyone_may_join }
 import ../../src/account
-import ./layout { Field }
+import ./layout { Field, NewEmailField }
 
 // Lets a visitor sign in without losing their place. A click outside doesn't close it, since
 // someone who is joining clicks their way back from their mail.
@@ -33,6 +33,7 @@ pub view SignInForm() {
       <JoinForm/>
     } else {
       <form on.submit={await Server.account.sign_in(form)}>
+        // The browser respells a domain here, as it did when some older accounts joined.
         <Field label="Email" name="email" type="email" required autocomplete="username"/>
         <Field
           label="Password"
@@ -61,7 +62,7 @@ view JoinForm() {
   action join(name: account.UserName, email: Text, password: Text, code: Text?) {
     skip if running
 
-    await Server.account.join(name, email, password, code) catch error {
+    await Server.account.join(name, email.trim(), password, code) catch error {
       if error.kind is :uncertain and code is not none {
         fail calls.invalid("Your account may have been created. If you can't sign in, try again.")
       }
@@ -73,15 +74,7 @@ view JoinForm() {
   }
 
   <form on.submit={join(form)}>
-    <Field
-      label="Email"
-      name="email"
-      type="email"
-      required
-      readonly={@needs_code}
-      autocomplete="username"
-      autofocus
-    />
+    <NewEmailField label="Email" readonly={@needs_code} autocomplete="username" autofocus/>
     <Field label="Name" hint="A nickname will do." name="name" required autocomplete="name"/>
     <Field label="Password" name="password" type="password" required autocomplete="new-password"/>
     <fieldset name="code">
