@@ -4,6 +4,7 @@
 Each says what the app does until the owner decides otherwise.
 
 - **May an older invitation to an address that isn't ASCII be sent again?** No, since inviting refuses any such address. Its link still works, and it can be withdrawn.
+- **If Rex gives the admin's role to someone whom another admin invited, should removing Rex undo that?** It doesn't. The invitation isn't his, and no role that he gave is taken back.
 
 ## Rules that always hold
 
@@ -31,6 +32,7 @@ Each says what the app does until the owner decides otherwise.
 15. Nobody who was fast-tracked or asked for papers seems skipped.
 16. A move changes which permit one case is under, and nothing else about any case.
 17. A new account's address is plain ASCII, as it was typed. An invitation or a code to join goes only to that address.
+18. No invitation can be accepted once its last sender has stopped being an active admin, unless it was last sent before senders were recorded.
 
 ## Other rules that a user would notice
 - An address with a "+" may join, and signs in and gets mail as it was typed.
@@ -38,6 +40,8 @@ Each says what the app does until the owner decides otherwise.
 - Someone who joins from a mailbox that has an account or an invitation is told so only after the right code. A disabled account keeps its mailbox, and so does an expired invitation until it's withdrawn.
 - Accounts that already share a mailbox go on working, and ADMIN_EMAIL may share one. An invitation that already shares one can still be accepted, or sent again.
 - Inviting Eve@ while eve@ is invited sends that invitation again, and makes no second account.
+- Disabling or demoting an admin withdraws their unaccepted invitations at once, whatever the role, and frees those addresses. Restoring the admin doesn't bring them back.
+- Only inviting makes an admin an invitation's last sender. Changing the invitee's role doesn't, and nor does a new link from "Forgot your password?".
 - A week runs from Monday to Sunday.
 - Someone who filed before the front's week is *ahead* of it, and someone who filed after it is *behind*.
 - A case with a fast-track day is on the *fast track*. Otherwise one with an asked day is on the *papers track*, and the rest are *ordinary*.

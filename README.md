@@ -10,7 +10,7 @@ An applicant can also say that their case was fast-tracked, or that the office a
 
     ADMIN_EMAIL=you@example.com ADMIN_PASSWORD=… stet run --watch
 
-Open the address that it prints, sign in, and list a permit under Permits. Anyone can then join, with a code that `stet run` prints in place of mailing it. Only an admin sees People, where they make moderators, and can demote or disable any other admin. A new account's address has to be plain ASCII, so give a domain with other letters in its "xn--" spelling. It needs Node 22.15 or later, and the tests also need Chromium and Python 3.
+Open the address that it prints, sign in, and list a permit under Permits. Anyone can then join, with a code that `stet run` prints in place of mailing it. Only an admin sees People, where they make moderators, and can demote or disable any other admin, which withdraws the unaccepted invitations that they were the last to send. A new account's address has to be plain ASCII, so give a domain with other letters in its "xn--" spelling. It needs Node 22.15 or later, and the tests also need Chromium and Python 3.
 
     stet prove --thorough && stet test --thorough --scripts
 
@@ -62,6 +62,7 @@ Of namelessness (src/privacy.stet):
 ## What's checked on every write
 - That an account has one case for a permit in a week. Adding, correcting and moving are proved to refuse a second, and the store would refuse it of any other code.
 - That only an admin sets someone else's name.
+- That an admin's change leaves no invitation whose recorded sender isn't an active admin. Recording the sender, and ending the link, are only tested.
 - That a new account's address is plain ASCII. Also that it differs from every other by more than its capitals or a "+" part, unless it's ADMIN_EMAIL. That doesn't catch every spelling of one mailbox (see Its limits). These checks find a new account by the name that's saved with it.
 
 ## What's only tested
@@ -75,12 +76,12 @@ Of namelessness (src/privacy.stet):
 - That data from before there were disputes still opens, even if its accounts share a mailbox (test/old_data.py). Data from before there were tracks does too, and keeps its figures and reminders (src/old_data.tests). So does data with addresses or names that would now be refused (src/old_names.tests).
 - When a reminder is sent, and to whom. Its timing is compared with a plain model.
 - That an invitation or a code to join goes to the address that was typed, in Chromium, and that a server stops sooner than add an admin whose address isn't ASCII.
-- The rest of the accounts. Which addresses are taken for one mailbox is compared with a plain model.
+- The rest of the accounts. Which addresses are taken for one mailbox is compared with a plain model, and so is which invitations are left when an admin is disabled or demoted.
 
 ## Its limits
 Three accounts can lie, and move the front. A mailbox is meant to get just one, but it gets more by adding dots where its provider ignores them, as Gmail does. An older account keeps an address that isn't ASCII, so its mailbox may still get a second, in the "xn--" spelling. The typical wait needs three decisions, not three people, so one account can set it for a quiet permit, or outvote up to nineteen others. The remedy for both is to dispute those weeks. That sets aside their honest cases too, and doesn't stop a liar from picking another week, or from moving the cases to another permit. The fast and papers tracks have fewer decisions, so their waits are easier to sway, and with them who is told that they're overdue.
 
-Applicants have to trust the admins. An admin can tell whose a case is, by disabling someone and seeing which case goes silent, or by watching an account and a case arrive together.
+Applicants have to trust the admins. An admin can tell whose a case is, by disabling someone and seeing which case goes silent, or by watching an account and a case arrive together. Removing an admin leaves the invitations that have been accepted, and those sent before the app recorded who sent them, so look through People afterward.
 
 Nameless isn't anonymous. Whoever runs the server can tell from its files and log whose a case is. Someone who knows your filing date, or the day that you were fast-tracked or asked for papers, may recognize it, and follow it by those days if it's moved. They can also work out from its days whether it's overdue. Anyone who keeps watching a queue can see when a case changes or goes silent, and so work out its time of day.
 

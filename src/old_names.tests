@@ -85,6 +85,16 @@ test "an older invitation stays, and can be accepted, after its sender is disabl
   })
 }
 
+test "an older invitation that's sent again goes when that sender is disabled" {
+  play_on_old_names(() => {
+    (admin, rex) = (signed_in("admin"), signed_in("rex"))
+    rex.send(Server.people.invite("Spare", "spare@example.org", :admin))
+    admin.send(Server.people.set_disabled("rex@example.com", true))
+    expect admin.send(Server.people.list()).filter(it => it.is_invited).map(it => it.email)
+      == ["kim@ſhop.example"]
+  })
+}
+
 test "an older invitation to an address that isn't ASCII isn't sent again" {
   play_on_old_names(() => {
     (admin, since) = (signed_in("admin"), checkpoint())

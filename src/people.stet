@@ -83,6 +83,7 @@ Invitation is backend.Change {
     member = password_reset.invite(edit tx, @email, members.as_staff(staff), database)
     members.set_role(edit tx, member.id, @role.rank(), members.as_staff(staff), database)
     db.names.put(member.id, @name)
+    db.inviters.put(member.id, staff.id)
   }
 }
 
@@ -90,19 +91,22 @@ Invitation is backend.Change {
 export mutation withdraw(staff: Staff, edit db: State, edit tx: Tx, email: Text) {
   roles.check_at_least(staff.role, :admin)
   id = id_of(tx, email)
-  members.withdraw_invitation(edit tx, id, members.as_staff(staff), database)
-  db.names.remove(id)
+  remove_invitee(edit db, edit tx, id, members.as_staff(staff))
 }
 
-export mutation set_role(staff: Staff, edit _db: State, edit tx: Tx, email: Text, role: Role) {
+export mutation set_role(staff: Staff, edit db: State, edit tx: Tx, email: Text, role: Role) {
   roles.check_at_least(staff.role, :admin)
-  members.set_role(edit tx, id_of(tx, email), role.rank(), members.as_staff(staff), database)
+  id = id_of(tx, email)
+  members.set_role(edit tx, id, role.rank(), members.as_staff(staff), database)
+  if role is not :admin {
+    withdraw_all_from(edit db, edit tx, id, members.as_staff(staff))
+  }
 }
 
 // For someone who has left. They're signed out and can't sign in, and their rows stay.
 export mutation set_disabled(
   staff: Staff,
-  edit _db: State,
+  edit db: State,
   edit tx: Tx,
   email: Text,
   is_disabled: Bool,
@@ -111,9 +115,23 @@ export mutation set_disabled(
   id = id_of(tx, email)
   if is_disabled {
     members.disable(edit tx, id, members.as_staff(staff), database)
+    withdraw_all_from(edit db, edit tx, id, members.as_staff(staff))
   } else {
     members.enable(edit tx, id, members.as_staff(staff), database)
   }
+}
+
+// Otherwise an admin who was removed could come back by an invitation to another address of theirs.
+fn withdraw_all_from(edit db: State, edit tx: Tx, admin_id: Str, permission: members.Permission) {
+  for (invitee_id, inviter_id) in db.inviters.all().to_list() {
+    if inviter_id == admin_id { remove_invitee(edit db, edit tx, invitee_id, permission) }
+  }
+}
+
+fn remove_invitee(edit db: State, edit tx: Tx, id: Str, permission: members.Permission) {
+  members.withdraw_invitation(edit tx, id, permission, database)
+  db.names.remove(id)
+  db.inviters.remove(id)
 }
 
 fn id_of(tx: Tx, email: Str) -> Text {

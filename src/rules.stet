@@ -23,6 +23,16 @@ fn shares_mailbox(everyone: members.Members, id: Str) -> Bool {
   everyone.list().items.any(other => other.id != id and mailbox_key(other.name) == mailbox)
 }
 
+fn inviters_are_active_admins(tx: saved_state.Tx, after: State) -> Bool {
+  after.inviters.all()
+    .values()
+    .all(
+      id => tx.members.get(id) is some(inviter)
+        and inviter.role >= Role.admin.rank()
+        and not inviter.disabled
+    )
+}
+
 fn permits_are_untouched(before: State, after: State) -> Bool {
   after.permits.all_changes(before.permits, (_, _, _) => false)
 }

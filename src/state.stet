@@ -133,6 +133,10 @@ pub type State {
 
   // When each case's next reminder is due. It's apart, so that sending one doesn't edit the case.
   reminders: store.Table<Text, Moment, store.InMemory, ReminderIndexes> = store.Table(),
+
+  // The id of the admin who last sent each unaccepted invitation, by the invitee's id. Invitations
+  // from before this table have no row.
+  pub inviters: store.Table<Text, Text> = store.Table(),
 }
 
 pub State is store.Tables
@@ -173,7 +177,7 @@ pub State is saved_state.Stored {
   // nothing is saved.
   fn rules(before: State, after: State, edit tx: saved_state.Tx) {
     // A new table won't compile until it's listed here. Give it a rule, or write `name: _`.
-    State { names, permits: _, cases: _, disputes: _, reminders: _ } = after
+    State { names, permits: _, cases: _, disputes: _, reminders: _, inviters: _ } = after
 
     only_own_name = names.all_changes(before.names, (member_id, _, _) => member_id == tx.user_id)
     tx.guard_rule(
@@ -192,6 +196,12 @@ pub State is saved_state.Stored {
     tx.guard_rule(
       "a new account's address is ASCII",
       new_accounts_have_ascii_addresses(tx, before, after),
+    )
+
+    // It takes an admin to invite someone or to remove an admin, so other changes skip this walk.
+    tx.guard_rule(
+      "an invitation's last sender is an active admin",
+      tx.role < Role.admin.rank() or inviters_are_active_admins(tx, after),
     )
 
     kept_permits = tx.keeps_rule(

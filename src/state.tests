@@ -56,6 +56,20 @@ test "a new account's address is ASCII" {
   expect (tx.broken_rule is none) == is_ascii
 }
 
+test "an invitation's last sender is an active admin" {
+  (role, is_disabled) = (each(Role.all), each(false, true))
+  var sample = sample_state(), tx = saved_state.fake_tx("admin", noon(), Role.admin.rank())
+  rex = members.add_account(edit tx, "rex@example.com", members.no_password(), database).id
+  members.set_role(edit tx, rex, role.rank(), members.allowed_by_app(), database)
+  if is_disabled {
+    members.disable(edit tx, rex, members.allowed_by_app(), database)
+  }
+
+  sample.inviters.insert("kim", rex)
+  saved_state.run_rules(sample, sample, edit tx)
+  expect (tx.broken_rule is none) == (role is :admin and not is_disabled)
+}
+
 test "only a moderator changes the list of permits" {
   (id, role) = (each("work", "study"), each(Role.all))
   is_moderator = role is not :applicant
