@@ -105,6 +105,27 @@ test "the other open permits are offered with their offices, and one has to be c
   })
 }
 
+fn offered_for(tab: BrowserTab, search: Str) -> List<Text> {
+  tab.type("Permit to move it to", search)
+  tab.texts(css("[role=option]"))
+}
+
+test "the search finds a permit by its words, with any spaces and in any order" {
+  play(() => {
+    ann = joined("ann")
+    _ = (file(ann, listed("Work"), "2027-01-06"), listed("Work", office: "Harbor"), list_study())
+    tab = ann.open_tab("/cases")
+    open_dialog(tab, ".case")
+    for search in ["study ", " STUDY", "study university", "univ  stu", "Study, University"] {
+      expect offered_for(tab, search) == ["Study, University"]
+    }
+
+    expect offered_for(tab, "harbor work") == ["Work, Harbor"]
+    for search in ["study harbor", "town"] { expect offered_for(tab, search).is_empty() }
+    expect offered_for(tab, " ") == ["Work, Harbor", "Study, University"]
+  })
+}
+
 test "a refused move gives its reason in the dialog" {
   play(() => {
     (ann, work) = (joined("ann"), listed("Work"))

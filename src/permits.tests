@@ -96,8 +96,11 @@ test "an office that's already listed is suggested, and a blank one is refused" 
     tab = signed_in("admin").open_tab("/permits")
     list_by_form(tab, " ", "Zoning")
     expect tab.is_visible("Name the office, in up to 80 characters.")
-    tab.type("Office that handles it", "town")
-    expect tab.texts(css("[role=option]")) == ["Town hall"]
+    for typed in ["hall ", "hall town", "town"] {
+      tab.type("Office that handles it", typed)
+      expect tab.texts(css("[role=option]")) == ["Town hall"]
+    }
+
     tab.click(css("[role=option]"))
     tab.click("List it")
     expect tab.texts(css("tbody tr:last-child > *"))[..2] == ["Zoning", "Town hall"]
