@@ -126,6 +126,61 @@ test "the search finds a permit by its words, with any spaces and in any order" 
   })
 }
 
+// Which entries have each word was worked out by hand.
+const entries: [Str] = [
+  "Çalışma izni, Göç İdaresi",
+  "Work visa, Harbor",
+  "Study visa, University",
+  "άδεια, Δήμος",
+]
+
+table Word   | text: Str | is_in: [Bool; 4] {
+  whole      | "visa"    | [false, true, true, false]
+  capitals   | "HARBOR"  | [false, true, false, false]
+  middle     | "nivers"  | [false, false, true, false]
+  with_comma | "visa,"   | [false, true, true, false]
+  letter     | "i"       | [true, true, true, false]
+  turkish    | "ÇALIŞMA" | [true, false, false, false]
+  unaccented | "goc"     | [true, false, false, false]
+  greek      | "ΑΔΕΙΑ"   | [false, false, false, true]
+  run_on     | "kvisa"   | [false, false, false, false]
+}
+
+table Gap  | text: Str {
+  one      | " "
+  two      | "  "
+  no_break | "\u{a0}"
+  wide     | "\u{3000}"
+}
+
+type Search = List<(Word, Gap)> where it.size <= 3
+
+test "the search offers just the entries that have every word, in the list's order" (
+  searches: [(Gap?, Search); 6],
+) {
+  set_time_limit(2m)
+  play(() => {
+    ann = joined("ann")
+    _ = file(ann, listed("Work"), "2027-01-06")
+    for entry in entries {
+      (name, office) = entry.cut_text(", ")
+      _ = listed(name, office: office else "")
+    }
+
+    tab = ann.open_tab("/cases")
+    open_dialog(tab, ".case")
+    for (first_gap, words) in searches {
+      typed = (first_gap?.text else "") + words.map(((word, gap)) => word.text + gap.text).join("")
+      var expected = List<Text>()
+      for i, entry in entries {
+        if words.all(((word, _)) => word.is_in[i]) { expected.push(entry) }
+      }
+
+      expect offered_for(tab, if typed.is_empty() { " " } else { typed }) == expected
+    }
+  })
+}
+
 test "a refused move gives its reason in the dialog" {
   play(() => {
     (ann, work) = (joined("ann"), listed("Work"))
