@@ -61,6 +61,7 @@ Each says what the app does until the owner decides otherwise.
 - A filing date is less than ten years back when it's entered, which catches a mistyped year.
 - An account has at most 20 cases.
 - A waiting, silent or decided case can be moved to any open permit, at any office. A move isn't a new filing, so the limits of 20 cases and ten years don't stop it.
+- The move's search offers each permit whose entry has every word that I typed, whole or in part, in any order, and whatever its capitals or accents. A blank search offers them all. The offices that a moderator is offered are found in the same way.
 - A case may leave a closed permit, but can't go back until a moderator reopens it. A move into a week where I have a case is refused, and both cases stay.
 - Moving a case to the permit that it's already under succeeds and changes nothing, even if that permit is closed.
 - Deleting a case is refused if it has been moved since the screen was drawn. A correction from such a screen is saved, and leaves the case where it now is.

@@ -66,7 +66,7 @@ Of namelessness (src/privacy.stet):
 - That a new account's address is plain ASCII. Also that it differs from every other by more than its capitals or a "+" part, unless it's ADMIN_EMAIL. That doesn't catch every spelling of one mailbox (see Its limits). These checks find a new account by the name that's saved with it.
 
 ## What's only tested
-- That the screens show what the queries say, and send what was typed. That includes when a likely day is hidden, which state a card leads with, and when it gives the advice. It also includes which permits a move offers, and the reason given for a refusal.
+- That the screens show what the queries say, and send what was typed. That includes when a likely day is hidden, which state a card leads with, and when it gives the advice. It also includes which permits a move offers and its search finds, and the reason given for a refusal.
 - That the nameless lists don't say that a case is overdue.
 - That the first screen has each permit just once, under its own office, and that the counts of cases to confirm and of each permit's cases are right.
 - That the other routes keep cases nameless: the mutations, the accounts, the moderators' screens, and any that's added later. Also that no reply has the time of day of someone else's case, or tells when someone else joined. src/privacy.tests and src/access.tests play scenes in two worlds, and compare every route. The tables of cases and reminders are private to their module. Cases aren't `Private` rows, since those show their owner, which is the secret here.

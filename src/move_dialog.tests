@@ -1,4 +1,5 @@
 // Scenes in which a case is moved from its card.
+import random
 import test_tabs { BrowserTab, css }
 import server/scenarios { becomes_true, wait }
 import ./account { joined, signed_in }
@@ -146,18 +147,10 @@ table Word   | text: Str | is_in: [Bool; 4] {
   run_on     | "kvisa"   | [false, false, false, false]
 }
 
-table Gap  | text: Str {
-  one      | " "
-  two      | "  "
-  no_break | "\u{a0}"
-  wide     | "\u{3000}"
-}
+const gaps: [Str] = [" ", "  ", "\u{a0}", "\u{3000}"]
 
-type Search = List<(Word, Gap)> where it.size <= 3
-
-test "the search offers just the entries that have every word, in the list's order" (
-  searches: [(Gap?, Search); 6],
-) {
+test "the search offers just the entries that have every word, in the list's order" {
+  var draws = random.new(1)
   set_time_limit(2m)
   play(() => {
     ann = joined("ann")
@@ -169,14 +162,16 @@ test "the search offers just the entries that have every word, in the list's ord
 
     tab = ann.open_tab("/cases")
     open_dialog(tab, ".case")
-    for (first_gap, words) in searches {
-      typed = (first_gap?.text else "") + words.map(((word, gap)) => word.text + gap.text).join("")
-      var expected = List<Text>()
-      for i, entry in entries {
-        if words.all(((word, _)) => word.is_in[i]) { expected.push(entry) }
-      }
+    for first in Word.all {
+      for second in Word.all {
+        (gap, edge) = (gaps[draws.below(gaps.size)], if draws.below(2) == 0 { "" } else { " " })
+        var expected = List<Text>()
+        for i, entry in entries {
+          if first.is_in[i] and second.is_in[i] { expected.push(entry) }
+        }
 
-      expect offered_for(tab, if typed.is_empty() { " " } else { typed }) == expected
+        expect offered_for(tab, "{edge}{first.text}{gap}{second.text}{edge}") == expected
+      }
     }
   })
 }

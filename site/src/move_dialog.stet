@@ -1,11 +1,11 @@
 // The dialog in which an applicant moves a case to another permit.
-import text_search
 import widgets/combobox
 import widgets/dialog
 import widgets/toasts
 import ../../src/cases
 import ../../src/my_cases { MyCase }
 import ../../src/permits { PermitDetails }
+import ./search { has_every_word }
 
 pub view MoveDialog(mine: MyCase, on.close) {
   var search = ""
@@ -15,7 +15,7 @@ pub view MoveDialog(mine: MyCase, on.close) {
       .filter(permit => permit.details.is_open and permit.id != mine.permit.id)
       .map(permit => combobox.Option { value: permit.id, label: permit_name(permit.details) })
   )
-  live matches = @choices.map(all => all.filter(it => text_search.contains(it.label, @search)))
+  live matches = @choices.map(all => all.filter(it => has_every_word(it.label, @search)))
   live has_no_choice = @choices?.size == 0
 
   fn move(permit_id: Text) {

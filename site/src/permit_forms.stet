@@ -1,10 +1,10 @@
 // The dialogs in which a moderator lists a permit, or edits one.
 import editing { Draft }
-import text_search
 import widgets/combobox
 import widgets/dialog
 import ../../src/permits { ListedPermit, PermitDetails }
 import ./layout { Field }
+import ./search { has_every_word }
 
 // `offices` are offered as the moderator types, so that an office keeps one spelling.
 pub view NewPermitDialog(offices: [Text], on.close) {
@@ -60,7 +60,7 @@ view PermitFields(edit draft: Draft<PermitDetails>, offices: [Text]) {
       "Office that handles it"
       <combobox.Combobox
         text={@draft.office.text()}
-        options={offices.filter(office => text_search.contains(office, @draft.office.text()))}
+        options={offices.filter(office => has_every_word(office, @draft.office.text()))}
         form-part={edit @draft.office}
         on.input={editing.enter(edit @draft.office, value)}
         on.pick={editing.enter(edit @draft.office, value)}
