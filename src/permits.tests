@@ -134,6 +134,51 @@ test "a doubled space doesn't make a second permit of the same name" {
   })
 }
 
+test "Turkish or Greek capitals don't make a second permit or office, but an accent in French does"
+    with test_tabs {
+  play(() => {
+    for name in ["İkamet izni", "Çalışma", "άδεια"] { _ = listed(name, office: "Göç İdaresi") }
+    for name in ["İKAMET İZNİ", "ÇALIŞMA", "ΑΔΕΙΑ"] {
+      expect listed(name, office: "Göç İdaresi") fails e and e.message.contains("already has")
+    }
+
+    expect listed("İkamet izni", office: "GÖÇ İDARESİ") fails e
+      and e.message.contains("already has")
+    _ = listed("Vize", office: "GÖÇ İDARESİ")
+    tab = open_tab("/")
+    expect tab.texts(css("section:has(.queues) > h2")) == ["Göç İdaresi"]
+    expect tab.count(css(".queues > *")) == 4
+    _ = (listed("Résidence"), listed("Residence"))
+  })
+}
+
+const no_controls = "A name can't have a control character, such as a tab or a line break."
+
+test "a name or an office with a control character is refused, whether it's new or changed" {
+  text = each("Wo\u{0}rk", "Wo\nrk", "Wo\trk", "Work\u{0}")
+  play(() => {
+    (id, admin, was) = (listed("Work"), signed_in("admin"), first_permit().details)
+    for details in [PermitDetails { ..was, name: text }, PermitDetails { ..was, office: text }] {
+      expect admin.send(Server.permits.add(details)) fails e and e.message == no_controls
+      expect admin.send(Server.permits.update(id, Edit.of(was, details))) fails e
+        and e.message == no_controls
+    }
+
+    expect admin.send(Server.permits.list()).map(it => it.details) == [was]
+  })
+}
+
+test "the form gives the reason if a name is pasted with a tab in it" with test_tabs {
+  play(() => {
+    tab = signed_in("admin").open_tab("/permits")
+    tab.click("List a permit")
+    tab.type("Office that handles it", "Town hall")
+    tab.paste("Kind of permit", "Work\tvisa")
+    tab.click("List it")
+    expect tab.has_text(css("dialog"), no_controls)
+  })
+}
+
 // These come along when a name is pasted from an office's own site or letter.
 const spaces: [Str] = [" ", "  ", "\t", "\n", "\u{a0}", "\u{202f}", " \u{200b} "]
 const invisibles: [Str] = ["", "\u{ad}", "\u{200b}", "\u{200e}", "\u{feff}"]
