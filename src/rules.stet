@@ -37,6 +37,15 @@ fn permits_are_untouched(before: State, after: State) -> Bool {
   after.permits.all_changes(before.permits, (_, _, _) => false)
 }
 
+fn new_names_have_no_controls(before: State, after: State) -> Bool {
+  after.permits.all_new_values(before.permits, it => it.name, name => not name.has_controls())
+    and after.permits.all_new_values(
+      before.permits,
+      it => it.office,
+      name => not name.has_controls(),
+    )
+}
+
 fn disputes_are_untouched(before: State, after: State) -> Bool {
   after.disputes.all_changes(before.disputes, (_, _, _) => false)
 }

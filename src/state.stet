@@ -210,6 +210,13 @@ pub State is saved_state.Stored {
     )
     proved require kept_permits
 
+    // This isn't a `where` on the names, since some that are saved would break it.
+    kept_names = tx.keeps_rule(
+      "a new or changed name of a permit or an office has no control character",
+      new_names_have_no_controls(before, after),
+    )
+    proved require kept_names
+
     kept_disputes = tx.keeps_rule(
       "only a moderator marks a week or lifts a mark, and that changes no case",
       disputes_are_untouched(before, after)

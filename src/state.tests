@@ -78,6 +78,13 @@ test "only a moderator changes the list of permits" {
   expect is_allowed("bo", role.rank(), db => db.permits.remove("old")) == is_moderator
 }
 
+test "a new or changed name of a permit or an office has no control character" {
+  (text, is_plain) = each(("A b", true), ("A\u{0}b", false), ("A\nb", false), ("A\u{9f}", false))
+  permit = each(Permit { ..work_permit(), name: text }, Permit { ..work_permit(), office: text })
+  id = each("work", "study")
+  expect is_allowed("bo", Role.moderator.rank(), db => db.permits.put(id, permit)) == is_plain
+}
+
 test "only a moderator marks a week or lifts a mark, and that changes no case" {
   role = each(Role.all)
   is_moderator = role is not :applicant
