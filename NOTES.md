@@ -5,6 +5,7 @@ Each says what the app does until the owner decides otherwise.
 
 - **May an older invitation to an address that isn't ASCII be sent again?** No, since inviting refuses any such address. Its link still works, and it can be withdrawn.
 - **If Rex gives the admin's role to someone whom another admin invited, should removing Rex undo that?** It doesn't. The invitation isn't his, and no role that he gave is taken back.
+- **Do the diaeresis and the breathings count as a Greek letter's accent?** Yes, so names that differ only in those are one. "Μάιος" is "ΜΑΪΟΣ" in capitals.
 
 ## Rules that always hold
 
@@ -67,6 +68,7 @@ Each says what the app does until the owner decides otherwise.
 - Deleting a case is refused if it has been moved since the screen was drawn. A correction from such a screen is saved, and leaves the case where it now is.
 - The app records that a decision came, and never what it was.
 - An office can't have two permits of the same name, whatever their capitals, extra spaces or invisible characters. Offices whose names differ only in those are one office.
+- A new or changed name of a permit or an office can't have a control character. An older one keeps it, but is compared without it, or with a space for a tab or a line break. A new permit at such an office is listed under the clean spelling.
 - The cases of a closed permit can still be updated.
 - "Next in line" lists the ten earliest filed of the ordinary waiting cases that don't seem skipped. "Latest decisions" lists ten too.
 - The nameless lists give the day of a confirmation in UTC, and my own card gives it by my device.

@@ -19,6 +19,7 @@ The proofs cover calls that return. They take Stet's word for what the store doe
 
 Of every change that the server saves (src/state.stet):
 - Only its applicant adds, changes, moves or deletes a case, and only a moderator or an admin changes the permits.
+- No permit or office is given a new or changed name that has a control character.
 - Only a moderator or an admin marks a week as disputed or lifts a mark, and that changes no case. No mark outlasts its permit.
 - No day is in the future. A day may be entered once it has begun somewhere on Earth. A confirmation has the time at which it was made.
 - None of a case's days is before its filing or after its decision. Papers are sent only on or after the day that they were asked for.
@@ -70,7 +71,7 @@ Of namelessness (src/privacy.stet):
 - That the nameless lists don't say that a case is overdue.
 - That the first screen has each permit just once, under its own office, and that the counts of cases to confirm and of each permit's cases are right.
 - That the other routes keep cases nameless: the mutations, the accounts, the moderators' screens, and any that's added later. Also that no reply has the time of day of someone else's case, or tells when someone else joined. src/privacy.tests and src/access.tests play scenes in two worlds, and compare every route. The tables of cases and reminders are private to their module. Cases aren't `Private` rows, since those show their owner, which is the secret here.
-- That a moderator's changes to the permits are accepted, and saved as they were asked for, and that names which read alike are taken for the same. That fails for some Turkish and Greek names in capitals (REVIEWS.md).
+- That a moderator's changes to the permits are accepted, and saved as they were asked for, and that names which read alike are taken for the same.
 - That a mark stays when its permit is edited or another is removed, and that nobody is told who made it.
 - That no route tells a moderator, an applicant or a visitor about someone else's account, unless they have its password or its mail.
 - That data from before there were disputes still opens, even if its accounts share a mailbox (test/old_data.py). Data from before there were tracks does too, and keeps its figures and reminders (src/old_data.tests). So does data with addresses or names that would now be refused (src/old_names.tests).
@@ -80,6 +81,8 @@ Of namelessness (src/privacy.stet):
 
 ## Its limits
 Three accounts can lie, and move the front. A mailbox is meant to get just one, but it gets more by adding dots where its provider ignores them, as Gmail does. An older account keeps an address that isn't ASCII, so its mailbox may still get a second, in the "xn--" spelling. The typical wait needs three decisions, not three people, so one account can set it for a quiet permit, or outvote up to nineteen others. The remedy for both is to dispute those weeks. That sets aside their honest cases too, and doesn't stop a liar from picking another week, or from moving the cases to another permit. The fast and papers tracks have fewer decisions, so their waits are easier to sway, and with them who is told that they're overdue.
+
+In the names of permits and offices, İ, I, ı and i are one letter, and a Greek letter is the same with or without its accent. Other accents still matter, so "Résidence" and "Residence" can be two queues at one office. Permits that were already listed twice stay so, until a moderator closes or renames one.
 
 Applicants have to trust the admins. An admin can tell whose a case is, by disabling someone and seeing which case goes silent, or by watching an account and a case arrive together. Removing an admin leaves the invitations that have been accepted, and those sent before the app recorded who sent them, so look through People afterward.
 

@@ -14,7 +14,7 @@ import ./addresses { mails_nothing, reason }
 import ./cases { cases_of }
 import ./main { play_on }
 import ./people
-import ./permits { PermitDetails }
+import ./permits { PermitDetails, listed, no_controls }
 import ./queues
 import ./reset
 
@@ -132,5 +132,36 @@ test "every older permit can be closed from the page, and keeps its name and its
 
     expect anonymous().send(Server.permits.list()).map(it => it.details)
       == before.map(it => PermitDetails { ..it.details, is_open: false })
+  })
+}
+
+test "older offices that read alike are one, and an older permit isn't listed again" {
+  play_on_old_names(() => {
+    expect anonymous().send(Server.queues.overview()).map(it => it.queues.size) == [3, 2]
+    for (name, office) in [
+      ("Work", "Town hall"), ("Two lines", "Town hall"), ("VİZE", "Göç İdaresi"),
+    ] {
+      expect listed(name, office: office) fails e and e.message.contains("already has")
+    }
+  })
+}
+
+test "an older permit keeps a control character only in a name that isn't changed" {
+  play_on_old_names(() => {
+    admin = signed_in("admin")
+    permit = admin.send(Server.permits.list()).first_where(it => it.details.name == "Two\nlines")
+      else panic("no such permit")
+    (id, was) = (permit.id, permit.details)
+    for changed in [
+      PermitDetails { ..was, name: "Three\nlines" },
+      PermitDetails { ..was, office: "Town\thall" },
+    ] {
+      expect admin.send(Server.permits.update(id, Edit.of(was, changed))) fails e
+        and e.message == no_controls
+    }
+
+    expect listed("Visit", office: was.office) fails e and e.message == no_controls
+    mended = PermitDetails { ..was, name: "Two lines" }
+    expect admin.send(Server.permits.update(id, Edit.of(was, mended))) == mended
   })
 }

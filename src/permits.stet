@@ -84,11 +84,21 @@ export mutation remove(_: Staff, edit db: State, seen: Seen<ListedPermit>) {
 fn save(edit db: State, id: Str, details: PermitDetails) {
   PermitDetails { office, name, advice, is_open } = details
   permit = Permit { office, name, advice, is_open }
+  saved = db.permits.get(id)
+  check_name(office, saved?.office)
+  check_name(name, saved?.name)
   if takes_anothers_name(db, id, permit) {
     fail calls.invalid("That office already has a permit of this name.")
   }
 
   db.permits.put(id, permit)
+}
+
+// An older name may have a control character, which mustn't keep its permit from being edited.
+fn check_name(name: Str, saved: Str?) {
+  if name.has_controls() and saved != name {
+    fail calls.invalid("A name can't have a control character, such as a tab or a line break.")
+  }
 }
 
 // If two saved permits already read alike, either can still be edited, as to close it.

@@ -152,7 +152,7 @@ test "Turkish or Greek capitals don't make a second permit or office, but an acc
   })
 }
 
-const no_controls = "A name can't have a control character, such as a tab or a line break."
+pub const no_controls = "A name can't have a control character, such as a tab or a line break."
 
 test "a name or an office with a control character is refused, whether it's new or changed" {
   text = each("Wo\u{0}rk", "Wo\nrk", "Wo\trk", "Work\u{0}")
@@ -180,7 +180,7 @@ test "the form gives the reason if a name is pasted with a tab in it" with test_
 }
 
 // These come along when a name is pasted from an office's own site or letter.
-const spaces: [Str] = [" ", "  ", "\t", "\n", "\u{a0}", "\u{202f}", " \u{200b} "]
+const spaces: [Str] = [" ", "  ", "\u{a0}", "\u{202f}", " \u{200b} "]
 const invisibles: [Str] = ["", "\u{ad}", "\u{200b}", "\u{200e}", "\u{feff}"]
 
 // Writes the name in another way that reads the same.

@@ -40,6 +40,12 @@ test "two names have the same key exactly when they have the same letters" (seed
   }
 }
 
+test "a tab or a line break in an older name reads as a space" {
+  expect reading_key(each("Town\thall", "Town\nhall", "\tTown \r\n hall\n"))
+    == reading_key("Town hall")
+  expect reading_key("Town\nhall") != reading_key("Townhall")
+}
+
 test "a name has the same key in capitals, in small letters and in each normal form" {
   for code in 0..0x2200 {
     name = "x{Char.of(u32(code)) else continue}x"
