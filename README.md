@@ -82,6 +82,8 @@ Of namelessness (src/privacy.stet):
 ## Its limits
 Three accounts can lie, and move the front. A mailbox is meant to get just one, but it gets more by adding dots where its provider ignores them, as Gmail does. An older account keeps an address that isn't ASCII, so its mailbox may still get a second, in the "xn--" spelling. The typical wait needs three decisions, not three people, so one account can set it for a quiet permit, or outvote up to nineteen others. The remedy for both is to dispute those weeks. That sets aside their honest cases too, and doesn't stop a liar from picking another week, or from moving the cases to another permit. The fast and papers tracks have fewer decisions, so their waits are easier to sway, and with them who is told that they're overdue.
 
+One account can hold the front back, by adding a waiting case to each week that's only just reached. A dispute doesn't undo that, since it never moves the front forward.
+
 In the names of permits and offices, İ, I, ı and i are one letter, and a Greek letter is the same with or without its accent. Other accents still matter, so "Résidence" and "Residence" can be two queues at one office. Permits that were already listed twice stay so, until a moderator closes or renames one.
 
 Applicants have to trust the admins. An admin can tell whose a case is, by disabling someone and seeing which case goes silent, or by watching an account and a case arrive together. Removing an admin leaves the invitations that have been accepted, and those sent before the app recorded who sent them, so look through People afterward.
