@@ -78,6 +78,16 @@ test "someone whose domain has other letters is told to join by its xn-- spellin
   })
 }
 
+test "the reason fits in the dialog that the header opens, on a phone" with test_tabs {
+  play(() => {
+    tab = open_tab("/")
+    tab.resize(390, 800)
+    for button in ["Sign in or join", "Create an account"] { tab.click(button) }
+    ask_to_join(tab, "ann@müller.de")
+    expect shows_reason(tab)
+  })
+}
+
 test "a mailbox can't get more accounts by respelling its domain in direct calls" {
   play(() => {
     (admin, since) = (signed_in("admin"), checkpoint())
