@@ -18,7 +18,7 @@ h1, h2, h3, hgroup p { overflow-wrap: anywhere }
 .hint { display: block; margin-top: .25rem; color: var(--muted-foreground) }
 
 .sign-in { width: 100%; max-width: 24rem; margin-inline: auto }
-.sign-in-dialog { width: 24rem; padding: 0; border: 0 }
+.sign-in-dialog { width: 24rem; padding: 0; border: 0; white-space: normal }
 .sign-in-dialog .sign-in { margin: 0; border: 0 }
 .sign-in-dialog .close { position: absolute; inset-block-start: .75rem; inset-inline-end: .75rem; margin: 0 }
 .sign-in > button, .sign-in form > button { width: 100% }
