@@ -103,14 +103,14 @@ fn check_name(name: Str, saved: Str?) {
 
 // If two saved permits already read alike, either can still be edited, as to close it.
 fn takes_anothers_name(db: State, id: Str, permit: Permit) -> Bool {
-  if db.permits.get(id) is some(saved) and read_alike(saved, permit) {
+  keys = (reading_key(permit.office), reading_key(permit.name))
+  if db.permits.get(id) is some(saved) and reads_as(saved, keys) {
     return db.permits.has_conflict(id, permit)
   }
 
-  db.permits.all().values().any(other => read_alike(other, permit))
+  db.permits.all().values().any(other => reads_as(other, keys))
 }
 
-fn read_alike(first: Permit, second: Permit) -> Bool {
-  reading_key(first.office) == reading_key(second.office)
-    and reading_key(first.name) == reading_key(second.name)
+fn reads_as(permit: Permit, keys: (Text, Text)) -> Bool {
+  reading_key(permit.office) == keys.0 and reading_key(permit.name) == keys.1
 }
