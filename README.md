@@ -10,7 +10,7 @@ An applicant can also say that their case was fast-tracked, or that the office a
 
     ADMIN_EMAIL=you@example.com ADMIN_PASSWORD=… stet run --watch
 
-Open the address that it prints, sign in, and list a permit under Permits. Anyone can then join, with a code that `stet run` prints in place of mailing it. Only an admin sees People, where they make moderators, and can demote or disable any other admin, which withdraws the unaccepted invitations that they were the last to send. A new account's address has to be plain ASCII, so give a domain with other letters in its "xn--" spelling. It needs Node 22.15 or later, and the tests also need Chromium and Python 3.
+Open the address that it prints, sign in, and list a permit under Permits. Anyone can then join, with a code that `stet run` prints in place of mailing it. Only an admin sees People, where they make moderators, and can demote or disable any other admin, which withdraws the unaccepted invitations that they were the last to send. A new account's address has to be plain ASCII, so give a domain with other letters in its "xn--" spelling. The app needs Node 22.15 or later, and the tests also need Chromium and Python 3.
 
     stet prove --thorough && stet test --thorough --scripts
 
@@ -76,7 +76,7 @@ Of namelessness (src/privacy.stet):
 - That no route tells a moderator, an applicant or a visitor about someone else's account, unless they have its password or its mail.
 - That data from before there were disputes still opens, even if its accounts share a mailbox (test/old_data.py). Data from before there were tracks does too, and keeps its figures and reminders (src/old_data.tests). So does data with addresses or names that would now be refused (src/old_names.tests).
 - When a reminder is sent, and to whom. Its timing is compared with a plain model.
-- That an invitation or a code to join goes to the address that was typed, in Chromium, and that a server stops sooner than add an admin whose address isn't ASCII.
+- That an invitation or a code to join goes to the address that was typed, in Chromium, and that a server stops if it would have to add an admin whose address isn't ASCII.
 - The rest of the accounts. Which addresses are taken for one mailbox is compared with a plain model, and so is which invitations are left when an admin is disabled or demoted.
 
 ## Its limits
@@ -84,7 +84,7 @@ Three accounts can lie, and move the front. A mailbox is meant to get just one, 
 
 One account can hold the front back, by adding a waiting case to each week that's only just reached. A dispute doesn't undo that, since it never moves the front forward.
 
-In the names of permits and offices, İ, I, ı and i are one letter, and a Greek letter is the same with or without its accent. Other accents still matter, so "Résidence" and "Residence" can be two queues at one office. Permits that were already listed twice stay so, until a moderator closes or renames one.
+In the names of permits and offices, İ, I, ı and i are one letter, and a Greek letter is the same with or without its accent. Other accents still matter, so "Résidence" and "Residence" can be two queues at one office. A permit that was already listed twice keeps both queues. A moderator can close one, and its applicants can move their cases.
 
 Applicants have to trust the admins. An admin can tell whose a case is, by disabling someone and seeing which case goes silent, or by watching an account and a case arrive together. Removing an admin leaves the invitations that have been accepted, and those sent before the app recorded who sent them, so look through People afterward.
 

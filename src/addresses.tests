@@ -121,7 +121,7 @@ fn stops_for(admin_email: Str) -> Bool {
     and since.was_logged("ADMIN_EMAIL: {reason}")
 }
 
-test "a new server stops sooner than add an admin who couldn't sign in from the page"
+test "a new server stops if it would have to add an admin who couldn't sign in from the page"
     with test_tabs {
   play_on([], () => {
     expect stops_for("admin@müller.de") and stops_for("josé@example.com")

@@ -1,8 +1,9 @@
 // Compares names and addresses by what they stand for, and not by their bytes.
 import unicode
 
-// Names have the same key if they differ only in capitals, in the dot of an "i", in a Greek letter's
-// accents, in how wide their spaces are, or in characters that don't show, such as soft hyphens.
+// Names have the same key if they differ only in capitals, in the dot of an "i", in a Greek
+// letter's accents, in how wide their spaces are, or in characters that don't show, such as soft
+// hyphens.
 pub fn reading_key(name: Str) -> Text {
   visible = unicode.split_where(name, it => is_unseen(it)).join("")
   without_marks_lost_in_capitals(unicode.name_key(unicode.words(visible).join(" ")))
