@@ -162,6 +162,7 @@ test "the search offers just the entries that have every word, in the list's ord
 
     tab = ann.open_tab("/cases")
     open_dialog(tab, ".case")
+    expect offered_for(tab, "i\u{3000}").size == 3
     for first in Word.all {
       for second in Word.all {
         (gap, edge) = (gaps[draws.below(gaps.size)], if draws.below(2) == 0 { "" } else { " " })
