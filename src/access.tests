@@ -3,11 +3,11 @@ import server/access_test { Customer }
 import server/scenarios { TestClient, anonymous }
 import server/two_worlds
 import ../share/weeks { day, week_of }
-import ./account { joined, signed_in }
 import ./case_lists
 import ./cases { CaseDetails, dates, file }
+import ./helpers { invited, joined, signed_in }
 import ./main { play }
-import ./people { invited }
+import ./people
 import ./permits { PermitDetails, listed }
 import ./disputes
 

@@ -3,31 +3,15 @@ import test_tabs { BrowserTab, css, open_tab }
 import server/scenarios {
   Checkpoint, anonymous, checkpoint, consistently, program_is_running, start, wait,
 }
-import ./account { code_mailed_to, signed_in }
-import ./mailboxes { addresses, try_to_join }
+import ./helpers {
+  addresses, ask_for_code_by_form, invite_by_form, join_by_form, mailbox_taken, mailed_code,
+  mails_nothing, not_ascii, sign_in_by_form, signed_in, try_to_join,
+}
 import ./main { play, play_on }
 import ./people
+import ./account
 
 with scenarios
-
-pub const reason = "An email address has to be plain ASCII. A domain with other letters can be given in its “xn--” spelling."
-
-pub fn mails_nothing(since: Checkpoint) -> Bool {
-  consistently(20s, () => since.outgoing_calls("MAIL").is_empty())
-}
-
-fn send_invitation(tab: BrowserTab, typed: Str) {
-  tab.type("Their name", "Bo")
-  tab.type("Their email", typed)
-  tab.click("Invite")
-}
-
-fn ask_to_join(tab: BrowserTab, typed: Str) {
-  tab.type("Email", typed)
-  tab.type("Name", "Ann")
-  tab.type("Password", "a-password")
-  tab.click("Join")
-}
 
 fn join_form() -> BrowserTab {
   tab = open_tab("/account")
@@ -35,26 +19,20 @@ fn join_form() -> BrowserTab {
   tab
 }
 
-fn sign_in_with(tab: BrowserTab, typed: Str) {
-  tab.type("Email", typed)
-  tab.type("Password", "a-password")
-  tab.click("Sign in")
-}
-
 // Only a real browser respells a domain. Measuring the form makes the test run in one.
 fn shows_reason(tab: BrowserTab) -> Bool {
-  tab.has_text(css("form"), reason) and not tab.overflows_horizontally(css("form"))
+  tab.has_text(css("form"), not_ascii) and not tab.overflows_horizontally(css("form"))
 }
 
 test "an invitation for straße.de isn't mailed to strasse.de" with test_tabs {
   play(() => {
     (tab, since) = (signed_in("admin").open_tab("/people"), checkpoint())
-    send_invitation(tab, "bo@straße.de")
+    invite_by_form(tab, "bo@straße.de")
     expect mails_nothing(since) and shows_reason(tab)
     expect addresses() == ["admin@example.com"]
 
-    send_invitation(tab, "bo@strasse.de")
-    _ = code_mailed_to("bo@strasse.de", since)
+    invite_by_form(tab, "bo@strasse.de")
+    _ = mailed_code(since, "bo@strasse.de")
     expect addresses() == ["admin@example.com", "bo@strasse.de"]
   })
 }
@@ -63,18 +41,18 @@ test "someone whose domain has other letters is told to join by its xn-- spellin
   play(() => {
     (tab, since) = (join_form(), checkpoint())
     for typed in ["ann@straße.de", "ann@müller.de"] {
-      ask_to_join(tab, typed)
+      ask_for_code_by_form(tab, typed)
       expect mails_nothing(since) and shows_reason(tab)
     }
 
     expect addresses() == ["admin@example.com"]
-    ask_to_join(tab, "ann@xn--mller-kva.de")
-    tab.type("Code", code_mailed_to("ann@xn--mller-kva.de", since))
+    ask_for_code_by_form(tab, "ann@xn--mller-kva.de")
+    tab.type("Code", mailed_code(since, "ann@xn--mller-kva.de"))
     tab.click("Join")
     tab.click("Sign out")
     tab.visit("/account")
-    sign_in_with(tab, "ann@xn--mller-kva.de")
-    expect tab.is_visible("Signed in as Ann")
+    sign_in_by_form(tab, "ann@xn--mller-kva.de")
+    expect tab.is_visible("Signed in as ann")
   })
 }
 
@@ -83,7 +61,7 @@ test "the reason fits in the dialog that the header opens, on a phone" with test
     tab = open_tab("/")
     tab.resize(390, 800)
     for button in ["Sign in or join", "Create an account"] { tab.click(button) }
-    ask_to_join(tab, "ann@müller.de")
+    ask_for_code_by_form(tab, "ann@müller.de")
     expect shows_reason(tab)
   })
 }
@@ -99,15 +77,14 @@ test "a mailbox can't get more accounts by respelling its domain in direct calls
       "eve@ｅxample.com",
     ] {
       joining = Server.account.join("Ann", address, "a-password", none)
-      expect anonymous().send(joining) fails e and e.message == reason
+      expect anonymous().send(joining) fails e and e.message == not_ascii
       inviting = Server.people.invite("Ann", address, :applicant)
-      expect admin.send(inviting) fails e and e.message == reason
+      expect admin.send(inviting) fails e and e.message == not_ascii
     }
 
     expect mails_nothing(since)
     expect try_to_join("ann@xn--80a1acny.xn--p1ai").status() == 200
-    expect try_to_join("ANN+1@XN--80A1ACNY.xn--p1ai")
-      .contains("That mailbox already has an account")
+    expect try_to_join("ANN+1@XN--80A1ACNY.xn--p1ai").contains(mailbox_taken)
     expect addresses() == ["admin@example.com", "ann@xn--80a1acny.xn--p1ai"]
   })
 }
@@ -118,7 +95,7 @@ fn stops_for(admin_email: Str) -> Bool {
   wait(5s)
   not program_is_running()
     and since.exit_codes().last() == 2
-    and since.was_logged("ADMIN_EMAIL: {reason}")
+    and since.was_logged("ADMIN_EMAIL: {not_ascii}")
 }
 
 test "a new server stops if it would have to add an admin who couldn't sign in from the page"
@@ -127,7 +104,7 @@ test "a new server stops if it would have to add an admin who couldn't sign in f
     expect stops_for("admin@müller.de") and stops_for("josé@example.com")
     start(["ADMIN_EMAIL=admin@xn--mller-kva.de"])
     tab = open_tab("/people")
-    sign_in_with(tab, "admin@xn--mller-kva.de")
+    sign_in_by_form(tab, "admin@xn--mller-kva.de")
     expect tab.count(css("tbody tr")) == 1 and tab.is_visible("admin@xn--mller-kva.de")
   })
 }
@@ -171,13 +148,13 @@ test "whatever is typed in either form, mail goes to just that address, or the f
         "bo{Int(letter)}@a{letter.text}b.example",
       ] {
         since = checkpoint()
-        if is_joining { ask_to_join(tab, typed) } else { send_invitation(tab, typed) }
+        if is_joining { ask_for_code_by_form(tab, typed) } else { invite_by_form(tab, typed) }
         if not letter.is_ascii {
           expect mails_nothing(since) and shows_reason(tab)
           continue
         }
 
-        _ = code_mailed_to("", since)
+        _ = mailed_code(since, typed)
         expect since.outgoing_calls("MAIL").map(it => it.text.words().list()[1].lower_ascii())
           == [typed.lower_ascii()]
         if is_joining {
@@ -190,11 +167,8 @@ test "whatever is typed in either form, mail goes to just that address, or the f
 
 test "the spaces that a phone puts around an address aren't part of it" with test_tabs {
   play(() => {
-    (office, tab, since) = (signed_in("admin").open_tab("/people"), join_form(), checkpoint())
-    send_invitation(office, " bo@example.com ")
-    ask_to_join(tab, " ann@example.com ")
-    tab.type("Code", code_mailed_to("ann@example.com", since))
-    tab.click("Join")
+    invite_by_form(signed_in("admin").open_tab("/people"), " bo@example.com ")
+    join_by_form(open_tab("/account"), " ann@example.com ")
     expect addresses() == ["admin@example.com", "ann@example.com", "bo@example.com"]
   })
 }

@@ -2,8 +2,8 @@
 import test_tabs { BrowserTab, css, open_blank_tab }
 import server/scenarios { becomes_true, wait }
 import ../share/weeks { day }
-import ./account { joined, sign_in_by_form, signed_in }
 import ./cases { cases_of, file }
+import ./helpers { joined, sign_in_by_form, signed_in }
 import ./main { play }
 import ./permits { listed }
 import ./town { Town }
@@ -63,7 +63,7 @@ test "a decision is offered for the applicant's own today" {
     tab = open_blank_tab()
     tab.set_time_zone("Pacific/Honolulu")
     tab.visit("/cases")
-    sign_in_by_form(tab, "ann", "a-password")
+    sign_in_by_form(tab, "ann")
     tab.click("I've heard back")
     tab.click("Record it")
     expect cases_of(signed_in("ann"))[0].details.decided == day("2027-02-28")

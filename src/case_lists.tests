@@ -2,8 +2,8 @@ import test_tabs { BrowserTab, css, open_tab, role }
 import server/scenarios { anonymous }
 import ../share/tracks { track_days }
 import ../share/weeks { day }
-import ./account { joined, signed_in }
 import ./cases { CaseDetails, dates, file }
+import ./helpers { joined, signed_in }
 import ./main { play }
 import ./permits { listed }
 import ./town { Town }

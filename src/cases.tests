@@ -1,7 +1,7 @@
 // A scene starts on Monday, March 1, 2027, just after 09:00 UTC.
 import server/scenarios { TestClient, anonymous, wait }
 import ../share/weeks { day }
-import ./account { joined, signed_in }
+import ./helpers { joined, signed_in }
 import ./main { play }
 import ./my_cases
 import ./permits { PermitDetails, first_permit, listed }

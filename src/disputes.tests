@@ -3,10 +3,9 @@ import tasks
 import test_tabs { BrowserTab, css, open_tab }
 import server/scenarios { TestClient, anonymous, kill, start, stored_rows, wait }
 import ../share/weeks { day, monday_of, week_of }
-import ./account { joined, signed_in }
 import ./cases { cases_of, file }
+import ./helpers { invited, joined, signed_in }
 import ./main { play }
-import ./people { invited }
 import ./permits { PermitDetails, first_permit, listed }
 import ./queues
 import ./town { Town, case_filed, figures }

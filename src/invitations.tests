@@ -2,26 +2,13 @@
 import tasks
 import test_tabs { css }
 import server/scenarios { TestClient, anonymous, checkpoint, kill, start, wait }
-import ./account { code_mailed_to, signed_in }
-import ./addresses { mails_nothing }
-import ./mailboxes { try_to_join }
+import ./helpers { invite, invited, is_accepted, mails_nothing, signed_in, try_to_join }
 import ./main { play }
-import ./people { invited }
+import ./people
 import ./reset
 import ./roles { Role }
 
 with scenarios
-
-// Returns the code in the link.
-fn invite(sender: TestClient, address: Str, role: Role = :applicant) -> Text {
-  since = checkpoint()
-  sender.send(Server.people.invite("Someone", address, role))
-  code_mailed_to(address, since)
-}
-
-fn is_accepted(code: Str) -> Bool {
-  anonymous().post_call(Server.reset.set_password(code, "a-password")).status() == 200
-}
 
 fn role_of(address: Str) -> Role? {
   signed_in("admin").send(Server.people.list()).first_where(it => it.email == address)?.role

@@ -2,25 +2,21 @@
 import tasks
 import test_tabs { css, open_tab }
 import server/scenarios { Reply, anonymous, checkpoint, consistently, kill, start, wait }
-import ./account {
-  code_to_join, join_by_form, joined, code_mailed_to, mailed_code, post_join, signed_in,
+import ./helpers {
+  addresses, code_to_join, invite, invite_by_form, join_by_form, joined, mailbox_taken, mailed_code,
+  mails_nothing, post_join, signed_in, try_to_join,
 }
 import ./main { play }
 import ./people
 import ./reset
+import ./account
 
 with scenarios
-
-const refusal = "That mailbox already has an account or an invitation."
-
-pub fn addresses() -> List<Text> {
-  signed_in("admin").send(Server.people.list()).map(it => it.email)
-}
 
 test "one person can't join again by changing what follows the plus" {
   play(() => {
     _ = joined("eve+1")
-    expect post_join("eve+2", code_to_join("eve+2")).contains(refusal)
+    expect try_to_join("eve+2").contains(mailbox_taken)
     expect anonymous().send(Server.account.sign_in("eve+2@example.com", "a-password")) fails _
   })
 }
@@ -35,7 +31,7 @@ test "only the right code tells that a mailbox is taken" {
       expect (taken.status(), taken.body) == (free.status(), free.body)
     }
 
-    expect post_join(other, mailed_code(other, since)).contains(refusal)
+    expect post_join(other, mailed_code(since, other)).contains(mailbox_taken)
     expect addresses() == ["admin@example.com", "eve+1@example.com"]
     for free in ["e.ve@example.com", "eve@example.org"] { expect try_to_join(free).status() == 200 }
   })
@@ -47,7 +43,7 @@ test "an address with a plus signs in and gets mail as it was typed" {
     expect signed_in("eve+1").send(Server.account.my_name()) == "eve+1"
     expect anonymous().send(Server.account.sign_in("eve@example.com", "a-password")) fails _
     anonymous().send(Server.reset.send_link("eve+1@example.com"))
-    anonymous().send(Server.reset.set_password(mailed_code("eve+1", since), "another-password"))
+    anonymous().send(Server.reset.set_password(mailed_code(since, "eve+1"), "another-password"))
   })
 }
 
@@ -58,15 +54,12 @@ test "the forms for joining and inviting give the reason, even for a disabled ac
     admin.send(Server.people.set_disabled("eve+1@example.com", each(false, true)))
     tab = open_tab("/account")
     join_by_form(tab, "eve+2")
-    expect tab.has_text(css("form"), refusal)
+    expect tab.has_text(css("form"), mailbox_taken)
 
-    office = admin.open_tab("/people")
-    office.type("Their name", "Eve")
-    office.type("Their email", "eve+a+b@example.com")
-    since = checkpoint()
-    office.click("Invite")
-    expect office.has_text(css("form"), refusal)
-    expect consistently(20s, () => since.outgoing_calls("MAIL").is_empty())
+    (office, since) = (admin.open_tab("/people"), checkpoint())
+    invite_by_form(office, "eve+a+b")
+    expect office.has_text(css("form"), mailbox_taken)
+    expect mails_nothing(since)
     expect addresses() == ["admin@example.com", "eve+1@example.com"]
   })
 }
@@ -85,7 +78,7 @@ test "if a mailbox joins twice at once, or joins as it's invited, just one accou
     }))
 
     expect replies.count(it => it.status() == 200) == 1
-    expect replies.count(it => it.contains(refusal)) == 1
+    expect replies.count(it => it.contains(mailbox_taken)) == 1
     expect addresses().count(it => it.starts_with("fay")) == 1
   })
 }
@@ -96,7 +89,7 @@ test "the admin whom the server is started with may share a mailbox, but one who
     kill()
     start(["ADMIN_EMAIL=eve@example.com"])
     inviting = Server.people.invite("Eve", "eve+2@example.com", :admin)
-    expect signed_in("eve").post_call(inviting).contains(refusal)
+    expect signed_in("eve").post_call(inviting).contains(mailbox_taken)
     expect signed_in("eve+1").send(Server.account.my_name()) == "eve+1"
   })
 }
@@ -116,13 +109,6 @@ table Spelling      | address: Str          | mailbox: Int {
 type Step = join(Spelling) | invite(Spelling) | withdraw(Spelling)
 
 data Account { spelling: Spelling, is_invited: Bool }
-
-pub fn try_to_join(address: Str) -> Reply {
-  since = checkpoint()
-  anonymous().send(Server.account.join("Eve", address, "a-password", none))
-  code = code_mailed_to(address, since)
-  anonymous().post_call(Server.account.join("Eve", address, "a-password", code))
-}
 
 // An address is only mailed five codes in an hour, so the steps are spread out.
 test "whoever comes first from a mailbox gets its account, and nobody gets a second" (

@@ -2,8 +2,8 @@
 import random
 import test_tabs { BrowserTab, css }
 import server/scenarios { becomes_true, wait }
-import ./account { joined, signed_in }
 import ./cases { file }
+import ./helpers { joined, signed_in }
 import ./main { play }
 import ./moves { close, list_study, move, queue_of }
 import ./permits { listed }

@@ -7,15 +7,13 @@ import server/scenarios {
 import ../share/piles { Pile }
 import ../share/tracks { track_days }
 import ../share/weeks { day, week_of }
-import ./account { joined, signed_in }
 import ./case_lists
 import ./cases { CaseDetails, cases_of, dates, file }
 import ./disputes
+import ./helpers { invited, joined, mail_count, signed_in }
 import ./main { play }
-import ./people { invited }
 import ./permits { PermitDetails, listed }
 import ./queues { Queue }
-import ./reminders { mail_count }
 import ./town { Town, case_filed, figures, figures_of }
 
 with scenarios

@@ -1,6 +1,6 @@
 import test_tabs { css, open_tab }
 import server/scenarios
-import ./account { join_by_form, joined }
+import ./helpers { join_by_form, joined }
 import ./main { play }
 import ./permits { listed }
 import ./town { Town }

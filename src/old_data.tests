@@ -4,8 +4,8 @@ import server/scenarios { anonymous, checkpoint, start, wait }
 import ../share/piles { Pile }
 import ../share/tracks { TrackDays }
 import ../share/weeks { day, week_of }
-import ./account { signed_in }
 import ./cases { cases_of }
+import ./helpers { mail_count, signed_in }
 import ./main { play_on }
 import ./permits { first_permit }
 import ./queues
@@ -60,8 +60,6 @@ test "that data's reminders are sent, whether they fall due before the new build
     wait(24h * days_down)
     start([])
     wait(24h * (25 - days_down))
-    expect ["ann", "bo", "cy", "di"].map(
-      name => since.outgoing_calls("MAIL {name}@example.com").size
-    ) == [1, 1, 2, 2]
+    expect ["ann", "bo", "cy", "di"].map(name => mail_count(since, name)) == [1, 1, 2, 2]
   })
 }

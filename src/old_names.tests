@@ -9,14 +9,14 @@
 import calls { Edit }
 import test_tabs { css, open_tab }
 import server/scenarios { TestClient, anonymous, as_user, checkpoint, start, wait }
-import ./account { code_mailed_to, signed_in }
-import ./addresses { mails_nothing, reason }
 import ./cases { cases_of }
+import ./helpers {
+  is_accepted, mailbox_taken, mailed_code, mails_nothing, not_ascii, sign_in_by_form, signed_in,
+}
 import ./main { play_on }
 import ./people
 import ./permits { PermitDetails, listed, no_controls }
 import ./queues
-import ./reset
 
 with scenarios
 
@@ -40,14 +40,9 @@ fn play_on_old_names(scene: fn()) {
   })
 }
 
-fn signed_in_as(address: Str) -> TestClient {
-  as_user("someone")
-    .with_login(anonymous().post_call(Server.account.sign_in(address, "a-password")))
-}
-
 test "an older account whose address isn't ASCII signs in, and has its cases in their own queues" {
   play_on_old_names(() => {
-    queues_of_ann = cases_of(signed_in_as("ann@почта.рф"))
+    queues_of_ann = cases_of(signed_in("ann@почта.рф"))
       .map(case => anonymous().send(Server.queues.one(case.permit_id)))
     expect queues_of_ann.map(it => Text(it.permit.details.name)) == ["Çalışma", "ÇALIŞMA"]
     expect queues_of_ann.map(queue => queue.piles.sum(it => it.waiting)) == [1, 1]
@@ -57,7 +52,7 @@ test "an older account whose address isn't ASCII signs in, and has its cases in 
 test "a server still starts with an ADMIN_EMAIL that isn't ASCII, if that account is there" {
   play_on_old_names(() => {
     start(["ADMIN_EMAIL={each("admin@müller.de", "Admin@MÜLLER.de", "ann@почта.рф")}"])
-    expect signed_in_as("admin@müller.de").send(Server.people.list()).size == 7
+    expect signed_in("admin@müller.de").send(Server.people.list()).size == 7
   })
 }
 
@@ -67,12 +62,10 @@ test "someone whose browser respelled their domain as they joined still gets in 
     (tab, since) = (open_tab("/forgot-password"), checkpoint())
     tab.type("Email", "bo@müller.de")
     tab.click("Send a link")
-    _ = code_mailed_to("bo@xn--mller-kva.de", since)
+    _ = mailed_code(since, "bo@xn--mller-kva.de")
 
     tab.visit("/account")
-    tab.type("Email", "bo@müller.de")
-    tab.type("Password", "a-password")
-    tab.click("Sign in")
+    sign_in_by_form(tab, "bo@müller.de")
     expect tab.is_visible("Signed in as Bo")
   })
 }
@@ -80,8 +73,8 @@ test "someone whose browser respelled their domain as they joined still gets in 
 test "an older invitation stays, and can be accepted, after its sender is disabled" {
   play_on_old_names(() => {
     signed_in("admin").send(Server.people.set_disabled("rex@example.com", true))
-    anonymous().send(Server.reset.set_password(spare_code, "a-password"))
-    expect signed_in_as("spare@example.org").send(Server.people.list()).size == 7
+    expect is_accepted(spare_code)
+    expect signed_in("spare@example.org").send(Server.people.list()).size == 7
   })
 }
 
@@ -98,7 +91,8 @@ test "an older invitation that's sent again goes when that sender is disabled" {
 test "an older invitation to an address that isn't ASCII isn't sent again" {
   play_on_old_names(() => {
     (admin, since) = (signed_in("admin"), checkpoint())
-    expect admin.post_call(Server.people.invite("Kim", "kim@ſhop.example", :admin)).contains(reason)
+    expect admin.post_call(Server.people.invite("Kim", "kim@ſhop.example", :admin))
+      .contains(not_ascii)
     expect mails_nothing(since)
   })
 }
@@ -109,11 +103,11 @@ test "an invitation isn't mailed to an older one's address that only looks like 
     (admin, since) = (signed_in("admin"), checkpoint())
     inviting = Server.people.invite("Kim", "kim@shop.example", :admin)
     reply = admin.post_call(inviting)
-    expect mails_nothing(since) and reply.contains("That mailbox already has")
+    expect mails_nothing(since) and reply.contains(mailbox_taken)
 
     admin.send(Server.people.withdraw("kim@ſhop.example"))
     admin.send(inviting)
-    _ = code_mailed_to("kim@shop.example", since)
+    _ = mailed_code(since, "kim@shop.example")
   })
 }
 

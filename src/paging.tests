@@ -2,8 +2,8 @@
 import calls { Seen }
 import test_tabs { BrowserTab, css, role }
 import server/scenarios { wait }
-import ./account { joined, signed_in }
 import ./cases { cases_of, file }
+import ./helpers { joined, signed_in }
 import ./main { play }
 import ./permits { first_permit, listed }
 

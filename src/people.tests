@@ -1,30 +1,17 @@
 import test_tabs { css, open_tab }
 import server/scenarios { TestClient, anonymous, checkpoint, wait }
-import ./account { joined, mailed_code, signed_in }
+import ./helpers { invite_by_form, invited, is_accepted, joined, mailed_code, signed_in }
 import ./main { play }
 import ./people
-import ./reset
-import ./roles { Role }
 import ./permits
-
-// Returns someone whom the admin has invited.
-pub fn invited(name: Str, role: Role = :applicant) -> TestClient {
-  (admin, since) = (signed_in("admin"), checkpoint())
-  admin.send(Server.people.invite(name, "{name}@example.com", role))
-  anonymous().send(Server.reset.set_password(mailed_code(name, since), "a-password"))
-  signed_in(name)
-}
 
 test "an admin invites someone as a moderator, demotes them, and disables them"
     with scenarios, test_tabs {
   play(() => {
     (office, since) = (signed_in("admin").open_tab("/account"), checkpoint())
     office.click("People")
-    office.type("Their name", "ann")
-    office.type("Their email", "ann@example.com")
-    office.type("Their role", "moderator")
-    office.click("Invite")
-    anonymous().send(Server.reset.set_password(mailed_code("ann", since), "a-password"))
+    invite_by_form(office, "ann", :moderator)
+    expect is_accepted(mailed_code(since, "ann"))
 
     ann = signed_in("ann")
     expect ann.send(Server.permits.manage()).is_empty()

@@ -2,10 +2,9 @@ import random
 import test_tabs { BrowserTab, css, open_tab }
 import unicode
 import server/scenarios { anonymous }
-import ./account { joined, signed_in }
 import ./cases { file }
+import ./helpers { invited, joined, signed_in }
 import ./main { play }
-import ./people { invited }
 import ./queues
 import ./state { sample_state }
 

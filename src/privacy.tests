@@ -5,11 +5,11 @@ import server/scenarios { Reply, TestClient, anonymous, wait }
 import server/two_worlds
 import ../share/tracks { News }
 import ../share/weeks { day, week_of }
-import ./account { code_to_join, joined, post_join, signed_in }
 import ./cases { CaseDetails, OwnCase, dates, file }
+import ./helpers { code_to_join, invited, joined, post_join, signed_in }
 import ./main { play }
-import ./people { invited }
 import ./permits { listed }
+import ./people
 
 with scenarios
 

@@ -4,18 +4,14 @@ import server/scenarios {
 }
 import ../share/tracks { track_days }
 import ../share/weeks { day }
-import ./account { joined, signed_in }
 import ./cases { CaseDetails, OwnCase, cases_of, dates, file }
+import ./helpers { invited, joined, mail_count, signed_in }
 import ./main { play }
 import ./my_cases
-import ./people { invited }
 import ./permits { listed }
+import ./people
 
 with scenarios
-
-pub fn mail_count(since: Checkpoint, name: Str) -> Int {
-  since.outgoing_calls("MAIL {name}@example.com").size
-}
 
 fn change(applicant: TestClient, details: CaseDetails) {
   case = copy cases_of(applicant)[0]

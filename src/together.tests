@@ -5,8 +5,8 @@ import test_tabs { css, open_tab }
 import server/scenarios { anonymous, becomes_true, kill, start, wait }
 import ../share/piles { Pile }
 import ../share/weeks { day, week_of }
-import ./account { joined, signed_in }
 import ./cases { cases_of, dates, file }
+import ./helpers { joined, signed_in }
 import ./main { play }
 import ./permits { first_permit, listed }
 import ./queues

@@ -13,9 +13,9 @@ import test_tabs { BrowserTab, css }
 import server/scenarios { TestClient, anonymous, wait }
 import ../share/tracks { News, TrackDays }
 import ../share/weeks { day, monday_of }
-import ./account { joined, signed_in }
 import ./case_lists
 import ./cases { CaseDetails, file }
+import ./helpers { joined, signed_in }
 import ./my_cases
 import ./permits { listed }
 import ./queues

@@ -5,8 +5,8 @@ import test_tabs { BrowserTab, css }
 import server/scenarios { checkpoint, wait }
 import ../share/tracks { News, TrackDays, track_days }
 import ../share/weeks { day }
-import ./account { joined, signed_in }
 import ./cases { CaseDetails, OwnCase, cases_of, dates, file }
+import ./helpers { joined, mail_count, signed_in }
 import ./main { play }
 import ./permits { listed }
 import ./town { Town, case_filed, correct_days, figures, record, record_on_card }
@@ -235,9 +235,9 @@ test "a correction leaves a silent case silent, and news from its card confirms 
 
     since = checkpoint()
     wait(24h * 23 - 1h)
-    expect since.outgoing_calls("MAIL di@example.com").is_empty()
+    expect mail_count(since, "di") == 0
     wait(2h)
-    expect since.outgoing_calls("MAIL di@example.com").size == 1
+    expect mail_count(since, "di") == 1
     wait(24h * 7 - 2h)
     expect case_filed(signed_in("di"), "2026-11-26").status is :waiting
     wait(2h)

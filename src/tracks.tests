@@ -3,12 +3,11 @@ import test_tabs { BrowserTab, css, open_tab }
 import server/scenarios { anonymous, wait }
 import ../share/tracks { track_days }
 import ../share/weeks { day, week_of }
-import ./account { joined, signed_in }
 import ./case_lists
 import ./cases { CaseDetails, dates }
 import ./disputes
+import ./helpers { invited, joined, signed_in }
 import ./main { play }
-import ./people { invited }
 import ./queues
 import ./town { Town, case_filed, correct_days, figures, record, record_on_card }
 

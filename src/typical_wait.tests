@@ -1,7 +1,7 @@
 import test_tabs { css }
 import server/scenarios
-import ./account { joined }
 import ./cases { file }
+import ./helpers { joined }
 import ./main { play }
 import ./permits { listed }
 import ./town { Town }
