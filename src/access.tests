@@ -4,12 +4,12 @@ import server/scenarios { TestClient, anonymous }
 import server/two_worlds
 import ../share/weeks { day, week_of }
 import ./case_lists
-import ./cases { CaseDetails, dates, file }
-import ./helpers { invited, joined, signed_in }
+import ./cases { CaseDetails }
+import ./disputes
+import ./helpers { dates, file, invited, joined, listed, signed_in }
 import ./main { play }
 import ./people
-import ./permits { PermitDetails, listed }
-import ./disputes
+import ./permits { PermitDetails }
 
 // This fails if a user can see or change what's another's, or use what's only for staff. It finds
 // each export by itself. If the app is meant to share

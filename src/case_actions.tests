@@ -2,10 +2,8 @@
 import test_tabs { BrowserTab, css, open_blank_tab }
 import server/scenarios { becomes_true, wait }
 import ../share/weeks { day }
-import ./cases { cases_of, file }
-import ./helpers { joined, sign_in_by_form, signed_in }
+import ./helpers { cases_of, file, joined, listed, sign_in_by_form, signed_in }
 import ./main { play }
-import ./permits { listed }
 import ./town { Town }
 
 with scenarios, test_tabs
@@ -17,7 +15,7 @@ fn anns_case_after(days: Int, decided: Str? = none) -> BrowserTab {
   signed_in("ann").open_tab("/cases")
 }
 
-fn correct(tab: BrowserTab, field: Str, text: Str) {
+fn correct_on_card(tab: BrowserTab, field: Str, text: Str) {
   tab.click("More")
   tab.click("Edit")
   tab.type(field, text)
@@ -74,7 +72,7 @@ test "a decision is offered for the applicant's own today" {
 test "correcting a date doesn't confirm a silent case" {
   play(() => {
     tab = anns_case_after(30)
-    correct(tab, "Day you filed", "2027-01-16")
+    correct_on_card(tab, "Day you filed", "2027-01-16")
     expect tab.is_visible("Filed Jan 16, 2027 · 74 days so far")
     expect tab.is_visible("Confirmed Mar 1, 2027. Silent since Mar 31.")
   })
@@ -83,7 +81,7 @@ test "correcting a date doesn't confirm a silent case" {
 test "taking a decision back confirms the case" {
   play(() => {
     tab = anns_case_after(31, decided: "2027-02-01")
-    correct(tab, "Day you heard back", "")
+    correct_on_card(tab, "Day you heard back", "")
     expect tab.is_visible("Confirmed Apr 1, 2027. Goes silent on May 1.")
   })
 }

@@ -2,10 +2,9 @@ import test_tabs { BrowserTab, css, open_tab, role }
 import server/scenarios { anonymous }
 import ../share/tracks { track_days }
 import ../share/weeks { day }
-import ./cases { CaseDetails, dates, file }
-import ./helpers { joined, signed_in }
+import ./cases { CaseDetails }
+import ./helpers { dates, file, joined, listed, signed_in }
 import ./main { play }
-import ./permits { listed }
 import ./town { Town }
 
 fn rows(tab: BrowserTab) -> List<Text> {

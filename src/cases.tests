@@ -1,25 +1,13 @@
 // A scene starts on Monday, March 1, 2027, just after 09:00 UTC.
 import server/scenarios { TestClient, anonymous, wait }
 import ../share/weeks { day }
-import ./helpers { joined, signed_in }
+import ./helpers {
+  cases_of, close, dates, file, file_twenty, first_permit, joined, listed, signed_in,
+}
 import ./main { play }
-import ./my_cases
-import ./permits { PermitDetails, first_permit, listed }
+import ./permits { PermitDetails }
 
 with scenarios
-
-pub fn dates(filed: Str, decided: Str? = none) -> CaseDetails {
-  CaseDetails { filed: day(filed), decided: decided.map(text => day(text)) }
-}
-
-// Adds a case, and returns its id.
-pub fn file(applicant: TestClient, permit_id: Str, filed: Str, decided: Str? = none) -> Text {
-  applicant.send(Server.cases.add(permit_id, dates(filed, decided)))
-}
-
-pub fn cases_of(applicant: TestClient) -> List<OwnCase> {
-  applicant.send(Server.my_cases.list()).map(mine => mine.case)
-}
 
 test "an applicant adds a case, records its decision, corrects it and deletes it" {
   play(() => {
@@ -121,10 +109,7 @@ test "a screen that's out of date can't confirm, decide or delete a case that ha
 test "an account has at most twenty cases" {
   play(() => {
     (ann, work) = (joined("ann"), listed("Work"))
-    for month in 1..=10 {
-      for year in [2025, 2026] { _ = file(ann, work, "{year}-{month.zero_pad(2)}-01") }
-    }
-
+    file_twenty(ann, work)
     expect file(ann, work, "2027-01-06") fails e and e.message.contains("already have 20 cases")
     _ = file(joined("bo"), work, "2027-01-06")
   })
@@ -137,8 +122,7 @@ test "a permit that has cases can be closed but not removed, and its cases go on
     expect admin.send(Server.permits.remove(Seen.of(permit))) fails e
       and e.message.contains("Close it")
 
-    closed = PermitDetails { ..permit.details, is_open: false }
-    _ = admin.send(Server.permits.update(work, Edit.of(permit.details, closed)))
+    close(work)
     expect file(ann, work, "2027-02-01") fails e and e.message.contains("closed to new cases")
     ann.send(Server.cases.confirm(id))
     ann.send(Server.cases.record_decision(id, day("2027-02-26")))

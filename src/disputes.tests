@@ -3,22 +3,19 @@ import tasks
 import test_tabs { BrowserTab, css, open_tab }
 import server/scenarios { TestClient, anonymous, kill, start, stored_rows, wait }
 import ../share/weeks { day, monday_of, week_of }
-import ./cases { cases_of, file }
-import ./helpers { invited, joined, signed_in }
-import ./main { play }
-import ./permits { PermitDetails, first_permit, listed }
-import ./queues
-import ./town { Town, case_filed, figures }
 import ./case_lists
+import ./cases
+import ./helpers {
+  case_filed, cases_of, close, file, first_permit, invited, joined, listed, queue_of, signed_in,
+}
+import ./main { play }
+import ./permits { PermitDetails }
+import ./town { Town, figures }
 
 with scenarios
 
 const nov_23 = week_of(day("2026-11-23"))
 const mar_29 = week_of(day("2027-03-29"))
-
-fn disputed(permit_id: Str) -> List<Week> {
-  anonymous().send(Server.queues.one(permit_id)).disputed
-}
 
 fn delete_cases(applicant: TestClient) {
   for case in cases_of(applicant) { applicant.send(Server.cases.delete(Seen.of(case))) }
@@ -37,11 +34,11 @@ test "a moderator or an admin marks a week of one permit and lifts it, and twice
     for week in [nov_23 + 1, nov_23, nov_23] { mo.send(Server.disputes.mark(work, week)) }
     kill()
     start([])
-    expect disputed(work) == [nov_23, nov_23 + 1] and disputed(study).is_empty()
+    expect queue_of(work).disputed == [nov_23, nov_23 + 1] and queue_of(study).disputed.is_empty()
 
     mo.send(Server.disputes.mark(study, nov_23))
     for _ in 0..2 { mo.send(Server.disputes.lift(work, nov_23)) }
-    expect disputed(work) == [nov_23 + 1] and disputed(study) == [nov_23]
+    expect queue_of(work).disputed == [nov_23 + 1] and queue_of(study).disputed == [nov_23]
     expect cases_of(ann) == before
   })
 }
@@ -55,7 +52,7 @@ test "an applicant or a visitor can't mark a week or lift a mark" {
       expect caller.post_call(Server.disputes.lift(town.work, nov_23)).status() == status
     }
 
-    expect disputed(town.work) == [nov_23]
+    expect queue_of(town.work).disputed == [nov_23]
   })
 }
 
@@ -75,14 +72,10 @@ test "a week can be marked though its only case is silent, and its permit is clo
     _ = file(joined("ann"), work, "2026-11-23")
     wait(24h * 31)
     (mo, open) = (invited("mo", :moderator), first_permit().details)
-    _ = mo.send(Server.permits.update(work, Edit.of(open, PermitDetails {
-      ..open,
-      is_open: false,
-    })))
-
+    close(work)
     mo.send(Server.disputes.mark(work, nov_23))
     _ = mo.send(Server.permits.update(work, Edit.of(first_permit().details, open)))
-    expect disputed(work) == [nov_23]
+    expect queue_of(work).disputed == [nov_23]
   })
 }
 
@@ -97,9 +90,9 @@ test "a mark outlasts its cases, and goes with its permit" {
 
     delete_cases(ann)
     mo.send(Server.disputes.mark(study, nov_23))
-    expect disputed(study) == [nov_23]
+    expect queue_of(study).disputed == [nov_23]
     mo.send(Server.permits.remove(Seen.of(first_permit())))
-    expect stored_rows("disputes").size == 1 and disputed(work) == [nov_23]
+    expect stored_rows("disputes").size == 1 and queue_of(work).disputed == [nov_23]
   })
 }
 
@@ -145,7 +138,7 @@ test "marking a false front's week puts every figure back, under that permit alo
       and not anns.seems_skipped
       and anns.likely_day == day("2027-05-04")
     expect town.ann.send(Server.case_lists.list(town.work, :filed_in(mar_29))).size == 3
-    expect anonymous().send(Server.queues.one(study)).front == mar_29
+    expect queue_of(study).front == mar_29
   })
 }
 
@@ -171,7 +164,7 @@ test "deleting false cases and adding them again doesn't shake off the mark" {
     report_this_week(liars, town.work)
     invited("mo", :moderator).send(Server.disputes.mark(town.work, mar_29))
     for liar in liars { delete_cases(liar) }
-    expect disputed(town.work) == [mar_29]
+    expect queue_of(town.work).disputed == [mar_29]
     report_this_week(liars, town.work)
     expect figures(town) == "2026-11-23, 2 skipped, 112 days of 7"
   })
@@ -244,6 +237,6 @@ test "a mark is listed and can be lifted once its cases have gone, even in an em
     tab = mo.open_tab("/queues/{permit_id}")
     expect listed_weeks(tab) == ["Week of Mar 29, 2027"]
     tab.click("Lift the mark: Week of Mar 29, 2027")
-    expect listed_weeks(tab).is_empty() and disputed(permit_id).is_empty()
+    expect listed_weeks(tab).is_empty() and queue_of(permit_id).disputed.is_empty()
   })
 }

@@ -3,13 +3,20 @@
 //
 // `Server.FILE.NAME(…)` makes the call that the page would. A client's `send` sends it and returns
 // the result, or fails as it would on the page. `post_call` returns the whole reply.
-import test_tabs { BrowserTab }
+import calls { Edit }
+import test_tabs { BrowserTab, css }
 import server/scenarios {
   Checkpoint, OutgoingCall, Reply, TestClient, anonymous, as_user, becomes_true, checkpoint,
   consistently, last_as_reply,
 }
+import ../share/tracks { News, TrackDays }
+import ../share/weeks { day }
 import ./account
+import ./cases { CaseDetails, OwnCase }
+import ./my_cases { MyCase }
 import ./people
+import ./permits { ListedPermit, PermitDetails }
+import ./queues { Queue }
 import ./reset
 import ./roles { Role }
 
@@ -118,8 +125,90 @@ pub fn mailed_code(since: Checkpoint, who: Str) -> Text {
   Text(line.cut('#').1 else line)
 }
 
+// ## Permits
+
+// Has the admin list a permit, and returns its id.
+pub fn listed(name: Str, office: Str = "Town hall", advice: Str = "Write to room 4.") -> Text {
+  signed_in("admin").send(Server.permits.add(PermitDetails { office, name, advice }))
+}
+
+// A permit that has another office, and other advice.
+pub fn list_study() -> Text {
+  listed("Study", office: "University", advice: "Call the registrar.")
+}
+
+pub fn first_permit() -> ListedPermit {
+  copy signed_in("admin").send(Server.permits.manage())[0].permit
+}
+
+pub fn close(permit_id: Str) {
+  admin = signed_in("admin")
+  open = admin.send(Server.permits.one(permit_id)).details
+  closed = PermitDetails { ..open, is_open: false }
+  _ = admin.send(Server.permits.update(permit_id, Edit.of(open, closed)))
+}
+
+// The queue as a visitor gets it.
+pub fn queue_of(permit_id: Str) -> Queue { anonymous().send(Server.queues.one(permit_id)) }
+
+// ## Cases
+// Days are written as in "2027-01-06". `filed` also picks out one of an applicant's cases.
+
+pub fn dates(filed: Str, decided: Str? = none) -> CaseDetails {
+  CaseDetails { filed: day(filed), decided: decided.map(text => day(text)) }
+}
+
+// Adds a case, and returns its id.
+pub fn file(applicant: TestClient, permit_id: Str, filed: Str, decided: Str? = none) -> Text {
+  applicant.send(Server.cases.add(permit_id, dates(filed, decided)))
+}
+
+// They're filed on the first of each month up to October, in 2025 and 2026.
+pub fn file_twenty(applicant: TestClient, permit_id: Str) {
+  for month in 1..=10 {
+    for year in [2025, 2026] {
+      _ = file(applicant, permit_id, "{year}-{month.zero_pad(2)}-01")
+    }
+  }
+}
+
+pub fn cases_of(applicant: TestClient) -> List<OwnCase> {
+  applicant.send(Server.my_cases.list()).map(mine => mine.case)
+}
+
+pub fn case_filed(applicant: TestClient, filed: Str) -> MyCase {
+  applicant.send(Server.my_cases.list()).first_where(it => it.case.details.filed == day(filed))
+    else panic("no such case")
+}
+
+pub fn correct(applicant: TestClient, case: OwnCase, details: CaseDetails) {
+  _ = applicant.send(Server.cases.correct(case.id, Edit.of(case.details, details)))
+}
+
+pub fn correct_days(applicant: TestClient, filed: Str, track_days: TrackDays) {
+  case = case_filed(applicant, filed).case
+  correct(applicant, case, CaseDetails { ..case.details, track_days })
+}
+
+pub fn record(applicant: TestClient, filed: Str, news: News, on: Str) {
+  applicant.send(Server.cases.record_news(case_filed(applicant, filed).case.id, news, day(on)))
+}
+
+// `card` has to match just one of the cards.
+pub fn record_on_card(tab: BrowserTab, card: Str, news: Str, on: Str) {
+  tab.click(css("{card} button", text: "Other news"))
+  tab.click(news)
+  tab.type(css("dialog input"), on)
+  tab.click("Record it")
+}
+
+pub fn move(applicant: TestClient, filed: Str, permit_id: Str) {
+  _ = applicant.send(Server.cases.move(case_filed(applicant, filed).case.id, permit_id))
+}
+
 // ## Reasons for a refusal
 // They're written out again here, so that a change to the server's words fails a test.
 
 pub const not_ascii = "An email address has to be plain ASCII. A domain with other letters can be given in its “xn--” spelling."
 pub const mailbox_taken = "That mailbox already has an account or an invitation."
+pub const no_controls = "A name can't have a control character, such as a tab or a line break."

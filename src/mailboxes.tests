@@ -2,6 +2,7 @@
 import tasks
 import test_tabs { css, open_tab }
 import server/scenarios { Reply, anonymous, checkpoint, consistently, kill, start, wait }
+import ./account
 import ./helpers {
   addresses, code_to_join, invite, invite_by_form, join_by_form, joined, mailbox_taken, mailed_code,
   mails_nothing, post_join, signed_in, try_to_join,
@@ -9,7 +10,6 @@ import ./helpers {
 import ./main { play }
 import ./people
 import ./reset
-import ./account
 
 with scenarios
 

@@ -2,12 +2,9 @@
 import random
 import test_tabs { BrowserTab, css }
 import server/scenarios { becomes_true, wait }
-import ./cases { file }
-import ./helpers { joined, signed_in }
+import ./helpers { case_filed, close, file, joined, list_study, listed, move, queue_of, signed_in }
 import ./main { play }
-import ./moves { close, list_study, move, queue_of }
-import ./permits { listed }
-import ./town { Town, case_filed, figures }
+import ./town { Town, figures }
 
 with scenarios, test_tabs
 

@@ -8,35 +8,19 @@ import ../share/piles { Pile }
 import ../share/tracks { track_days }
 import ../share/weeks { day, week_of }
 import ./case_lists
-import ./cases { CaseDetails, cases_of, dates, file }
+import ./cases { CaseDetails }
 import ./disputes
-import ./helpers { invited, joined, mail_count, signed_in }
+import ./helpers {
+  case_filed, cases_of, close, correct, dates, file, file_twenty, invited, joined, list_study,
+  listed, mail_count, move, queue_of, signed_in,
+}
 import ./main { play }
-import ./permits { PermitDetails, listed }
-import ./queues { Queue }
-import ./town { Town, case_filed, figures, figures_of }
+import ./permits { PermitDetails }
+import ./town { Town, figures, figures_of }
 
 with scenarios
 
 const nov_23 = week_of(day("2026-11-23"))
-
-pub fn list_study() -> Text {
-  details = PermitDetails { office: "University", name: "Study", advice: "Call the registrar." }
-  signed_in("admin").send(Server.permits.add(details))
-}
-
-pub fn move(applicant: TestClient, filed: Str, permit_id: Str) {
-  _ = applicant.send(Server.cases.move(case_filed(applicant, filed).case.id, permit_id))
-}
-
-pub fn close(permit_id: Str) {
-  admin = signed_in("admin")
-  open = admin.send(Server.permits.one(permit_id)).details
-  closed = PermitDetails { ..open, is_open: false }
-  _ = admin.send(Server.permits.update(permit_id, Edit.of(open, closed)))
-}
-
-pub fn queue_of(permit_id: Str) -> Queue { anonymous().send(Server.queues.one(permit_id)) }
 
 fn saved_rows() -> List<StoredRow> {
   ["cases", "reminders", "permits", "disputes"].flat_map(name => stored_rows(name))
@@ -78,7 +62,7 @@ test "a moved case keeps its days and note, and is reminded and goes silent when
       track_days: track_days(asked: "2027-02-01", sent: "2027-02-10"),
     }
 
-    _ = town.ann.send(Server.cases.correct(case.id, Edit.of(case.details, details)))
+    correct(town.ann, case, details)
     wait(24h * 10)
     move(signed_in("ann"), "2027-01-12", study)
     moved = case_filed(signed_in("ann"), "2027-01-12")
@@ -155,10 +139,7 @@ test "only its applicant can move a case, and only while it exists" {
 test "an account that has twenty cases can move one, and a permit that it has left can be removed" {
   play(() => {
     (town, study, eve, mo) = (Town(), list_study(), joined("eve"), invited("mo", :moderator))
-    for month in 1..=10 {
-      for year in [2025, 2026] { _ = file(eve, town.work, "{year}-{month.zero_pad(2)}-01") }
-    }
-
+    file_twenty(eve, town.work)
     removing = Server.permits.remove(Seen.of(queue_of(study).permit))
     move(eve, "2026-10-01", study)
     expect cases_of(eve).size == 20
@@ -214,7 +195,7 @@ test "a screen drawn before a move can't delete the case, and its correction doe
     expect town.ann.send(Server.cases.delete(Seen.of(seen))) fails e
       and e.code == "changed_elsewhere"
 
-    _ = town.ann.send(Server.cases.correct(seen.id, Edit.of(seen.details, dates("2027-01-13"))))
+    correct(town.ann, seen, dates("2027-01-13"))
     expect case_filed(town.ann, "2027-01-13").permit.id == study
   })
 }

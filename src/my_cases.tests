@@ -1,8 +1,7 @@
 import test_tabs { css, open_tab }
 import server/scenarios
-import ./helpers { join_by_form, joined }
+import ./helpers { join_by_form, joined, listed }
 import ./main { play }
-import ./permits { listed }
 import ./town { Town }
 
 with scenarios, test_tabs

@@ -4,12 +4,9 @@ import server/scenarios { anonymous, checkpoint, start, wait }
 import ../share/piles { Pile }
 import ../share/tracks { TrackDays }
 import ../share/weeks { day, week_of }
-import ./cases { cases_of }
-import ./helpers { mail_count, signed_in }
+import ./helpers { case_filed, cases_of, first_permit, mail_count, queue_of, signed_in }
 import ./main { play_on }
-import ./permits { first_permit }
-import ./queues
-import ./town { Town, case_filed, figures }
+import ./town { Town, figures }
 
 with scenarios
 
@@ -41,7 +38,7 @@ test "data from before there were tracks opens, every case is ordinary, and ever
     expect figures(town) == "2026-11-23, 2 skipped, 112 days of 6"
     expect case_filed(town.ann, "2027-01-12").likely_day == day("2027-05-04")
 
-    (queue, nov_2) = (anonymous().send(Server.queues.one(town.work)), week_of(day("2026-11-02")))
+    (queue, nov_2) = (queue_of(town.work), week_of(day("2026-11-02")))
     expect queue.disputed == [nov_2 + 1]
     expect queue.piles == [
       Pile { week: nov_2, decided: 3, waiting: 1 },

@@ -9,13 +9,13 @@
 import calls { Edit }
 import test_tabs { css, open_tab }
 import server/scenarios { TestClient, anonymous, as_user, checkpoint, start, wait }
-import ./cases { cases_of }
 import ./helpers {
-  is_accepted, mailbox_taken, mailed_code, mails_nothing, not_ascii, sign_in_by_form, signed_in,
+  cases_of, is_accepted, listed, mailbox_taken, mailed_code, mails_nothing, no_controls, not_ascii,
+  queue_of, sign_in_by_form, signed_in,
 }
 import ./main { play_on }
 import ./people
-import ./permits { PermitDetails, listed, no_controls }
+import ./permits { PermitDetails }
 import ./queues
 
 with scenarios
@@ -42,8 +42,7 @@ fn play_on_old_names(scene: fn()) {
 
 test "an older account whose address isn't ASCII signs in, and has its cases in their own queues" {
   play_on_old_names(() => {
-    queues_of_ann = cases_of(signed_in("ann@почта.рф"))
-      .map(case => anonymous().send(Server.queues.one(case.permit_id)))
+    queues_of_ann = cases_of(signed_in("ann@почта.рф")).map(case => queue_of(case.permit_id))
     expect queues_of_ann.map(it => Text(it.permit.details.name)) == ["Çalışma", "ÇALIŞMA"]
     expect queues_of_ann.map(queue => queue.piles.sum(it => it.waiting)) == [1, 1]
   })

@@ -2,10 +2,10 @@
 import calls { Seen }
 import test_tabs { BrowserTab, css, role }
 import server/scenarios { wait }
-import ./cases { cases_of, file }
-import ./helpers { joined, signed_in }
+import ./cases
+import ./helpers { cases_of, file, first_permit, joined, listed, signed_in }
 import ./main { play }
-import ./permits { first_permit, listed }
+import ./permits
 
 with scenarios, test_tabs
 

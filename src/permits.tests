@@ -2,23 +2,12 @@ import random
 import test_tabs { BrowserTab, css, open_tab }
 import unicode
 import server/scenarios { anonymous }
-import ./cases { file }
-import ./helpers { invited, joined, signed_in }
+import ./helpers { file, first_permit, invited, joined, listed, no_controls, signed_in }
 import ./main { play }
 import ./queues
 import ./state { sample_state }
 
 with scenarios
-
-// Has the admin list a permit, and returns its id.
-pub fn listed(name: Str, office: Str = "Town hall") -> Text {
-  details = PermitDetails { office, name, advice: "Write to room 4." }
-  signed_in("admin").send(Server.permits.add(details))
-}
-
-pub fn first_permit() -> ListedPermit {
-  copy signed_in("admin").send(Server.permits.manage())[0].permit
-}
 
 fn list_by_form(tab: BrowserTab, office: Str, name: Str) {
   tab.click("List a permit")
@@ -150,8 +139,6 @@ test "Turkish or Greek capitals don't make a second permit or office, but an acc
     _ = (listed("Résidence"), listed("Residence"))
   })
 }
-
-pub const no_controls = "A name can't have a control character, such as a tab or a line break."
 
 test "a name or an office with a control character is refused, whether it's new or changed" {
   text = each("Wo\u{0}rk", "Wo\nrk", "Wo\trk", "Work\u{0}")

@@ -5,10 +5,11 @@ import server/scenarios { Reply, TestClient, anonymous, wait }
 import server/two_worlds
 import ../share/tracks { News }
 import ../share/weeks { day, week_of }
-import ./cases { CaseDetails, OwnCase, dates, file }
-import ./helpers { code_to_join, invited, joined, post_join, signed_in }
+import ./cases { CaseDetails, OwnCase }
+import ./helpers {
+  code_to_join, dates, file, invited, joined, listed, post_join, queue_of, signed_in,
+}
 import ./main { play }
-import ./permits { listed }
 import ./people
 
 with scenarios
@@ -106,7 +107,7 @@ test "a case that's silent, skipped, decided, corrected or a disabled account's 
       try_to_change(watcher, guess)
     }
 
-    queue = anonymous().send(Server.queues.one(work))
+    queue = queue_of(work)
     expect queue.piles.map(it => (it.decided, it.waiting, it.silent))
       == [(0, 0, 1), (0, 1, 0), (3, 0, 0), (0, 1, 0), (0, 1, 0)]
     expect watchers[0].send(Server.case_lists.list(work, :skipped)).size == 1
@@ -144,8 +145,7 @@ test "a case that was fast-tracked or asked for papers is nameless too" {
       })
     }
 
-    expect anonymous().send(Server.queues.one(work)).piles.map(it => (it.fast_tracked, it.held))
-      == [(1, 0), (0, 1)]
+    expect queue_of(work).piles.map(it => (it.fast_tracked, it.held)) == [(1, 0), (0, 1)]
   })
 }
 
@@ -175,7 +175,7 @@ test "a case that was moved is nameless too" {
       }
     }
 
-    expect [work, study].map(id => anonymous().send(Server.queues.one(id)).piles.size) == [0, 1]
+    expect [work, study].map(id => queue_of(id).piles.size) == [0, 1]
   })
 }
 

@@ -1,10 +1,8 @@
 import test_tabs { BrowserTab, css, open_tab }
 import server/scenarios { becomes_true }
 import ../share/weeks { day, monday_of, week_of }
-import ./cases { file }
-import ./helpers { joined }
+import ./helpers { file, joined, listed }
 import ./main { play }
-import ./permits { listed }
 import ./state { max_cases_each }
 import ./town { Town }
 

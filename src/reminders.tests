@@ -4,19 +4,14 @@ import server/scenarios {
 }
 import ../share/tracks { track_days }
 import ../share/weeks { day }
-import ./cases { CaseDetails, OwnCase, cases_of, dates, file }
-import ./helpers { invited, joined, mail_count, signed_in }
+import ./cases { CaseDetails, OwnCase }
+import ./helpers { cases_of, correct, dates, file, invited, joined, listed, mail_count, signed_in }
 import ./main { play }
 import ./my_cases
-import ./permits { listed }
 import ./people
+import ./permits
 
 with scenarios
-
-fn change(applicant: TestClient, details: CaseDetails) {
-  case = copy cases_of(applicant)[0]
-  _ = applicant.send(Server.cases.correct(case.id, Edit.of(case.details, details)))
-}
 
 test "one reminder comes 23 days after each confirmation, even over a restart" {
   play(() => {
@@ -32,9 +27,9 @@ test "one reminder comes 23 days after each confirmation, even over a restart" {
     expect text.contains("https://app.example/cases") and not text.contains("Work")
     expect not text.bytes.any(it => it.is_digit())  // so it has no date or id
 
-    change(ann, CaseDetails { ..dates("2027-01-06"), note: "Desk 2" })
+    correct(ann, cases_of(ann)[0], CaseDetails { ..dates("2027-01-06"), note: "Desk 2" })
     for wants_reminders in [false, true] {
-      change(ann, CaseDetails { ..dates("2027-01-06"), wants_reminders })
+      correct(ann, cases_of(ann)[0], CaseDetails { ..dates("2027-01-06"), wants_reminders })
     }
 
     wait(48h)
@@ -53,7 +48,7 @@ test "nobody is reminded who has heard back, deleted their case, said no or been
     ids = [copy ann, copy bo, copy cy, di, joined("eve")].map(it => file(it, work, "2027-01-06"))
     ann.send(Server.cases.record_decision(ids[0], day("2027-02-26")))
     bo.send(Server.cases.delete(Seen.of(cases_of(bo)[0])))
-    change(cy, CaseDetails { ..dates("2027-01-06"), wants_reminders: false })
+    correct(cy, cases_of(cy)[0], CaseDetails { ..dates("2027-01-06"), wants_reminders: false })
     signed_in("admin").send(Server.people.set_disabled("di@example.com", true))
 
     since = checkpoint()
@@ -122,21 +117,22 @@ fn Model.step(edit self, action: Action, pause: Pause) {
 }
 
 fn act(applicant: TestClient, action: Action) {
-  OwnCase { id, permit_id, details } = copy cases_of(applicant)[0]
+  case = copy cases_of(applicant)[0]
+  OwnCase { id, permit_id, details } = case
   match action {
     :confirm => if details.decided is none { applicant.send(Server.cases.confirm(id)) }
     :record_request => if details.decided is none {
       applicant.send(Server.cases.record_news(id, :asked, day("2027-02-01")))
     }
-    :correct_days => change(applicant, CaseDetails {
+    :correct_days => correct(applicant, case, CaseDetails {
       ..details,
       track_days: track_days(fast_tracked: "2027-02-01"),
     })
-    :decide => change(applicant, CaseDetails { ..details, decided: day("2027-02-26") })
-    :reopen => change(applicant, CaseDetails { ..details, decided: none })
-    :turn_off => change(applicant, CaseDetails { ..details, wants_reminders: false })
-    :turn_on => change(applicant, CaseDetails { ..details, wants_reminders: true })
-    :move_filing => change(applicant, CaseDetails { ..details, filed: day("2027-01-20") })
+    :decide => correct(applicant, case, CaseDetails { ..details, decided: day("2027-02-26") })
+    :reopen => correct(applicant, case, CaseDetails { ..details, decided: none })
+    :turn_off => correct(applicant, case, CaseDetails { ..details, wants_reminders: false })
+    :turn_on => correct(applicant, case, CaseDetails { ..details, wants_reminders: true })
+    :move_filing => correct(applicant, case, CaseDetails { ..details, filed: day("2027-01-20") })
     :change_permit => {
       others = applicant.send(Server.permits.list()).filter(it => it.id != permit_id)
       _ = applicant.send(Server.cases.move(id, others[0].id))

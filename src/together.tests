@@ -5,10 +5,10 @@ import test_tabs { css, open_tab }
 import server/scenarios { anonymous, becomes_true, kill, start, wait }
 import ../share/piles { Pile }
 import ../share/weeks { day, week_of }
-import ./cases { cases_of, dates, file }
-import ./helpers { joined, signed_in }
+import ./cases
+import ./helpers { cases_of, dates, file, first_permit, joined, listed, queue_of, signed_in }
 import ./main { play }
-import ./permits { first_permit, listed }
+import ./permits
 import ./queues
 import ./town { Town }
 
@@ -24,8 +24,7 @@ test "one person's three requests at once add one case, but three people's all c
       () => tasks.map_index(senders.size, i => people[senders[i]].post_call(adding)),
     )
     expect replies.count(reply => reply.contains("You already have a case")) == 2
-    expect anonymous().send(Server.queues.one(work)).piles
-      == [Pile { week: week_of(day("2027-01-06")), decided: 3 }]
+    expect queue_of(work).piles == [Pile { week: week_of(day("2027-01-06")), decided: 3 }]
   })
 }
 

@@ -9,15 +9,10 @@
 //
 // It's Wednesday, March 31, 2027 by the time that it has been built.
 import calls { Edit }
-import test_tabs { BrowserTab, css }
 import server/scenarios { TestClient, anonymous, wait }
-import ../share/tracks { News, TrackDays }
 import ../share/weeks { day, monday_of }
 import ./case_lists
-import ./cases { CaseDetails, file }
-import ./helpers { joined, signed_in }
-import ./my_cases
-import ./permits { listed }
+import ./helpers { file, joined, listed, queue_of, signed_in }
 import ./queues
 
 pub data Town { work: Text, ann: TestClient, bo: TestClient, cy: TestClient, di: TestClient }
@@ -53,32 +48,9 @@ pub fn Town.queue_page(self) -> Text { "/queues/{@work}" }
 pub fn figures(town: Town) -> Text { figures_of(town, town.work) }
 
 pub fn figures_of(town: Town, permit_id: Str) -> Text {
-  queue = anonymous().send(Server.queues.one(permit_id))
+  queue = queue_of(permit_id)
   expect anonymous().send(Server.queues.overview()).any(office => office.queues.has(queue))
   expect town.ann.send(Server.case_lists.list(permit_id, :skipped)).size == queue.skipped_count
   (some(front), some(typical)) = (queue.front, queue.typical_wait) else return "unknown"
   "{monday_of(front)}, {queue.skipped_count} skipped, {typical.days} days of {typical.decision_count}"
-}
-
-pub fn case_filed(applicant: TestClient, filed: Str) -> my_cases.MyCase {
-  applicant.send(Server.my_cases.list()).first_where(it => it.case.details.filed == day(filed))
-    else panic("no such case")
-}
-
-pub fn correct_days(applicant: TestClient, filed: Str, track_days: TrackDays) {
-  case = case_filed(applicant, filed).case
-  change = Edit.of(case.details, CaseDetails { ..case.details, track_days })
-  _ = applicant.send(Server.cases.correct(case.id, change))
-}
-
-pub fn record(applicant: TestClient, filed: Str, news: News, on: Str) {
-  applicant.send(Server.cases.record_news(case_filed(applicant, filed).case.id, news, day(on)))
-}
-
-// `card` has to match just one of the cards.
-pub fn record_on_card(tab: BrowserTab, card: Str, news: Str, on: Str) {
-  tab.click(css("{card} button", text: "Other news"))
-  tab.click(news)
-  tab.type(css("dialog input"), on)
-  tab.click("Record it")
 }

@@ -5,11 +5,13 @@ import test_tabs { BrowserTab, css }
 import server/scenarios { checkpoint, wait }
 import ../share/tracks { News, TrackDays, track_days }
 import ../share/weeks { day }
-import ./cases { CaseDetails, OwnCase, cases_of, dates, file }
-import ./helpers { joined, mail_count, signed_in }
+import ./cases { CaseDetails, OwnCase }
+import ./helpers {
+  case_filed, cases_of, correct, correct_days, dates, file, joined, listed, mail_count, record,
+  record_on_card, signed_in,
+}
 import ./main { play }
-import ./permits { listed }
-import ./town { Town, case_filed, correct_days, figures, record, record_on_card }
+import ./town { Town, figures }
 
 with scenarios
 
@@ -47,8 +49,7 @@ test "days that are out of order are refused with the reason, in a correction an
       ]
 
     for (details, reason) in mistakes {
-      expect town.ann.send(Server.cases.correct(case.id, Edit.of(saved, details))) fails e
-        and e.message.contains(reason)
+      expect correct(town.ann, case, details) fails e and e.message.contains(reason)
       expect town.bo.send(Server.cases.add(town.work, details)) fails e
         and e.message.contains(reason)
     }
@@ -80,8 +81,7 @@ test "nobody else can set a case's days, not even the admin" {
           and e.kind is :not_found
       }
 
-      expect other.send(Server.cases.correct(case.id, Edit.of(case.details, rushed))) fails e
-        and e.kind is :not_found
+      expect correct(other, case, rushed) fails e and e.kind is :not_found
     }
 
     expect case_filed(town.ann, "2027-01-12").case == case
@@ -93,9 +93,8 @@ test "a screen that hasn't seen a case's new days can't erase them, or delete th
     town = Town()
     seen = case_filed(town.ann, "2027-01-12").case
     case = anns_with_papers(town)
-    noting = Edit.of(seen.details, CaseDetails { ..seen.details, note: "Desk 2" })
-    expect town.ann.send(Server.cases.correct(seen.id, noting)) fails e
-      and e.code == "changed_elsewhere"
+    noted = CaseDetails { ..seen.details, note: "Desk 2" }
+    expect correct(town.ann, seen, noted) fails e and e.code == "changed_elsewhere"
     expect town.ann.send(Server.cases.delete(Seen.of(seen))) fails e
       and e.code == "changed_elsewhere"
     expect case_filed(town.ann, "2027-01-12").case == case

@@ -4,12 +4,13 @@ import server/scenarios { anonymous, wait }
 import ../share/tracks { track_days }
 import ../share/weeks { day, week_of }
 import ./case_lists
-import ./cases { CaseDetails, dates }
+import ./cases { CaseDetails }
 import ./disputes
-import ./helpers { invited, joined, signed_in }
+import ./helpers {
+  case_filed, correct_days, dates, invited, joined, queue_of, record, record_on_card, signed_in,
+}
 import ./main { play }
-import ./queues
-import ./town { Town, case_filed, correct_days, figures, record, record_on_card }
+import ./town { Town, figures }
 
 with scenarios, test_tabs
 
@@ -53,7 +54,7 @@ test "a week that has only fast-tracked cases can be disputed" {
     mo = invited("mo", :moderator).open_tab(town.queue_page())
     mo.click(css(".week:has(.fast) input"))
     mo.click("Mark as disputed")
-    expect anonymous().send(Server.queues.one(town.work)).disputed == [week_of(day("2027-03-01"))]
+    expect queue_of(town.work).disputed == [week_of(day("2027-03-01"))]
   })
 }
 

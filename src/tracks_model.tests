@@ -7,11 +7,10 @@ import server/scenarios { anonymous }
 import ../share/tracks { News, TrackDays }
 import ../share/weeks { day, monday_of }
 import ./case_lists
-import ./cases { CaseDetails, file }
+import ./cases { CaseDetails }
+import ./helpers { file, list_study, queue_of }
 import ./main { play }
-import ./moves { list_study }
 import ./my_cases
-import ./queues
 import ./town { Town }
 
 // Days are counted from this Monday.
@@ -84,7 +83,7 @@ fn typical(all: [Model], track: Str) -> Int? {
 
 fn compare(town: Town, permit_id: Str, everyones: [Model]) {
   all = everyones.filter(it => it.permit_id == permit_id)
-  queue = anonymous().send(Server.queues.one(permit_id))
+  queue = queue_of(permit_id)
   expect queue.piles.sum(it => it.total()) == all.size
   expect queue.front.map(week => number_of(monday_of(week)) / 7) == front(all)
   expect [queue.typical_wait, queue.papers_wait, queue.fast_wait].map(it => it?.days)

@@ -1,9 +1,7 @@
 import test_tabs { css }
 import server/scenarios
-import ./cases { file }
-import ./helpers { joined }
+import ./helpers { file, joined, listed }
 import ./main { play }
-import ./permits { listed }
 import ./town { Town }
 
 // Each decision is how many days it took, and how many days ago it came.
