@@ -5,7 +5,19 @@ import ./helpers { joined }  // so that stet eval has it
 // Starts the server and runs a scene.
 pub fn play(scene: fn()) { play_on([], autostart: true, scene) }
 
-// `files` are what's on the disk. Put any settings that the server needs here, as in "LIMIT=5".
+// The data folder that an older build wrote, and how long after March 1 a scene takes it up.
+pub data OldData { files: [(Str, [u8])], opened_after: Duration }
+
+pub fn play_on_old_data(saved: OldData, autostart: Bool = true, scene: fn()) {
+  paths = saved.files.map(((name, _)) => "data/{name}")
+  play_on(List.filled_by(paths.size, i => (paths[i][..], saved.files[i].1)), () => {
+    scenarios.wait(saved.opened_after)
+    if autostart { scenarios.start([]) }
+    scene()
+  })
+}
+
+// `files` are what's on the disk. Without `autostart`, the scene starts the server itself.
 pub fn play_on(files: [(Str, [u8])], autostart: Bool = false, scene: fn()) {
   settings: [Str] = [
     "ADMIN_EMAIL=admin@example.com",

@@ -5,31 +5,18 @@ import ../share/piles { Pile }
 import ../share/tracks { TrackDays }
 import ../share/weeks { day, week_of }
 import ./helpers { case_filed, cases_of, first_permit, mail_count, queue_of, signed_in }
-import ./main { play_on }
+import ./main { OldData, play_on_old_data }
 import ./town { Town, figures }
 
 with scenarios
 
-const first_file: [u8] = embed "../test/before_tracks/state.0"
-const second_file: [u8] = embed "../test/before_tracks/state.1"
-const end_file: [u8] = embed "../test/before_tracks/state.end"
+const files = embed "../test/before_tracks/"
 
-// The scene begins on March 31, an hour after that build stopped, and starts the server itself.
-fn play_on_old_data(scene: fn()) {
-  files: [(Str, [u8])] = [
-    ("data/state.0", first_file),
-    ("data/state.1", second_file),
-    ("data/state.end", end_file),
-  ]
-  play_on(files, () => {
-    wait(24h * 30 + 1h)
-    scene()
-  })
-}
+// The scenes begin on March 31, an hour after that build stopped.
+const before_tracks = OldData { files, opened_after: 24h * 30 + 1h }
 
 test "data from before there were tracks opens, every case is ordinary, and every figure is as it was" {
-  play_on_old_data(() => {
-    start([])
+  play_on_old_data(before_tracks, () => {
     (ann, bo, cy, di) = (signed_in("ann"), signed_in("bo"), signed_in("cy"), signed_in("di"))
     everyones = [ann, bo, cy, di].flat_map(it => cases_of(it))
     expect everyones.count(it => it.details.track_days == TrackDays {}) == 16
@@ -52,7 +39,7 @@ test "data from before there were tracks opens, every case is ordinary, and ever
 
 test "that data's reminders are sent, whether they fall due before the new build starts or after" {
   days_down = each(0, 24)
-  play_on_old_data(() => {
+  play_on_old_data(before_tracks, autostart: false, () => {
     since = checkpoint()
     wait(24h * days_down)
     start([])

@@ -13,35 +13,23 @@ import ./helpers {
   cases_of, is_accepted, listed, mailbox_taken, mailed_code, mails_nothing, no_controls, not_ascii,
   queue_of, sign_in_by_form, signed_in,
 }
-import ./main { play_on }
+import ./main { OldData, play_on_old_data }
 import ./people
 import ./permits { PermitDetails }
 import ./queues
 
 with scenarios
 
-const first_file: [u8] = embed "../test/before_plain_names/state.0"
-const second_file: [u8] = embed "../test/before_plain_names/state.1"
-const end_file: [u8] = embed "../test/before_plain_names/state.end"
+const files = embed "../test/before_plain_names/"
+
+// After three days, the server has forgotten the requests' keys, which each scene reuses.
+const before_plain_names = OldData { files, opened_after: 72h }
 
 // What was mailed to spare@example.org.
 const spare_code = "b0b634debfabf38f90ef520ed7a893cn"
 
-fn play_on_old_names(scene: fn()) {
-  files: [(Str, [u8])] = [
-    ("data/state.0", first_file),
-    ("data/state.1", second_file),
-    ("data/state.end", end_file),
-  ]
-  play_on(files, () => {
-    wait(72h)  // by when the server has forgotten the requests' keys, which each scene reuses
-    start([])
-    scene()
-  })
-}
-
 test "an older account whose address isn't ASCII signs in, and has its cases in their own queues" {
-  play_on_old_names(() => {
+  play_on_old_data(before_plain_names, () => {
     queues_of_ann = cases_of(signed_in("ann@почта.рф")).map(case => queue_of(case.permit_id))
     expect queues_of_ann.map(it => Text(it.permit.details.name)) == ["Çalışma", "ÇALIŞMA"]
     expect queues_of_ann.map(queue => queue.piles.sum(it => it.waiting)) == [1, 1]
@@ -49,7 +37,7 @@ test "an older account whose address isn't ASCII signs in, and has its cases in 
 }
 
 test "a server still starts with an ADMIN_EMAIL that isn't ASCII, if that account is there" {
-  play_on_old_names(() => {
+  play_on_old_data(before_plain_names, () => {
     start(["ADMIN_EMAIL={each("admin@müller.de", "Admin@MÜLLER.de", "ann@почта.рф")}"])
     expect signed_in("admin@müller.de").send(Server.people.list()).size == 7
   })
@@ -57,7 +45,7 @@ test "a server still starts with an ADMIN_EMAIL that isn't ASCII, if that accoun
 
 test "someone whose browser respelled their domain as they joined still gets in by typing it"
     with test_tabs {
-  play_on_old_names(() => {
+  play_on_old_data(before_plain_names, () => {
     (tab, since) = (open_tab("/forgot-password"), checkpoint())
     tab.type("Email", "bo@müller.de")
     tab.click("Send a link")
@@ -70,7 +58,7 @@ test "someone whose browser respelled their domain as they joined still gets in 
 }
 
 test "an older invitation stays, and can be accepted, after its sender is disabled" {
-  play_on_old_names(() => {
+  play_on_old_data(before_plain_names, () => {
     signed_in("admin").send(Server.people.set_disabled("rex@example.com", true))
     expect is_accepted(spare_code)
     expect signed_in("spare@example.org").send(Server.people.list()).size == 7
@@ -78,7 +66,7 @@ test "an older invitation stays, and can be accepted, after its sender is disabl
 }
 
 test "an older invitation that's sent again goes when that sender is disabled" {
-  play_on_old_names(() => {
+  play_on_old_data(before_plain_names, () => {
     (admin, rex) = (signed_in("admin"), signed_in("rex"))
     rex.send(Server.people.invite("Spare", "spare@example.org", :admin))
     admin.send(Server.people.set_disabled("rex@example.com", true))
@@ -88,7 +76,7 @@ test "an older invitation that's sent again goes when that sender is disabled" {
 }
 
 test "an older invitation to an address that isn't ASCII isn't sent again" {
-  play_on_old_names(() => {
+  play_on_old_data(before_plain_names, () => {
     (admin, since) = (signed_in("admin"), checkpoint())
     expect admin.post_call(Server.people.invite("Kim", "kim@ſhop.example", :admin))
       .contains(not_ascii)
@@ -98,7 +86,7 @@ test "an older invitation to an address that isn't ASCII isn't sent again" {
 
 // Without its capitals, the long "s" is a plain one.
 test "an invitation isn't mailed to an older one's address that only looks like what was typed" {
-  play_on_old_names(() => {
+  play_on_old_data(before_plain_names, () => {
     (admin, since) = (signed_in("admin"), checkpoint())
     inviting = Server.people.invite("Kim", "kim@shop.example", :admin)
     reply = admin.post_call(inviting)
@@ -112,7 +100,7 @@ test "an invitation isn't mailed to an older one's address that only looks like 
 
 test "every older permit can be closed from the page, and keeps its name and its office"
     with test_tabs {
-  play_on_old_names(() => {
+  play_on_old_data(before_plain_names, () => {
     (tab, before) =
       (signed_in("admin").open_tab("/permits"), anonymous().send(Server.permits.list()))
     expect before.map(it => Text(it.details.name)).sorted()
@@ -129,7 +117,7 @@ test "every older permit can be closed from the page, and keeps its name and its
 }
 
 test "older offices that read alike are one, and an older permit isn't listed again" {
-  play_on_old_names(() => {
+  play_on_old_data(before_plain_names, () => {
     expect anonymous().send(Server.queues.overview()).map(it => it.queues.size) == [3, 2]
     for (name, office) in [
       ("Work", "Town hall"), ("Two lines", "Town hall"), ("VİZE", "Göç İdaresi"),
@@ -140,7 +128,7 @@ test "older offices that read alike are one, and an older permit isn't listed ag
 }
 
 test "an older permit keeps a control character only in a name that isn't changed" {
-  play_on_old_names(() => {
+  play_on_old_data(before_plain_names, () => {
     admin = signed_in("admin")
     permit = admin.send(Server.permits.list()).first_where(it => it.details.name == "Two\nlines")
       else panic("no such permit")
