@@ -1,8 +1,6 @@
 // A new account's address is plain ASCII, and its mail goes to the address that was typed.
 import test_tabs { BrowserTab, css, open_tab }
-import server/scenarios {
-  Checkpoint, anonymous, checkpoint, consistently, program_is_running, start, wait,
-}
+import server/scenarios { anonymous, checkpoint, program_is_running, start, wait }
 import ./account
 import ./helpers {
   addresses, ask_for_code_by_form, invite_by_form, join_by_form, mailbox_taken, mailed_code,

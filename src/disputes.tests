@@ -2,14 +2,14 @@ import calls { Edit, Seen }
 import tasks
 import test_tabs { BrowserTab, css, open_tab }
 import server/scenarios { TestClient, anonymous, kill, start, stored_rows, wait }
-import ../share/weeks { day, monday_of, week_of }
+import ../share/weeks { day, week_of }
 import ./case_lists
 import ./cases
 import ./helpers {
   case_filed, cases_of, close, file, first_permit, invited, joined, listed, queue_of, signed_in,
 }
 import ./main { play }
-import ./permits { PermitDetails }
+import ./permits
 import ./town { Town, figures }
 
 with scenarios

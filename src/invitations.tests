@@ -1,7 +1,7 @@
 // An invitation lasts only while the admin who last sent it is an active admin.
 import tasks
 import test_tabs { css }
-import server/scenarios { TestClient, anonymous, checkpoint, kill, start, wait }
+import server/scenarios { anonymous, checkpoint, kill, start, wait }
 import ./helpers { invite, invited, is_accepted, mails_nothing, signed_in, try_to_join }
 import ./main { play }
 import ./people

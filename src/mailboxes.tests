@@ -1,7 +1,7 @@
 // A mailbox gets one account, however its address is spelled.
 import tasks
 import test_tabs { css, open_tab }
-import server/scenarios { Reply, anonymous, checkpoint, consistently, kill, start, wait }
+import server/scenarios { anonymous, checkpoint, kill, start, wait }
 import ./account
 import ./helpers {
   addresses, code_to_join, invite, invite_by_form, join_by_form, joined, mailbox_taken, mailed_code,

@@ -1,9 +1,7 @@
 // Scenes in which cases leave the queue in town.tests for Study, a permit at another office.
-import calls { Edit, Seen }
+import calls { Seen }
 import time
-import server/scenarios {
-  StoredRow, TestClient, anonymous, checkpoint, kill, start, stored_rows, wait,
-}
+import server/scenarios { StoredRow, anonymous, checkpoint, kill, start, stored_rows, wait }
 import ../share/piles { Pile }
 import ../share/tracks { track_days }
 import ../share/weeks { day, week_of }
@@ -15,7 +13,7 @@ import ./helpers {
   listed, mail_count, move, queue_of, signed_in,
 }
 import ./main { play }
-import ./permits { PermitDetails }
+import ./permits
 import ./town { Town, figures, figures_of }
 
 with scenarios

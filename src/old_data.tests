@@ -1,6 +1,6 @@
 // test/before_tracks is what the last build that had no tracks wrote to a scene's disk. It has the
 // queue from town.tests, with the week of November 9 disputed.
-import server/scenarios { anonymous, checkpoint, start, wait }
+import server/scenarios { checkpoint, start, wait }
 import ../share/piles { Pile }
 import ../share/tracks { TrackDays }
 import ../share/weeks { day, week_of }

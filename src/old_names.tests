@@ -8,7 +8,7 @@
 // - A permit with a NUL in its name, and one with a newline in its name and its office.
 import calls { Edit }
 import test_tabs { css, open_tab }
-import server/scenarios { TestClient, anonymous, as_user, checkpoint, start, wait }
+import server/scenarios { anonymous, checkpoint, start }
 import ./helpers {
   cases_of, is_accepted, listed, mailbox_taken, mailed_code, mails_nothing, no_controls, not_ascii,
   queue_of, sign_in_by_form, signed_in,

@@ -1,5 +1,5 @@
-import test_tabs { css, open_tab }
-import server/scenarios { TestClient, anonymous, checkpoint, wait }
+import test_tabs { css }
+import server/scenarios { checkpoint, wait }
 import ./helpers { invite_by_form, invited, is_accepted, joined, mailed_code, signed_in }
 import ./main { play }
 import ./people

@@ -1,7 +1,5 @@
-import calls { Edit, Seen }
-import server/scenarios {
-  Checkpoint, TestClient, checkpoint, kill, last_as_reply, set_peer, start, wait,
-}
+import calls { Seen }
+import server/scenarios { TestClient, checkpoint, kill, last_as_reply, set_peer, start, wait }
 import ../share/tracks { track_days }
 import ../share/weeks { day }
 import ./cases { CaseDetails, OwnCase }
@@ -79,8 +77,8 @@ type Action =
   | reopen
   | turn_off
   | turn_on
-  | move_filing
-  | change_permit
+  | correct_filing
+  | move
   | restart
 
 // These add up to either side of day 23.
@@ -107,7 +105,7 @@ fn Model.step(edit self, action: Action, pause: Pause) {
     :reopen => if @is_decided { (@is_decided, @days_unconfirmed) = (false, 0) }
     :turn_off => @wants_mail = false
     :turn_on => @wants_mail = true
-    :correct_days | :move_filing | :change_permit | :restart => {}
+    :correct_days | :correct_filing | :move | :restart => {}
   }
 
   for _ in 0..pause.days {
@@ -132,8 +130,8 @@ fn act(applicant: TestClient, action: Action) {
     :reopen => correct(applicant, case, CaseDetails { ..details, decided: none })
     :turn_off => correct(applicant, case, CaseDetails { ..details, wants_reminders: false })
     :turn_on => correct(applicant, case, CaseDetails { ..details, wants_reminders: true })
-    :move_filing => correct(applicant, case, CaseDetails { ..details, filed: day("2027-01-20") })
-    :change_permit => {
+    :correct_filing => correct(applicant, case, CaseDetails { ..details, filed: day("2027-01-20") })
+    :move => {
       others = applicant.send(Server.permits.list()).filter(it => it.id != permit_id)
       _ = applicant.send(Server.cases.move(id, others[0].id))
     }
@@ -167,10 +165,10 @@ test "reminders and check-ins agree with a plain model" (steps: Steps) {
 
 test "a reminder is put off by a confirmation, and comes back with a case or its setting" {
   steps: List<(Action, Pause)> = each(
-    [(:move_filing, :longest), (:confirm, :longest), (:restart, :brief)],
+    [(:correct_filing, :longest), (:confirm, :longest), (:restart, :brief)],
     [(:correct_days, :long), (:record_request, :longest), (:correct_days, :brief)],
-    [(:change_permit, :longest), (:change_permit, :brief), (:change_permit, :longest)],
-    [(:decide, :long), (:reopen, :longest), (:move_filing, :brief)],
+    [(:move, :longest), (:move, :brief), (:move, :longest)],
+    [(:decide, :long), (:reopen, :longest), (:correct_filing, :brief)],
     [(:turn_off, :long), (:turn_on, :long), (:reopen, :brief)],
     [(:turn_off, :brief), (:confirm, :brief), (:turn_on, :longest)],
   )

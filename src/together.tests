@@ -2,7 +2,7 @@
 import calls { Seen }
 import tasks
 import test_tabs { css, open_tab }
-import server/scenarios { anonymous, becomes_true, kill, start, wait }
+import server/scenarios { becomes_true, kill, start, wait }
 import ../share/piles { Pile }
 import ../share/weeks { day, week_of }
 import ./cases

@@ -8,9 +8,9 @@
 //   Jan 11       0        1       0
 //
 // It's Wednesday, March 31, 2027 by the time that it has been built.
-import calls { Edit }
+import calls
 import server/scenarios { TestClient, anonymous, wait }
-import ../share/weeks { day, monday_of }
+import ../share/weeks { monday_of }
 import ./case_lists
 import ./helpers { file, joined, listed, queue_of, signed_in }
 import ./queues

@@ -74,14 +74,18 @@ test "nobody else can set a case's days, not even the admin" {
   play(() => {
     town = Town()
     case = anns_with_papers(town)
-    rushed = CaseDetails { ..case.details, track_days: track_days(fast_tracked: "2027-03-01") }
+    fast_tracked = CaseDetails {
+      ..case.details,
+      track_days: track_days(fast_tracked: "2027-03-01"),
+    }
+
     for other in [copy town.bo, signed_in("admin")] {
       for news in News.all {
         expect other.send(Server.cases.record_news(case.id, news, day("2027-03-01"))) fails e
           and e.kind is :not_found
       }
 
-      expect correct(other, case, rushed) fails e and e.kind is :not_found
+      expect correct(other, case, fast_tracked) fails e and e.kind is :not_found
     }
 
     expect case_filed(town.ann, "2027-01-12").case == case

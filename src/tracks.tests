@@ -1,6 +1,6 @@
 // Scenes for what the tracks do to the queue in town.tests.
 import test_tabs { BrowserTab, css, open_tab }
-import server/scenarios { anonymous, wait }
+import server/scenarios { wait }
 import ../share/tracks { track_days }
 import ../share/weeks { day, week_of }
 import ./case_lists
@@ -15,23 +15,23 @@ import ./town { Town, figures }
 with scenarios, test_tabs
 
 // Three new people, whose decisions came 10, 14 and 20 days after they were fast-tracked.
-fn add_three_rushed(town: Town) {
-  for (name, filed, rushed, decided) in [
+fn add_three_fast_tracked(town: Town) {
+  for (name, filed, fast_tracked, decided) in [
     ("eve", "01", "01", "11"), ("fay", "02", "05", "19"), ("gus", "03", "10", "30"),
   ] {
     details = CaseDetails {
       ..dates("2027-03-{filed}", "2027-03-{decided}"),
-      track_days: track_days(fast_tracked: "2027-03-{rushed}"),
+      track_days: track_days(fast_tracked: "2027-03-{fast_tracked}"),
     }
 
     _ = joined(name).send(Server.cases.add(town.work, details))
   }
 }
 
-test "three rushed decisions move no figure, and are drawn as a fourth kind" {
+test "three fast-tracked decisions move no figure, and are drawn as a fourth kind" {
   play(() => {
     town = Town()
-    add_three_rushed(town)
+    add_three_fast_tracked(town)
     expect figures(town) == "2026-11-23, 2 skipped, 112 days of 7"
 
     tab = open_tab("/")
@@ -50,7 +50,7 @@ test "three rushed decisions move no figure, and are drawn as a fourth kind" {
 test "a week that has only fast-tracked cases can be disputed" {
   play(() => {
     town = Town()
-    add_three_rushed(town)
+    add_three_fast_tracked(town)
     mo = invited("mo", :moderator).open_tab(town.queue_page())
     mo.click(css(".week:has(.fast) input"))
     mo.click("Mark as disputed")
@@ -100,7 +100,7 @@ fn likely_days(tab: BrowserTab) -> List<Text> { tab.texts(css(".estimate b")) }
 test "a fast-tracked case's likely day follows its clock, and the fast track's own wait" {
   play(() => {
     town = Town()
-    add_three_rushed(town)
+    add_three_fast_tracked(town)
     expect other_waits(town) == [
       "Fast track: typically 14 days",
       "The median of 3 recent decisions, from the day of fast-tracking, or of sending papers if that came later",
@@ -192,7 +192,7 @@ test "a fast-tracked case is overdue from midnight in UTC, until it goes silent"
   play(() => {
     town = Town()
     record(town.ann, "2027-01-12", :fast_tracked, "2027-03-03")
-    add_three_rushed(town)
+    add_three_fast_tracked(town)
     wait(14h + 50m)
     tab = town.ann.open_tab("/cases")
     expect lead(tab) == "It's fast-tracked"
@@ -210,7 +210,7 @@ test "a fast-tracked case is overdue from midnight in UTC, until it goes silent"
 test "without its own track's wait, a case has no likely day and is never overdue" {
   play(() => {
     town = Town()
-    add_three_rushed(town)
+    add_three_fast_tracked(town)
     correct_days(town.di, "2026-11-03", track_days(asked: "2026-11-03", sent: "2026-11-03"))
     mine = case_filed(town.di, "2026-11-03")
     expect mine.likely_day is none and not mine.is_overdue
@@ -220,7 +220,7 @@ test "without its own track's wait, a case has no likely day and is never overdu
 test "the nameless lists show each case's track and days, and only an ordinary one is next in line" {
   play(() => {
     town = Town()
-    add_three_rushed(town)
+    add_three_fast_tracked(town)
     record(town.ann, "2027-01-12", :fast_tracked, "2027-03-25")
     record(town.di, "2026-11-03", :asked, "2027-01-20")
     tab = town.bo.open_tab(town.queue_page())

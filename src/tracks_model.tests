@@ -3,7 +3,7 @@
 import calls { Edit }
 import random
 import time { Date }
-import server/scenarios { anonymous }
+import server/scenarios
 import ../share/tracks { News, TrackDays }
 import ../share/weeks { day, monday_of }
 import ./case_lists
@@ -27,14 +27,14 @@ data Model {
   is_silent: Bool,
   filed: Int,
   decided: Int?,
-  rushed: Int? = none,
+  fast_tracked: Int? = none,
   asked: Int? = none,
   sent: Int? = none,
 }
 
 fn Model.details(self) -> CaseDetails {
   track_days = TrackDays {
-    fast_tracked: @rushed.map(date_of),
+    fast_tracked: @fast_tracked.map(date_of),
     asked: @asked.map(date_of),
     sent: @sent.map(date_of),
   }
@@ -48,27 +48,33 @@ fn is_sorted(days: [Int?]) -> Bool {
 }
 
 fn Model.is_possible(self) -> Bool {
-  is_sorted([@filed, @rushed, @decided, today])
+  is_sorted([@filed, @fast_tracked, @decided, today])
     and is_sorted([@filed, @asked, @sent, @decided, today])
     and (@sent is none or @asked is not none)
 }
 
 fn Model.track(self) -> Str {
-  if @rushed is not none { "fast" } else if @asked is not none { "papers" } else { "ordinary" }
+  if @fast_tracked is not none {
+    "fast"
+  } else if @asked is not none {
+    "papers"
+  } else {
+    "ordinary"
+  }
 }
 
 fn Model.is_waiting(self) -> Bool { @decided is none and not @is_silent }
 
 fn Model.clock(self) -> Int? {
   if @asked is not none and @sent is none { return none }
-  [@filed, @rushed else 0, @sent else 0].max()
+  [@filed, @fast_tracked else 0, @sent else 0].max()
 }
 
 fn front(all: [Model]) -> Int? {
   all
     .map(it => it.filed / 7)
     .filter(week => {
-      pile = all.filter(it => it.filed / 7 == week and it.rushed is none)
+      pile = all.filter(it => it.filed / 7 == week and it.fast_tracked is none)
       (done, left) = (pile.count(it => it.decided is not none), pile.count(it => it.is_waiting()))
       done + left >= 3 and done > left
     })
@@ -128,7 +134,7 @@ fn change(town: Town, edit draw: random.Rng, case: Model) -> Model {
       none
     })
 
-    (wanted.rushed, wanted.asked, wanted.sent) = (days[0], days[1], days[2])
+    (wanted.fast_tracked, wanted.asked, wanted.sent) = (days[0], days[1], days[2])
     if draw.below(2) == 0 { wanted.asked = wanted.sent }
     reply =
       applicant.post_call(Server.cases.correct(case.id, Edit.of(case.details(), wanted.details())))
@@ -139,7 +145,7 @@ fn change(town: Town, edit draw: random.Rng, case: Model) -> Model {
   on = draw_day(edit draw, case)
   wanted.is_silent = false
   match news {
-    :fast_tracked => wanted.rushed = on
+    :fast_tracked => wanted.fast_tracked = on
     :asked => (wanted.asked, wanted.sent) = (on, none)
     :sent => wanted.sent = on
   }
