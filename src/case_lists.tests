@@ -1,9 +1,9 @@
-import test_tabs { BrowserTab, css, open_tab, role }
+import test_tabs { BrowserTab, css, open_blank_tab, open_tab, role }
 import server/scenarios { anonymous }
 import ../share/tracks { track_days }
 import ../share/weeks { day }
 import ./cases { CaseDetails }
-import ./helpers { dates, file, joined, listed, signed_in }
+import ./helpers { dates, file, joined, listed, record, sign_in_by_form, signed_in }
 import ./main { play }
 import ./town { Town }
 
@@ -46,6 +46,42 @@ test "each list has the right cases, in order, and marks the viewer's own"
       "Nov 11, 2026 | Silent | Ordinary | Confirmed Mar 1, 2027 | 140",
       "Nov 15, 2026 You | Seems skipped | Ordinary | Confirmed Mar 31, 2027 | 136",
     ]
+  })
+}
+
+test "each list says so when it's empty" with scenarios, test_tabs {
+  play(() => {
+    (ann, work) = (joined("ann"), listed("Work"))
+    for filed in ["2027-01-06", "2027-01-20"] { _ = file(ann, work, filed) }
+    tab = ann.open_tab("/queues/{work}")
+    for (choice, message) in [
+      (role(:tab, "Seem skipped"), "Nobody seems to have been skipped."),
+      (role(:tab, "Latest decisions"), "Nobody has heard back yet."),
+      ("Week of Jan 11, 2027: 0 decided, 0 waiting, 0 silent", "Nobody here filed in that week."),
+    ] {
+      tab.click(choice)
+      expect tab.is_visible(message)
+    }
+
+    for filed in ["2027-01-06", "2027-01-20"] { record(ann, filed, :asked, "2027-02-01") }
+    tab.click(role(:tab, "Next in line"))
+    expect tab.is_visible("Nobody in the ordinary line is waiting at the front or behind it.")
+  })
+}
+
+test "a list gives a confirmation's day in UTC, and a card gives it by the device"
+    with scenarios, test_tabs {
+  play(() => {
+    work = listed("Work")
+    _ = file(joined("ann"), work, "2027-01-06")
+    tab = open_blank_tab()
+    tab.set_time_zone("Pacific/Honolulu")
+    tab.visit("/queues/{work}")
+    tab.click("Sign in or join")
+    sign_in_by_form(tab, "ann")
+    expect tab.is_visible("Filed Jan 6, 2027 · 53 days so far")
+    expect tab.is_visible("Confirmed Feb 28, 2027. Goes silent on Mar 30.")
+    expect rows(tab) == ["Jan 6, 2027 You | Waiting | Ordinary | Confirmed Mar 1, 2027 | 53"]
   })
 }
 

@@ -71,6 +71,33 @@ test "dates that can't be right are refused, in a new case and in a correction" 
   })
 }
 
+test "a week that's taken has one reason for a new case, and another for a move" {
+  play(() => {
+    (ann, work) = (joined("ann"), listed("Work"))
+    (_, id) = (file(ann, work, "2027-01-06"), file(ann, listed("Study"), "2027-01-07"))
+    expect file(ann, work, "2027-01-08") fails e
+      and e.message
+        == "You already have a case for this permit in that week. Applications that you filed together count as one."
+    expect ann.send(Server.cases.move(id, work)) fails e
+      and e.message
+        == "You already have a case for that permit, filed in the same week as this one. Applications that you filed together count as one."
+  })
+}
+
+test "of two mistakes in a new case, the same one is always given" {
+  play(() => {
+    (ann, work) = (joined("ann"), listed("Work"))
+    _ = file(ann, work, "2027-01-06")
+    for (filed, decided, reason) in [
+      ("2027-03-10", "2027-03-05", "The day you filed can't be in the future."),
+      ("2027-01-08", "2027-01-05", "You can't have heard back before you filed."),
+      ("2016-01-08", "2027-03-05", "The day you heard back can't be in the future."),
+    ] {
+      expect file(ann, work, filed, decided) fails e and e.message == reason
+    }
+  })
+}
+
 test "a day can be entered once it has begun anywhere" {
   play(() => {
     (ann, work) = (joined("ann"), listed("Work"))

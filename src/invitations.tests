@@ -1,8 +1,11 @@
-// An invitation lasts only while the admin who last sent it is an active admin.
+// An invitation ends if it expires, is sent again, or its last sender stops being an active admin.
 import tasks
 import test_tabs { css }
 import server/scenarios { anonymous, checkpoint, kill, start, wait }
-import ./helpers { invite, invited, is_accepted, mails_nothing, signed_in, try_to_join }
+import ./helpers {
+  addresses, invite, invited, is_accepted, mailbox_taken, mailed_code, mails_nothing, signed_in,
+  try_to_join,
+}
 import ./main { play }
 import ./people
 import ./reset
@@ -12,6 +15,31 @@ with scenarios
 
 fn role_of(address: Str) -> Role? {
   signed_in("admin").send(Server.people.list()).first_where(it => it.email == address)?.role
+}
+
+test "inviting an address again in other capitals replaces its link and its role" with test_tabs {
+  play(() => {
+    admin = signed_in("admin")
+    (_, first_code) = (invite(admin, "Zed"), invite(admin, "eve"))
+    second_code = invite(admin, "Eve", :moderator)
+    tab = admin.open_tab("/people")
+    expect tab.texts(css("tbody tr > :nth-child(2)"))
+      == ["admin@example.com", "eve@example.com", "Zed@example.com"]
+    expect tab.texts(css("tbody tr > :nth-child(3)")) == ["Admin", "Moderator", "Applicant"]
+    expect not is_accepted(first_code) and is_accepted(second_code)
+  })
+}
+
+test "an invitation that has expired keeps its mailbox until it's withdrawn" {
+  play(() => {
+    code = invite(signed_in("admin"), "kim")
+    wait(24h * 8)
+    expect not is_accepted(code)
+    expect try_to_join("kim+1").contains(mailbox_taken)
+    signed_in("admin").send(Server.people.withdraw("kim@example.com"))
+    expect try_to_join("kim+1").status() == 200
+    expect addresses() == ["admin@example.com", "kim+1@example.com"]
+  })
 }
 
 test "an admin who is disabled or demoted can't come back by an invitation that they sent"
@@ -56,6 +84,19 @@ test "an invitation goes with whoever sent it last, even after a restart, unless
     admin.send(Server.people.set_disabled("rex@example.com", true))
     expect not is_accepted(kims_code) and role_of("kim@example.org") is none
     expect is_accepted(pats_code) and role_of("lee@example.org") == :moderator
+  })
+}
+
+test "a new link that an invitee asked for goes with their invitation's sender too" {
+  play(() => {
+    first_code = invite(invited("rex", :admin), "pat")
+    wait(11m)
+    since = checkpoint()
+    anonymous().send(Server.reset.send_link("pat@example.com"))
+    code = mailed_code(since, "pat")
+    signed_in("admin").send(Server.people.set_disabled("rex@example.com", true))
+    expect code != first_code and not is_accepted(code)
+    expect addresses() == ["admin@example.com", "rex@example.com"]
   })
 }
 

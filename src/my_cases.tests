@@ -1,7 +1,9 @@
 import test_tabs { css, open_tab }
-import server/scenarios
-import ./helpers { join_by_form, joined, listed }
+import server/scenarios { becomes_true }
+import ./cases { CaseDetails }
+import ./helpers { cases_of, dates, join_by_form, joined, listed, sign_in_by_form, signed_in }
 import ./main { play }
+import ./people
 import ./town { Town }
 
 with scenarios, test_tabs
@@ -64,6 +66,39 @@ test "a mistake is explained, and what was typed stays" {
     tab.click("Cancel")
     tab.click("My cases")
     expect tab.has_text(css("main"), "You have no cases yet.")
+  })
+}
+
+test "a note can have 200 characters, however many bytes they take" {
+  play(() => {
+    ann = joined("ann")
+    tab = ann.open_tab("/queues/{listed("Work")}/add")
+    tab.type("Day you filed", "2027-01-06")
+    tab.type("Private note", "é".repeat(201))
+    tab.click("See where I stand")
+    expect tab.is_visible("Keep the note to 200 characters.") and cases_of(ann).is_empty()
+
+    tab.type("Private note", "é".repeat(200))
+    tab.click("See where I stand")
+    expect cases_of(ann).map(it => Text(it.details.note)) == ["é".repeat(200)]
+  })
+}
+
+test "a form is hidden when its session ends, and is as it was once its owner signs in again" {
+  play(() => {
+    (admin, tab) = (signed_in("admin"), joined("ann").open_tab("/queues/{listed("Work")}/add"))
+    tab.type("Day you filed", "2027-01-06")
+    tab.type("Private note", "Receipt 17")
+    admin.send(Server.people.set_disabled("ann@example.com", true))
+    expect becomes_true(1m, () => tab.is_visible("Your session has ended."))
+    expect not tab.is_visible("Day you filed") and not tab.is_visible("Private note")
+
+    admin.send(Server.people.set_disabled("ann@example.com", false))
+    sign_in_by_form(tab, "ann")
+    expect tab.value("Day you filed") == "2027-01-06" and tab.value("Private note") == "Receipt 17"
+    tab.click("See where I stand")
+    expect cases_of(signed_in("ann")).map(it => it.details)
+      == [CaseDetails { ..dates("2027-01-06"), note: "Receipt 17" }]
   })
 }
 

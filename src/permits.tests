@@ -95,6 +95,28 @@ test "an office that's already listed is suggested, and a blank one is refused" 
   })
 }
 
+test "the limits on a permit's office, name and advice count characters, and the form gives each"
+    with test_tabs {
+  limits = [
+    ("Office that handles it", 80, "Name the office, in up to 80 characters."),
+    ("Kind of permit", 80, "Name the permit, in up to 80 characters."),
+    ("Advice for anyone who is skipped", 600, "Keep the advice to 600 characters."),
+  ]
+  play(() => {
+    tab = signed_in("admin").open_tab("/permits")
+    tab.click("List a permit")
+    for (field, most, _) in limits { tab.type(field, "é".repeat(most + 1)) }
+    tab.click("List it")
+    expect tab.texts(css(".field-error")) == limits.map(it => Text(it.2))
+    expect anonymous().send(Server.permits.list()).is_empty()
+
+    for (field, most, _) in limits { tab.type(field, "é".repeat(most)) }
+    tab.click("List it")
+    expect first_permit().details
+      == PermitDetails { office: "é".repeat(80), name: "é".repeat(80), advice: "é".repeat(600) }
+  })
+}
+
 test "a permit that has cases isn't offered for removal, nor a closed one for new cases"
     with test_tabs {
   play(() => {
