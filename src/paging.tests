@@ -47,6 +47,17 @@ test "every permit can be paged to, as others are removed" {
   })
 }
 
+test "the buttons for paging stay while there's another page of permits" {
+  play(() => {
+    for number in 10..36 { _ = listed("Form {number}") }
+    tab = signed_in("admin").open_tab("/permits")
+    tab.type("Rows per page", "10")
+    tab.click("Remove Form 10")
+    tab.click("Remove it")
+    expect tab.count(css("tbody tr")) == 10 and tab.is_visible("Next page")
+  })
+}
+
 test "everyone who seems skipped can be paged to, as others leave" {
   page_size = each("10", "25", "50")
   play(() => {

@@ -1,6 +1,6 @@
 import test_tabs { css }
 import server/scenarios { checkpoint, wait }
-import ./helpers { invite_by_form, invited, is_accepted, joined, mailed_code, signed_in }
+import ./helpers { invite, invite_by_form, invited, is_accepted, joined, mailed_code, signed_in }
 import ./main { play }
 import ./people
 import ./permits
@@ -21,18 +21,6 @@ test "an admin invites someone as a moderator, demotes them, and disables them"
     office.click("Change ann@example.com")
     office.click("Disable")
     expect ann.send(Server.permits.manage()) fails e and e.kind is :signed_out
-  })
-}
-
-test "a moderator can't give a role, or change their equals or an admin" with scenarios {
-  play(() => {
-    (ann, _) = (invited("ann", :moderator), invited("bo", :moderator))
-    inviting = Server.people.invite("cy", "cy@example.com", :moderator)
-    expect ann.send(inviting) fails e and e.kind is :forbidden
-    for person in signed_in("admin").send(Server.people.list()) {
-      expect ann.send(Server.people.set_disabled(person.email, true)) fails e
-        and e.kind is :forbidden
-    }
   })
 }
 
@@ -73,26 +61,19 @@ test "an admin who comes later isn't sent the time at which an applicant joined"
   })
 }
 
-test "a moderator can't watch an account arrive, or disable it to see which case goes silent"
+// Otherwise they could watch an account arrive, or disable it to see which case goes silent.
+test "a moderator can't list or change accounts, and gets the same refusal for any address"
     with scenarios {
   play(() => {
-    (mo, _) = (invited("mo", :moderator), joined("ann"))
-    expect mo.send(Server.people.list()) fails e and e.kind is :forbidden
-    expect mo.send(Server.people.set_disabled("ann@example.com", true)) fails e
-      and e.kind is :forbidden
-  })
-}
-
-test "a moderator gets the same refusal for an account, an invitation and an unknown address"
-    with scenarios {
-  play(() => {
-    (admin, mo, _) = (signed_in("admin"), invited("mo", :moderator), joined("ann"))
-    admin.send(Server.people.invite("bo", "bo@example.com", :applicant))
+    (admin, mo) = (signed_in("admin"), invited("mo", :moderator))
+    _ = (joined("ann"), invite(admin, "bo"), invited("cy", :moderator))
     (everyone, refusal) = (admin.send(Server.people.list()), mo.post_call(Server.people.list()))
-    for name in ["ann", "ann+1", "bo", "nobody"] {
+    expect mo.send(Server.people.list()) fails e and e.kind is :forbidden
+    for name in ["admin", "mo", "ann", "ann+1", "bo", "cy", "nobody"] {
       email = "{name}@example.com"
       replies = [
         mo.post_call(Server.people.invite("Someone", email, :applicant)),
+        mo.post_call(Server.people.invite("Someone", email, :moderator)),
         mo.post_call(Server.people.withdraw(email)),
         mo.post_call(Server.people.set_role(email, :applicant)),
         mo.post_call(Server.people.set_disabled(email, false)),

@@ -248,14 +248,3 @@ test "a stray click doesn't throw away the advice that a moderator is writing" w
     expect tab.value("Advice for anyone who is skipped") == "Write to room 4."
   })
 }
-
-test "the buttons for paging stay while there's another page of permits" with test_tabs {
-  play(() => {
-    for number in 10..36 { _ = listed("Form {number}") }
-    tab = signed_in("admin").open_tab("/permits")
-    tab.type("Rows per page", "10")
-    tab.click("Remove Form 10")
-    tab.click("Remove it")
-    expect tab.count(css("tbody tr")) == 10 and tab.is_visible("Next page")
-  })
-}
