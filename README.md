@@ -19,6 +19,7 @@ The proofs cover calls that return. They take Stet's word for what the store doe
 
 Of every change that the server saves (src/state.stet):
 - Only its applicant adds, changes, moves or deletes a case, and only a moderator or an admin changes the permits.
+- Only an admin sets someone else's name.
 - No permit or office is given a new or changed name that has a control character.
 - Only a moderator or an admin marks a week as disputed or lifts a mark, and that changes no case. No mark outlasts its permit.
 - No day is in the future. A day may be entered once it has begun somewhere on Earth. A confirmation has the time at which it was made.
@@ -62,7 +63,6 @@ Of namelessness (src/privacy.stet):
 
 ## What's checked on every write
 - That an account has one case for a permit in a week. Adding, correcting and moving are proved to refuse a second, and the store would refuse it of any other code.
-- That only an admin sets someone else's name.
 - That an admin's change leaves no invitation whose recorded sender isn't an active admin. Recording the sender, and ending the link, are only tested.
 - That a new account's address is plain ASCII. Also that it differs from every other by more than its capitals or a "+" part, unless it's ADMIN_EMAIL. That doesn't catch every spelling of one mailbox (see Its limits). These checks find a new account by the name that's saved with it.
 

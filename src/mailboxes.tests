@@ -3,7 +3,10 @@ import tasks
 import test_tabs { css, open_tab }
 import server/scenarios { anonymous, checkpoint, kill, start, wait }
 import ./account
-import ./helpers { addresses, code_to_join, invite, invite_by_form, join_by_form, joined, mailbox_taken, mailed_code, mails_nothing, post_join, signed_in, try_to_join }
+import ./helpers {
+  addresses, code_to_join, invite, invite_by_form, join_by_form, joined, mailbox_taken, mailed_code,
+  mails_nothing, post_join, signed_in, try_to_join,
+}
 import ./main { play }
 import ./people
 import ./reset

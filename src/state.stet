@@ -176,92 +176,26 @@ pub State is saved_state.Stored {
   // This runs after every change, whichever mutation, job or sign-up made it. If a rule is broken,
   // nothing is saved.
   fn rules(before: State, after: State, edit tx: saved_state.Tx) {
-    // A new table won't compile until it's listed here. Give it a rule, or write `name: _`.
-    State { names, permits: _, cases: _, disputes: _, reminders: _, inviters: _ } = after
+    // A new table won't compile until it's listed here. Give it its rules in rules.stet.
+    // `reminders` has none. It's private to this module, and main.stet says who may use it.
+    State { names, inviters: _, permits: _, disputes: _, cases: _, reminders: _ } = after
 
+    // This one stays here, since a function only passes its helpers' proofs on to the routes if it
+    // has a `proved require` of its own.
     only_own_name = names.all_changes(before.names, (member_id, _, _) => member_id == tx.user_id)
-    tx.guard_rule(
+    kept_own_name = tx.keeps_rule(
       "only an admin can set someone else's name",
       only_own_name or tx.role >= Role.admin.rank(),
     )
+    proved require kept_own_name
 
-    // This is what refuses a join or an invitation. It isn't an invariant, since accounts that
-    // already share a mailbox go on working.
-    tx.guard_rule(
-      "a mailbox gets one account",
-      new_accounts_have_own_mailboxes(tx, before, after),
-      message: "That mailbox already has an account or an invitation. Capitals don't make it another mailbox, and nor does anything from a “+” up to the “@”.",
-    )
-
-    tx.guard_rule(
-      "a new account's address is ASCII",
-      new_accounts_have_ascii_addresses(tx, before, after),
-    )
-
-    // It takes an admin to invite someone or to remove an admin, so other changes skip this walk.
-    tx.guard_rule(
-      "an invitation's last sender is an active admin",
-      tx.role < Role.admin.rank() or inviters_are_active_admins(tx, after),
-    )
-
-    kept_permits = tx.keeps_rule(
-      "only a moderator changes the list of permits",
-      permits_are_untouched(before, after) or tx.role >= Role.moderator.rank(),
-    )
-    proved require kept_permits
-
-    // This isn't a `where` on the names, since some that are saved would break it.
-    kept_names = tx.keeps_rule(
-      "a new or changed name of a permit or an office has no control character",
-      new_names_have_no_controls(before, after),
-    )
-    proved require kept_names
-
-    kept_disputes = tx.keeps_rule(
-      "only a moderator marks a week or lifts a mark, and that changes no case",
-      disputes_are_untouched(before, after)
-        or (tx.role >= Role.moderator.rank() and cases_are_untouched(before, after)),
-    )
-    proved require kept_disputes
-
-    kept_own_cases = tx.keeps_rule(
-      "only its applicant adds, changes or deletes a case",
-      changes_only_cases_of(tx.user_id, before, after),
-    )
-    proved require kept_own_cases
-
-    kept_dates = tx.keeps_rule(
-      "none of a case's days is in the future",
-      has_no_dates_after(latest_today(tx.now), before, after),
-    )
-    proved require kept_dates
-
-    kept_confirmations = tx.keeps_rule(
-      "a confirmation has the time at which it was made",
-      confirms_only_at(tx.now, before, after),
-    )
-    proved require kept_confirmations
-
-    kept_queues = tx.keeps_rule(
-      "a case is only added or moved to an open permit",
-      cases_join_only_open_permits(before, after),
-    )
-    proved require kept_queues
-
-    kept_moves = tx.keeps_rule(
-      "a case that's moved changes in no other way",
-      moves_change_only_the_permit(before, after),
-    )
-    proved require kept_moves
-
-    kept_limit = tx.keeps_rule(
-      "an account has a limited number of cases",
-      accounts_are_within_limit(before, after),
-    )
-    proved require kept_limit
+    guarded_account_rules(before, after, edit tx)
+    proved_permit_rules(before, after, edit tx)
+    proved_dispute_rules(before, after, edit tx)
+    proved_case_rules(before, after, edit tx)
   }
 
-  // These also hold of the rows that a release starts with.
+  // These are proved of every change too, and tested on the rows that a release starts with.
   fn invariants(before: State, after: State, edit checks: saved_state.Checks) {
     State { permits, cases, disputes, .. } = after
     has_permit = cases.all_new_values(before.cases, case => case.permit_id, id => permits.has(id))
