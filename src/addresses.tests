@@ -2,7 +2,10 @@
 import test_tabs { BrowserTab, css, open_tab }
 import server/scenarios { anonymous, checkpoint, program_is_running, start, wait }
 import ./account
-import ./helpers { addresses, ask_for_code_by_form, invite_by_form, join_by_form, mailbox_taken, mailed_code, mails_nothing, not_ascii, sign_in_by_form, signed_in, try_to_join }
+import ./helpers {
+  addresses, ask_for_code_by_form, invite_by_form, join_by_form, mailbox_taken, mailed_code,
+  mails_nothing, not_ascii, sign_in_by_form, signed_in, try_to_join,
+}
 import ./main { play, play_on }
 import ./people
 

@@ -1,7 +1,9 @@
 // A scene starts on Monday, March 1, 2027, just after 09:00 UTC.
 import server/scenarios { anonymous, wait }
 import ../share/weeks { day }
-import ./helpers { cases_of, close, dates, file, file_twenty, first_permit, joined, listed, signed_in }
+import ./helpers {
+  cases_of, close, dates, file, file_twenty, first_permit, joined, listed, signed_in,
+}
 import ./main { play }
 import ./permits
 

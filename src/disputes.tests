@@ -5,7 +5,9 @@ import server/scenarios { TestClient, anonymous, kill, start, stored_rows, wait 
 import ../share/weeks { day, week_of }
 import ./case_lists
 import ./cases
-import ./helpers { case_filed, cases_of, close, file, first_permit, invited, joined, listed, queue_of, signed_in }
+import ./helpers {
+  case_filed, cases_of, close, file, first_permit, invited, joined, listed, queue_of, signed_in,
+}
 import ./main { play }
 import ./permits
 import ./town { Town, figures }

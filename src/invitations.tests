@@ -2,7 +2,10 @@
 import tasks
 import test_tabs { css }
 import server/scenarios { anonymous, checkpoint, kill, start, wait }
-import ./helpers { addresses, invite, invited, is_accepted, mailbox_taken, mailed_code, mails_nothing, signed_in, try_to_join }
+import ./helpers {
+  addresses, invite, invited, is_accepted, mailbox_taken, mailed_code, mails_nothing, signed_in,
+  try_to_join,
+}
 import ./main { play }
 import ./people
 import ./reset

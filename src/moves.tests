@@ -8,7 +8,10 @@ import ../share/weeks { day, week_of }
 import ./case_lists
 import ./cases { CaseDetails }
 import ./disputes
-import ./helpers { case_filed, cases_of, close, correct, dates, file, file_twenty, invited, joined, list_study, listed, mail_count, move, queue_of, signed_in }
+import ./helpers {
+  case_filed, cases_of, close, correct, dates, file, file_twenty, invited, joined, list_study,
+  listed, mail_count, move, queue_of, signed_in,
+}
 import ./main { play }
 import ./permits
 import ./town { Town, figures, figures_of }

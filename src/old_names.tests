@@ -9,7 +9,10 @@
 import calls { Edit }
 import test_tabs { css, open_tab }
 import server/scenarios { anonymous, checkpoint, start }
-import ./helpers { cases_of, is_accepted, listed, mailbox_taken, mailed_code, mails_nothing, no_controls, not_ascii, queue_of, sign_in_by_form, signed_in }
+import ./helpers {
+  cases_of, is_accepted, listed, mailbox_taken, mailed_code, mails_nothing, no_controls, not_ascii,
+  queue_of, sign_in_by_form, signed_in,
+}
 import ./main { OldData, play_on_old_data }
 import ./people
 import ./permits { PermitDetails }

@@ -6,7 +6,9 @@ import server/two_worlds
 import ../share/tracks { News }
 import ../share/weeks { day, week_of }
 import ./cases { CaseDetails, OwnCase }
-import ./helpers { code_to_join, dates, file, invited, joined, listed, post_join, queue_of, signed_in }
+import ./helpers {
+  code_to_join, dates, file, invited, joined, listed, post_join, queue_of, signed_in,
+}
 import ./main { play }
 import ./people
 

@@ -6,7 +6,10 @@ import server/scenarios { checkpoint, wait }
 import ../share/tracks { News, TrackDays, track_days }
 import ../share/weeks { day }
 import ./cases { CaseDetails, OwnCase }
-import ./helpers { case_filed, cases_of, correct, correct_days, dates, file, joined, listed, mail_count, record, record_on_card, signed_in }
+import ./helpers {
+  case_filed, cases_of, correct, correct_days, dates, file, joined, listed, mail_count, record,
+  record_on_card, signed_in,
+}
 import ./main { play }
 import ./town { Town, figures }
 

@@ -6,7 +6,9 @@ import ../share/weeks { day, week_of }
 import ./case_lists
 import ./cases { CaseDetails }
 import ./disputes
-import ./helpers { case_filed, correct_days, dates, invited, joined, queue_of, record, record_on_card, signed_in }
+import ./helpers {
+  case_filed, correct_days, dates, invited, joined, queue_of, record, record_on_card, signed_in,
+}
 import ./main { play }
 import ./town { Town, figures }
 
