@@ -47,12 +47,12 @@ spec fn are_possible(filed: Date, days: TrackDays, decided: Date?, now: Moment) 
     and if days.sent is some(day) { days.asked is some(asked) and asked <= day <= last }
 }
 
-// A case that's being `moved`, to another week or permit, isn't in its own way.
-spec fn is_week_free(db: State, user_id: Str, permit_id: Str, filed: Date, moved: Text?) -> Bool {
+// `own_id` is the case that's being corrected or moved, which isn't in its own way.
+spec fn is_week_free(db: State, user_id: Str, permit_id: Str, filed: Date, own_id: Text?) -> Bool {
   every id: Text {
     if db.saved_case_of(user_id, id) is some(other)
         and other.permit_id == permit_id
-        and moved != id {
+        and own_id != id {
       week_of(other.filed) != week_of(filed)
     }
   }
@@ -64,9 +64,9 @@ spec fn can_file(
   permit_id: Str,
   filed: Date,
   now: Moment,
-  moved: Text?,
+  own_id: Text?,
 ) -> Bool {
-  filed.months_until(time.date(now)) < 120 and is_week_free(db, user_id, permit_id, filed, moved)
+  filed.months_until(time.date(now)) < 120 and is_week_free(db, user_id, permit_id, filed, own_id)
 }
 
 export mutation add(edit db: State, edit tx: Tx, permit_id: Text, details: CaseDetails) -> Text {
@@ -92,9 +92,9 @@ export mutation add(edit db: State, edit tx: Tx, permit_id: Text, details: CaseD
   }
 
   id = tx.new_id()
-  check_dates(details, tx.now)
-  check_filing(db, tx, id, permit_id, details.filed)
   CaseDetails { filed, decided, note, wants_reminders, track_days } = details
+  check_days(filed, track_days, decided, tx.now)
+  check_filing(db, tx, id, permit_id, filed)
   case = Case {
     applicant_id: tx.user_id,
     permit_id,
@@ -133,7 +133,7 @@ export mutation record_decision(edit db: State, edit tx: Tx, id: Text, decided: 
   }
 
   case = undecided_case(db, tx, id)
-  check_dates(CaseDetails { filed: case.filed, decided, track_days: case.track_days }, tx.now)
+  check_days(case.filed, case.track_days, decided, tx.now)
   db.put_case(id, Case { ..case, decided }, tx.now)
 }
 
@@ -151,7 +151,7 @@ export mutation record_news(edit db: State, edit tx: Tx, id: Text, news: News, d
 
   case = undecided_case(db, tx, id)
   track_days = case.track_days.with_news(news, day)
-  check_dates(CaseDetails { filed: case.filed, track_days }, tx.now)
+  check_days(case.filed, track_days, none, tx.now)
   db.put_case(id, Case { ..case, track_days, confirmed_at: tx.now }, tx.now)
 }
 
@@ -188,7 +188,7 @@ export mutation correct(
   case = db.own_case(tx, id)
   details = change.over(OwnCase(id, case).details)
   CaseDetails { filed, decided, note, wants_reminders, track_days } = details
-  check_dates(details, tx.now)
+  check_days(filed, track_days, decided, tx.now)
   if filed != case.filed { check_filing(db, tx, id, case.permit_id, filed) }
 
   // To take a decision back is to say that you're still waiting.
@@ -226,12 +226,14 @@ export mutation move(edit db: State, edit tx: Tx, id: Text, permit_id: Text) -> 
   if case.permit_id == permit_id { return permit }
 
   check_is_open(permit)
-  if db.own_case_in_week(tx, permit_id, week_of(case.filed)) is not none {
-    fail calls.invalid(
-      "You already have a case for that permit, filed in the same week as this one. Applications that you filed together count as one."
-    )
-  }
-
+  check_week_is_free(
+    db,
+    tx,
+    id,
+    permit_id,
+    case.filed,
+    "that permit, filed in the same week as this one",
+  )
   db.put_case(id, Case { ..case, permit_id }, tx.now)
   permit
 }
@@ -267,26 +269,23 @@ fn check_is_open(permit: ListedPermit) {
   }
 }
 
-fn check_dates(details: CaseDetails, now: Moment) {
+// Each of a case's days, in the words of a refusal.
+table Event    | done: Literal           | in_future: Literal {
+  filed        | "filed"                 | "The day you filed can't be in the future."
+  decided      | "heard back"            | "The day you heard back can't be in the future."
+  fast_tracked | "been fast-tracked"     | "You can't have been fast-tracked on a day in the future."
+  asked        | "been asked for papers" | "You can't have been asked for papers on a day in the future."
+  sent         | "sent the papers"       | "You can't have sent the papers on a day in the future."
+}
+
+// The first mistake is the one that's given, so the order matters.
+fn check_days(filed: Date, days: TrackDays, decided: Date?, now: Moment) {
   today = latest_today(now)
-  if details.filed > today {
-    fail calls.invalid("The day you filed can't be in the future.")
-  }
-
-  if details.decided is some(decided) {
-    if decided > today {
-      fail calls.invalid("The day you heard back can't be in the future.")
-    }
-
-    if decided < details.filed {
-      fail calls.invalid("You can't have heard back before you filed.")
-    }
-  }
-
-  days = details.track_days
-  check_track_day(days.fast_tracked, "been fast-tracked", details, today)
-  check_track_day(days.asked, "been asked for papers", details, today)
-  check_track_day(days.sent, "sent the papers", details, today)
+  check_day(:filed, filed, today)
+  check_day(:decided, decided, today, filed: filed)
+  check_day(:fast_tracked, days.fast_tracked, today, filed: filed, decided: decided)
+  check_day(:asked, days.asked, today, filed: filed, decided: decided)
+  check_day(:sent, days.sent, today, filed: filed, decided: decided)
 
   sent = days.sent else return
   asked = days.asked
@@ -296,21 +295,19 @@ fn check_dates(details: CaseDetails, now: Moment) {
   }
 }
 
-fn check_track_day(given: Date?, event: Literal, details: CaseDetails, today: Date) {
+fn check_day(event: Event, given: Date?, today: Date, filed: Date? = none, decided: Date? = none) {
   day = given else return
-  if day > today {
-    fail calls.invalid("You can't have {event} on a day in the future.")
+  if day > today { fail calls.invalid(event.in_future) }
+  if filed is some(first) and day < first {
+    fail calls.invalid("You can't have {event.done} before you filed.")
   }
 
-  if day < details.filed {
-    fail calls.invalid("You can't have {event} before you filed.")
-  }
-
-  if details.decided is some(decided) and day > decided {
-    fail calls.invalid("You can't have {event} after you heard back.")
+  if decided is some(last) and day > last {
+    fail calls.invalid("You can't have {event.done} after you heard back.")
   }
 }
 
+// For a filing day that's new or changed.
 fn check_filing(db: State, tx: Tx, id: Str, permit_id: Str, filed: Date) {
   if filed.months_until(time.date(tx.now)) >= 12 * max_years_back {
     fail calls.invalid(
@@ -318,9 +315,14 @@ fn check_filing(db: State, tx: Tx, id: Str, permit_id: Str, filed: Date) {
     )
   }
 
+  check_week_is_free(db, tx, id, permit_id, filed, "this permit in that week")
+}
+
+// `place` is what a refusal calls the permit and the week.
+fn check_week_is_free(db: State, tx: Tx, id: Str, permit_id: Str, filed: Date, place: Literal) {
   if db.own_case_in_week(tx, permit_id, week_of(filed)) is some(other_id) and other_id != id {
     fail calls.invalid(
-      "You already have a case for this permit in that week. Applications that you filed together count as one."
+      "You already have a case for {place}. Applications that you filed together count as one."
     )
   }
 }
