@@ -2,7 +2,6 @@
 import calls { Edit, Seen }
 import fields
 import server/backend { Staff, Tx }
-import ./spelling { reading_key }
 import ./state { Advice, OfficeName, Permit, PermitName, State }
 
 pub data PermitDetails {
@@ -87,7 +86,7 @@ fn save(edit db: State, id: Str, details: PermitDetails) {
   saved = db.permits.get(id)
   check_name(office, saved?.office)
   check_name(name, saved?.name)
-  if takes_anothers_name(db, id, permit) {
+  if db.is_name_taken(id, permit) {
     fail calls.invalid("That office already has a permit of this name.")
   }
 
@@ -99,18 +98,4 @@ fn check_name(name: Str, saved: Str?) {
   if name.has_controls() and saved != name {
     fail calls.invalid("A name can't have a control character, such as a tab or a line break.")
   }
-}
-
-// If two saved permits already read alike, either can still be edited, as to close it.
-fn takes_anothers_name(db: State, id: Str, permit: Permit) -> Bool {
-  keys = (reading_key(permit.office), reading_key(permit.name))
-  if db.permits.get(id) is some(saved) and reads_as(saved, keys) {
-    return db.permits.has_conflict(id, permit)
-  }
-
-  db.permits.all().values().any(other => reads_as(other, keys))
-}
-
-fn reads_as(permit: Permit, keys: (Text, Text)) -> Bool {
-  reading_key(permit.office) == keys.0 and reading_key(permit.name) == keys.1
 }

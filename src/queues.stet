@@ -10,8 +10,7 @@ import ../share/tracks { Track }
 import ../share/weeks { Week }
 import ./permits { ListedPermit }
 import ./privacy { look_alike }
-import ./spelling { reading_key }
-import ./state { State }
+import ./state { State, reading_key }
 import ./typical_wait { TypicalWait, is_typical_wait, typical_wait_of }
 
 pub data Queue {

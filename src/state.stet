@@ -1,6 +1,7 @@
 // What the server saves, and the rules that it follows. Rows are held in memory, and each change is
 // synced to a log on disk before the reply is sent.
 part access
+part permit_names
 part proofs/access
 part rules
 
@@ -14,8 +15,8 @@ import server/store
 import ../share/timeline { Timeline, remind_after }
 import ../share/tracks { TrackDays }
 import ../share/weeks { Week, week_of }
+import ./mailboxes { mailbox_key }
 import ./roles { Role }
-import ./spelling { mailbox_key }
 
 // A form shows the message that follows each `where`.
 pub type UserName = Text
@@ -31,12 +32,6 @@ pub type Advice = Text where it.char_count() <= 600, "Keep the advice to 600 cha
 
 // `advice` tells someone who seems to have been skipped what they can do about it.
 pub data Permit { office: OfficeName, name: PermitName, advice: Advice, is_open: Bool }
-
-// This ignores only capitals, and spaces at the ends. `permits.save` refuses other look-alikes,
-// since with a stricter unique key, a server that already had such a pair wouldn't start.
-pub fn Permit.name_key(self) -> (Text, Text) {
-  (unicode.name_key(@office), unicode.name_key(@name))
-}
 
 pub data PermitIndexes { name: store.Index<(Text, Text)> }
 
