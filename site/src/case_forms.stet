@@ -1,12 +1,11 @@
 // The forms for a case's dates.
 import editing { Draft }
 import time { Date }
-import widgets/dialog
 import widgets/toasts
 import ../../share/tracks { News, TrackDays }
 import ../../src/cases { CaseDetails, OwnCase }
 import ./clock
-import ./layout { Field }
+import ./forms { Field, FormDialog }
 
 pub view CaseFields(edit draft: Draft<CaseDetails>) {
   <Field
@@ -67,23 +66,19 @@ view TrackFields(edit days: Draft<TrackDays>) {
 pub view CaseEditor(case: OwnCase, on.close) {
   var draft = Draft.of(case.details)
 
-  <dialog.AlertDialog aria-label="Edit your case" on.close={on.close()}>
-    <form
-      edits={edit @draft}
-      key={case.id}
-      on.submit={
-        await Server.cases.correct(case.id, form)
-        await on.close()
-      }
-    >
-      <h2>"Edit your case"</h2>
-      <CaseFields draft={edit @draft}/>
-      <footer>
-        <button type="button" on.click={on.close()}>"Cancel"</button>
-        <button class="primary">"Save"</button>
-      </footer>
-    </form>
-  </dialog.AlertDialog>
+  <FormDialog
+    title="Edit your case"
+    submit_label="Save"
+    edits={edit @draft}
+    key={case.id}
+    on.submit={
+      await Server.cases.correct(case.id, form)
+      await on.close()
+    }
+    on.close={on.close()}
+  >
+    <CaseFields draft={edit @draft}/>
+  </FormDialog>
 }
 
 pub view DecisionDialog(case: OwnCase, on.close) {
@@ -135,23 +130,21 @@ view DayDialog(title: Str, label: Str, hint: Str, on.record: Date, on.close) {
     await on.close()
   }
 
-  <dialog.AlertDialog aria-label={title} on.close={on.close()}>
-    // allow(unchecked-edit): It only suggests today, and never starts from a saved day.
-    <form on.submit={await record(form)}>
-      <h2>{title}</h2>
-      <Field
-        label={label}
-        hint={hint}
-        name="day"
-        type="date"
-        max={clock.today}
-        value={clock.today}
-        required
-      />
-      <footer>
-        <button type="button" on.click={on.close()}>"Cancel"</button>
-        <button class="primary">"Record it"</button>
-      </footer>
-    </form>
-  </dialog.AlertDialog>
+  // allow(unchecked-edit): It only suggests today, and never starts from a saved day.
+  <FormDialog
+    title={title}
+    submit_label="Record it"
+    on.submit={await record(form)}
+    on.close={on.close()}
+  >
+    <Field
+      label={label}
+      hint={hint}
+      name="day"
+      type="date"
+      max={clock.today}
+      value={clock.today}
+      required
+    />
+  </FormDialog>
 }

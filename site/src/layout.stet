@@ -77,27 +77,3 @@ view Navigation(me: Profile) {
     }
   </nav>
 }
-
-// An input and its label. If what's typed is refused, Stet puts the reason after the label, inside
-// the div.
-pub view Field(label: Str, hint: Str = "", ...input) {
-  <div>
-    <label>{label} <input .../></label>
-    if not hint.is_empty() { <small class="hint">{hint}</small> }
-  </div>
-}
-
-// For a new account's address. With type="email", a browser would send bo@straße.de as
-// bo@strasse.de. Unlike that field, this one keeps the spaces at its ends, so trim its text.
-pub view NewEmailField(label: Str, ...Field) {
-  <Field
-    label={label}
-    name="email"
-    inputmode="email"
-    autocapitalize="none"
-    autocorrect="off"
-    spellcheck="false"
-    required
-    ...
-  />
-}

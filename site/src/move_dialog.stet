@@ -1,10 +1,10 @@
 // The dialog in which an applicant moves a case to another permit.
 import widgets/combobox
-import widgets/dialog
 import widgets/toasts
 import ../../src/cases
 import ../../src/my_cases { MyCase }
 import ../../src/permits { PermitDetails }
+import ./forms { FormDialog }
 import ./search { has_every_word }
 
 pub view MoveDialog(mine: MyCase, on.close) {
@@ -26,36 +26,35 @@ pub view MoveDialog(mine: MyCase, on.close) {
     await on.close()
   }
 
-  <dialog.AlertDialog aria-label="Move your case" on.close={on.close()}>
-    // allow(unchecked-edit): Its field starts empty, and never from the saved permit.
-    <form on.submit={await move(form)}>
-      <h2>"Move your case"</h2>
-      <p>
-        "It's under {permit_name(mine.permit.details)}. It keeps its days, its note and its reminders, and moving it doesn't confirm it."
-      </p>
-      <div class="picker">
-        <label>
-          "Permit to move it to"
-          <combobox.SearchableSelect
-            name="permit_id"
-            options={@matches}
-            not_an_option="Choose one of the open permits."
-            placeholder="Search by permit or office"
-            on.search={@search = value}
-            required
-            autofocus
-          />
-        </label>
-        if @has_no_choice {
-          <small class="hint">"No other permit is open to new cases."</small>
-        }
-      </div>
-      <footer>
-        <button type="button" on.click={on.close()}>"Cancel"</button>
-        <button class="primary" disabled={@has_no_choice}>"Move it"</button>
-      </footer>
-    </form>
-  </dialog.AlertDialog>
+  // allow(unchecked-edit): Its field starts empty, and never from the saved permit.
+  <FormDialog
+    title="Move your case"
+    submit_label="Move it"
+    can_submit={not @has_no_choice}
+    on.submit={await move(form)}
+    on.close={on.close()}
+  >
+    <p>
+      "It's under {permit_name(mine.permit.details)}. It keeps its days, its note and its reminders, and moving it doesn't confirm it."
+    </p>
+    <div class="picker">
+      <label>
+        "Permit to move it to"
+        <combobox.SearchableSelect
+          name="permit_id"
+          options={@matches}
+          not_an_option="Choose one of the open permits."
+          placeholder="Search by permit or office"
+          on.search={@search = value}
+          required
+          autofocus
+        />
+      </label>
+      if @has_no_choice {
+        <small class="hint">"No other permit is open to new cases."</small>
+      }
+    </div>
+  </FormDialog>
 }
 
 fn permit_name(permit: PermitDetails) -> Text { "{permit.name}, {permit.office}" }

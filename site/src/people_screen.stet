@@ -5,7 +5,8 @@ import widgets/menus
 import ../../src/account { UserName }
 import ../../src/people { Person }
 import ../../src/roles { Role }
-import ./layout { Field, NewEmailField, Shell }
+import ./forms { Field, NewEmailField }
+import ./layout { Shell }
 
 view PeopleScreen() at "/people" in Shell {
   live everyone = await Server.people.list()

@@ -1,57 +1,48 @@
 // The dialogs in which a moderator lists a permit, or edits one.
 import editing { Draft }
 import widgets/combobox
-import widgets/dialog
 import ../../src/permits { ListedPermit, PermitDetails }
-import ./layout { Field }
+import ./forms { Field, FormDialog }
 import ./search { has_every_word }
 
 // `offices` are offered as the moderator types, so that an office keeps one spelling.
 pub view NewPermitDialog(offices: [Text], on.close) {
   var draft = Draft<PermitDetails>.blank()
 
-  <dialog.AlertDialog aria-label="New permit" on.close={on.close()}>
-    <form
-      edits={edit @draft}
-      key={1}
-      on.submit={
-        _ = await Server.permits.add(form)
-        await on.close()
-      }
-    >
-      <h2>"New permit"</h2>
-      <PermitFields draft={edit @draft} offices={offices}/>
-      <footer>
-        <button type="button" on.click={on.close()}>"Cancel"</button>
-        <button class="primary">"List it"</button>
-      </footer>
-    </form>
-  </dialog.AlertDialog>
+  <FormDialog
+    title="New permit"
+    submit_label="List it"
+    edits={edit @draft}
+    key={1}
+    on.submit={
+      _ = await Server.permits.add(form)
+      await on.close()
+    }
+    on.close={on.close()}
+  >
+    <PermitFields draft={edit @draft} offices={offices}/>
+  </FormDialog>
 }
 
 pub view PermitEditor(permit: ListedPermit, offices: [Text], on.close) {
   var draft = Draft.of(permit.details)
 
-  <dialog.AlertDialog aria-label="Edit permit" on.close={on.close()}>
-    <form
-      edits={edit @draft}
-      key={permit.id}
-      on.submit={
-        await Server.permits.update(permit.id, form)
-        await on.close()
-      }
-    >
-      <h2>"Edit permit"</h2>
-      <PermitFields draft={edit @draft} offices={offices}/>
-      <label>
-        <input type="checkbox" role="switch" checked={edit @draft.is_open}/>"Open to new cases"
-      </label>
-      <footer>
-        <button type="button" on.click={on.close()}>"Cancel"</button>
-        <button class="primary">"Save"</button>
-      </footer>
-    </form>
-  </dialog.AlertDialog>
+  <FormDialog
+    title="Edit permit"
+    submit_label="Save"
+    edits={edit @draft}
+    key={permit.id}
+    on.submit={
+      await Server.permits.update(permit.id, form)
+      await on.close()
+    }
+    on.close={on.close()}
+  >
+    <PermitFields draft={edit @draft} offices={offices}/>
+    <label>
+      <input type="checkbox" role="switch" checked={edit @draft.is_open}/>"Open to new cases"
+    </label>
+  </FormDialog>
 }
 
 view PermitFields(edit draft: Draft<PermitDetails>, offices: [Text]) {

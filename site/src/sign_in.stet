@@ -3,7 +3,7 @@ import calls
 import icons { Icon }
 import widgets/dialog
 import ../../src/account
-import ./layout { Field, NewEmailField }
+import ./forms { Field, NewEmailField }
 
 // Lets a visitor sign in without losing their place. A click outside doesn't close it, since
 // someone who is joining clicks their way back from their mail.
