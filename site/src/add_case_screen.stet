@@ -5,13 +5,14 @@ import ../../src/cases { CaseDetails }
 import ../../src/permits
 import ./case_forms { CaseFields }
 import ./layout { Shell }
+import ./words { permit_name }
 
 view AddCaseScreen(id: Text) at "/queues/{id}/add" in Shell {
   live permit = await Server.permits.one(id)
   var draft = Draft<CaseDetails>.blank()
 
   <title>"Add your case"</title>
-  <hgroup><h1>"Add your case"</h1><p>"{@permit.details.name}, {@permit.details.office}"</p></hgroup>
+  <hgroup><h1>"Add your case"</h1><p>{permit_name(@permit.details)}</p></hgroup>
   <div class="columns" style.column-gap="3rem">
     <form
       class="card"

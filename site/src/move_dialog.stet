@@ -3,9 +3,10 @@ import widgets/combobox
 import widgets/toasts
 import ../../src/cases
 import ../../src/my_cases { MyCase }
-import ../../src/permits { PermitDetails }
+import ../../src/permits
 import ./forms { FormDialog }
 import ./search { has_every_word }
+import ./words { permit_name }
 
 pub view MoveDialog(mine: MyCase, on.close) {
   var search = ""
@@ -57,4 +58,3 @@ pub view MoveDialog(mine: MyCase, on.close) {
   </FormDialog>
 }
 
-fn permit_name(permit: PermitDetails) -> Text { "{permit.name}, {permit.office}" }

@@ -5,6 +5,7 @@ import ../../src/my_cases
 import ../../src/permits { ListedPermit }
 import ./case_card { CaseCard }
 import ./layout { Shell }
+import ./words { permit_name }
 
 view MyCasesScreen() at "/cases" in Shell {
   live cases = await Server.my_cases.list()
@@ -32,7 +33,7 @@ view AddMenu(choices: [ListedPermit]) {
     view label() { <Icon name={icons.plus}/>"Add a case" }
     for permit in choices {
       <menus.MenuLink href="/queues/{permit.id}/add">
-        "{permit.details.name}, {permit.details.office}"
+        {permit_name(permit.details)}
       </menus.MenuLink>
     }
   </menus.Menu>

@@ -2,11 +2,11 @@
 import ../../src/queues { Queue }
 import ./bar { Bar, DisputedSign }
 import ./chart_columns { scale_for }
+import ./totals { totals_of }
 import ./words { week_name, weeks_text }
 
 pub view QueueCard(queue: Queue) {
   live scale = scale_for(queue.piles)
-  live fast_tracked = queue.piles.sum(pile => pile.fast_tracked)
 
   <article class="card queue">
     <div class="row spread">
@@ -27,16 +27,20 @@ pub view QueueCard(queue: Queue) {
       }
     </div>
     <p class="muted totals">
-      {totals(queue)}
-      if @fast_tracked > 0 { " · {@fast_tracked} fast-tracked" }
+      {counts(queue)}
       if not queue.disputed.is_empty() { " · {weeks_text(queue.disputed.size)} disputed" }
     </p>
   </article>
 }
 
-fn totals(queue: Queue) -> Text {
+fn counts(queue: Queue) -> Text {
   if queue.piles.is_empty() { return "No cases yet" }
-  counts = "{queue.piles.sum(pile => pile.decided)} decided · {queue.piles.sum(pile => pile.waiting)} waiting"
-  if queue.skipped_count == 0 { return counts }
-  "{counts}, of whom {queue.skipped_count.with_noun("seems", "seem")} skipped"
+  totals = totals_of(queue.piles)
+  var text = "{totals.decided} decided · {totals.waiting} waiting"
+  if queue.skipped_count > 0 {
+    text.add(", of whom {queue.skipped_count.with_noun("seems", "seem")} skipped")
+  }
+
+  if totals.fast_tracked > 0 { text.add(" · {totals.fast_tracked} fast-tracked") }
+  text
 }

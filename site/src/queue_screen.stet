@@ -14,7 +14,8 @@ import ./chart { Chart, WeekSummary }
 import ./disputed_weeks { DisputedWeeks, MarkButton }
 import ./layout { Shell }
 import ./sign_in { SignInButton }
-import ./words { days_text, week_name }
+import ./totals { totals_of }
+import ./words { days_text, permit_name, week_name }
 
 view QueueScreen(id: Text) at "/queues/{id}" in Shell {
   live queue = await Server.queues.one(id)
@@ -24,7 +25,7 @@ view QueueScreen(id: Text) at "/queues/{id}" in Shell {
   live is_moderator = @me?.is_moderator == true
   live permit = @queue.permit.details
 
-  <title>"{@permit.name}, {@permit.office}"</title>
+  <title>{permit_name(@permit)}</title>
   <header>
     <hgroup><h1>{@permit.name}</h1><p>{@permit.office}</p></hgroup>
     if @permit.is_open {
@@ -112,7 +113,7 @@ view Weeks(
 }
 
 view Figures(queue: Queue) {
-  live fast_tracked = queue.piles.sum(pile => pile.fast_tracked)
+  live totals = totals_of(queue.piles)
   live scope = if has_other_waits(queue) { " in the ordinary line" } else { "" }
 
   <dl class="stats">
@@ -144,10 +145,10 @@ view Figures(queue: Queue) {
     </div>
     <div>
       <dt>"Still waiting"</dt>
-      <dd>{queue.piles.sum(pile => pile.waiting)}</dd>
+      <dd>{@totals.waiting}</dd>
       <dd>
-        "Besides {queue.piles.sum(pile => pile.decided)} decided and {queue.piles.sum(pile => pile.silent)} silent"
-        if @fast_tracked > 0 { ", and {@fast_tracked} fast-tracked" }
+        "Besides {@totals.decided} decided and {@totals.silent} silent"
+        if @totals.fast_tracked > 0 { ", and {@totals.fast_tracked} fast-tracked" }
       </dd>
     </div>
     <div>

@@ -2,6 +2,9 @@
 import locale
 import ../../share/tracks { TrackDays }
 import ../../share/weeks { Week, monday_of }
+import ../../src/permits { PermitDetails }
+
+pub fn permit_name(permit: PermitDetails) -> Text { "{permit.name}, {permit.office}" }
 
 pub fn week_name(week: Week) -> Text { "Week of {locale.date(monday_of(week))}" }
 
