@@ -13,6 +13,7 @@ pub view CaseCard(mine: MyCase, children: view()) {
   live details = mine.case.details
   live waited =
     days_text(max(0, time.days_between(@details.filed, @details.decided else clock.today)))
+  live lead = lead_of(mine, @waited)
   live is_ordinary = @details.track_days.track() is :ordinary
   live is_passed = @is_ordinary and mine.standing is :ahead(_)
 
@@ -32,13 +33,10 @@ pub view CaseCard(mine: MyCase, children: view()) {
       }
     </div>
     <div class="standing">
-      if @details.decided is some(decided) {
-        <strong>"Decided after {@waited}"</strong>
-        <p>"You heard back on {locale.date(decided)}. Your dates help everyone behind you."</p>
-      } else {
-        <strong>{state_of(mine)?.title else headline(mine.standing)}</strong>
-        <p>{explanation(mine)}</p>
-        if not @is_ordinary { <p>"{headline(mine.standing)}."</p> }
+      <strong>{@lead.title}</strong>
+      <p>{@lead.explanation}</p>
+      if @details.decided is none {
+        if not @is_ordinary { <p>"{standing_text(mine.standing)}."</p> }
         if not @is_passed and mine.likely_day is some(day) and day >= clock.today {
           <p class="estimate">
             "If yours takes as long as recent ones, you'd hear around "
@@ -55,46 +53,55 @@ pub view CaseCard(mine: MyCase, children: view()) {
   </article>
 }
 
-// What an undecided case's card leads with, unless the case is ordinary.
-table TrackState | title: Str                         | explanation: Str {
-  awaits_papers  | "The office is waiting for papers" | "Record the day you send them, and your wait is measured from then."
-  overdue        | "It's overdue"                     | "You've waited more than twice as long as is typical for cases like yours."
-  fast_tracked   | "It's fast-tracked"                | "The office is taking your case out of turn."
-  papers_sent    | "The papers are sent"              | "The office has opened your file, and the next move is theirs."
-}
+// What a card leads with.
+data Lead { title: Text, explanation: Text }
 
-fn state_of(mine: MyCase) -> TrackState? {
-  days = mine.case.details.track_days
-  match days.track() {
-    :ordinary => none
-    _ if days.awaits_papers() => :awaits_papers
-    _ if mine.is_overdue => :overdue
-    :fast => :fast_tracked
-    :papers => :papers_sent
+// The first arm that fits is the case's state. Silence changes only its explanation.
+fn lead_of(mine: MyCase, waited: Str) -> Lead {
+  details = mine.case.details
+  standing = standing_text(mine.standing)
+  (title, explanation): (Text, Text) = match (details.track_days.track(), mine.standing) {
+    _ if details.decided is some(decided) => (
+      "Decided after {waited}",
+      "You heard back on {locale.date(decided)}. Your dates help everyone behind you.",
+    )
+    (:fast | :papers, _) if details.track_days.awaits_papers() => (
+      "The office is waiting for papers",
+      "Record the day you send them, and your wait is measured from then.",
+    )
+    (:fast | :papers, _) if mine.is_overdue => (
+      "It's overdue",
+      "You've waited more than twice as long as is typical for cases like yours.",
+    )
+    (:fast, _) => ("It's fast-tracked", "The office is taking your case out of turn.")
+    (:papers, _) => (
+      "The papers are sent",
+      "The office has opened your file, and the next move is theirs.",
+    )
+    (:ordinary, :no_front) => (
+      standing,
+      "No week has enough undisputed decisions yet. The more people add their dates, the sooner one will.",
+    )
+    (:ordinary, :ahead(_)) => (
+      standing,
+      "The office has moved on to people who filed after you, so you seem to have been skipped.",
+    )
+    (:ordinary, :at_front) => (standing, "The office has reached your week's pile. You could be next.")
+    (:ordinary, :behind(_)) => (standing, "The office hasn't reached your week's pile yet.")
+  }
+
+  if mine.status is not :silent { return Lead { title, explanation } }
+  Lead {
+    title,
+    explanation: "Your case has gone silent, so it isn't counted. Say whether you're still waiting.",
   }
 }
 
-fn headline(standing: Standing) -> Text {
+fn standing_text(standing: Standing) -> Text {
   match standing {
     :no_front => "No front yet"
     :ahead(weeks) => "{weeks_text(weeks)} ahead of the front"
     :at_front => "At the front"
     :behind(weeks) => "{weeks_text(weeks)} behind the front"
-  }
-}
-
-fn explanation(mine: MyCase) -> Text {
-  if mine.status is :silent {
-    return "Your case has gone silent, so it isn't counted. Say whether you're still waiting."
-  }
-
-  if state_of(mine) is some(state) { return state.explanation }
-
-  match mine.standing {
-    :no_front => "No week has enough undisputed decisions yet. The more people add their dates, the sooner one will."
-    :ahead(_) =>
-      "The office has moved on to people who filed after you, so you seem to have been skipped."
-    :at_front => "The office has reached your week's pile. You could be next."
-    :behind(_) => "The office hasn't reached your week's pile yet."
   }
 }
