@@ -69,15 +69,11 @@ fn lead_of(mine: MyCase, waited: Str) -> Lead {
       "The office is waiting for papers",
       "Record the day you send them, and your wait is measured from then.",
     )
-    (:fast | :papers, _) if mine.is_overdue => (
-      "It's overdue",
-      "You've waited more than twice as long as is typical for cases like yours.",
-    )
+    (:fast | :papers, _) if mine.is_overdue =>
+      ("It's overdue", "You've waited more than twice as long as is typical for cases like yours.")
     (:fast, _) => ("It's fast-tracked", "The office is taking your case out of turn.")
-    (:papers, _) => (
-      "The papers are sent",
-      "The office has opened your file, and the next move is theirs.",
-    )
+    (:papers, _) =>
+      ("The papers are sent", "The office has opened your file, and the next move is theirs.")
     (:ordinary, :no_front) => (
       standing,
       "No week has enough undisputed decisions yet. The more people add their dates, the sooner one will.",
@@ -86,7 +82,8 @@ fn lead_of(mine: MyCase, waited: Str) -> Lead {
       standing,
       "The office has moved on to people who filed after you, so you seem to have been skipped.",
     )
-    (:ordinary, :at_front) => (standing, "The office has reached your week's pile. You could be next.")
+    (:ordinary, :at_front) =>
+      (standing, "The office has reached your week's pile. You could be next.")
     (:ordinary, :behind(_)) => (standing, "The office hasn't reached your week's pile yet.")
   }
 

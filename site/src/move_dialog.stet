@@ -57,4 +57,3 @@ pub view MoveDialog(mine: MyCase, on.close) {
     </div>
   </FormDialog>
 }
-

@@ -32,9 +32,7 @@ view AddMenu(choices: [ListedPermit]) {
   <menus.Menu class="primary">
     view label() { <Icon name={icons.plus}/>"Add a case" }
     for permit in choices {
-      <menus.MenuLink href="/queues/{permit.id}/add">
-        {permit_name(permit.details)}
-      </menus.MenuLink>
+      <menus.MenuLink href="/queues/{permit.id}/add">{permit_name(permit.details)}</menus.MenuLink>
     }
   </menus.Menu>
 }
