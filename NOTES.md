@@ -38,7 +38,7 @@
 - The list of accounts is in order of address, whatever its capitals.
 
 ### Invitations
-- Inviting Eve@ while eve@ is invited sends that invitation again, with the new role, and ends its old link. An older invitation to an address that isn't ASCII can be accepted or withdrawn, but not sent again.
+- An invitation's link lasts a week. Inviting Eve@ while eve@ is invited sends that invitation again, with the new role, and ends its old link. An older invitation to an address that isn't ASCII can be accepted or withdrawn, but not sent again.
 - Only inviting makes an admin an invitation's last sender. Changing the invitee's role doesn't, and nor does a new link from "Forgot your password?".
 - Disabling or demoting an admin withdraws the unaccepted invitations that they last sent, at once and whatever the role, and frees those addresses. It takes back no role that they gave, and restoring the admin brings back no invitation.
 
@@ -80,7 +80,8 @@
 - A mark stays with its permit's week until it's lifted or the permit is removed, even if the week's cases are deleted or moved.
 
 ### Screens
-- Every change shows at once, on every screen.
+- Every change shows at once, on every screen. If my session ends, the screen is hidden until I sign in again, and keeps what I'd typed.
+- The name of a permit or an office has up to 80 characters, a permit's advice up to 600, and a case's note up to 200.
 - The card of an undecided case that isn't ordinary leads with the first of these that applies, even if it's silent: the office is waiting for papers, it's overdue, it's fast-tracked, the papers are sent. A card gives the permit's advice if its case seems skipped or is overdue.
 - My own cases are listed with the undecided first, and then by filing date. On a queue's page, the decided ones come last, below the chart and its lists.
 - "Next in line" lists the ten earliest filed of the ordinary waiting cases that don't seem skipped. "Latest decisions" lists ten too.

@@ -137,6 +137,13 @@ pub fn list_study() -> Text {
   listed("Study", office: "University", advice: "Call the registrar.")
 }
 
+pub fn list_by_form(tab: BrowserTab, office: Str, name: Str) {
+  tab.click("List a permit")
+  tab.type("Office that handles it", office)
+  tab.type("Kind of permit", name)
+  tab.click("List it")
+}
+
 pub fn first_permit() -> ListedPermit {
   copy signed_in("admin").send(Server.permits.manage())[0].permit
 }

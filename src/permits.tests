@@ -1,20 +1,15 @@
 import random
-import test_tabs { BrowserTab, css, open_tab }
+import test_tabs { css, open_tab }
 import unicode
 import server/scenarios { anonymous }
-import ./helpers { file, first_permit, invited, joined, listed, no_controls, signed_in }
+import ./helpers {
+  file, first_permit, invited, joined, list_by_form, listed, no_controls, signed_in,
+}
 import ./main { play }
 import ./queues
 import ./state { sample_state }
 
 with scenarios
-
-fn list_by_form(tab: BrowserTab, office: Str, name: Str) {
-  tab.click("List a permit")
-  tab.type("Office that handles it", office)
-  tab.type("Kind of permit", name)
-  tab.click("List it")
-}
 
 test "a new server has no permits" with test_tabs {
   play(() => {
